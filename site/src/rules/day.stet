@@ -1,0 +1,95 @@
+// One day at the resort. Only this module can change a Day, so its claims hold whatever the guests
+// wish for and whatever is built.
+import ./clock { opening, sweep }
+import ./grades { Ability }
+import ./guests { Guest, Wish }
+import ./lines { Line }
+import ./links { Link }
+import ./timetable { Timetable }
+
+pub type ArrivalTime = Int where opening <= it <= sweep
+pub data Booking { ability: Ability, zest: Size = 0, arrives: ArrivalTime = opening }
+
+// `now` is the next tick to be played. `came_in` and `went_out` are the counts at the village gate.
+// There's a line for each link, though a run's is never used.
+pub type Day {
+  pub readonly timetable: Timetable,
+  pub readonly lines: List<Line>,
+  pub readonly guests: List<Guest>,
+  pub readonly now: Int = opening,
+  pub readonly came_in: Int = 0,
+  pub readonly went_out: Int = 0,
+  was_altered: Bool = false,
+}
+  claim @lines.size == @timetable.links.size
+  // Nobody is on a run above their ability.
+  claim every guest in @guests { guest.belongs_on(@timetable.links) }
+  // Everyone has a way home, unless the resort was changed under them.
+  claim @was_altered or every guest in @guests { guest.is_safe(@timetable) }
+  // No chair has more guests than its line put there, which is at most its seats.
+  claim every lift in 0..@lines.size {
+    every chair: Int {
+      @guests.count(guest => guest.has_chair(lift, chair))
+        <= @lines[lift].load(chair, seats_of(@timetable.links[lift]))
+    }
+  }
+  // The gate's counts agree with where the guests are.
+  claim @came_in == @guests.count(guest => guest.activity is not :expected)
+  claim @went_out == @guests.count(guest => guest.has_left())
+  // Nobody's turn is ever missed.
+  claim every guest in @guests { guest.has_left() or guest.until >= @now }
+
+spec fn seats_of(link: Link) -> Int {
+  if link.way is :lift(seats) { seats } else { 1 }
+}
+
+pub fn Day.new(take links: List<Link>, bookings: [Booking]) -> Day {
+  claim result.guests.size == bookings.size
+
+  guests = bookings.map(booking => Guest {
+    ability: booking.ability,
+    zest: booking.zest,
+    until: booking.arrives,
+  })
+
+  Day { lines: List.filled(links.size, Line()), timetable: Timetable(links), guests }
+}
+
+// Plays one tick. `choose` is asked for the wish of each guest whose activity has ended.
+pub fn Day.step(edit self, choose: fn(Day, Size) -> Wish) {
+  claim @now == old @now + 1 and @guests.size == old @guests.size
+  claim identical(@timetable, old @timetable) and @was_altered == old @was_altered
+  claim every id, before in old @guests { took_turn(before, @guests[id], old @now, @timetable) }
+
+  for id in 0..@guests.size {
+    invariant @now == old @now and @guests.size == old @guests.size
+    invariant identical(@timetable, old @timetable) and @was_altered == old @was_altered
+    invariant every done in 0..id {
+      took_turn((old @guests)[done], @guests[done], @now, @timetable)
+    }
+
+    invariant every later in id..@guests.size { @guests[later] == (old @guests)[later] }
+
+    if @guests[id].until == @now and not @guests[id].has_left() { @move_on(id, choose(self, id)) }
+  }
+
+  @now += 1
+}
+
+spec fn took_turn(before: Guest, after: Guest, now: Int, timetable: Timetable) -> Bool {
+  if before.has_left() or before.until != now { return after == before }
+  before.may_become(after, timetable) and (after.has_left() or after.until > now)
+}
+
+fn Day.move_on(edit self, id: Size, wish: Wish) {
+  proved require id < @guests.size and @guests[id].until == @now and not @guests[id].has_left()
+  claim @now == old @now and @guests.size == old @guests.size
+  claim identical(@timetable, old @timetable) and @was_altered == old @was_altered
+  claim took_turn(old @guests[id], @guests[id], @now, @timetable)
+  claim every other in 0..@guests.size { other == id or @guests[other] == (old @guests)[other] }
+
+  next = @guests[id].next(wish, @timetable, edit @lines)
+  if @guests[id].activity is :expected { @came_in += 1 }
+  if next.has_left() { @went_out += 1 }
+  @guests[id] = next
+}

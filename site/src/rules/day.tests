@@ -1,0 +1,65 @@
+import ./clock { hour, minute }
+import ./grades
+import ./links
+
+fn run(from: Size, to: Size, grade: grades.Grade = :green) -> Link {
+  Link { from, to, way: :run(grade), meters: 600, closes: sweep }
+}
+
+fn lift(from: Size, to: Size, closes: Int, seats: links.Seats = 2) -> Link {
+  Link { from, to, way: :lift(seats), meters: 600, closes }
+}
+
+fn beginners(count: Size) -> List<Booking> { List.filled(count, Booking { ability: :beginner }) }
+
+fn play_until(edit day: Day, time: Int, choose: fn(Guest) -> Wish) {
+  while day.now < time { day.step((seen, id) => choose(seen.guests[id])) }
+}
+
+test "everyone in line at closing rides, two to a chair, and a latecomer doesn't" {
+  late = Booking { ability: :expert, arrives: opening + 1 }
+  var day = Day([lift(0, 1, opening), run(1, 0)], beginners(7) + [late])
+  play_until(edit day, opening + 3, _ => :follow(0))
+  expect day.guests.count(guest => guest.activity is :riding(_, _)) == 4
+  expect day.guests[7].activity == :home
+
+  play_until(edit day, opening + 5, _ => :follow(0))
+  expect day.guests.count(guest => guest.activity is :riding(_, _)) == 7
+}
+
+test "a beginner who wishes for a black run is sent down the green" {
+  var day = Day([lift(0, 1, opening), run(1, 0, grade: :black), run(1, 0)], beginners(1))
+  play_until(edit day, opening + 30, guest => :follow(guest.junction))
+  expect day.guests[0].activity == :skiing(2)
+}
+
+test "a lift to a place with only a blue run takes an intermediate, and not a beginner" {
+  bookings = beginners(1) + [Booking { ability: :intermediate }]
+  var day = Day([lift(0, 1, opening), run(1, 0, grade: :blue)], bookings)
+  play_until(edit day, opening + 1, _ => :follow(0))
+  expect day.guests[0].activity == :home
+  expect day.guests[1].activity is :in_line(0, _)
+}
+
+test "when a line overruns its allowance, the connecting lift is held for those in it" {
+  way_round = [run(0, 1), lift(1, 2, 16 * hour, seats: 1), lift(2, 3, 9 * hour), run(3, 0)]
+  var day = Day(way_round, beginners(600))
+  play_until(edit day, 9 * hour + 10 * minute, _ => :follow(0))
+  expect day.guests.any(guest => guest.activity is :in_line(2, _) and guest.since > 9 * hour)
+
+  play_until(edit day, 10 * hour, _ => :follow(0))
+  expect day.guests.all(guest => guest.activity == :home)
+
+  // The run takes 51 ticks and the ride 21, so 288 chairs arrive in the 360 before closing.
+  expect day.guests.count(guest => guest.was_late) == 600 - 288
+  expect (day.came_in, day.went_out) == (600, 600)
+}
+
+test "a guest may rest until the last safe departure, and no longer" {
+  var day = Day([run(0, 1), lift(1, 0, 9 * hour)], beginners(1))
+  play_until(edit day, 9 * hour, guest => if guest.junction == 0 { :follow(0) } else { :rest(1) })
+  expect day.guests[0].activity == :resting
+
+  play_until(edit day, 9 * hour + 1, _ => :rest(1))
+  expect day.guests[0].activity is :in_line(1, _)
+}

@@ -1,0 +1,164 @@
+// One guest, and the rules for what they may do next. A guest can wish for anything, but a wish is
+// only granted if it leaves them a way home.
+import ./clock { minute, no_time }
+import ./grades { Ability }
+import ./lines { Line, Seat }
+import ./links { Link, line_allowance, village }
+import ./timetable { Timetable }
+
+// How long the ski patrol takes to fetch a stranded guest.
+pub const rescue_ticks = 40 * minute
+
+// The number in each case is a link's. Someone who is `expected` hasn't arrived yet.
+pub type Activity =
+  | expected
+  | resting
+  | skiing(Size)
+  | in_line(Size, Seat)
+  | riding(Size, Seat)
+  | stranded
+  | home
+  | rescued
+
+pub type Wish = follow(Size) | rest(ticks: Size) | head_home
+
+// The activity lasts from `since` to `until`, and ends at `junction`. `zest` is added to the pace
+// of the guest's ability. `excused` is how far behind the timetable long lines have put them. The
+// lifts on their way home are held that long for them.
+pub data Guest {
+  ability: Ability,
+  zest: Size = 0,
+  activity: Activity = :expected,
+  junction: Size = village,
+  since: Int = 0,
+  until: Size,
+  excused: Size = 0,
+  was_late: Bool = false,
+}
+
+pub fn Guest.has_left(self) -> Bool { @activity is :home | :rescued }
+
+pub fn Guest.is_on_mountain(self) -> Bool { @activity is not :expected | :home | :rescued }
+
+pub spec fn Guest.has_chair(self, lift: Int, chair: Int) -> Bool {
+  match @activity {
+    :in_line(id, seat) | :riding(id, seat) => id == lift and seat.chair == chair
+    else => false
+  }
+}
+
+// A skier is on a run that they can ski, and a passenger is on a lift and keeps to their chair's
+// times.
+pub spec fn Guest.belongs_on(self, links: [Link]) -> Bool {
+  match @activity {
+    :skiing(id) => id < links.size and links[id].way is :run(grade) and @ability.can_ski(grade)
+    :in_line(id, seat) => id < links.size and links[id].way is :lift(_) and @until == seat.chair
+    :riding(id, _) => id < links.size and links[id].way is :lift(_)
+    else => true
+  }
+}
+
+// Whether the guest will reach their junction by its last safe departure, or has an excuse.
+pub spec fn Guest.is_safe(self, timetable: Timetable) -> Bool {
+  last_departure = timetable.last_departure(@ability, @junction)
+  if last_departure == no_time { return false }
+  deadline = last_departure + @excused
+  match @activity {
+    :stranded | :rescued => false
+    :in_line(id, _) =>
+      id < timetable.links.size and @until + timetable.links[id].ride_ticks() <= deadline
+    else => @until <= deadline
+  }
+}
+
+// What holds of every change to a guest.
+pub spec fn Guest.may_become(self, next: Guest, timetable: Timetable) -> Bool {
+  gets_ride = if @activity is :in_line(lift, seat) {
+    next.activity == :riding(lift, seat) and next.junction == @junction
+  } else {
+    next.activity is not :riding(_, _)
+  }
+
+  heads_somewhere_safe = match next.activity {
+    :skiing(id) | :in_line(id, _) => id < timetable.links.size
+      and next.junction == timetable.links[id].to
+      and timetable.links[id].admits(@ability, @junction, @until - @excused)
+      and next.is_safe(timetable)
+    :home => @junction == village
+    :expected => false
+    else => next.junction == @junction
+  }
+
+  overrun = if next.activity is :in_line(_, _) { next.until - @until - line_allowance } else { 0 }
+  earns_excuse = next.excused <= @excused + max(overrun, 0)
+  stays_safe = next.is_safe(timetable) or not @is_safe(timetable)
+  next.ability == @ability and gets_ride and heads_somewhere_safe and earns_excuse and stays_safe
+}
+
+// What the rules let a guest do on reaching a junction.
+pub type Move = follow(Size) | rest(ticks: Size) | leave | call_patrol
+
+pub fn Guest.decide(self, wish: Wish, timetable: Timetable, lines: [Line]) -> Move {
+  deadline = timetable.last_departure(@ability, @junction)
+  match wish {
+    :follow(id) if @can_afford(id, timetable, lines) => return :follow(id)
+    :rest(ticks) if 1 <= ticks <= deadline - @until => return :rest(ticks)
+    else => {}
+  }
+
+  if @junction == village { return :leave }
+  if @until - @excused > deadline { return :call_patrol }
+  :follow(timetable.last_link(@ability, @junction) else return :call_patrol)
+}
+
+// Whether a link is open to the guest, and gets them to its far end in time with its line as it is.
+fn Guest.can_afford(self, id: Size, timetable: Timetable, lines: [Line]) -> Bool {
+  link = timetable.links.get(id) else return false
+  link.admits(@ability, @junction, @until)
+    and @arrival_by(link, lines[id]) <= timetable.last_departure(@ability, link.to)
+}
+
+// When the guest would reach the far end of a link, if they took it next.
+pub fn Guest.arrival_by(self, link: Link, line: Line) -> Int {
+  match link.way {
+    :run(_) => @until + link.meters / (@ability.pace + @zest) + 1
+    :lift(_) => @until + line.wait(@until) + link.ride_ticks()
+  }
+}
+
+// The guest once their present activity has ended.
+pub fn Guest.next(self, wish: Wish, timetable: Timetable, edit lines: [Line]) -> Guest {
+  proved require @belongs_on(timetable.links) and not @has_left()
+  claim @may_become(result, timetable) and result.belongs_on(timetable.links)
+  claim result.has_left() or result.until > @until
+
+  if @activity is :in_line(lift, seat) {
+    return @then(:riding(lift, seat), timetable.links[lift].ride_ticks())
+  }
+
+  if @activity is :stranded { return @then(:rescued, 0) }
+  match @decide(wish, timetable, lines) {
+    :follow(id) => @set_off(id, timetable, edit lines[id])
+    :rest(ticks) => @then(:resting, ticks)
+    :leave => @then(:home, 0)
+    :call_patrol => @then(:stranded, rescue_ticks)
+  }
+}
+
+fn Guest.then(self, activity: Activity, ticks: Int) -> Guest {
+  Guest { ..self, activity, since: @until, until: @until + ticks }
+}
+
+fn Guest.set_off(self, id: Size, timetable: Timetable, edit line: Line) -> Guest {
+  link = timetable.links[id]
+  arrival = @arrival_by(link, line)
+  started = if link.way is :lift(seats) {
+    seat = line.join(@until, seats)
+    @then(:in_line(id, seat), seat.chair - @until)
+  } else {
+    @then(:skiing(id), arrival - @until)
+  }
+
+  excused = max(arrival - timetable.last_departure(@ability, link.to), 0)
+  Guest { ..started, junction: link.to, excused, was_late: @was_late or excused > 0 }
+}
