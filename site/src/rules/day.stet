@@ -19,7 +19,7 @@ pub type Day {
   pub readonly now: Int = opening,
   pub readonly came_in: Int = 0,
   pub readonly went_out: Int = 0,
-  was_altered: Bool = false,
+  pub readonly was_altered: Bool = false,
 }
   claim @lines.size == @timetable.links.size
   // Nobody is on a run above their ability.
@@ -92,4 +92,20 @@ fn Day.move_on(edit self, id: Size, wish: Wish) {
   if @guests[id].activity is :expected { @came_in += 1 }
   if next.has_left() { @went_out += 1 }
   @guests[id] = next
+}
+
+// Gives the links new closing times, and adds more links. None is ever removed, so those who are on
+// one or in its line carry on. To take one out of use, close it at `no_time`.
+pub fn Day.alter(edit self, closing_times: [Int], added: [Link]) {
+  require closing_times.size == @timetable.links.size
+  claim @guests == old @guests
+
+  kept = List.filled_by(closing_times.size, id => Link {
+    ..@timetable.links[id],
+    closes: closing_times[id],
+  })
+
+  @timetable = Timetable(kept + added)
+  @lines.grow_by(added.size, Line())
+  @was_altered = true
 }

@@ -1,3 +1,5 @@
+import random
+import ./census { Census }
 import ./clock { hour, minute }
 import ./grades
 import ./links
@@ -62,4 +64,35 @@ test "a guest may rest until the last safe departure, and no longer" {
 
   play_until(edit day, 9 * hour + 1, _ => :rest(1))
   expect day.guests[0].activity is :in_line(1, _)
+}
+
+test "closing the only lift out strands those behind it, but not those in its line" {
+  late = Booking { ability: :beginner, arrives: opening + 20 }
+  var day = Day([run(0, 1), lift(1, 0, 16 * hour)], beginners(9) + [late])
+  play_until(edit day, opening + 52, _ => :follow(0))
+  day.alter([sweep, clock.no_time], [])
+  play_until(edit day, 9 * hour, _ => :follow(0))
+  expect Census.of(day.guests) == Census { home: 9, stranded: 1 }
+
+  play_until(edit day, 10 * hour, _ => :follow(0))
+  expect Census.of(day.guests) == Census { home: 9, rescued: 1 }
+  expect Census.of(day.guests, ability: :expert) == Census {}
+}
+
+type Junction = Int where 0 <= it < 4
+data Sketch { from: Junction, to: Junction, way: links.Way, meters: u8, open_for: u8 }
+
+test "on any resort, with any wishes, everyone gets home" (sketches: List<Sketch>, seed: u32) {
+  links = sketches.map(it => Link {
+    from: it.from,
+    to: it.to,
+    way: it.way,
+    meters: it.meters,
+    closes: opening + 4 * Int(it.open_for),
+  })
+
+  var day = Day(links, List.filled_by(40, k => Booking { ability: Ability.all[k % 4] }))
+  var rng = random.new(seed)
+  play_until(edit day, 11 * hour, _ => :follow(rng.below(links.size + 1)))
+  expect Census.of(day.guests).home == 40
 }

@@ -38,8 +38,6 @@ pub data Guest {
 
 pub fn Guest.has_left(self) -> Bool { @activity is :home | :rescued }
 
-pub fn Guest.is_on_mountain(self) -> Bool { @activity is not :expected | :home | :rescued }
-
 pub spec fn Guest.has_chair(self, lift: Int, chair: Int) -> Bool {
   match @activity {
     :in_line(id, seat) | :riding(id, seat) => id == lift and seat.chair == chair

@@ -1,0 +1,57 @@
+// Counts the guests by what they're doing, for the page to show.
+import ./grades { Ability }
+import ./guests { Guest }
+
+// Each guest is in one of these counts, apart from `late`, which overlaps the others.
+pub data Census {
+  expected: Int = 0,
+  skiing: Int = 0,
+  in_line: Int = 0,
+  riding: Int = 0,
+  resting: Int = 0,
+  stranded: Int = 0,
+  home: Int = 0,
+  rescued: Int = 0,
+  late: Int = 0,
+}
+
+// Counts the guests of one ability, or of all if none is given.
+pub fn Census.of(guests: [Guest], ability: Ability? = none) -> Census {
+  claim result.describes(guests, ability)
+
+  var census = Census {}
+  for at, guest in guests {
+    invariant census.describes(guests[..at], ability)
+
+    if is_among(guest, ability) { census.add(guest) }
+  }
+
+  census
+}
+
+fn is_among(guest: Guest, ability: Ability?) -> Bool { ability is none or ability == guest.ability }
+
+fn Census.add(edit self, guest: Guest) {
+  match guest.activity {
+    :expected => @expected += 1
+    :skiing(_) => @skiing += 1
+    :in_line(_, _) => @in_line += 1
+    :riding(_, _) => @riding += 1
+    :resting => @resting += 1
+    :stranded => @stranded += 1
+    :home => @home += 1
+    :rescued => @rescued += 1
+  }
+
+  if guest.was_late { @late += 1 }
+}
+
+pub fn Census.on_mountain(self) -> Int { @skiing + @in_line + @riding + @resting + @stranded }
+
+spec fn Census.describes(self, guests: [Guest], ability: Ability?) -> Bool {
+  on_mountain = @skiing + @in_line + @riding + @resting + @stranded
+  @expected == guests.count(guest => is_among(guest, ability) and guest.activity is :expected)
+    and @home + @rescued == guests.count(guest => is_among(guest, ability) and guest.has_left())
+    and @expected + on_mountain + @home + @rescued
+      == guests.count(guest => is_among(guest, ability))
+}

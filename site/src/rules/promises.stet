@@ -1,0 +1,39 @@
+// The resort's promises in plain terms. Each is proved of every Day, from that type's claims.
+import ./census { Census }
+import ./day { Day }
+
+pub proof fn nobody_skis_above_their_ability(day: Day) {
+  claim every guest in day.guests {
+    if guest.activity is :skiing(id) {
+      match day.timetable.links[id].way {
+        :run(:green) => true
+        :run(:blue) => guest.ability != :beginner
+        :run(:red) => guest.ability is :advanced | :expert
+        :run(:black) => guest.ability == :expert
+        :lift(_) => false
+      }
+    }
+  }
+}
+
+pub proof fn no_chair_carries_more_than_its_seats(day: Day, lift: Size, chair: Int) {
+  require lift < day.timetable.links.size
+  claim if day.timetable.links[lift].way is :lift(seats) {
+    day.guests.count(guest => guest.has_chair(lift, chair)) <= seats
+  }
+
+  if day.timetable.links[lift].way is :lift(seats) {
+    prove day.lines[lift].load(chair, seats) <= seats
+  }
+}
+
+pub proof fn only_a_change_to_the_resort_strands_anyone(day: Day) {
+  claim day.was_altered or every guest in day.guests { guest.activity is not :stranded | :rescued }
+}
+
+pub proof fn the_guest_count_balances(day: Day) {
+  spec count = Census.of(day.guests)
+  spec on_mountain = count.skiing + count.in_line + count.riding + count.resting + count.stranded
+  claim on_mountain == day.came_in - day.went_out
+  claim count.expected + on_mountain + count.home + count.rescued == day.guests.size
+}
