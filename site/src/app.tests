@@ -1,0 +1,23 @@
+import test_tabs { BrowserTab, css, open_blank_tab, wait }
+
+with test_tabs
+
+// At this size the window shows the whole map, with six meters to a pixel.
+fn open_resort() -> BrowserTab {
+  tab = open_blank_tab()
+  tab.add_gpu()
+  tab.resize(1200, 600)
+  tab.set_frame_rate(10)
+  tab.visit("/")
+  wait(200ms)
+  tab
+}
+
+test "the picture has sky above the crest, and snow below it" {
+  set_time_limit(2m)
+  tab = open_resort()
+  (sky, snow) =
+    (tab.color_at(css("canvas"), 700.0, 20.0), tab.color_at(css("canvas"), 900.0, 280.0))
+  expect sky.b > 180 and sky.r < 130
+  expect snow.r > 200
+}

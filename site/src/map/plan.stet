@@ -1,0 +1,66 @@
+// A resort as its designer drew it. This is what's saved, and what Undo goes back through.
+import json { Json }
+import shading { Vec2 }
+import ../rules/clock { hour }
+import ../rules/grades { Grade, grade_of_run }
+import ../rules/links { Seats }
+import ./paths { Path, Spot }
+
+pub const village_spot = Spot { x: 3650, y: 3020 }
+
+pub table Model | label: Str            | seats: Seats {
+  double        | "Double chair"        | 2
+  quad          | "Quad chair"          | 4
+  six           | "Six-seat chair"      | 6
+  eight         | "Eight-seat chair"    | 8
+  gondola       | "Twelve-seat gondola" | 12
+}
+
+pub type ClosingTime = Int where 10 * hour <= it <= 17 * hour
+pub data Lift { model: Model = :six, closes: ClosingTime = 16 * hour, is_running: Bool = true }
+
+// A piece is a lift, whose path has just its two stations, or else a run.
+pub data Piece { name: Text, path: Path, lift: Lift? = none }
+pub data Plan { pieces: List<Piece> = [] }
+
+pub Model is Json
+pub Lift is Json
+pub Piece is Json
+pub Plan is Json
+
+pub fn Piece.start(self) -> Spot { @path[0] }
+pub fn Piece.end(self) -> Spot { @path[@path.size - 1] }
+pub fn Piece.grade(self) -> Grade { grade_of_run(paths.slopes(@path)) }
+
+// The place where a piece that ends near `at` would join the plan: a junction, or failing that a
+// point on a run.
+pub fn Plan.joint_near(self, at: Vec2, reach: F32) -> Spot? {
+  var junctions: List<Spot> = [village_spot]
+  for piece in @pieces { junctions.extend([piece.start(), piece.end()]) }
+  nearest(junctions, at, reach) else nearest(@pieces.flat_map(piece => piece.path), at, reach * 0.6)
+}
+
+fn nearest(spots: [Spot], at: Vec2, reach: F32) -> Spot? {
+  found = try spots.min_by(spot => spot.distance_to(at))
+  if found.distance_to(at) <= reach { found } else { none }
+}
+
+// If the piece starts or ends partway down a run, that run becomes two, which are graded
+// separately.
+pub fn Plan.add(edit self, take piece: Piece) {
+  @split_at(piece.start())
+  @split_at(piece.end())
+  @pieces.push(piece)
+}
+
+fn Plan.split_at(edit self, spot: Spot) {
+  var lower_halves = List<Piece>()
+  for edit piece in @pieces {
+    cut = piece.path.find(spot) else continue
+    if cut == 0 or cut == piece.path.size - 1 { continue }
+    lower_halves.push(Piece { name: piece.name, path: piece.path[cut..] })
+    piece.path.truncate(cut + 1)
+  }
+
+  @pieces.append(lower_halves)
+}
