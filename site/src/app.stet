@@ -6,6 +6,7 @@ import extra/gestures
 import ./draw/light { Light }
 import ./draw/scene { Scene }
 import ./map/viewport { Viewport }
+import ./session
 
 var screen: HTMLCanvasElement? = none
 var has_gpu: Bool? = none
@@ -28,16 +29,28 @@ task find_gpu {
 task draw {
   run while @has_gpu == true and @screen is some(canvas)
 
-  scene = Scene()
+  var scene = Scene(session.world)
+  var last_frame = await Window.next_frame()
   loop {
     now = await Window.next_frame()
+
+    // A hidden tab gets no frames, so the gap is limited.
+    session.let_time_pass(min(now - last_frame, 100.0) / 1000.0)
+    last_frame = now
     (width, height) = (F64(max(canvas.client_width, 1)), F64(max(canvas.client_height, 1)))
     if (width, height) != (@shown.width, @shown.height) { @shown = Viewport(width, height) }
     graphics.resize_to_display(canvas)
     camera = @shown.camera()
     scene.draw(
       canvas,
-      Light(camera, camera.size.x / F32(canvas.width), F32(@shown.zoom()), 7000, F32(now / 1000.0)),
+      session.world,
+      Light(
+        camera,
+        camera.size.x / F32(canvas.width),
+        F32(@shown.zoom()),
+        F32(session.world.time),
+        F32(now / 1000.0),
+      ),
     )
   }
 }

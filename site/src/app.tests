@@ -17,7 +17,7 @@ test "the picture has sky above the crest, and snow below it" {
   set_time_limit(2m)
   tab = open_resort()
   (sky, snow) =
-    (tab.color_at(css("canvas"), 700.0, 20.0), tab.color_at(css("canvas"), 900.0, 280.0))
+    (tab.color_at(css("canvas"), 700.0, 20.0), tab.color_at(css("canvas"), 875.0, 260.0))
   expect sky.b > 180 and sky.r < 130
   expect snow.r > 200
 }

@@ -4,6 +4,7 @@ import graphics as g
 import shading { Quad, Rgba, Vec2, abs, fract, rgb, saturate, smoothstep, vec2 }
 import ../map/terrain
 import ./light { Light }
+import ./pistes { distance_to_clearing }
 import ./relief { scatter, surface_at }
 
 const columns = 360
@@ -14,19 +15,19 @@ const spacing: F32 = 20
 pub data Tree { at: Vec2, height: F32, tint: F32 }
 
 // The rows go down the map, so that nearer trees are drawn over those behind them.
-pub fn plant(relief: g.Texture) -> gpu.Buffer<Tree> {
+pub fn plant(relief: g.Texture, clearings: g.Texture) -> gpu.Buffer<Tree> {
   gpu.Buffer.filled_by(columns * rows, k => {
     cell = vec2(F32(k % columns), F32(k / columns))
     at = (cell + scatter(cell)) * spacing + vec2(0, terrain.size.y - rows * spacing)
     chance = scatter(cell + 500)
     grows = surface_at(relief, at).cover > chance.x.sqrt() + 0.01
+      and distance_to_clearing(clearings, at - vec2(0, 14)) > 54
     Tree { at, height: if grows { 30 + chance.y * 24 } else { 0 }, tint: fract(chance.y * 17) }
   })
 }
 
 pub fn draw(edit pass: g.RenderPass, trees: gpu.Buffer<Tree>, sunshine: g.Texture, light: Light) {
-  // Seen from afar, trees are drawn larger than life, like everything else.
-  scale = min(0.45 + light.unit * 0.13, 1)
+  scale = light.scenery_scale()
   pass.draw_quads(
     trees,
     :alpha,

@@ -1,25 +1,38 @@
-// Snow and rock, with their light and their contour lines.
+// Snow, rock and runs, with their light and their contour lines.
 import graphics as g
 import shading { Rgb, Vec2, Vec3, abs, fract, noise, rgb, saturate, smoothstep, vec2 }
 import ../map/terrain
 import ./light { Light }
+import ./pistes { half_width }
 import ./relief { Surface, surface_at }
 import ./sky
 
 const contour_meters: F32 = 50
 
-pub fn draw(edit pass: g.RenderPass, relief: g.Texture, sunshine: g.Texture, light: Light) {
+pub data Maps { relief: g.Texture, sunshine: g.Texture, runs: g.Texture, clearings: g.Texture }
+
+pub fn draw(edit pass: g.RenderPass, maps: Maps, light: Light) {
   pass.fill(pixel => {
     at = pixel.position_2d()
     land = light.cover(terrain.skyline(at.x) - at.y)
     behind = if land < 1 { sky.color_at(at, light) } else { shading.black }
-    if land == 0 { return behind }
-
-    surface = surface_at(relief, at)
-    lit = material(at, surface, light)
-      * lighting(surface.slope, sunshine.sample(at / terrain.size).r, light)
-    behind.mix(lit, land)
+    if land == 0 { behind } else { behind.mix(color_at(at, maps, light), land) }
   })
+}
+
+fn color_at(at: Vec2, maps: Maps, light: Light) -> Rgb {
+  surface = surface_at(maps.relief, at)
+  (from_middle, grade_color) = pistes.nearest_run(maps.runs, at)
+  from_run = from_middle - noise(at / 110) * 16
+  groomed = light.cover(from_run - half_width)
+  edge = light.cover(abs(from_run - half_width) - light.unit * 0.6)
+  piste = shading.white.mix(grade_color, 0.06 + saturate(from_run / half_width).powi(4) * 0.2)
+  wild = material(at, surface, pistes.distance_to_clearing(maps.clearings, at), light)
+
+  // A groomed run is smooth, so the gullies' shading is mostly left off it.
+  slope = surface.slope.mix(vec2(0, -0.35), groomed * 0.8)
+  wild.mix(piste, groomed).mix(grade_color, edge * 0.9)
+    * lighting(slope, maps.sunshine.sample(at / terrain.size).r, light)
 }
 
 fn lighting(slope: Vec2, sunshine: F32, light: Light) -> Rgb {
@@ -33,12 +46,15 @@ fn lighting(slope: Vec2, sunshine: F32, light: Light) -> Rgb {
   light.sky * (0.66 + normal.z * 0.25 + normal.y * 0.4 + moon) + light.sun * (direct * sunshine)
 }
 
-fn material(at: Vec2, surface: Surface, light: Light) -> Rgb {
-  grain = noise(at.rotate(vec2(0.04, 0.03))) * 0.6 + noise(at.rotate(vec2(0.07, -0.12))) * 0.4
-  rock = smoothstep(0.02, 0.12, -surface.cover - grain * 0.9)
-  snow = rgb(0.93, 0.94, 0.96).mix(rgb(0.3, 0.43, 0.5), saturate(surface.cover).powi(2) * 0.75)
+fn material(at: Vec2, surface: Surface, from_clearing: F32, light: Light) -> Rgb {
+  grain = noise(at.rotate(vec2(0.04, 0.03))) * 0.5
+    + noise(at.rotate(vec2(0.07, -0.12))) * 0.33
+    + noise(at.rotate(vec2(0.3, 0.2))) * 0.17
+  rock = smoothstep(0.02, 0.1, -surface.cover - grain * 0.9)
+  wooded = saturate(surface.cover).powi(2) * smoothstep(40, 75, from_clearing)
+  snow = rgb(0.9, 0.92, 0.95).mix(rgb(0.3, 0.43, 0.5), wooded * 0.75)
   lined = snow.mix(rgb(0.3, 0.42, 0.62), contour(surface, light) * 0.32)
-  lined.mix(rgb(0.2, 0.2, 0.235) * (0.5 + grain), rock)
+  lined.mix(rgb(0.24, 0.23, 0.26) * (0.4 + grain * 1.2), rock)
 }
 
 fn contour(surface: Surface, light: Light) -> F32 {

@@ -32,7 +32,7 @@ pub fn Light.new(camera: Camera2d, pixel: F32, zoom: F32, time: F32, seconds: F3
   Light {
     camera,
     pixel,
-    unit: 1.85 / zoom.pow(0.55),
+    unit: 2.28 / zoom.pow(0.4),
     time,
     seconds,
     to_sun: vec3(tanh(cos(angle) * 3), sin(angle).powi(6) * 0.6, sin(angle) * 0.36 + 0.04)
@@ -43,6 +43,9 @@ pub fn Light.new(camera: Camera2d, pixel: F32, zoom: F32, time: F32, seconds: F3
     glow: glow * (1 - night),
   }
 }
+
+// Seen from afar, trees and houses are drawn larger than life.
+pub fn Light.scenery_scale(self) -> F32 { min(0.45 + @unit * 0.13, 1) }
 
 // The color of something that stands on the snow.
 pub fn Light.on(self, color: Rgb) -> Rgb { color * (@sky + @sun * 0.8 + 0.02) }

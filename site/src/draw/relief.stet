@@ -62,7 +62,7 @@ fn weathered(at: Vec2, height: F32, slope: Vec2) -> Rgba {
 
   rock = smoothstep(0.6, 1.35, rough.length() + ribs * 0.5 + min(height - 1950, 150) / 1100)
   groves = noise(at / 380) * 0.7 + noise(at / 110) * 0.3
-  forest = smoothstep(0.25, 0.6, groves + ribs * 0.6 - smoothstep(1480, 1900, height) * 0.8 + 0.02)
+  forest = smoothstep(0.25, 0.6, groves + ribs * 0.6 - smoothstep(1520, 1980, height) * 0.8 + 0.02)
   rgba(height - middle_height, rough.x, rough.y, forest - rock)
 }
 

@@ -3,7 +3,7 @@ import shading { Camera2d, Vec2, vec2 }
 import extra/gestures { Motion, Placement }
 import ./terrain
 
-const closest_zoom = 2.5
+const closest_zoom = 2.0
 
 // The window's size is in the page's pixels.
 pub type Viewport { pub readonly width: F64, pub readonly height: F64, placement: Placement }
@@ -11,7 +11,7 @@ pub type Viewport { pub readonly width: F64, pub readonly height: F64, placement
 // Shows the whole mountain, or as much as a narrow window can at a size that's still readable.
 pub fn Viewport.new(width: F64, height: F64) -> Viewport {
   scale =
-    max(width / F64(terrain.size.x), min(height / F64(terrain.size.y), max(width / 6000.0, 0.17)))
+    max(width / F64(terrain.size.x), min(height / F64(terrain.size.y), max(width / 6600.0, 0.17)))
   var viewport = Viewport {
     width,
     height,

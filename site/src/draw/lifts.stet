@@ -1,0 +1,100 @@
+// Cables, towers, stations and chairs. Each lift is one long quad.
+import gpu
+import graphics as g
+import shading { Quad, Rgba, Vec2, abs, clamp, fract, rgb, round, vec2 }
+import ../map/plan { Plan }
+import ../rules/clock { opening }
+import ../world { World }
+import ./light { Light }
+import ./palette { amber, steel }
+import ./shapes { Layers, box }
+
+// The cable goes up on one side of the towers, this far from them, and down on the other.
+pub const cable_offset: F32 = 12
+const seat_width: F32 = 2.4
+
+// After `stops` the chairs hang still.
+data Cableway { from: Vec2, to: Vec2, seats: F32, ride_ticks: F32, stops: F32 }
+
+// Where a seat is on its chair, along the cable and across it. A gondola has two benches.
+pub fn seat_offset(place: F32, seats: F32) -> Vec2 {
+  bench = bench_seats(seats)
+  row = shading.floor((place + 0.5) / bench)
+  vec2((row - (seats / bench - 1) / 2) * 5, (place - row * bench - (bench - 1) / 2) * seat_width)
+}
+
+fn bench_seats(seats: F32) -> F32 {
+  if seats > 8 { seats / 2 } else { seats }
+}
+
+// A lift runs until its last passenger is at the top, even if it has been closed or removed.
+fn cableways(world: World) -> List<Cableway> {
+  var found = List<Cableway>()
+  for id, route in world.resort.routes {
+    :lift(seats) = route.link.way else continue
+    stops = max(route.link.closes, world.day.lines[id].chair) + route.link.ride_ticks()
+    if route.is_removed and F64(stops) < world.time { continue }
+    found.push(Cableway {
+      from: route.piece.start().at(),
+      to: route.piece.end().at(),
+      seats: F32(seats),
+      ride_ticks: F32(route.link.ride_ticks()),
+      stops: F32(stops),
+    })
+  }
+
+  found
+}
+
+pub fn draw(edit pass: g.RenderPass, world: World, light: Light) {
+  pass.draw_quads(
+    gpu.Buffer.of(cableways(world)),
+    :premultiplied,
+    lift => Quad.stroke(lift.from, lift.to, 50),
+    (pixel, lift) => {
+      at = pixel.position_2d()
+      shade = lift.color_at(at - light.shadow() * 9, light).a * light.sun.r * 0.3
+      lit = lift.color_at(at, light)
+      lit + (light.sky * 0.4).opaque() * (shade * (1 - lit.a))
+    },
+  )
+}
+
+fn Cableway.color_at(self, at: Vec2, light: Light) -> Rgba {
+  (length, forward) = (max((@to - @from).length(), 1), (@to - @from).normalize_or_zero())
+  (along, across) = ((at - @from).dot(forward), (at - @from).dot(forward.perpendicular()))
+  past_ends = abs(along - length / 2) - length / 2
+  var layers = Layers { pixel: light.pixel }
+
+  tower = box(
+    vec2(along - round(along / 180) * 180, across),
+    Vec2.zero(),
+    vec2(light.unit * 0.55, cable_offset + 3),
+  )
+  cables = abs(abs(across) - cable_offset) - light.unit * 0.3
+  layers.paint(light.on(steel), max(min(tower, cables), past_ends))
+
+  moved = fract(min(max(light.time, F32(opening)), @stops)) * shading.sign(across)
+  from_chair = (fract(along / length * @ride_ticks - moved + 0.5) - 0.5) * length / @ride_ticks
+  half_size = seat_offset(@seats - 1, @seats) + 2.4
+  chair = max(box(vec2(from_chair, abs(across)), vec2(0, cable_offset), half_size), past_ends)
+  layers.paint(light.on(steel), chair, opacity: 0.8)
+  layers.paint(light.on(if @seats > 8 { amber } else { rgb(0.6, 0.62, 0.7) }), chair + 0.8)
+
+  station = vec2(max(abs(past_ends + 20) - 12, 0), across).length() - 21
+  layers.paint(light.on(steel), station)
+  layers.paint(light.on(rgb(0.16, 0.18, 0.25)) * (1 + clamp(across / 30, -0.3, 0.3)), station + 3)
+  layers.color
+}
+
+// Places to keep clear behind each bottom station, where its line forms.
+pub fn line_lots(plan: Plan) -> List<Vec2> {
+  plan.pieces.filter(piece => piece.lift is not none).flat_map(piece => {
+    backward = (piece.start().at() - piece.end().at()).normalize_or_zero()
+    List.filled_by(
+      25,
+      k => piece.start().at()
+        + backward.rotate(shading.direction(F32(k % 5 - 2) * 0.22)) * F32(50 + k / 5 * 45),
+    )
+  })
+}

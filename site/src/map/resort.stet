@@ -1,0 +1,73 @@
+// A plan as it stands on the mountain today, with its junctions and pieces numbered as the rules
+// need them. A number is never reused during a day, since guests may still be on what was removed.
+import shading { Vec2 }
+import ../rules/clock { no_time, sweep }
+import ../rules/links { Link, Way, village }
+import ./paths { Spot }
+import ./plan { Piece, Plan, village_spot }
+
+pub data Route { piece: Piece, link: Link, is_removed: Bool = false }
+
+pub type Resort { pub readonly junctions: List<Spot>, pub readonly routes: List<Route> = [] }
+
+pub fn Resort.new(plan: Plan) -> Resort {
+  var resort = Resort { junctions: [village_spot] }
+  resort.adopt(plan)
+  resort
+}
+
+pub fn Resort.links(self) -> List<Link> { @routes.map(route => route.link) }
+
+pub fn Resort.adopt(edit self, plan: Plan) {
+  for edit route in @routes { (route.is_removed, route.link.closes) = (true, no_time) }
+  for piece in plan.pieces {
+    way: Way = if piece.lift is some(lift) { :lift(lift.model.seats) } else { :run(piece.grade()) }
+    from = @junction_at(piece.start())
+    to = @junction_at(piece.end())
+    route = Route {
+      piece,
+      link: Link { from, to, way, meters: paths.meters(piece.path), closes: closing_time(piece) },
+    }
+
+    known =
+      @routes.find_where(it => it.is_removed and it.link.way == way and it.piece.path == piece.path)
+    if known is some(id) { @routes[id] = route } else { @routes.push(route) }
+  }
+}
+
+fn closing_time(piece: Piece) -> Int {
+  lift = piece.lift else return sweep
+  if lift.is_running { lift.closes } else { no_time }
+}
+
+fn Resort.junction_at(edit self, spot: Spot) -> Size {
+  if @junctions.find(spot) is some(known) { return known }
+  @junctions.push(spot)
+  @junctions.size - 1
+}
+
+pub fn Resort.junctions_in_use(self) -> List<Size> {
+  var found = Set<Size>.of([village])
+  for route in @routes {
+    if route.is_removed { continue }
+    found.add(route.link.from)
+    found.add(route.link.to)
+  }
+
+  found.keys()
+}
+
+pub fn Resort.junction_near(self, at: Vec2, reach: F32) -> Size? {
+  id = try @junctions_in_use().min_by(id => @junctions[id].distance_to(at))
+  if @junctions[id].distance_to(at) <= reach { id } else { none }
+}
+
+pub fn Resort.route_near(self, at: Vec2, reach: F32) -> Size? {
+  var nearest: Size? = none, least = reach
+  for id, route in @routes {
+    distance = paths.distance_to(route.piece.path, at)
+    if distance <= least and not route.is_removed { (nearest, least) = (id, distance) }
+  }
+
+  nearest
+}

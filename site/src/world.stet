@@ -1,0 +1,60 @@
+// The resort, its guests and the passing days. Nothing here knows how it's drawn.
+import ./crowd { Crowd }
+import ./map/plan { Plan }
+import ./map/resort { Resort }
+import ./rules/clock { hour, opening }
+import ./rules/day { Day }
+
+pub const guest_count = 30_000
+
+// One day gives way to the next at this time.
+pub const dawn = 7 * hour
+
+// `time` is in ticks, and runs on past midnight until dawn. `revision` counts the changes to
+// `resort`.
+pub type World {
+  pub readonly plan: Plan,
+  pub readonly resort: Resort,
+  pub readonly day: Day,
+  pub readonly day_number: Int,
+  pub readonly time: F64 = F64(dawn),
+  pub readonly revision: Int = 0,
+  crowd: Crowd,
+}
+
+pub fn World.new(take plan: Plan, guests: Size = guest_count, day_number: Int = 1) -> World {
+  resort = Resort(plan)
+  day = Day(resort.links(), crowd.bookings(guests, day_number))
+  World { plan, resort, day, day_number, crowd: Crowd(guests, day_number) }
+}
+
+// Changes the resort in the middle of a day.
+pub fn World.rebuild(edit self, take plan: Plan) {
+  known = @resort.routes.size
+  @resort.adopt(plan)
+  links = @resort.links()
+  @day.alter(links[..known].map(link => link.closes), links[known..])
+  @plan = plan
+  @revision += 1
+}
+
+pub fn World.is_over(self) -> Bool { @day.went_out == @day.guests.size }
+
+pub fn World.is_asleep(self) -> Bool { @is_over() or @time < F64(opening) }
+
+pub fn World.advance(edit self, ticks: F64) {
+  @time += ticks
+  while F64(@day.now) <= @time and not @is_over() {
+    @crowd.watch_lines(@day, @resort.junctions.size)
+    @day.step((seen, id) => @crowd.wish(seen, id))
+  }
+
+  if @is_over() and @time >= F64(dawn + 24 * hour) { @start_next_day() }
+}
+
+pub fn World.advance_to(edit self, time: Int) { @advance(max(F64(time) - @time, 0.0)) }
+
+pub fn World.start_next_day(edit self) {
+  next = World(@plan, guests: @day.guests.size, day_number: @day_number + 1)
+  self = World { ..next, revision: @revision + 1 }
+}
