@@ -62,6 +62,6 @@ fn Tree.color_at(self, uv: Vec2, sun: shading.Rgb, scale: F32, light: Light) -> 
   needles = rgb(0.02, 0.075, 0.08).mix(rgb(0.06, 0.14, 0.1), @tint)
   snow = smoothstep(0.55, 0.1, tier) * (0.45 - uv.y * 0.3)
   sunward = saturate(0.55 + side / (uv.y + 0.1) * light.to_sun.x)
-  color = needles.mix(shading.white, snow) * (light.sky + sun * sunward)
+  color = needles.mix(rgb(0.8, 0.92, 1.2), snow) * (light.sky + sun * sunward)
   color.with_alpha(light.cover(outside) * smoothstep(1, 0.93, uv.y + side * side * 0.06))
 }

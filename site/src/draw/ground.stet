@@ -26,11 +26,12 @@ fn color_at(at: Vec2, maps: Maps, light: Light) -> Rgb {
   from_run = from_middle - noise(at / 110) * 16
   groomed = light.cover(from_run - half_width)
   edge = light.cover(abs(from_run - half_width) - light.unit * 0.6)
-  piste = shading.white.mix(grade_color, 0.06 + saturate(from_run / half_width).powi(4) * 0.2)
+  piste = shading.white.mix(grade_color, 0.025 + saturate(from_run / half_width).powi(4) * 0.2)
   wild = material(at, surface, pistes.distance_to_clearing(maps.clearings, at), light)
 
   // A groomed run is smooth, so the gullies' shading is mostly left off it.
-  slope = surface.slope.mix(vec2(0, -0.35), groomed * 0.8)
+  slope = surface.slope.mix(light.to_sun.xy() * -0.22 + vec2(0, -0.35), groomed * 0.8)
+    + (noise(at.rotate(vec2(0.1, 0.04)) * vec2(1, 3)) - 0.5) * ((1 - groomed) * 0.07)
   wild.mix(piste, groomed).mix(grade_color, edge * 0.9)
     * lighting(slope, maps.sunshine.sample(at / terrain.size).r, light)
 }

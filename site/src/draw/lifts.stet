@@ -14,7 +14,7 @@ pub const cable_offset: F32 = 12
 const seat_width: F32 = 2.4
 
 // After `stops` the chairs hang still.
-data Cableway { from: Vec2, to: Vec2, seats: F32, ride_ticks: F32, stops: F32 }
+pub data Cableway { from: Vec2, to: Vec2, seats: F32, ride_ticks: F32, stops: F32 }
 
 // Where a seat is on its chair, along the cable and across it. A gondola has two benches.
 pub fn seat_offset(place: F32, seats: F32) -> Vec2 {
@@ -28,7 +28,7 @@ fn bench_seats(seats: F32) -> F32 {
 }
 
 // A lift runs until its last passenger is at the top, even if it has been closed or removed.
-fn cableways(world: World) -> List<Cableway> {
+pub fn cableways(world: World) -> gpu.Buffer<Cableway> {
   var found = List<Cableway>()
   for id, route in world.resort.routes {
     :lift(seats) = route.link.way else continue
@@ -43,19 +43,19 @@ fn cableways(world: World) -> List<Cableway> {
     })
   }
 
-  found
+  gpu.Buffer.of(found)
 }
 
-pub fn draw(edit pass: g.RenderPass, world: World, light: Light) {
+pub fn draw(edit pass: g.RenderPass, lifts: gpu.Buffer<Cableway>, light: Light) {
   pass.draw_quads(
-    gpu.Buffer.of(cableways(world)),
+    lifts,
     :premultiplied,
     lift => Quad.stroke(lift.from, lift.to, 50),
     (pixel, lift) => {
       at = pixel.position_2d()
-      shade = lift.color_at(at - light.shadow() * 9, light).a * light.sun.r * 0.3
+      shade = lift.color_at(at - light.shadow() * 9, light).a * light.sun.r * 0.6
       lit = lift.color_at(at, light)
-      lit + (light.sky * 0.4).opaque() * (shade * (1 - lit.a))
+      lit + (light.sky * 0.85).opaque() * (shade * (1 - lit.a))
     },
   )
 }
@@ -80,11 +80,36 @@ fn Cableway.color_at(self, at: Vec2, light: Light) -> Rgba {
   chair = max(box(vec2(from_chair, abs(across)), vec2(0, cable_offset), half_size), past_ends)
   layers.paint(light.on(steel), chair, opacity: 0.8)
   layers.paint(light.on(if @seats > 8 { amber } else { rgb(0.6, 0.62, 0.7) }), chair + 0.8)
-
-  station = vec2(max(abs(past_ends + 20) - 12, 0), across).length() - 21
-  layers.paint(light.on(steel), station)
-  layers.paint(light.on(rgb(0.16, 0.18, 0.25)) * (1 + clamp(across / 30, -0.3, 0.3)), station + 3)
   layers.color
+}
+
+// A station's rim is red while its chairs are moving, and gray once they've stopped.
+pub fn draw_stations(edit pass: g.RenderPass, lifts: gpu.Buffer<Cableway>, light: Light) {
+  for is_top in [false, true] {
+    pass.draw_quads(
+      lifts,
+      :premultiplied,
+      lift => lift.station(is_top),
+      (pixel, lift) => {
+        at = (pixel.uv - 0.5) * vec2(70, 46)
+        outside = vec2(max(abs(at.x) - 12, 0), at.y).length() - 21
+        is_moving = F32(opening) <= light.time < lift.stops
+        var layers = Layers { pixel: light.pixel }
+        layers.paint(light.on(if is_moving { rgb(0.42, 0.03, 0.03) } else { steel }), outside)
+        layers.paint(
+          light.on(shading.white) * (0.9 + clamp(at.y, -1, 1) * 0.1),
+          outside + 2.5 + light.unit,
+        )
+        layers.color
+      },
+    )
+  }
+}
+
+fn Cableway.station(self, is_top: Bool) -> Quad {
+  (end, other) = if is_top { (@to, @from) } else { (@from, @to) }
+  inward = (other - end).normalize_or_zero()
+  Quad.stroke(end + inward * 8, end + inward * 32, 23)
 }
 
 // Places to keep clear behind each bottom station, where its line forms.

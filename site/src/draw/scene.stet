@@ -2,21 +2,28 @@
 import browser
 import gpu
 import graphics as g
-import shading
+import shading { Vec2 }
 import ../world { World }
 import ./buildings { Building }
+import ./figures { Atlas, Figure }
 import ./forest { Tree }
 import ./ground
 import ./lifts
 import ./light { Light }
 import ./pistes
 import ./relief
+import ./skiers
 
-pub type Scene { relief: g.Texture, built: Built }
+pub type Scene { relief: g.Texture, built: Built, cast: Cast }
+
+// The guests, as they were at one tick of one revision of the resort.
+data Cast { moment: (Int, Int), figures: gpu.Buffer<Figure> }
 
 // The parts that change only when the resort does.
 data Built {
   revision: Int,
+  atlas: Atlas,
+  points: gpu.Buffer<Vec2>,
   runs: g.Texture,
   clearings: g.Texture,
   trees: gpu.Buffer<Tree>,
@@ -25,15 +32,19 @@ data Built {
 
 pub fn Scene.new(world: World) -> Scene {
   baked = relief.bake()
-  Scene { relief: baked, built: Built.of(world, baked) }
+  built = Built.of(world, baked)
+  Scene { relief: baked, cast: Cast.of(world, built.atlas), built }
 }
 
 fn Built.of(world: World, relief_map: g.Texture) -> Built {
   houses = buildings.of(world.plan)
   clearings =
     pistes.map_clearings(world.plan, houses.map(house => house.at) + lifts.line_lots(world.plan))
+  atlas = Atlas(world.resort)
   Built {
     revision: world.revision,
+    points: gpu.Buffer.of(atlas.points),
+    atlas,
     runs: pistes.map_runs(world.plan),
     clearings,
     trees: forest.plant(relief_map, clearings),
@@ -41,8 +52,17 @@ fn Built.of(world: World, relief_map: g.Texture) -> Built {
   }
 }
 
+fn Cast.of(world: World, atlas: Atlas) -> Cast {
+  guests = world.day.guests
+  all = List.filled_by(guests.size, id => atlas.figure(world.resort, id, guests[id]))
+  Cast { moment: (world.revision, world.day.now), figures: gpu.Buffer.of(all) }
+}
+
 pub fn Scene.draw(edit self, canvas: HTMLCanvasElement, world: World, light: Light) {
   if @built.revision != world.revision { @built = Built.of(world, @relief) }
+  if @cast.moment != (world.revision, world.day.now) { @cast = Cast.of(world, @built.atlas) }
+  cableways = lifts.cableways(world)
+  placed = skiers.place(@cast.figures, @built.points, light)
 
   var frame = g.Frame.new(canvas)
   sunshine = relief.sunshine(edit frame, @relief, light.to_sun)
@@ -51,7 +71,10 @@ pub fn Scene.draw(edit self, canvas: HTMLCanvasElement, world: World, light: Lig
     pass.camera = light.camera
     ground.draw(edit pass, maps, light)
     forest.draw(edit pass, @built.trees, sunshine, light)
+    skiers.draw(edit pass, placed, light)
     buildings.draw(edit pass, @built.buildings, light)
-    lifts.draw(edit pass, world, light)
+    lifts.draw(edit pass, cableways, light)
+    skiers.draw(edit pass, placed, light, aloft: true)
+    lifts.draw_stations(edit pass, cableways, light)
   })
 }
