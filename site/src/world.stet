@@ -4,11 +4,18 @@ import ./map/plan { Plan }
 import ./map/resort { Resort }
 import ./rules/clock { hour, opening }
 import ./rules/day { Day }
+import ./rules/guests { Guest }
 
 pub const guest_count = 30_000
 
 // One day gives way to the next at this time.
 pub const dawn = 7 * hour
+
+// Only this many guests leave tracks, since everyone's would cover the runs within minutes.
+const carver_count = 500
+
+// A guest as they were on setting off down a run.
+pub data Descent { id: Size, guest: Guest }
 
 // `time` is in ticks, and runs on past midnight until dawn. `revision` counts the changes to
 // `resort`.
@@ -19,6 +26,7 @@ pub type World {
   pub readonly day_number: Int,
   pub readonly time: F64 = F64(dawn),
   pub readonly revision: Int = 0,
+  pub readonly descents: List<Descent> = [],
   crowd: Crowd,
 }
 
@@ -47,9 +55,19 @@ pub fn World.advance(edit self, ticks: F64) {
   while F64(@day.now) <= @time and not @is_over() {
     @crowd.watch_lines(@day, @resort.junctions.size)
     @day.step((seen, id) => @crowd.wish(seen, id))
+    @note_descents()
   }
 
   if @is_over() and @time >= F64(dawn + 24 * hour) { @start_next_day() }
+}
+
+fn World.note_descents(edit self) {
+  for id in 0..min(carver_count, @day.guests.size) {
+    guest = @day.guests[id]
+    if guest.since == @day.now - 1 and guest.activity is :skiing(_) {
+      @descents.push(Descent { id, guest })
+    }
+  }
 }
 
 pub fn World.advance_to(edit self, time: Int) { @advance(max(F64(time) - @time, 0.0)) }

@@ -79,3 +79,15 @@ test "on a bare mountain the guests wait in the village, and come again the next
   expect world.day_number == 2
   expect Census.of(world.day.guests) == Census { expected: 100 }
 }
+
+test "each descent is noted once for its track, and the next day starts with none" {
+  var world = World(three_valleys(), guests: 50)
+  world.advance_to(11 * hour)
+  for id, guest in world.day.guests {
+    noted = world.descents.count(descent => descent == Descent { id, guest })
+    expect noted == (if guest.activity is :skiing(_) { 1 } else { 0 })
+  }
+
+  world.advance_to(31 * hour)
+  expect world.descents.is_empty()
+}

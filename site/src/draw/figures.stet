@@ -108,7 +108,7 @@ fn Figure.away(self, time: F32, ticks: F32) -> F32 {
   smoothstep(0, ticks, min(time - @since, @until - time))
 }
 
-fn Figure.on_run(self, points: [Vec2], time: F32) -> Vec2 {
+pub fn Figure.on_run(self, points: [Vec2], time: F32) -> Vec2 {
   // Skiers go in bursts, and slow down between them.
   stretches = F32(@count) - 1
   bursts = floor(1 + stretches * (0.04 + @quirk(3) * 0.1)) * tau

@@ -6,10 +6,17 @@ import ./light { Light }
 import ./pistes { half_width }
 import ./relief { Surface, surface_at }
 import ./sky
+import ./tracks
 
 const contour_meters: F32 = 50
 
-pub data Maps { relief: g.Texture, sunshine: g.Texture, runs: g.Texture, clearings: g.Texture }
+pub data Maps {
+  relief: g.Texture,
+  sunshine: g.Texture,
+  runs: g.Texture,
+  clearings: g.Texture,
+  tracks: g.Texture,
+}
 
 pub fn draw(edit pass: g.RenderPass, maps: Maps, light: Light) {
   pass.fill(pixel => {
@@ -32,7 +39,8 @@ fn color_at(at: Vec2, maps: Maps, light: Light) -> Rgb {
   // A groomed run is smooth, so the gullies' shading is mostly left off it.
   slope = surface.slope.mix(light.to_sun.xy() * -0.22 + vec2(0, -0.35), groomed * 0.8)
     + (noise(at.rotate(vec2(0.1, 0.04)) * vec2(1, 3)) - 0.5) * ((1 - groomed) * 0.07)
-  wild.mix(piste, groomed).mix(grade_color, edge * 0.9)
+  carved = shading.white.mix(rgb(0.42, 0.54, 0.76), tracks.depth_at(maps.tracks, at, light) * 0.8)
+  (wild.mix(piste, groomed) * carved).mix(grade_color, edge * 0.9)
     * lighting(slope, maps.sunshine.sample(at / terrain.size).r, light)
 }
 

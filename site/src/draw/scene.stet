@@ -10,11 +10,13 @@ import ./forest { Tree }
 import ./ground
 import ./lifts
 import ./light { Light }
+import ./night
 import ./pistes
 import ./relief
 import ./skiers
+import ./tracks { Tracks }
 
-pub type Scene { relief: g.Texture, built: Built, cast: Cast }
+pub type Scene { relief: g.Texture, built: Built, cast: Cast, tracks: Tracks }
 
 // The guests, as they were at one tick of one revision of the resort.
 data Cast { moment: (Int, Int), figures: gpu.Buffer<Figure> }
@@ -33,7 +35,7 @@ data Built {
 pub fn Scene.new(world: World) -> Scene {
   baked = relief.bake()
   built = Built.of(world, baked)
-  Scene { relief: baked, cast: Cast.of(world, built.atlas), built }
+  Scene { relief: baked, cast: Cast.of(world, built.atlas), built, tracks: Tracks() }
 }
 
 fn Built.of(world: World, relief_map: g.Texture) -> Built {
@@ -61,12 +63,20 @@ fn Cast.of(world: World, atlas: Atlas) -> Cast {
 pub fn Scene.draw(edit self, canvas: HTMLCanvasElement, world: World, light: Light) {
   if @built.revision != world.revision { @built = Built.of(world, @relief) }
   if @cast.moment != (world.revision, world.day.now) { @cast = Cast.of(world, @built.atlas) }
+  @tracks.catch_up(world, @built.atlas, @built.points)
   cableways = lifts.cableways(world)
   placed = skiers.place(@cast.figures, @built.points, light)
 
   var frame = g.Frame.new(canvas)
   sunshine = relief.sunshine(edit frame, @relief, light.to_sun)
-  maps = ground.Maps { relief: @relief, sunshine, runs: @built.runs, clearings: @built.clearings }
+  maps = ground.Maps {
+    relief: @relief,
+    sunshine,
+    runs: @built.runs,
+    clearings: @built.clearings,
+    tracks: @tracks.picture,
+  }
+
   frame.render_to_screen(shading.black, (edit pass) => {
     pass.camera = light.camera
     ground.draw(edit pass, maps, light)
@@ -76,5 +86,6 @@ pub fn Scene.draw(edit self, canvas: HTMLCanvasElement, world: World, light: Lig
     lifts.draw(edit pass, cableways, light)
     skiers.draw(edit pass, placed, light, aloft: true)
     lifts.draw_stations(edit pass, cableways, light)
+    night.draw(edit pass, world.plan, light)
   })
 }
