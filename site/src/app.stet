@@ -3,10 +3,12 @@ import browser
 import gpu
 import graphics
 import extra/gestures
+import widgets/tooltips { Tooltips }
 import ./draw/light { Light }
 import ./draw/scene { Scene }
 import ./map/viewport { Viewport }
-import ./session
+import ./page/dashboard { ClockPanel, Tally }
+import ./page/session
 
 var screen: HTMLCanvasElement? = none
 var has_gpu: Bool? = none
@@ -26,10 +28,7 @@ task find_gpu {
   }
 }
 
-task draw {
-  run while @has_gpu == true and @screen is some(canvas)
-
-  var scene = Scene(session.world)
+task keep_time {
   var last_frame = await Window.next_frame()
   loop {
     now = await Window.next_frame()
@@ -37,6 +36,15 @@ task draw {
     // A hidden tab gets no frames, so the gap is limited.
     session.let_time_pass(min(now - last_frame, 100.0) / 1000.0)
     last_frame = now
+  }
+}
+
+task draw {
+  run while @has_gpu == true and @screen is some(canvas)
+
+  var scene = Scene(session.world)
+  loop {
+    now = await Window.next_frame()
     (width, height) = (F64(max(canvas.client_width, 1)), F64(max(canvas.client_height, 1)))
     if (width, height) != (@shown.width, @shown.height) { @shown = Viewport(width, height) }
     graphics.resize_to_display(canvas)
@@ -56,7 +64,7 @@ task draw {
 }
 
 view Page() {
-  <main>
+  <main class="dark">
     <canvas
       role="img"
       aria-label="A map of a mountain with three valleys"
@@ -67,6 +75,8 @@ view Page() {
       on.pointercancel={@pointers.cancel(event)}
       on.wheel.prevent={@shown.follow(gestures.wheel(event, always_zooms: true))}
     ></canvas>
-    if @has_gpu == false { <p>"This page needs WebGPU."</p> }
+    <header class="bar"><ClockPanel/><Tally/></header>
+    <Tooltips/>
+    if @has_gpu == false { <p class="no-gpu">"This page needs WebGPU."</p> }
   </main>
 }

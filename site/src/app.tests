@@ -21,3 +21,23 @@ test "the picture has sky above the crest, and snow below it" {
   expect sky.b > 180 and sky.r < 130
   expect snow.r > 200
 }
+
+fn tally(tab: BrowserTab) -> List<Int> {
+  tab.texts(css(".tally dd")).map(text => text.replace(",", "").to_int() else panic("not a number"))
+}
+
+test "the clock runs, pauses and skips, and the tally always comes to thirty thousand" {
+  set_time_limit(2m)
+  tab = test_tabs.open_tab("/")
+  expect tab.texts(css("time")) == ["10:00"]
+  tab.click("Fast")
+  wait(3050ms)
+  expect tab.texts(css("time")) == ["10:17"]
+  expect tally(tab).sum() == 30_000
+
+  tab.click("Pause")
+  tab.click("Next hour")
+  wait(3s)
+  expect tab.texts(css("time")) == ["11:00"]
+  expect tally(tab).sum() == 30_000
+}

@@ -1,0 +1,65 @@
+// The world that the page shows, and how fast its time passes.
+import ../map/sample { three_valleys }
+import ../rules/census { Census }
+import ../rules/clock { hour, minute }
+import ../rules/grades { Ability }
+import ../world { World }
+
+// A visit begins once the mountain has filled up.
+const first_sight = 10 * hour
+
+pub table Speed | label: Str | ticks_a_second: F64 {
+  slow          | "Slow"     | 1.5
+  normal        | "Normal"   | 10.0
+  fast          | "Fast"     | 70.0
+}
+
+// An empty mountain's time passes this much faster, up to a limit.
+const night_haste = 45.0
+const fastest_night = 900.0
+
+// What the panels show. Counting every guest on every frame would be a waste, and a blur to read.
+pub data Reading { time: Int, everyone: Census, by_ability: List<Census> }
+
+pub var world = busy_world()
+pub var speed = Speed.normal
+pub var is_paused = false
+pub var reading = reading_of(@world)
+
+fn busy_world() -> World {
+  var opened = World(three_valleys())
+  opened.advance_to(first_sight)
+  opened
+}
+
+fn reading_of(seen: World) -> Reading {
+  Reading {
+    time: seen.time.to_int_clamped(),
+    everyone: Census.of(seen.day.guests),
+    by_ability: Ability.all.map(ability => Census.of(seen.day.guests, ability: ability)),
+  }
+}
+
+task take_readings {
+  loop {
+    await sleep(250ms)
+    @reading = reading_of(@world)
+  }
+}
+
+pub fn let_time_pass(seconds: F64) {
+  if @is_paused { return }
+  rate = @speed.ticks_a_second
+  @world.advance(
+    seconds * (if @world.is_asleep() { min(rate * night_haste, fastest_night) } else { rate })
+  )
+}
+
+pub fn set_speed(chosen: Speed) { (@speed, @is_paused) = (chosen, false) }
+
+pub fn toggle_pause() { @is_paused = not @is_paused }
+
+pub fn skip_to_next_hour() {
+  @world.advance_to((@world.time.to_int_clamped() / hour + 1) * hour)
+  @reading = reading_of(@world)
+}
