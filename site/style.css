@@ -18,7 +18,7 @@ main { font-variant-numeric: tabular-nums; }
 canvas { position: fixed; inset: 0; width: 100%; height: 100%; touch-action: none; cursor: grab; }
 
 /* The panels float over the map, which takes the pointer everywhere between them. */
-.bar { position: fixed; inset-inline: 10px; display: flex; flex-wrap: wrap; gap: 6px; pointer-events: none; }
+.bar { position: fixed; z-index: 1; inset-inline: 10px; display: flex; flex-wrap: wrap; gap: 6px; pointer-events: none; }
 header.bar { top: 10px; }
 footer.bar { bottom: 10px; align-items: end; justify-content: space-between; }
 
@@ -47,3 +47,49 @@ footer.bar { bottom: 10px; align-items: end; justify-content: space-between; }
 .tally { display: grid; grid-template-columns: repeat(4, minmax(54px, 1fr)); gap: 2px 8px; }
 .tally dd { margin: 0; font-weight: 600; }
 .tally .nobody dd { opacity: 0.5; }
+
+.green { --grade: var(--green); --sign: #0a7f39; }
+.blue { --grade: var(--blue); --sign: #0f62d4; }
+.red { --grade: var(--red); --sign: #d41e2b; }
+.black { --grade: var(--black); --sign: var(--black); }
+.graded::before {
+  content: "";
+  display: inline-block;
+  width: 11px;
+  height: 11px;
+  margin-right: 5px;
+  border: 1.5px solid white;
+  border-radius: 50%;
+  background: var(--grade);
+}
+
+.abilities { display: flex; gap: 6px; margin-left: auto; }
+.ability { display: grid; gap: 2px; justify-content: stretch; padding-inline: 10px; font-size: 13px; white-space: nowrap; }
+.ability[aria-pressed="true"] { box-shadow: inset 0 0 0 2px white; }
+.share { height: 4px; overflow: hidden; border-radius: 2px; background: rgb(255 255 255 / 0.2); }
+.share span { display: block; height: 100%; background: white; }
+
+/* The pointer goes through a sign to the map, so that a line can be drawn from under one. */
+.sign {
+  position: fixed;
+  display: flex;
+  align-items: center;
+  gap: 3px;
+  width: auto;
+  padding: 2px 6px;
+  translate: -50% calc(-100% - 6px);
+  border: 1.5px solid white;
+  border-radius: 6px;
+  color: white;
+  background: var(--sign);
+  box-shadow: 0 1px 4px rgb(16 28 56 / 0.45);
+  font-size: 11px;
+  font-weight: 700;
+  line-height: 1.2;
+  white-space: nowrap;
+  pointer-events: none;
+}
+.sign::after { content: ""; position: absolute; top: 100%; left: 50%; translate: -50%; border: 5px solid transparent; border-top-color: white; }
+.sign.soon { color: var(--ink); background: #ffe14d; }
+.sign.passed { background: #49536e; opacity: 0.6; text-decoration: line-through; }
+.sign.flagged { color: var(--ink); background: #ff8a2b; }

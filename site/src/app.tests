@@ -41,3 +41,18 @@ test "the clock runs, pauses and skips, and the tally always comes to thirty tho
   expect tab.texts(css("time")) == ["11:00"]
   expect tally(tab).sum() == 30_000
 }
+
+test "the summits are flagged for those who can't ski down from them" {
+  tab = test_tabs.open_tab("/")
+  expect tab.texts(css(".ability.green small")) == ["16 runs, 7 traps", "0 of 7,500 home"]
+  expect tab.count(css(".sign", text: "No way home")) == 7
+
+  // The ride from the bottom of the east valley has to connect with a lift that closes at 16:00.
+  expect tab.texts(css(".sign")).has("15:42")
+
+  tab.click(css(".ability.blue"))
+  expect tab.count(css(".sign", text: "No way home")) == 3
+  tab.click(css(".ability.black"))
+  expect tab.count(css(".sign", text: "No way home")) == 0
+  expect tab.texts(css(".ability.black small")) == ["38 runs, 0 traps", "0 of 3,600 home"]
+}

@@ -10,6 +10,7 @@ import ./forest { Tree }
 import ./ground
 import ./lifts
 import ./light { Light }
+import ./marks { Mark }
 import ./night
 import ./pistes
 import ./relief
@@ -60,7 +61,13 @@ fn Cast.of(world: World, atlas: Atlas) -> Cast {
   Cast { moment: (world.revision, world.day.now), figures: gpu.Buffer.of(all) }
 }
 
-pub fn Scene.draw(edit self, canvas: HTMLCanvasElement, world: World, light: Light) {
+pub fn Scene.draw(
+  edit self,
+  canvas: HTMLCanvasElement,
+  world: World,
+  light: Light,
+  overlay: List<Mark>,
+) {
   if @built.revision != world.revision { @built = Built.of(world, @relief) }
   if @cast.moment != (world.revision, world.day.now) { @cast = Cast.of(world, @built.atlas) }
   @tracks.catch_up(world, @built.atlas, @built.points)
@@ -87,5 +94,6 @@ pub fn Scene.draw(edit self, canvas: HTMLCanvasElement, world: World, light: Lig
     skiers.draw(edit pass, placed, light, aloft: true)
     lifts.draw_stations(edit pass, cableways, light)
     night.draw(edit pass, world.plan, light)
+    marks.draw(edit pass, overlay, light)
   })
 }

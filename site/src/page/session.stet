@@ -9,7 +9,7 @@ import ../world { World }
 const first_sight = 10 * hour
 
 pub table Speed | label: Str | ticks_a_second: F64 {
-  slow          | "Slow"     | 1.5
+  slow          | "Slow"     | 2.0
   normal        | "Normal"   | 10.0
   fast          | "Fast"     | 70.0
 }
@@ -47,7 +47,18 @@ task take_readings {
   }
 }
 
-pub fn let_time_pass(seconds: F64) {
+task keep_time {
+  var last_frame = await Window.next_frame()
+  loop {
+    now = await Window.next_frame()
+
+    // A hidden tab gets no frames, so the gap is limited.
+    let_time_pass(min(now - last_frame, 100.0) / 1000.0)
+    last_frame = now
+  }
+}
+
+fn let_time_pass(seconds: F64) {
   if @is_paused { return }
   rate = @speed.ticks_a_second
   @world.advance(

@@ -29,7 +29,9 @@ pub fn Census.of(guests: [Guest], ability: Ability? = none) -> Census {
   census
 }
 
-fn is_among(guest: Guest, ability: Ability?) -> Bool { ability is none or ability == guest.ability }
+fn is_among(guest: Guest, ability: Ability?) -> Bool {
+  guest.ability == (ability else guest.ability)
+}
 
 fn Census.add(edit self, guest: Guest) {
   match guest.activity {

@@ -1,0 +1,16 @@
+// Where the viewer is looking.
+import extra/gestures { Motion }
+import ../map/viewport { Viewport }
+
+pub var shown = Viewport(1280.0, 720.0)
+
+pub fn fit_window(width: F64, height: F64) {
+  if (width, height) != (@shown.width, @shown.height) { @shown = Viewport(width, height) }
+}
+
+pub fn follow(motion: Motion) { @shown.follow(motion) }
+
+pub fn zoom_by(scale: F64) { @shown.zoom_by(scale) }
+
+// How near the pointer has to be to something, in meters.
+pub live reach = F32(18.0 / @shown.zoom())

@@ -1,0 +1,43 @@
+// What the timetable says about the resort as a whole: where the traps are, and the ways round
+// them.
+import ./clock { opening }
+import ./grades { Ability }
+import ./links { village }
+import ./timetable { Timetable, can_get_home, is_exact }
+
+// A trap is a place with no way home, even for someone who set off as the resort opened.
+pub fn is_trap(timetable: Timetable, ability: Ability, junction: Size) -> Bool {
+  claim result == not can_get_home(timetable.links, ability, junction, opening)
+
+  proof is_exact(timetable, ability, junction, opening)
+  timetable.last_departure(ability, junction) < opening
+}
+
+// The links that lead home from a junction at its last safe departure, in order.
+pub fn last_way_home(timetable: Timetable, ability: Ability, junction: Size) -> List<Size> {
+  var way = List<Size>(), at = junction
+  while at != village and timetable.last_link(ability, at) is some(id) {
+    way.push(id)
+    at = timetable.links[id].to
+  }
+
+  way
+}
+
+// The links that such a guest can reach from the village without entering a trap.
+pub fn usable_links(timetable: Timetable, ability: Ability) -> List<Size> {
+  var usable = List<Size>(), reached = Set<Size>.of([village]), unexplored: List<Size> = [village]
+  while unexplored.pop() is some(junction) {
+    for id, link in timetable.links {
+      if not link.admits(ability, junction, opening) or is_trap(timetable, ability, link.to) {
+        continue
+      }
+
+      usable.push(id)
+      if not reached.has(link.to) { unexplored.push(link.to) }
+      reached.add(link.to)
+    }
+  }
+
+  usable
+}

@@ -1,0 +1,19 @@
+import ./clock { hour, sweep }
+import ./links { Link }
+
+// Junction 1 is halfway up, and 2 is a summit with only a red run down.
+const two_stages: List<Link> = [
+  Link { from: 0, to: 1, way: :lift(4), meters: 900, closes: 16 * hour },
+  Link { from: 1, to: 2, way: :lift(4), meters: 900, closes: 16 * hour },
+  Link { from: 2, to: 1, way: :run(:red), meters: 900, closes: sweep },
+  Link { from: 1, to: 0, way: :run(:green), meters: 900, closes: sweep },
+]
+
+test "a summit with only a red run traps those who can't ski it" {
+  timetable = Timetable(two_stages)
+  expect Ability.all.map(ability => is_trap(timetable, ability, 2)) == [true, true, false, false]
+  expect last_way_home(timetable, :advanced, 2) == [2, 3]
+  expect last_way_home(timetable, :beginner, 2).is_empty()
+  expect usable_links(timetable, :beginner).sorted() == [0, 3]
+  expect usable_links(timetable, :expert).size == 4
+}
