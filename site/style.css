@@ -93,3 +93,9 @@ footer.bar { bottom: 10px; align-items: end; justify-content: space-between; }
 .sign.soon { color: var(--ink); background: #ffe14d; }
 .sign.passed { background: #49536e; opacity: 0.6; text-decoration: line-through; }
 .sign.flagged { color: var(--ink); background: #ff8a2b; }
+
+canvas.drawing { cursor: crosshair; }
+.toolbar { width: min-content; }
+.toolbar .hint { min-height: 2.5em; margin-bottom: 6px; font-size: 13px; }
+.toolbar button:not(.icon) { padding-inline: 9px; }
+.toasts { --toasts-inset: auto auto 7.5rem 10px; }

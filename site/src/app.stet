@@ -1,14 +1,25 @@
 // The page: the mountain, with the signs and panels over it.
+import widgets/shortcuts
+import widgets/toasts { ToastList }
 import widgets/tooltips { Tooltips }
 import ./page/abilities { AbilityCards, Signs }
+import ./page/commands { Toolbar }
 import ./page/dashboard { ClockPanel, Tally }
 import ./page/stage { Stage }
 
+var keyboard = shortcuts.Listener()
+
+fn hear_key(event: KeyEvent) {
+  if @keyboard.press(event, commands.all) is some(wanted) { commands.perform(wanted) }
+}
+
 view Page() {
-  <main class="dark">
+  <main class="dark" on.keydown={hear_key(event)}>
     <Stage/>
     <header class="bar"><ClockPanel/><Tally/><AbilityCards/></header>
+    <footer class="bar"><Toolbar/></footer>
     <Signs/>
+    <ToastList/>
     <Tooltips/>
   </main>
 }

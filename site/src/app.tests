@@ -1,21 +1,12 @@
-import test_tabs { BrowserTab, css, open_blank_tab, wait }
+import test_tabs { BrowserTab, css, open_tab, wait }
+import ./helpers { drag, open_resort, skip_hours, start_drag }
 
 with test_tabs
 
-// At this size the window shows the whole map, with six meters to a pixel.
-fn open_resort() -> BrowserTab {
-  tab = open_blank_tab()
-  tab.add_gpu()
-  tab.resize(1200, 600)
-  tab.set_frame_rate(10)
-  tab.visit("/")
-  wait(200ms)
-  tab
-}
-
 test "the picture has sky above the crest, and snow below it" {
   set_time_limit(2m)
-  tab = open_resort()
+  tab = open_resort(has_gpu: true)
+  wait(200ms)
   (sky, snow) =
     (tab.color_at(css("canvas"), 700.0, 20.0), tab.color_at(css("canvas"), 875.0, 260.0))
   expect sky.b > 180 and sky.r < 130
@@ -28,7 +19,7 @@ fn tally(tab: BrowserTab) -> List<Int> {
 
 test "the clock runs, pauses and skips, and the tally always comes to thirty thousand" {
   set_time_limit(2m)
-  tab = test_tabs.open_tab("/")
+  tab = open_tab("/")
   expect tab.texts(css("time")) == ["10:00"]
   tab.click("Fast")
   wait(3050ms)
@@ -43,7 +34,7 @@ test "the clock runs, pauses and skips, and the tally always comes to thirty tho
 }
 
 test "the summits are flagged for those who can't ski down from them" {
-  tab = test_tabs.open_tab("/")
+  tab = open_tab("/")
   expect tab.texts(css(".ability.green small")) == ["16 runs, 7 traps", "0 of 7,500 home"]
   expect tab.count(css(".sign", text: "No way home")) == 7
 
@@ -55,4 +46,45 @@ test "the summits are flagged for those who can't ski down from them" {
   tab.click(css(".ability.black"))
   expect tab.count(css(".sign", text: "No way home")) == 0
   expect tab.texts(css(".ability.black small")) == ["38 runs, 0 traps", "0 of 3,600 home"]
+}
+
+test "a lift on a bare mountain is a trap until it has a run, and the plan is saved" {
+  set_time_limit(2m)
+  tab = open_resort()
+  tab.click("Clear the mountain")
+  drag(tab, [(3670, 3000), (3650, 2300)])
+  expect tab.texts(css(".sign")) == ["Village", "No way home"]
+
+  tab.click("Run")
+  start_drag(tab, [(3650, 2300), (3650, 3000)])
+  expect tab.has_text(css(".hint"), "Green run, 720 m long")
+  tab.pointer_up()
+
+  // A beginner is allowed 61 ticks for 720 m, which is just over five minutes before the sweep.
+  expect tab.texts(css(".sign")) == ["Village", "17:24"]
+  tab.click("Undo")
+  expect tab.texts(css(".sign")) == ["Village", "No way home"]
+  tab.click("Redo")
+  tab.reload()
+  expect tab.texts(css(".sign")) == ["Village", "17:24"]
+  expect tally(tab)[1] > 100
+}
+
+test "a run over a ridge is refused" {
+  set_time_limit(2m)
+  tab = open_resort()
+  tab.press("r")
+  drag(tab, [(1900, 2050), (2900, 2400)])
+  expect tab.has_text(css(".toast"), "That climbs.")
+  expect tab.is_disabled("Undo")
+}
+
+test "another tab's plan replaces this one's, and can't be undone from here" {
+  set_time_limit(2m)
+  (first, second) = (open_tab("/"), open_tab("/"))
+  first.click("Clear the mountain")
+  expect second.texts(css(".sign")) == ["Village"]
+  second.click("Restore the sample resort")
+  expect first.count(css(".sign")) == 21
+  expect first.is_disabled("Undo")
 }

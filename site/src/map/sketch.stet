@@ -24,6 +24,7 @@ pub table Flaw | advice: Str {
   in_sky       | "Keep it on the mountain."
   too_short    | "Drag farther, for at least 150 m."
   too_long     | "That's too long. Build it in stages."
+  duplicate    | "There's one there already."
   uphill       | "That climbs. A run has to keep going down."
 }
 
@@ -70,9 +71,10 @@ fn unused_name(plan: Plan, names: [Text]) -> Text {
   }
 }
 
-pub fn flaw_in(piece: Piece) -> Flaw? {
+pub fn flaw_in(piece: Piece, plan: Plan = Plan {}) -> Flaw? {
   meters = paths.meters(piece.path)
   if not piece.path.all(spot => terrain.is_on_mountain(spot.at())) { return :in_sky }
+  if plan.pieces.any(other => other.path == piece.path) { return :duplicate }
   if meters < shortest_meters or piece.start() == piece.end() { return :too_short }
   if piece.lift is not none {
     return if meters > longest_lift_meters { :too_long } else { none }

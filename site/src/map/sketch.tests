@@ -34,6 +34,11 @@ test "what can't be built is refused with its reason" {
   expect flaw_in(drawn(Plan {}, [vec2(1000, 3000), vec2(5000, 2000)], is_lift: true)) == :too_long
 }
 
+test "the same lift can't be built twice" {
+  lift = drawn(Plan {}, [vec2(3650, 2300), vec2(3650, 3000)], is_lift: true)
+  expect flaw_in(lift, plan: Plan { pieces: [lift] }) == :duplicate
+}
+
 test "each new piece gets a name of its own" {
   var plan = Plan {}
   for k in 0..10 {

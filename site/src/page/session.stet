@@ -1,9 +1,10 @@
 // The world that the page shows, and how fast its time passes.
-import ../map/sample { three_valleys }
+import ../map/plan { Plan }
 import ../rules/census { Census }
-import ../rules/clock { hour, minute }
+import ../rules/clock { hour, opening }
 import ../rules/grades { Ability }
 import ../world { World }
+import ./design
 
 // A visit begins once the mountain has filled up.
 const first_sight = 10 * hour
@@ -27,7 +28,7 @@ pub var is_paused = false
 pub var reading = reading_of(@world)
 
 fn busy_world() -> World {
-  var opened = World(three_valleys())
+  var opened = World(design.saved.value)
   opened.advance_to(first_sight)
   opened
 }
@@ -64,6 +65,13 @@ fn let_time_pass(seconds: F64) {
   @world.advance(
     seconds * (if @world.is_asleep() { min(rate * night_haste, fastest_night) } else { rate })
   )
+}
+
+pub fn rebuild(plan: Plan) { @world.rebuild(plan) }
+
+pub fn open_next_day() {
+  @world.start_next_day()
+  @world.advance_to(opening)
 }
 
 pub fn set_speed(chosen: Speed) { (@speed, @is_paused) = (chosen, false) }

@@ -3,17 +3,16 @@ import browser
 import gpu
 import graphics
 import extra/gestures
+import extra/zoomable/buttons
 import ../draw/light { Light }
-import ../draw/marks { Mark }
-import ../draw/palette
 import ../draw/scene { Scene }
-import ./abilities
 import ./camera
+import ./overlay
 import ./session
+import ./tools
 
 var screen: HTMLCanvasElement? = none
 var has_gpu: Bool? = none
-var pointers = gestures.Pointers.new()
 
 // A browser may take its GPU away, as after a long sleep, and then have none for a while.
 task find_gpu {
@@ -28,15 +27,23 @@ task find_gpu {
   }
 }
 
+task fit_window {
+  run while @screen is some(canvas)
+
+  loop {
+    camera.fit_window(F64(max(canvas.client_width, 1)), F64(max(canvas.client_height, 1)))
+    await Window.wait_for(["resize"])
+  }
+}
+
 task draw {
   run while @has_gpu == true and @screen is some(canvas)
 
   var scene = Scene(session.world)
   loop {
     now = await Window.next_frame()
-    camera.fit_window(F64(max(canvas.client_width, 1)), F64(max(canvas.client_height, 1)))
     graphics.resize_to_display(canvas)
-    scene.draw(canvas, session.world, light_on(canvas, now), all_marks())
+    scene.draw(canvas, session.world, light_on(canvas, now), overlay.all)
   }
 }
 
@@ -54,21 +61,30 @@ fn light_on(canvas: HTMLCanvasElement, milliseconds: F64) -> Light {
   )
 }
 
-fn all_marks() -> List<Mark> {
-  abilities.trap_spots.map(spot => marks.around(spot.at(), palette.orange, style: :alarm))
-}
-
 pub view Stage() {
   <canvas
     role="img"
     aria-label="A mountain with three valleys, and the skiers on its lifts and runs"
     on.mount={@screen = element}
-    on.pointerdown={@pointers.press(event)}
-    on.pointermove={if @pointers.move(event) is some(motion) { camera.follow(motion) }}
-    on.pointerup={@pointers.lift(event)}
-    on.pointercancel={@pointers.cancel(event)}
+    class.drawing={tools.tool != :look}
+    tabindex="0"
+    on.keydown={
+      if gestures.key(event, camera.shown.width, camera.shown.height) is some(motion) {
+        camera.follow(motion)
+      }
+    }
+    on.pointerdown={tools.press(event)}
+    on.pointermove={tools.move(event)}
+    on.pointerup={tools.release(event)}
+    on.pointercancel={tools.cancel(event)}
+    on.contextmenu={event.prevent_default()}
     on.wheel.prevent={camera.follow(gestures.wheel(event, always_zooms: true))}
   ></canvas>
+  <buttons.Buttons
+    can_zoom_in={camera.shown.can_zoom_in()}
+    can_zoom_out={camera.shown.can_zoom_out()}
+    on.zoom={camera.zoom_by(value)}
+  />
   if @has_gpu == false {
     <p class="no-gpu">"This page needs WebGPU to draw the mountain."</p>
   }

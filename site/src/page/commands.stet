@@ -1,0 +1,90 @@
+// The toolbar and the keyboard's shortcuts.
+import icons { Icon }
+import widgets/shortcuts { Command }
+import ../map/plan { Plan }
+import ../map/sample { three_valleys }
+import ../map/sketch { flaw_in }
+import ./design
+import ./session
+import ./tools { Tool }
+
+pub type Action = pick(Tool) | undo | redo | clear | restore | pause | next_hour | cancel
+
+pub const all: List<Command<Action>> = [
+  Command { id: :pick(:look), label: "Look around", keys: "v" },
+  Command { id: :pick(:lift), label: "Draw a lift", keys: "l" },
+  Command { id: :pick(:run), label: "Draw a run", keys: "r" },
+  Command { id: :undo, label: "Undo", keys: "mod+z" },
+  Command { id: :redo, label: "Redo", keys: "mod+shift+z" },
+  Command { id: :pause, label: "Pause or play", keys: "p" },
+  Command { id: :next_hour, label: "Skip to the next hour", keys: "n" },
+  Command { id: :cancel, label: "Cancel", keys: "escape" },
+]
+
+pub fn perform(wanted: Action) {
+  match wanted {
+    :pick(tool) => tools.pick(tool)
+    :undo => design.go_back()
+    :redo => design.go_forward()
+    :clear => start_over(Plan {}, :lift)
+    :restore => start_over(three_valleys(), :look)
+    :pause => session.toggle_pause()
+    :next_hour => session.skip_to_next_hour()
+    :cancel => tools.pick(:look)
+  }
+}
+
+// A whole new resort opens on a new day, so that nobody is left on the old one.
+fn start_over(plan: Plan, tool: Tool) {
+  design.change_to(plan)
+  session.open_next_day()
+  tools.pick(tool)
+}
+
+pub view Toolbar() {
+  <section class="panel toolbar" aria-label="Tools">
+    <Hint/>
+    <div class="buttons">
+      <ToolButton tool={:look}><Icon name={icons.mouse_pointer_2}/></ToolButton>
+      <ToolButton tool={:lift}><Icon name={icons.cable_car}/></ToolButton>
+      <ToolButton tool={:run}><Icon name={icons.spline}/></ToolButton>
+      <IconButton label="Undo" disabled={not design.history.can_undo()} on.click={perform(:undo)}>
+        <Icon name={icons.undo_2}/>
+      </IconButton>
+      <IconButton label="Redo" disabled={not design.history.can_redo()} on.click={perform(:redo)}>
+        <Icon name={icons.redo_2}/>
+      </IconButton>
+      <IconButton label="Clear the mountain" on.click={perform(:clear)}>
+        <Icon name={icons.eraser}/>
+      </IconButton>
+      <IconButton label="Restore the sample resort" on.click={perform(:restore)}>
+        <Icon name={icons.mountain_snow}/>
+      </IconButton>
+    </div>
+  </section>
+}
+
+view Hint() {
+  live flaw = if tools.draft is some(piece) { flaw_in(piece, session.world.plan) } else { none }
+
+  <p class="hint" class.trouble={@flaw is not none}>
+    if @flaw is some(flaw) {
+      {flaw.advice}
+    } else if tools.draft is some(piece) {
+      {tools.describe(piece)}
+    } else {
+      {tools.tool.hint}
+    }
+  </p>
+}
+
+view ToolButton(tool: Tool, children: view()) {
+  <button class="ghost" aria-pressed={tools.tool == tool} on.click={perform(:pick(tool))}>
+    children()
+    {tool.label}
+  </button>
+}
+
+pub view IconButton(label: Str, children: view(), ...button) {
+  <button class="ghost icon small" aria-label={label} data-tip={label} ...>children()</button>
+}

@@ -1,0 +1,37 @@
+// The viewer's plan: every change to it is saved in the browser, and can be undone.
+import storage
+import extra/undo { History }
+import ../map/plan { Plan }
+import ../map/sample { three_valleys }
+import ./session
+
+pub var history = History<Plan>.new(max_steps: 100)
+
+pub live saved = storage.slot("plan", three_valleys(), on.outside_change: adopt_saved())
+
+// Undo would erase what another tab has saved, so the history starts over.
+fn adopt_saved() {
+  @history.clear()
+  session.rebuild(@saved.value)
+}
+
+pub fn change_to(plan: Plan) {
+  if plan == session.world.plan { return }
+  @history.record(session.world.plan)
+  build(plan)
+}
+
+pub fn go_back() {
+  var plan = copy session.world.plan
+  if @history.undo(edit plan) { build(plan) }
+}
+
+pub fn go_forward() {
+  var plan = copy session.world.plan
+  if @history.redo(edit plan) { build(plan) }
+}
+
+fn build(plan: Plan) {
+  session.rebuild(plan)
+  @saved.set(plan)
+}

@@ -1,0 +1,31 @@
+// Chooses what to point out on the map.
+import shading { Vec2 }
+import ../draw/marks { Mark }
+import ../draw/palette
+import ../map/paths
+import ../map/plan { Piece }
+import ../map/sketch { most_climb }
+import ../rules/grades { grade_of_slope }
+import ./abilities
+import ./tools
+
+pub live all: List<Mark> = @traps + @drafted
+
+live traps =
+  abilities.trap_spots.map(spot => marks.around(spot.at(), palette.orange, style: :alarm))
+
+live drafted = (tools.draft.map(piece => traced(piece)) else []) + ring_at(tools.joint?.at())
+
+fn ring_at(place: Vec2?) -> List<Mark> {
+  if place is some(at) { [marks.around(at, palette.violet)] } else { [] }
+}
+
+// Each stretch of a run has the color of its own slope, which shows where the run gets its grade.
+fn traced(piece: Piece) -> List<Mark> {
+  if piece.lift is not none { return marks.along(piece.path, _ => palette.orange) }
+  (slopes, climbs) = (paths.slopes(piece.path), paths.climbs(piece.path))
+  marks.along(piece.path, k => {
+    if climbs[k + 1] > most_climb { return palette.violet }
+    palette.of_level(i32(Int(grade_of_slope(slopes[k]))))
+  })
+}
