@@ -99,3 +99,12 @@ canvas.drawing { cursor: crosshair; }
 .toolbar .hint { min-height: 2.5em; margin-bottom: 6px; font-size: 13px; }
 .toolbar button:not(.icon) { padding-inline: 9px; }
 .toasts { --toasts-inset: auto auto 7.5rem 10px; }
+
+.inspector { display: grid; gap: 6px; width: 290px; margin-bottom: 40px; padding-bottom: 12px; font-size: 13px; }
+.inspector header { display: flex; align-items: center; justify-content: space-between; margin-bottom: -6px; }
+.inspector h2 { margin: 0; font-size: 16px; }
+.departures { display: grid; grid-template-columns: 1fr auto; gap: 3px; margin: 0; }
+.panel .departures dt { color: white; font-size: inherit; }
+.departures dd { margin: 0; font-weight: 700; text-align: right; }
+.settings { display: grid; grid-template-columns: minmax(0, 1fr) auto; align-items: center; gap: 6px 10px; }
+.settings select { font-size: inherit; }

@@ -5,6 +5,8 @@ import widgets/tooltips { Tooltips }
 import ./page/abilities { AbilityCards, Signs }
 import ./page/commands { Toolbar }
 import ./page/dashboard { ClockPanel, Tally }
+import ./page/focus
+import ./page/inspector { Inspector }
 import ./page/stage { Stage }
 
 var keyboard = shortcuts.Listener()
@@ -17,8 +19,8 @@ view Page() {
   <main class="dark" on.keydown={hear_key(event)}>
     <Stage/>
     <header class="bar"><ClockPanel/><Tally/><AbilityCards/></header>
-    <footer class="bar"><Toolbar/></footer>
-    <Signs/>
+    <footer class="bar"><Toolbar/><Inspector/></footer>
+    <Signs on.choose={focus.pick(:junction(value))}/>
     <ToastList/>
     <Tooltips/>
   </main>

@@ -88,3 +88,36 @@ test "another tab's plan replaces this one's, and can't be undone from here" {
   expect first.count(css(".sign")) == 21
   expect first.is_disabled("Undo")
 }
+
+test "a junction's card has each ability's last departure, which follows a lift's closing time" {
+  set_time_limit(2m)
+  tab = open_resort()
+  drag(tab, [(5300, 2085)])
+  expect tab.texts(css(".inspector h2")) == ["Last Chair"]
+  tab.type("Closing time", "10800")
+  expect tab.is_visible("Closes 15:00")
+
+  tab.click("Close")
+  drag(tab, [(5720, 1060)])
+
+  // The blue run down is 1,330 m, or 96 ticks. The red is 1,181 m, or 74 ticks and 66.
+  expect tab.texts(css(".departures dd")) == ["No way home", "14:52", "14:53", "14:54"]
+  tab.click(css(".ability.blue"))
+  expect tab.has_text(css(".inspector"), "Intermediates go by Glide → Last Chair → Balcony →")
+}
+
+test "stopping the only lift out of a valley flags it, and strands the guests there" {
+  set_time_limit(2m)
+  tab = open_resort()
+  drag(tab, [(5300, 2085)])
+  tab.click("Running")
+  expect tab.has_text(css(".ability.black"), "5 traps")
+  skip_hours(tab, 1)
+  [_, _, _, _, _, stranded, rescued, _] = tally(tab) else panic("the tally has eight counts")
+  expect rescued > 1000 and stranded < rescued
+  expect tally(tab).sum() == 30_000
+  expect tab.is_visible("0 riding, 0 in line (0 min)")
+
+  tab.click("Remove")
+  expect tab.count(css(".inspector")) == 0
+}

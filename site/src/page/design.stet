@@ -1,7 +1,7 @@
 // The viewer's plan: every change to it is saved in the browser, and can be undone.
 import storage
 import extra/undo { History }
-import ../map/plan { Plan }
+import ../map/plan { Piece, Plan }
 import ../map/sample { three_valleys }
 import ./session
 
@@ -19,6 +19,11 @@ pub fn change_to(plan: Plan) {
   if plan == session.world.plan { return }
   @history.record(session.world.plan)
   build(plan)
+}
+
+pub fn replace_piece(piece: Piece, replacement: Piece?) {
+  pieces = session.world.plan.pieces.filter_map(it => if it == piece { replacement } else { it })
+  change_to(Plan { pieces })
 }
 
 pub fn go_back() {

@@ -6,15 +6,31 @@ import ../map/paths
 import ../map/plan { Piece }
 import ../map/sketch { most_climb }
 import ../rules/grades { grade_of_slope }
+import ../rules/traps { last_way_home }
 import ./abilities
+import ./focus
+import ./session
 import ./tools
 
-pub live all: List<Mark> = @traps + @drafted
+pub live all: List<Mark> = @alarms + @picked + @drafted
 
-live traps =
+live alarms =
   abilities.trap_spots.map(spot => marks.around(spot.at(), palette.orange, style: :alarm))
 
+live picked: List<Mark> = if focus.route is some(id) {
+  traced(session.world.resort.routes[id].piece)
+} else if focus.junction is some(id) {
+  way_home(id) + ring_at(session.world.resort.junctions[id].at())
+} else {
+  []
+}
+
 live drafted = (tools.draft.map(piece => traced(piece)) else []) + ring_at(tools.joint?.at())
+
+fn way_home(junction: Size) -> List<Mark> {
+  last_way_home(session.world.day.timetable, abilities.chosen, junction)
+    .flat_map(id => marks.along(session.world.resort.routes[id].piece.path, _ => palette.violet))
+}
 
 fn ring_at(place: Vec2?) -> List<Mark> {
   if place is some(at) { [marks.around(at, palette.violet)] } else { [] }

@@ -1,6 +1,6 @@
 // The world that the page shows, and how fast its time passes.
 import ../map/plan { Plan }
-import ../rules/census { Census }
+import ../rules/census { Census, Traffic }
 import ../rules/clock { hour, opening }
 import ../rules/grades { Ability }
 import ../world { World }
@@ -20,7 +20,7 @@ const night_haste = 45.0
 const fastest_night = 900.0
 
 // What the panels show. Counting every guest on every frame would be a waste, and a blur to read.
-pub data Reading { time: Int, everyone: Census, by_ability: List<Census> }
+pub data Reading { time: Int, everyone: Census, by_ability: List<Census>, traffic: List<Traffic> }
 
 pub var world = busy_world()
 pub var speed = Speed.normal
@@ -38,6 +38,7 @@ fn reading_of(seen: World) -> Reading {
     time: seen.time.to_int_clamped(),
     everyone: Census.of(seen.day.guests),
     by_ability: Ability.all.map(ability => Census.of(seen.day.guests, ability: ability)),
+    traffic: census.traffic(seen.day.guests, seen.resort.routes.size),
   }
 }
 

@@ -7,6 +7,7 @@ import ../map/plan { Piece }
 import ../map/sketch { Sketch, flaw_in }
 import ./camera
 import ./design
+import ./focus
 import ./session
 
 pub table Tool | label: Str | hint: Str {
@@ -30,7 +31,10 @@ pub live joint = if @tool != :look and @hover is some(at) {
   none
 }
 
-pub fn pick(chosen: Tool) { (@tool, @drawing) = (chosen, none) }
+pub fn pick(chosen: Tool) {
+  (@tool, @drawing) = (chosen, none)
+  focus.pick(none)
+}
 
 pub fn press(event: PointerEvent) {
   @pointers.press(event)
@@ -49,7 +53,7 @@ pub fn move(event: PointerEvent) {
 }
 
 pub fn release(event: PointerEvent) {
-  @pointers.lift(event)
+  if @pointers.lift(event) and @tool == :look { focus.pick_near(place_of(event)) }
   if @draft is some(piece) { build(piece) }
   @drawing = none
 }

@@ -57,3 +57,16 @@ spec fn Census.describes(self, guests: [Guest], ability: Ability?) -> Bool {
     and @expected + on_mountain + @home + @rescued
       == guests.count(guest => is_among(guest, ability))
 }
+
+pub data Traffic { moving: Int = 0, waiting: Int = 0 }
+
+// How many are on each link, and in line for it.
+pub fn traffic(guests: [Guest], link_count: Size) -> List<Traffic> {
+  var counts = List.filled(link_count, Traffic {})
+  for guest in guests {
+    if guest.activity is :skiing(id) | :riding(id, _) { counts[id].moving += 1 }
+    if guest.activity is :in_line(id, _) { counts[id].waiting += 1 }
+  }
+
+  counts
+}

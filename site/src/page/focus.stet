@@ -1,0 +1,42 @@
+// What the viewer has picked out. It's known by its place, since numbers change from day to day.
+import shading { Vec2, vec2 }
+import ../map/paths { Path, Spot }
+import ./camera
+import ./session
+
+pub type Focus = junction(Spot) | piece(Path)
+
+var picked: Focus? = none
+
+live resort = session.world.resort
+
+pub live junction: Size? = if @picked is some(:junction(spot)) {
+  @resort.junctions_in_use().first_where(id => @resort.junctions[id] == spot)
+} else {
+  none
+}
+
+pub live route: Size? = if @picked is some(:piece(path)) {
+  @resort.routes.find_where(it => not it.is_removed and it.piece.path == path)
+} else {
+  none
+}
+
+pub fn pick(chosen: Focus?) { @picked = chosen }
+
+pub fn pick_near(at: Vec2) {
+  if @resort.junction_near(at, camera.reach) is some(id) {
+    return pick(:junction(@resort.junctions[id]))
+  }
+
+  // A junction's sign stands above it.
+  under_sign = at + vec2(0, 22 + camera.reach)
+  if @resort.junction_near(under_sign, camera.reach * 1.2) is some(id) {
+    return pick(:junction(@resort.junctions[id]))
+  }
+
+  pick(
+    @resort.route_near(at, max(camera.reach * 0.7, 45))
+      .map(id => Focus.piece(@resort.routes[id].piece.path))
+  )
+}
