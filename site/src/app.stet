@@ -6,6 +6,7 @@ import ./page/abilities { AbilityCards, Signs }
 import ./page/commands { Toolbar }
 import ./page/dashboard { ClockPanel, Tally }
 import ./page/focus
+import ./page/following { GuestCard }
 import ./page/inspector { Inspector }
 import ./page/stage { Stage }
 
@@ -19,7 +20,7 @@ view Page() {
   <main class="dark" on.keydown={hear_key(event)}>
     <Stage/>
     <header class="bar"><ClockPanel/><Tally/><AbilityCards/></header>
-    <footer class="bar"><Toolbar/><Inspector/></footer>
+    <footer class="bar"><Toolbar/><Inspector/><GuestCard/></footer>
     <Signs on.choose={focus.pick(:junction(value))}/>
     <ToastList/>
     <Tooltips/>

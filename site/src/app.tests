@@ -121,3 +121,18 @@ test "stopping the only lift out of a valley flags it, and strands the guests th
   tab.click("Remove")
   expect tab.count(css(".inspector")) == 0
 }
+
+test "a guest of the chosen ability can be followed until they're home" {
+  set_time_limit(2m)
+  tab = open_resort()
+  tab.click(css(".ability.red"))
+  expect tab.is_disabled("Zoom out")
+  tab.click("Follow")
+  expect tab.has_text(css(".inspector"), "who skis up to red runs")
+  expect not tab.is_disabled("Zoom out")
+
+  skip_hours(tab, 8)
+  expect tab.has_text(css(".inspector"), "Home since 1")
+  tab.click("Follow")
+  expect tab.has_text(css(".toast"), "Nobody of that ability")
+}

@@ -1,4 +1,5 @@
 // Where the viewer is looking.
+import shading { Vec2 }
 import extra/gestures { Motion }
 import ../map/viewport { Viewport }
 
@@ -11,6 +12,17 @@ pub fn fit_window(width: F64, height: F64) {
 pub fn follow(motion: Motion) { @shown.follow(motion) }
 
 pub fn zoom_by(scale: F64) { @shown.zoom_by(scale) }
+
+// Pans this share of the way to having a place in the middle of the window.
+pub fn move_toward(at: Vec2, share: F64) {
+  (x, y) = @shown.to_window(at)
+  @shown.follow(Motion {
+    x,
+    y,
+    dx: (@shown.width / 2.0 - x) * share,
+    dy: (@shown.height / 2.0 - y) * share,
+  })
+}
 
 // How near the pointer has to be to something, in meters.
 pub live reach = F32(18.0 / @shown.zoom())

@@ -5,15 +5,17 @@ import ../map/plan { Plan }
 import ../map/sample { three_valleys }
 import ../map/sketch { flaw_in }
 import ./design
+import ./following
 import ./session
 import ./tools { Tool }
 
-pub type Action = pick(Tool) | undo | redo | clear | restore | pause | next_hour | cancel
+pub type Action = pick(Tool) | follow | undo | redo | clear | restore | pause | next_hour | cancel
 
 pub const all: List<Command<Action>> = [
   Command { id: :pick(:look), label: "Look around", keys: "v" },
   Command { id: :pick(:lift), label: "Draw a lift", keys: "l" },
   Command { id: :pick(:run), label: "Draw a run", keys: "r" },
+  Command { id: :follow, label: "Follow a guest", keys: "f" },
   Command { id: :undo, label: "Undo", keys: "mod+z" },
   Command { id: :redo, label: "Redo", keys: "mod+shift+z" },
   Command { id: :pause, label: "Pause or play", keys: "p" },
@@ -24,6 +26,7 @@ pub const all: List<Command<Action>> = [
 pub fn perform(wanted: Action) {
   match wanted {
     :pick(tool) => tools.pick(tool)
+    :follow => following.start()
     :undo => design.go_back()
     :redo => design.go_forward()
     :clear => start_over(Plan {}, :lift)
@@ -48,6 +51,9 @@ pub view Toolbar() {
       <ToolButton tool={:look}><Icon name={icons.mouse_pointer_2}/></ToolButton>
       <ToolButton tool={:lift}><Icon name={icons.cable_car}/></ToolButton>
       <ToolButton tool={:run}><Icon name={icons.spline}/></ToolButton>
+      <button class="ghost" on.click={perform(:follow)}>
+        <Icon name={icons.binoculars}/>"Follow"
+      </button>
       <IconButton label="Undo" disabled={not design.history.can_undo()} on.click={perform(:undo)}>
         <Icon name={icons.undo_2}/>
       </IconButton>

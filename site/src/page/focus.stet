@@ -1,10 +1,11 @@
-// What the viewer has picked out. It's known by its place, since numbers change from day to day.
+// What the viewer has picked out. Junctions and pieces are known by their places, since their
+// numbers change from day to day.
 import shading { Vec2, vec2 }
 import ../map/paths { Path, Spot }
 import ./camera
 import ./session
 
-pub type Focus = junction(Spot) | piece(Path)
+pub type Focus = junction(Spot) | piece(Path) | guest(Size)
 
 var picked: Focus? = none
 
@@ -21,6 +22,8 @@ pub live route: Size? = if @picked is some(:piece(path)) {
 } else {
   none
 }
+
+pub live guest: Size? = if @picked is some(:guest(id)) { id } else { none }
 
 pub fn pick(chosen: Focus?) { @picked = chosen }
 

@@ -9,10 +9,11 @@ import ../rules/grades { grade_of_slope }
 import ../rules/traps { last_way_home }
 import ./abilities
 import ./focus
+import ./following
 import ./session
 import ./tools
 
-pub live all: List<Mark> = @alarms + @picked + @drafted
+pub live all: List<Mark> = @alarms + @picked + @drafted + ring_at(following.place)
 
 live alarms =
   abilities.trap_spots.map(spot => marks.around(spot.at(), palette.orange, style: :alarm))

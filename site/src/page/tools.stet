@@ -37,6 +37,7 @@ pub fn pick(chosen: Tool) {
 }
 
 pub fn press(event: PointerEvent) {
+  if focus.guest is not none { focus.pick(none) }
   @pointers.press(event)
   draws = @tool != :look and event.button == 0 and @pointers.count() == 1
   @drawing = if draws { Sketch(place_of(event), is_lift: @tool == :lift) } else { none }
