@@ -108,3 +108,6 @@ canvas.drawing { cursor: crosshair; }
 .departures dd { margin: 0; font-weight: 700; text-align: right; }
 .settings { display: grid; grid-template-columns: minmax(0, 1fr) auto; align-items: center; gap: 6px 10px; }
 .settings select { font-size: inherit; }
+.inspector:has(table) { width: 390px; }
+.inspector :is(table, thead, tr, th, td, div) { --row-background: transparent; background: none; }
+.inspector :is(th, td) { height: auto; padding: 4px 6px; font-size: 12px; white-space: nowrap; }

@@ -6,7 +6,7 @@ import ./page/abilities { AbilityCards, Signs }
 import ./page/commands { Toolbar }
 import ./page/dashboard { ClockPanel, Tally }
 import ./page/focus
-import ./page/following { GuestCard }
+import ./page/help { Help }
 import ./page/inspector { Inspector }
 import ./page/stage { Stage }
 
@@ -20,8 +20,9 @@ view Page() {
   <main class="dark" on.keydown={hear_key(event)}>
     <Stage/>
     <header class="bar"><ClockPanel/><Tally/><AbilityCards/></header>
-    <footer class="bar"><Toolbar/><Inspector/><GuestCard/></footer>
+    <footer class="bar"><Toolbar/><Inspector/></footer>
     <Signs on.choose={focus.pick(:junction(value))}/>
+    <Help/>
     <ToastList/>
     <Tooltips/>
   </main>

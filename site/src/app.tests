@@ -136,3 +136,22 @@ test "a guest of the chosen ability can be followed until they're home" {
   tab.click("Follow")
   expect tab.has_text(css(".toast"), "Nobody of that ability")
 }
+
+test "the evening's card says how each ability got home, and goes once the next day is busy" {
+  set_time_limit(2m)
+  tab = open_resort()
+  skip_hours(tab, 8)
+  expect tab.texts(css(".inspector h2")) == ["Day 1: Everyone got home in time"]
+  expect tab.texts(css("tbody tr:first-child > *"))[..4] == ["Beginners", "7,500", "0", "0"]
+  expect tab.has_text(css(".inspector"), "min, for Last Chair at 15:")
+  skip_hours(tab, 16)
+  expect tab.is_visible("Day 2") and tab.count(css(".inspector")) == 0
+}
+
+test "the guide opens and closes" {
+  tab = open_resort()
+  tab.click("Help")
+  expect tab.is_visible("How it works")
+  tab.click("Back to the mountain")
+  expect not tab.is_visible("How it works")
+}

@@ -17,6 +17,8 @@ const carver_count = 500
 // A guest as they were on setting off down a run.
 pub data Descent { id: Size, guest: Guest }
 
+pub data LongLine { lift: Size = 0, wait: Int = 0, time: Int = 0 }
+
 // `time` is in ticks, and runs on past midnight until dawn. `revision` counts the changes to
 // `resort`.
 pub type World {
@@ -27,6 +29,7 @@ pub type World {
   pub readonly time: F64 = F64(dawn),
   pub readonly revision: Int = 0,
   pub readonly descents: List<Descent> = [],
+  pub readonly longest_line: LongLine = LongLine {},
   crowd: Crowd,
 }
 
@@ -56,6 +59,7 @@ pub fn World.advance(edit self, ticks: F64) {
     @crowd.watch_lines(@day, @resort.junctions.size)
     @day.step((seen, id) => @crowd.wish(seen, id))
     @note_descents()
+    @note_longest_line()
   }
 
   if @is_over() and @time >= F64(dawn + 24 * hour) { @start_next_day() }
@@ -67,6 +71,13 @@ fn World.note_descents(edit self) {
     if guest.since == @day.now - 1 and guest.activity is :skiing(_) {
       @descents.push(Descent { id, guest })
     }
+  }
+}
+
+fn World.note_longest_line(edit self) {
+  for lift, line in @day.lines {
+    wait = line.wait(@day.now)
+    if wait > @longest_line.wait { @longest_line = LongLine { lift, wait, time: @day.now } }
   }
 }
 

@@ -6,10 +6,22 @@ import ../map/sample { three_valleys }
 import ../map/sketch { flaw_in }
 import ./design
 import ./following
+import ./help
+import ./parts { IconButton }
 import ./session
 import ./tools { Tool }
 
-pub type Action = pick(Tool) | follow | undo | redo | clear | restore | pause | next_hour | cancel
+pub type Action =
+  | pick(Tool)
+  | follow
+  | undo
+  | redo
+  | clear
+  | restore
+  | pause
+  | next_hour
+  | cancel
+  | help
 
 pub const all: List<Command<Action>> = [
   Command { id: :pick(:look), label: "Look around", keys: "v" },
@@ -21,6 +33,7 @@ pub const all: List<Command<Action>> = [
   Command { id: :pause, label: "Pause or play", keys: "p" },
   Command { id: :next_hour, label: "Skip to the next hour", keys: "n" },
   Command { id: :cancel, label: "Cancel", keys: "escape" },
+  Command { id: :help, label: "Help", keys: "?" },
 ]
 
 pub fn perform(wanted: Action) {
@@ -33,6 +46,7 @@ pub fn perform(wanted: Action) {
     :restore => start_over(three_valleys(), :look)
     :pause => session.toggle_pause()
     :next_hour => session.skip_to_next_hour()
+    :help => help.open()
     :cancel => tools.pick(:look)
   }
 }
@@ -66,6 +80,7 @@ pub view Toolbar() {
       <IconButton label="Restore the sample resort" on.click={perform(:restore)}>
         <Icon name={icons.mountain_snow}/>
       </IconButton>
+      <IconButton label="Help" on.click={perform(:help)}><Icon name={icons.info}/></IconButton>
     </div>
   </section>
 }
@@ -89,8 +104,4 @@ view ToolButton(tool: Tool, children: view()) {
     children()
     {tool.label}
   </button>
-}
-
-pub view IconButton(label: Str, children: view(), ...button) {
-  <button class="ghost icon small" aria-label={label} data-tip={label} ...>children()</button>
 }

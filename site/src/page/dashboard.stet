@@ -1,6 +1,7 @@
 // The panels in the sky: the clock, and where all the guests are.
 import icons { Icon }
 import ../rules/clock
+import ./parts { IconButton }
 import ./session { Speed }
 
 pub view ClockPanel() {
@@ -12,14 +13,9 @@ pub view ClockPanel() {
       <time>{clock.text(session.reading.time)}</time><small>"Day {session.world.day_number}"</small>
     </p>
     <div class="buttons">
-      <button
-        class="ghost icon small"
-        aria-label={@pause_label}
-        data-tip={@pause_label}
-        on.click={session.toggle_pause()}
-      >
+      <IconButton label={@pause_label} on.click={session.toggle_pause()}>
         <Icon name={if session.is_paused { icons.play } else { icons.pause }}/>
-      </button>
+      </IconButton>
       for speed in Speed.all {
         <button
           class="ghost small"
@@ -29,14 +25,9 @@ pub view ClockPanel() {
           {speed.label}
         </button>
       }
-      <button
-        class="ghost icon small"
-        aria-label="Next hour"
-        data-tip="Skip to the next hour"
-        on.click={session.skip_to_next_hour()}
-      >
+      <IconButton label="Next hour" on.click={session.skip_to_next_hour()}>
         <Icon name={icons.skip_forward}/>
-      </button>
+      </IconButton>
     </div>
   </section>
 }

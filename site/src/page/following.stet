@@ -8,7 +8,7 @@ import ../rules/traps { is_trap }
 import ./abilities
 import ./camera
 import ./focus
-import ./inspector { Card }
+import ./parts { Card }
 import ./session
 
 const names: List<Text> = [
@@ -64,8 +64,7 @@ fn doing(guest: Guest) -> Text {
   }
 }
 
-pub view GuestCard() {
-  id = focus.guest else return
+pub view GuestCard(id: Size) {
   (guest, timetable) = (session.world.day.guests[id], session.world.day.timetable)
 
   <Card title={names[id % names.size]} on.close={focus.pick(none)}>

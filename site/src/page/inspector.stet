@@ -7,9 +7,11 @@ import ../rules/grades { Ability }
 import ../rules/links { village }
 import ../rules/traps { is_trap, last_way_home }
 import ./abilities
-import ./commands { IconButton }
 import ./design
+import ./evening { EveningCard }
 import ./focus
+import ./following { GuestCard }
+import ./parts { Card }
 import ./session
 import ./tools
 
@@ -21,17 +23,11 @@ pub view Inspector() {
     <JunctionCard id={id}/>
   } else if focus.route is some(id) {
     <PieceCard key={@routes[id].piece.name} id={id} piece={@routes[id].piece}/>
+  } else if focus.guest is some(id) {
+    <GuestCard id={id}/>
+  } else {
+    <EveningCard/>
   }
-}
-
-pub view Card(title: Str, children: view(), on.close) {
-  <section class="panel inspector" aria-label={title}>
-    <header>
-      <h2>{title}</h2>
-      <IconButton label="Close" on.click={on.close()}><Icon name={icons.x}/></IconButton>
-    </header>
-    children()
-  </section>
 }
 
 view JunctionCard(id: Size) {

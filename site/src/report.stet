@@ -1,0 +1,64 @@
+// How a day went, once everyone has left.
+import fields
+import ./rules/census { Census }
+import ./rules/clock { minute }
+import ./rules/grades { Ability }
+import ./rules/traps { usable_links }
+import ./world { World }
+
+pub data Row { ability: Text, home: Text, late: Text, rescued: Text, last_back: Text }
+pub Row is fields.Fields
+
+pub data Report { day_number: Int, verdict: Text, remarks: List<Text>, rows: List<Row> }
+
+pub fn Report.of(world: World) -> Report {
+  Report {
+    day_number: world.day_number,
+    verdict: verdict(Census.of(world.day.guests)),
+    remarks: remarks(world),
+    rows: Ability.all.map(ability => row(world, ability)),
+  }
+}
+
+fn verdict(count: Census) -> Text {
+  if count.rescued > 0 { return "{count.rescued.with_commas()} had to be rescued" }
+  if count.late > 0 {
+    "Long lines made {count.late.with_commas()} late"
+  } else {
+    "Everyone got home in time"
+  }
+}
+
+fn remarks(world: World) -> List<Text> {
+  (timetable, longest) = (world.day.timetable, world.longest_line)
+  var said = List<Text>()
+  for ability in Ability.all {
+    if not usable_links(timetable, ability).any(id => timetable.links[id].way is :run(_)) {
+      said.push("{ability.label} have no run to ski.")
+    }
+  }
+
+  if longest.wait >= minute {
+    name = world.resort.routes[longest.lift].piece.name
+    said.push(
+      "The longest line was {longest.wait / minute} min, for {name} at {clock.text(longest.time)}."
+    )
+  }
+
+  said
+}
+
+fn row(world: World, ability: Ability) -> Row {
+  count = Census.of(world.day.guests, ability: ability)
+  last = world.day.guests.filter(guest => guest.ability == ability).map(guest => guest.since).max()
+  Row {
+    ability: ability.label,
+    home: count.home.with_commas(),
+    late: count.late.with_commas(),
+    rescued: count.rescued.with_commas(),
+    last_back: last.map(time => clock.text(time)) else "",
+  }
+}
+
+expect verdict(Census { home: 5, late: 1200 }) == "Long lines made 1,200 late"
+expect verdict(Census { rescued: 3, late: 1 }) == "3 had to be rescued"
