@@ -21,13 +21,14 @@ canvas { position: fixed; inset: 0; width: 100%; height: 100%; touch-action: non
 .bar { position: fixed; z-index: 1; inset-inline: 10px; display: flex; flex-wrap: wrap; gap: 6px; pointer-events: none; }
 header.bar { top: 10px; }
 footer.bar { bottom: 10px; align-items: end; justify-content: space-between; }
+footer.to-left { flex-flow: column-reverse nowrap; align-items: start; }
 
 .panel {
   margin: 0;
   padding: 8px 12px;
   border-radius: 12px;
   color: white;
-  background: rgb(14 27 58 / 0.84);
+  background: rgb(14 27 58 / 0.88);
   line-height: 1.25;
   pointer-events: auto;
 }
@@ -101,6 +102,7 @@ canvas.drawing { cursor: crosshair; }
 .toasts { --toasts-inset: auto auto 7.5rem 10px; }
 
 .inspector { display: grid; gap: 6px; width: 290px; margin-bottom: 40px; padding-bottom: 12px; font-size: 13px; }
+.to-left .inspector { margin-bottom: 0; }
 .inspector header { display: flex; align-items: center; justify-content: space-between; margin-bottom: -6px; }
 .inspector h2 { margin: 0; font-size: 16px; }
 .departures { display: grid; grid-template-columns: 1fr auto; gap: 3px; margin: 0; }
@@ -111,3 +113,23 @@ canvas.drawing { cursor: crosshair; }
 .inspector:has(table) { width: 390px; }
 .inspector :is(table, thead, tr, th, td, div) { --row-background: transparent; background: none; }
 .inspector :is(th, td) { height: auto; padding: 4px 6px; font-size: 12px; white-space: nowrap; }
+
+.asleep .sign { opacity: 0.4; transition: opacity 2s; }
+.asleep .sign.passed { opacity: 0.25; }
+
+@media (max-width: 1000px) {
+  header.bar > * { flex: 1 1 auto; }
+  .abilities { display: grid; grid-template-columns: repeat(4, 1fr); }
+}
+
+@media (max-width: 560px) {
+  canvas { height: calc(100% - 120px); }
+  .tally { grid-template-columns: repeat(8, auto); gap: 4px; padding-inline: 8px; font-size: 11px; }
+  .ability { padding-inline: 5px; font-size: 10px; }
+  .tally dt, .ability small { font-size: 9px; }
+  footer.bar { flex-flow: column-reverse nowrap; }
+  .toolbar, .inspector, .inspector:has(table) { width: 100%; margin: 0; }
+  .toolbar .buttons { flex-wrap: wrap; justify-content: space-between; }
+  .toolbar button:not(.icon) { flex: 1 0 23%; }
+  .zoom { display: none; }
+}

@@ -20,7 +20,7 @@ view Page() {
   <main class="dark" on.keydown={hear_key(event)}>
     <Stage/>
     <header class="bar"><ClockPanel/><Tally/><AbilityCards/></header>
-    <footer class="bar"><Toolbar/><Inspector/></footer>
+    <footer class="bar" class.to-left={focus.is_on_right}><Toolbar/><Inspector/></footer>
     <Signs on.choose={focus.pick(:junction(value))}/>
     <Help/>
     <ToastList/>

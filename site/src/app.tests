@@ -36,15 +36,15 @@ test "the clock runs, pauses and skips, and the tally always comes to thirty tho
 test "the summits are flagged for those who can't ski down from them" {
   tab = open_tab("/")
   expect tab.texts(css(".ability.green small")) == ["16 runs, 7 traps", "0 of 7,500 home"]
-  expect tab.count(css(".sign", text: "No way home")) == 7
+  expect tab.count(css(".sign", text: "Trap")) == 7
 
   // The ride from the bottom of the east valley has to connect with a lift that closes at 16:00.
   expect tab.texts(css(".sign")).has("15:42")
 
   tab.click(css(".ability.blue"))
-  expect tab.count(css(".sign", text: "No way home")) == 3
+  expect tab.count(css(".sign", text: "Trap")) == 3
   tab.click(css(".ability.black"))
-  expect tab.count(css(".sign", text: "No way home")) == 0
+  expect tab.count(css(".sign", text: "Trap")) == 0
   expect tab.texts(css(".ability.black small")) == ["38 runs, 0 traps", "0 of 3,600 home"]
 }
 
@@ -53,7 +53,7 @@ test "a lift on a bare mountain is a trap until it has a run, and the plan is sa
   tab = open_resort()
   tab.click("Clear the mountain")
   drag(tab, [(3670, 3000), (3650, 2300)])
-  expect tab.texts(css(".sign")) == ["Village", "No way home"]
+  expect tab.texts(css(".sign")) == ["Village", "Trap"]
 
   tab.click("Run")
   start_drag(tab, [(3650, 2300), (3650, 3000)])
@@ -63,7 +63,7 @@ test "a lift on a bare mountain is a trap until it has a run, and the plan is sa
   // A beginner is allowed 61 ticks for 720 m, which is just over five minutes before the sweep.
   expect tab.texts(css(".sign")) == ["Village", "17:24"]
   tab.click("Undo")
-  expect tab.texts(css(".sign")) == ["Village", "No way home"]
+  expect tab.texts(css(".sign")) == ["Village", "Trap"]
   tab.click("Redo")
   tab.reload()
   expect tab.texts(css(".sign")) == ["Village", "17:24"]

@@ -12,7 +12,7 @@ pub const guest_count = 30_000
 pub const dawn = 7 * hour
 
 // Only this many guests leave tracks, since everyone's would cover the runs within minutes.
-const carver_count = 500
+const carver_count = 400
 
 // A guest as they were on setting off down a run.
 pub data Descent { id: Size, guest: Guest }

@@ -39,8 +39,8 @@ fn color_at(at: Vec2, maps: Maps, light: Light) -> Rgb {
   // A groomed run is smooth, so the gullies' shading is mostly left off it.
   slope = surface.slope.mix(light.to_sun.xy() * -0.22 + vec2(0, -0.35), groomed * 0.8)
     + (noise(at.rotate(vec2(0.1, 0.04)) * vec2(1, 3)) - 0.5) * ((1 - groomed) * 0.07)
-  carved = shading.white.mix(rgb(0.42, 0.54, 0.76), tracks.depth_at(maps.tracks, at, light) * 0.8)
-  (wild.mix(piste, groomed) * carved).mix(grade_color, edge * 0.9)
+  carved = shading.white.mix(rgb(0.52, 0.6, 0.75), tracks.depth_at(maps.tracks, at, light))
+  (wild.mix(piste * 1.1, groomed) * carved).mix(grade_color, edge * 0.9)
     * lighting(slope, maps.sunshine.sample(at / terrain.size).r, light)
 }
 

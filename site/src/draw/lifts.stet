@@ -71,7 +71,7 @@ fn Cableway.color_at(self, at: Vec2, light: Light) -> Rgba {
     Vec2.zero(),
     vec2(light.unit * 0.55, cable_offset + 3),
   )
-  cables = abs(abs(across) - cable_offset) - light.unit * 0.3
+  cables = abs(abs(across) - cable_offset) - max(light.unit * 0.6 - 0.5, 0.4)
   layers.paint(light.on(steel), max(min(tower, cables), past_ends))
 
   moved = fract(min(max(light.time, F32(opening)), @stops)) * shading.sign(across)

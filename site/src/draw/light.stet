@@ -21,24 +21,24 @@ pub data Light {
 }
 
 const sunrise: F32 = 7.6
-const sunset: F32 = 17.5
+const sunset: F32 = 17.3
 
 // `zoom` is the page's pixels to a meter.
 pub fn Light.new(camera: Camera2d, pixel: F32, zoom: F32, time: F32, seconds: F32) -> Light {
   hour = shading.modulo(time / F32(clock.hour), 24)
   angle = saturate((hour - sunrise) / (sunset - sunrise)) * pi
   daylight = min(hour - sunrise, sunset - hour)
-  (night, glow) = (smoothstep(0.5, -0.9, daylight), smoothstep(2.6, 0.4, daylight))
+  (night, glow) = (smoothstep(0.5, -0.9, daylight), smoothstep(2.2, 0.4, daylight))
   Light {
     camera,
     pixel,
     unit: 2.28 / zoom.pow(0.4),
     time,
     seconds,
-    to_sun: vec3(tanh(cos(angle) * 3), sin(angle).powi(6) * 0.6, sin(angle) * 0.36 + 0.04)
+    to_sun: vec3(tanh(cos(angle) * 3), sin(angle).powi(12) * 0.4, sin(angle) * 0.3 + 0.07)
       .normalize_or_zero(),
-    sun: rgb(0.82, 0.7, 0.42).mix(rgb(1.05, 0.4, 0.16), glow) * smoothstep(-0.25, 0.35, daylight),
-    sky: rgb(0.28, 0.41, 0.68).mix(rgb(0.24, 0.27, 0.52), glow).mix(rgb(0.035, 0.06, 0.15), night),
+    sun: rgb(0.82, 0.7, 0.42).mix(rgb(1.15, 0.46, 0.06), glow) * smoothstep(-0.25, 0.35, daylight),
+    sky: rgb(0.28, 0.41, 0.68).mix(rgb(0.2, 0.25, 0.48), glow).mix(rgb(0.035, 0.06, 0.15), night),
     night,
     glow: glow * (1 - night),
   }

@@ -45,7 +45,7 @@ pub fn draw(edit pass: g.RenderPass, marks: List<Mark>, light: Light) {
     mark => Quad.stroke(
       mark.from,
       mark.to,
-      light.unit * (if mark.style == :alarm { 42 } else { 14 }),
+      light.unit * (if mark.style == :alarm { 35 } else { 14 }),
     ),
     (pixel, mark) => mark.color_at(pixel.position_2d(), light),
   )
@@ -68,8 +68,12 @@ fn Mark.color_at(self, at: Vec2, light: Light) -> Rgba {
     }
     :alarm => {
       pulse = fract(light.seconds * 0.6)
-      layers.paint(@color, -9, opacity: smoothstep(38, 6, distance) * 0.6)
-      layers.paint(@color, abs(distance - 10 - pulse * 30) - 1, opacity: 1 - pulse)
+      layers.paint(
+        @color,
+        abs(distance - 12 - pulse * 20) - 1,
+        opacity: (1 - pulse) * (1 - light.night),
+      )
+      layers.paint(@color, abs(distance - 12) - 1.5, opacity: 1 - light.night * 0.9)
     }
   }
 

@@ -12,7 +12,7 @@ import ./relief { plain_sampler, whole_map }
 // A track is drawn in straight pieces, with this many to a tick.
 const pieces_per_tick: F32 = 4
 const most_pieces = 500
-const track_radius: F32 = 2.2
+const track_radius: F32 = 2.4
 
 // The picture has every track that was made on this day up to `time`.
 pub type Tracks { pub readonly picture: g.Texture, day_number: Int = 1, time: F32 = 0 }
@@ -81,5 +81,5 @@ pub fn depth_at(picture: g.Texture, at: Vec2, light: Light) -> F32 {
     sum += picture.sample((at + offset * light.pixel) / terrain.size).r
   }
 
-  sum / 4 * smoothstep(30, 22, light.time / F32(hour))
+  (sum / 4).powi(2) * 1.9 * smoothstep(30, 22, light.time / F32(hour))
 }

@@ -54,7 +54,12 @@ view Card(ability: Ability) {
 }
 
 pub view Signs(on.choose: Spot) {
-  <div class="signs {@chosen.hardest.name}" role="group" aria-label="Last safe departures">
+  <div
+    class="signs {@chosen.hardest.name}"
+    class.asleep={session.world.is_asleep()}
+    role="group"
+    aria-label="Last safe departures"
+  >
     for id in @junctions { <Sign junction={id} on.choose={on.choose(value)}/> }
   </div>
 }
@@ -79,7 +84,7 @@ view Sign(junction: Size, on.choose: Spot) {
   >
     if @is_flagged {
       <Icon name={icons.flag}/>
-      "No way home"
+      "Trap"
     } else if junction == village {
       <Icon name={icons.house}/>
       "Village"

@@ -25,6 +25,17 @@ pub live route: Size? = if @picked is some(:piece(path)) {
 
 pub live guest: Size? = if @picked is some(:guest(id)) { id } else { none }
 
+// The card for something on the right of the window goes on the left, so as not to cover it.
+pub live is_on_right = match @picked {
+  some(:junction(spot)) => is_right_of_middle(spot)
+  some(:piece(path)) => is_right_of_middle(path[0])
+  else => false
+}
+
+fn is_right_of_middle(spot: Spot) -> Bool {
+  camera.shown.to_window(spot.at()).0 > camera.shown.width * 0.6
+}
+
 pub fn pick(chosen: Focus?) { @picked = chosen }
 
 pub fn pick_near(at: Vec2) {

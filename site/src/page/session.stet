@@ -16,7 +16,7 @@ pub table Speed | label: Str | ticks_a_second: F64 {
 }
 
 // An empty mountain's time passes this much faster, up to a limit.
-const night_haste = 45.0
+const night_haste = 36.0
 const fastest_night = 900.0
 
 // What the panels show. Counting every guest on every frame would be a waste, and a blur to read.

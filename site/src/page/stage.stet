@@ -80,11 +80,13 @@ pub view Stage() {
     on.contextmenu={event.prevent_default()}
     on.wheel.prevent={camera.follow(gestures.wheel(event, always_zooms: true))}
   ></canvas>
-  <buttons.Buttons
-    can_zoom_in={camera.shown.can_zoom_in()}
-    can_zoom_out={camera.shown.can_zoom_out()}
-    on.zoom={camera.zoom_by(value)}
-  />
+  <div class="zoom">
+    <buttons.Buttons
+      can_zoom_in={camera.shown.can_zoom_in()}
+      can_zoom_out={camera.shown.can_zoom_out()}
+      on.zoom={camera.zoom_by(value)}
+    />
+  </div>
   if @has_gpu == false {
     <p class="no-gpu">"This page needs WebGPU to draw the mountain."</p>
   }

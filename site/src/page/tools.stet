@@ -11,7 +11,7 @@ import ./focus
 import ./session
 
 pub table Tool | label: Str | hint: Str {
-  look         | "Look"     | "Each sign is the last safe time to leave for home. Click one, or a lift or a run."
+  look         | "Look"     | "Signs give the chosen ability's last safe time to head home. Click one, or a lift or a run."
   lift         | "Lift"     | "Drag from one station to the other. The ends snap to junctions and runs."
   run          | "Run"      | "Draw a line downhill. Cross the slope to keep it gentle."
 }
