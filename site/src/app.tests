@@ -1,157 +1,152 @@
-import test_tabs { BrowserTab, css, open_tab, wait }
-import ./helpers { drag, open_resort, skip_hours, start_drag }
+// These look in the picture for each kind of thing that the viewer watches.
+import test_tabs { BrowserTab, TestColor, css, wait }
+import ./helpers { meters_per_pixel, open_resort, skip_hours, start_drag }
 
 with test_tabs
 
-test "the picture has sky above the crest, and snow below it" {
-  set_time_limit(2m)
+// The square of pixels around a place on the map.
+fn pixels(tab: BrowserTab, x: Int, y: Int, radius: Size = 4) -> List<TestColor> {
+  side = 2 * radius + 1
+  List.filled_by(
+    side * side,
+    k => tab.color_at(
+      css("canvas"),
+      F64(x) / meters_per_pixel + F64(k % side - radius),
+      F64(y) / meters_per_pixel + F64(k / side - radius),
+    ),
+  )
+}
+
+fn is_green(it: TestColor) -> Bool { it.g > it.r + 40 and it.g > it.b + 15 }
+fn is_blue(it: TestColor) -> Bool { it.b > it.r + 100 and it.b > it.g + 50 }
+fn is_red(it: TestColor) -> Bool { it.r > it.g + 70 and it.b >= it.g }
+fn is_orange(it: TestColor) -> Bool { it.r > it.b + 70 and it.r > it.g > it.b + 25 }
+fn is_violet(it: TestColor) -> Bool { it.b > 200 and it.r > it.g + 80 }
+fn is_brown(it: TestColor) -> Bool { 170 > it.r > it.b + 25 and it.g > it.b }
+fn is_dark(it: TestColor) -> Bool { max(it.r, max(it.g, it.b)) < 115 }
+fn is_white(it: TestColor) -> Bool { min(it.r, it.b) > 190 }
+
+fn open_picture() -> BrowserTab {
   tab = open_resort(has_gpu: true)
   wait(200ms)
-  (sky, snow) =
-    (tab.color_at(css("canvas"), 700.0, 20.0), tab.color_at(css("canvas"), 875.0, 260.0))
-  expect sky.b > 180 and sky.r < 130
-  expect snow.r > 200
+  tab
 }
 
-fn tally(tab: BrowserTab) -> List<Int> {
-  tab.texts(css(".tally dd")).map(text => text.replace(",", "").to_int() else panic("not a number"))
+// A test's GPU takes seconds over each frame. Steps that build something, or carve tracks that are
+// looked for later, can't go here, since those are drawn only once.
+fn unseen(tab: BrowserTab, steps: fn()) {
+  tab.set_gpu_drawing(false)
+  steps()
+  tab.set_gpu_drawing(true)
 }
 
-test "the clock runs, pauses and skips, and the tally always comes to thirty thousand" {
-  set_time_limit(2m)
-  tab = open_tab("/")
-  expect tab.texts(css("time")) == ["10:00"]
-  tab.click("Fast")
-  wait(3050ms)
-  expect tab.texts(css("time")) == ["10:17"]
-  expect tally(tab).sum() == 30_000
-
-  tab.click("Pause")
-  tab.click("Next hour")
-  wait(3s)
-  expect tab.texts(css("time")) == ["11:00"]
-  expect tally(tab).sum() == 30_000
-}
-
-test "the summits are flagged for those who can't ski down from them" {
-  tab = open_tab("/")
-  expect tab.texts(css(".ability.green small")) == ["16 runs, 7 traps", "0 of 7,500 home"]
-  expect tab.count(css(".sign", text: "Trap")) == 7
-
-  // The ride from the bottom of the east valley has to connect with a lift that closes at 16:00.
-  expect tab.texts(css(".sign")).has("15:42")
-
-  tab.click(css(".ability.blue"))
-  expect tab.count(css(".sign", text: "Trap")) == 3
-  tab.click(css(".ability.black"))
-  expect tab.count(css(".sign", text: "Trap")) == 0
-  expect tab.texts(css(".ability.black small")) == ["38 runs, 0 traps", "0 of 3,600 home"]
-}
-
-test "a lift on a bare mountain is a trap until it has a run, and the plan is saved" {
-  set_time_limit(2m)
-  tab = open_resort()
-  tab.click("Clear the mountain")
-  drag(tab, [(3670, 3000), (3650, 2300)])
-  expect tab.texts(css(".sign")) == ["Village", "Trap"]
-
-  tab.click("Run")
-  start_drag(tab, [(3650, 2300), (3650, 3000)])
-  expect tab.has_text(css(".hint"), "Green run, 720 m long")
+fn drag(tab: BrowserTab, places: [(Int, Int)]) {
+  unseen(tab, () => start_drag(tab, places))
   tab.pointer_up()
-
-  // A beginner is allowed 61 ticks for 720 m, which is just over five minutes before the sweep.
-  expect tab.texts(css(".sign")) == ["Village", "17:24"]
-  tab.click("Undo")
-  expect tab.texts(css(".sign")) == ["Village", "Trap"]
-  tab.click("Redo")
-  tab.reload()
-  expect tab.texts(css(".sign")) == ["Village", "17:24"]
-  expect tally(tab)[1] > 100
 }
 
-test "a run over a ridge is refused" {
-  set_time_limit(2m)
-  tab = open_resort()
-  tab.press("r")
-  drag(tab, [(1900, 2050), (2900, 2400)])
-  expect tab.has_text(css(".toast"), "That climbs.")
-  expect tab.is_disabled("Undo")
+test "the first screen has the mountain, the resort and its guests" {
+  set_time_limit(20m)
+  tab = open_picture()
+  expect pixels(tab, 4200, 120, radius: 1).all(is_blue)        // The sky
+  expect pixels(tab, 5150, 1560, radius: 1).all(is_white)      // Snow in the sun
+  expect not pixels(tab, 4700, 1450, radius: 1).any(is_white)  // Snow in a ridge's shadow
+  expect pixels(tab, 2150, 3400).any(is_dark)                  // Trees
+  expect pixels(tab, 1425, 1075).any(is_brown)                 // A hut
+  expect pixels(tab, 3035, 2550).any(is_orange)                // Gondolas
+
+  // Only experts are on the black run from the summit, and the lines have all sorts.
+  expect pixels(tab, 2440, 1450, radius: 3).any(is_red)
+  expect not pixels(tab, 3830, 1700).any(it => is_red(it) or is_green(it))
+  line = pixels(tab, 1470, 3070)
+  expect line.any(is_green) and line.any(is_blue) and line.any(is_red)
+
+  // The chairs of Last Chair are full on the way up, and empty on the way down.
+  (up, down) = (pixels(tab, 5285, 2067, radius: 2), pixels(tab, 5285, 2105, radius: 2))
+  expect up.any(is_blue) and down.any(it => it.r < 130) and not down.any(is_blue)
+  expect tab.texts(css("time")) == ["10:00"]
+
+  tab.lose_gpu(missing_for: 1s)
+  wait(2200ms)
+  expect pixels(tab, 1470, 3070) == line
 }
 
-test "another tab's plan replaces this one's, and can't be undone from here" {
-  set_time_limit(2m)
-  (first, second) = (open_tab("/"), open_tab("/"))
-  first.click("Clear the mountain")
-  expect second.texts(css(".sign")) == ["Village"]
-  second.click("Restore the sample resort")
-  expect first.count(css(".sign")) == 21
-  expect first.is_disabled("Undo")
-}
+test "the map points out traps, the way home and a followed guest" {
+  set_time_limit(20m)
+  tab = open_picture()
+  expect pixels(tab, 1275, 1080, radius: 2).any(is_orange)
+  expect not pixels(tab, 5300, 2088, radius: 2).any(is_violet)
 
-test "a junction's card has each ability's last departure, which follows a lift's closing time" {
-  set_time_limit(2m)
-  tab = open_resort()
-  drag(tab, [(5300, 2085)])
-  expect tab.texts(css(".inspector h2")) == ["Last Chair"]
-  tab.type("Closing time", "10800")
-  expect tab.is_visible("Closes 15:00")
-
-  tab.click("Close")
-  drag(tab, [(5720, 1060)])
-
-  // The blue run down is 1,330 m, or 96 ticks. The red is 1,181 m, or 74 ticks and 66.
-  expect tab.texts(css(".departures dd")) == ["No way home", "14:52", "14:53", "14:54"]
   tab.click(css(".ability.blue"))
-  expect tab.has_text(css(".inspector"), "Intermediates go by Glide → Last Chair → Balcony →")
+  drag(tab, [(5760, 2960)])
+  wait(100ms)
+  expect not pixels(tab, 1275, 1080, radius: 2).any(is_orange)
+  expect pixels(tab, 5300, 2088, radius: 2).any(is_violet)
+
+  // The guest is in the middle of the window, and their ring has a radius of 18 pixels.
+  tab.click("Follow")
+  wait(200ms)
+  expect is_violet(tab.color_at(css("canvas"), 618.0, 300.0))
 }
 
-test "stopping the only lift out of a valley flags it, and strands the guests there" {
-  set_time_limit(2m)
-  tab = open_resort()
+test "a run shows its slopes as it's drawn, then fells trees, and is carved by its skiers" {
+  set_time_limit(20m)
+  tab = open_picture()
+  tab.click("Clear the mountain")
+  unseen(tab, () => skip_hours(tab, 4))
+  tab.click("Run")
+  start_drag(tab, [(3900, 800), (3900, 2900)])
+  wait(100ms)
+  expect pixels(tab, 3900, 950, radius: 2).count(is_dark) > 12
+  expect pixels(tab, 3900, 2800, radius: 2).count(is_green) > 12
+  expect pixels(tab, 3650, 2500).any(is_dark)
+
+  tab.press("r")
+  tab.pointer_up()
+  drag(tab, [(3650, 2300), (3650, 3020)])
+  wait(100ms)
+  expect pixels(tab, 3695, 2500, radius: 2).any(is_green)
+  expect contrast(pixels(tab, 3650, 2500, radius: 2)) < 12
+
+  // The lift's top is to one side, so that its chairs aren't over the run.
+  drag(tab, [(3300, 2150), (3650, 2300)])
+  tab.click("Lift")
+  drag(tab, [(3650, 3020), (3300, 2150)])
+  skip_hours(tab, 2)
+  tab.click("Undo")
+  skip_hours(tab, 2)
+  wait(100ms)
+  expect tab.texts(css(".tally dd"))[1] == "0"
+  expect contrast(pixels(tab, 3650, 2500, radius: 2)) > 20
+}
+
+fn contrast(colors: [TestColor]) -> Int {
+  reds = colors.map(it => it.r).sorted()
+  reds[reds.size - 1] - reds[0]
+}
+
+test "a helicopter goes to stranded guests, and at night there are lamps and snowcats" {
+  set_time_limit(20m)
+  tab = open_picture()
+  expect not pixels(tab, 5400, 1692, radius: 2).any(is_red)
+  expect not pixels(tab, 5850, 3060, radius: 2).any(is_blue)
+
   drag(tab, [(5300, 2085)])
   tab.click("Running")
-  expect tab.has_text(css(".ability.black"), "5 traps")
-  skip_hours(tab, 1)
-  [_, _, _, _, _, stranded, rescued, _] = tally(tab) else panic("the tally has eight counts")
-  expect rescued > 1000 and stranded < rescued
-  expect tally(tab).sum() == 30_000
-  expect tab.is_visible("0 riding, 0 in line (0 min)")
+  wait(100ms)
+  unseen(tab, () => {
+    tab.click("Fast")
+    wait(2s)
+    tab.click("Pause")
+  })
 
-  tab.click("Remove")
-  expect tab.count(css(".inspector")) == 0
-}
+  wait(200ms)
+  expect pixels(tab, 5400, 1692, radius: 2).count(is_red) > 8
+  expect pixels(tab, 5850, 3060, radius: 2).any(is_blue)
 
-test "a guest of the chosen ability can be followed until they're home" {
-  set_time_limit(2m)
-  tab = open_resort()
-  tab.click(css(".ability.red"))
-  expect tab.is_disabled("Zoom out")
-  tab.click("Follow")
-  expect tab.has_text(css(".inspector"), "who skis up to red runs")
-  expect not tab.is_disabled("Zoom out")
-
-  skip_hours(tab, 8)
-  expect tab.has_text(css(".inspector"), "Home since 1")
-  tab.click("Follow")
-  expect tab.has_text(css(".toast"), "Nobody of that ability")
-}
-
-test "the evening's card says how each ability got home, and goes once the next day is busy" {
-  set_time_limit(2m)
-  tab = open_resort()
-  skip_hours(tab, 8)
-  expect tab.texts(css(".inspector h2")) == ["Day 1: Everyone got home in time"]
-  expect tab.texts(css("tbody tr:first-child > *"))[..4] == ["Beginners", "7,500", "0", "0"]
-  expect tab.has_text(css(".inspector"), "min, for Last Chair at 15:")
-  skip_hours(tab, 16)
-  expect tab.is_visible("Day 2") and tab.count(css(".inspector")) == 0
-}
-
-test "the guide opens and closes" {
-  tab = open_resort()
-  tab.click("Help")
-  expect tab.is_visible("How it works")
-  tab.click("Back to the mountain")
-  expect not tab.is_visible("How it works")
+  unseen(tab, () => skip_hours(tab, 10))
+  wait(100ms)
+  expect pixels(tab, 4200, 120, radius: 1).any(is_dark)
+  expect pixels(tab, 1425, 1075).any(it => it.r > 240 and it.g > 200)  // A hut's windows
+  expect pixels(tab, 6414, 1130, radius: 2).any(it => it.r > 170 and it.r > it.b)  // Headlights
 }

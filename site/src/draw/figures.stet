@@ -90,7 +90,7 @@ pub fn Figure.at(self, points: [Vec2], time: F32) -> Vec2 {
     :resting =>
       start.mix(start + hut_offset + vec2(25, 40) + scattered * vec2(85, 55), @away(time, 8))
     :strolling => start.mix(in_village, @away(time, 50))
-    :stranded => start + scattered * (smoothstep(0, 10, time - @since) * 130)
+    :stranded => start + scattered * (smoothstep(0, 10, time - @since) * 220)
     :walking_home => start.mix(in_village, saturate((time - @since) / walk_ticks))
   }
 }

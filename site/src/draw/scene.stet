@@ -12,6 +12,7 @@ import ./lifts
 import ./light { Light }
 import ./marks { Mark }
 import ./night
+import ./patrol
 import ./pistes
 import ./relief
 import ./skiers
@@ -20,7 +21,7 @@ import ./tracks { Tracks }
 pub type Scene { relief: g.Texture, built: Built, cast: Cast, tracks: Tracks }
 
 // The guests, as they were at one tick of one revision of the resort.
-data Cast { moment: (Int, Int), figures: gpu.Buffer<Figure> }
+data Cast { moment: (Int, Int), figures: gpu.Buffer<Figure>, calls_for_help: List<Vec2> }
 
 // The parts that change only when the resort does.
 data Built {
@@ -58,7 +59,11 @@ fn Built.of(world: World, relief_map: g.Texture) -> Built {
 fn Cast.of(world: World, atlas: Atlas) -> Cast {
   guests = world.day.guests
   all = List.filled_by(guests.size, id => atlas.figure(world.resort, id, guests[id]))
-  Cast { moment: (world.revision, world.day.now), figures: gpu.Buffer.of(all) }
+  Cast {
+    moment: (world.revision, world.day.now),
+    figures: gpu.Buffer.of(all),
+    calls_for_help: patrol.calls_for_help(world),
+  }
 }
 
 pub fn Scene.draw(
@@ -93,6 +98,7 @@ pub fn Scene.draw(
     lifts.draw(edit pass, cableways, light)
     skiers.draw(edit pass, placed, light, aloft: true)
     lifts.draw_stations(edit pass, cableways, light)
+    patrol.draw(edit pass, @cast.calls_for_help, light)
     night.draw(edit pass, world.plan, light)
     marks.draw(edit pass, overlay, light)
   })

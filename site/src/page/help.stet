@@ -24,7 +24,7 @@ pub view Help() {
       "Try giving beginners a way down from a summit, easing the evening crush at Last Chair, or "
       "stopping that lift while its valley is full."
     </p>
-    <shortcuts.Sheet commands={commands.all}/>
     <button class="primary" on.click={@is_open = false}>"Back to the mountain"</button>
+    <shortcuts.Sheet commands={commands.all}/>
   </Dialog>
 }

@@ -1,0 +1,148 @@
+// These read what the page says, and need no GPU.
+import test_tabs { BrowserTab, css, open_tab, wait }
+import ./helpers { drag, open_resort, skip_hours, start_drag }
+
+with test_tabs
+
+fn tally(tab: BrowserTab) -> List<Int> {
+  tab.texts(css(".tally dd")).map(text => text.replace(",", "").to_int() else panic("not a number"))
+}
+
+test "the clock runs, pauses and skips, and the tally always comes to thirty thousand" {
+  set_time_limit(2m)
+  tab = open_tab("/")
+  expect tab.texts(css("time")) == ["10:00"]
+  tab.click("Fast")
+  wait(3050ms)
+  expect tab.texts(css("time")) == ["10:17"]
+  expect tally(tab).sum() == 30_000
+
+  tab.click("Pause")
+  tab.click("Next hour")
+  wait(3s)
+  expect tab.texts(css("time")) == ["11:00"]
+  expect tally(tab).sum() == 30_000
+}
+
+test "the summits are flagged for those who can't ski down from them" {
+  tab = open_tab("/")
+  expect tab.texts(css(".ability.green small")) == ["16 runs, 7 traps", "0 of 7,500 home"]
+  expect tab.count(css(".sign", text: "Trap")) == 7
+
+  // The ride from the bottom of the east valley has to connect with a lift that closes at 16:00.
+  expect tab.texts(css(".sign")).has("15:42")
+
+  tab.click(css(".ability.blue"))
+  expect tab.count(css(".sign", text: "Trap")) == 3
+  tab.click(css(".ability.black"))
+  expect tab.count(css(".sign", text: "Trap")) == 0
+  expect tab.texts(css(".ability.black small")) == ["38 runs, 0 traps", "0 of 3,600 home"]
+}
+
+test "a lift on a bare mountain is a trap until it has a run, and the plan is saved" {
+  set_time_limit(2m)
+  tab = open_resort()
+  tab.click("Clear the mountain")
+  drag(tab, [(3670, 3000), (3650, 2300)])
+  expect tab.texts(css(".sign")) == ["Village", "Trap"]
+
+  tab.click("Run")
+  start_drag(tab, [(3650, 2300), (3650, 3000)])
+  expect tab.has_text(css(".hint"), "Green run, 720 m long")
+  tab.pointer_up()
+
+  // A beginner is allowed 61 ticks for 720 m, which is just over five minutes before the sweep.
+  expect tab.texts(css(".sign")) == ["Village", "17:24"]
+  tab.click("Undo")
+  expect tab.texts(css(".sign")) == ["Village", "Trap"]
+  tab.click("Redo")
+  tab.reload()
+  expect tab.texts(css(".sign")) == ["Village", "17:24"]
+  expect tally(tab)[1] > 100
+}
+
+test "a run over a ridge is refused" {
+  set_time_limit(2m)
+  tab = open_resort()
+  tab.press("r")
+  drag(tab, [(1900, 2050), (2900, 2400)])
+  expect tab.has_text(css(".toast"), "That climbs.")
+  expect tab.is_disabled("Undo")
+}
+
+test "another tab's plan replaces this one's, and can't be undone from here" {
+  set_time_limit(2m)
+  (first, second) = (open_tab("/"), open_tab("/"))
+  first.click("Clear the mountain")
+  expect second.texts(css(".sign")) == ["Village"]
+  second.click("Restore the sample resort")
+  expect first.count(css(".sign")) == 21
+  expect first.is_disabled("Undo")
+}
+
+test "a junction's card has each ability's last departure, which follows a lift's closing time" {
+  set_time_limit(2m)
+  tab = open_resort()
+  drag(tab, [(5300, 2085)])
+  expect tab.texts(css(".inspector h2")) == ["Last Chair"]
+  tab.type("Closing time", "10800")
+  expect tab.is_visible("Closes 15:00")
+
+  tab.click("Close")
+  drag(tab, [(5720, 1060)])
+
+  // The blue run down is 1,330 m, or 96 ticks. The red is 1,181 m, or 74 ticks and 66.
+  expect tab.texts(css(".departures dd")) == ["No way home", "14:52", "14:53", "14:54"]
+  tab.click(css(".ability.blue"))
+  expect tab.has_text(css(".inspector"), "Intermediates go by Glide → Last Chair → Balcony →")
+}
+
+test "stopping the only lift out of a valley flags it, and strands the guests there" {
+  set_time_limit(2m)
+  tab = open_resort()
+  drag(tab, [(5300, 2085)])
+  tab.click("Running")
+  expect tab.has_text(css(".ability.black"), "5 traps")
+  skip_hours(tab, 1)
+  [_, _, _, _, _, stranded, rescued, _] = tally(tab) else panic("the tally has eight counts")
+  expect rescued > 1000 and stranded < rescued
+  expect tally(tab).sum() == 30_000
+  expect tab.is_visible("0 riding, 0 in line (0 min)")
+
+  tab.click("Remove")
+  expect tab.count(css(".inspector")) == 0
+}
+
+test "a guest of the chosen ability can be followed until they're home" {
+  set_time_limit(2m)
+  tab = open_resort()
+  tab.click(css(".ability.red"))
+  expect tab.is_disabled("Zoom out")
+  tab.click("Follow")
+  expect tab.has_text(css(".inspector"), "who skis up to red runs")
+  expect not tab.is_disabled("Zoom out")
+
+  skip_hours(tab, 8)
+  expect tab.has_text(css(".inspector"), "Home since 1")
+  tab.click("Follow")
+  expect tab.has_text(css(".toast"), "Nobody of that ability")
+}
+
+test "the evening's card says how each ability got home, and goes once the next day is busy" {
+  set_time_limit(2m)
+  tab = open_resort()
+  skip_hours(tab, 8)
+  expect tab.texts(css(".inspector h2")) == ["Day 1: Everyone got home in time"]
+  expect tab.texts(css("tbody tr:first-child > *"))[..4] == ["Beginners", "7,500", "0", "0"]
+  expect tab.has_text(css(".inspector"), "min, for Last Chair at 15:")
+  skip_hours(tab, 16)
+  expect tab.is_visible("Day 2") and tab.count(css(".inspector")) == 0
+}
+
+test "the guide opens and closes" {
+  tab = open_resort()
+  tab.click("Help")
+  expect tab.is_visible("How it works")
+  tab.click("Back to the mountain")
+  expect not tab.is_visible("How it works")
+}
