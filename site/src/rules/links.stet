@@ -38,5 +38,8 @@ pub fn Link.allowed_ticks(self, ability: Ability) -> Int {
 
 // Whether a guest who stands at this junction at this time may set off along the link.
 pub fn Link.admits(self, ability: Ability, junction: Int, time: Int) -> Bool {
+  spec is_too_hard = @way is :run(grade) and not ability.can_ski(grade)
+  claim result == not (junction != @from or time > @closes or is_too_hard)
+
   @from == junction and @suits(ability) and time <= @closes
 }

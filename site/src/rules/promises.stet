@@ -1,6 +1,7 @@
 // The resort's promises in plain terms. Each is proved of every Day, from that type's claims.
 import ./census { Census }
 import ./day { Day }
+import ./timetable { can_get_home, is_exact }
 
 pub proof fn nobody_skis_above_their_ability(day: Day) {
   claim every guest in day.guests {
@@ -24,6 +25,25 @@ pub proof fn no_chair_carries_more_than_its_seats(day: Day, lift: Size, chair: I
 
   if day.timetable.links[lift].way is :lift(seats) {
     prove day.lines[lift].load(chair, seats) <= seats
+  }
+}
+
+// A guest can get home from where they're heading, once the time that lines overran is given back.
+pub proof fn everyone_has_a_way_home(day: Day, id: Size) {
+  require id < day.guests.size and not day.was_altered
+
+  spec guest = day.guests[id]
+  spec time = max(guest.until - guest.excused, 0)
+  claim can_get_home(day.timetable.links, guest.ability, guest.junction, time)
+
+  is_exact(day.timetable, guest.ability, guest.junction, time)
+}
+
+// Everyone in a line holds a seat on a chair that's still to leave, whenever the lift closes.
+// Day.step claims that they're on it once its tick has been played.
+pub proof fn everyone_in_line_has_a_chair_coming(day: Day) {
+  claim every guest in day.guests {
+    if guest.activity is :in_line(_, seat) { guest.until == seat.chair >= day.now }
   }
 }
 
