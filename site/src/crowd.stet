@@ -12,6 +12,9 @@ const patience = F64(3 * minute)
 // A guest only joins a longer line than this to get home.
 const longest_wait_for_fun = 12 * minute
 
+// Until this time, a guest in the village who finds nothing to ride waits there and looks again.
+const last_loitering = 15 * hour + 30 * minute
+
 // `caution` is how much time the guest likes to have in hand, and `leaves` is when they tire.
 data Habits { lunch: Int?, leaves: Int, caution: Int }
 
@@ -80,7 +83,10 @@ pub fn Crowd.wish(edit self, day: Day, id: Size) -> Wish {
     return :follow(link)
   }
 
-  if not is_tired and guest.junction == village { return :rest(minute + @rng.below(8 * minute)) }
+  if not is_tired and guest.junction == village and day.now < last_loitering {
+    return :rest(minute + @rng.below(8 * minute))
+  }
+
   if @pick(day, guest, is_homeward: true) is some(link) { :follow(link) } else { :head_home }
 }
 

@@ -74,6 +74,8 @@ test "on a bare mountain the guests wait in the village, and come again the next
   var world = World(Plan {}, guests: 100)
   world.advance_to(12 * hour)
   expect Census.of(world.day.guests) == Census { resting: 100 }
+  world.advance_to(16 * hour)
+  expect world.is_over()
 
   world.advance_to(31 * hour)
   expect world.day_number == 2
