@@ -62,8 +62,6 @@ pub fn Day.step(edit self, choose: fn(Day, Size) -> Wish) {
   claim every id, before in old @guests { took_turn(before, @guests[id], old @now, @timetable) }
 
   for id in 0..@guests.size {
-    invariant @now == old @now and @guests.size == old @guests.size
-    invariant identical(@timetable, old @timetable) and @was_altered == old @was_altered
     invariant every done in 0..id {
       took_turn((old @guests)[done], @guests[done], @now, @timetable)
     }

@@ -94,6 +94,7 @@ fn work_backward(links: [Link], ability: Ability) -> List<Deadline> {
   var deadlines = List<Deadline>.filled(highest + 1, no_time)
   deadlines[village] = sweep
   loop {
+    // Deadlines only get later, so the link that supports each one goes on supporting it.
     invariant is_sound(links, ability, deadlines)
 
     link = links.first_where(link => improves(link, ability, deadlines)) else return deadlines
