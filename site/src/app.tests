@@ -53,6 +53,7 @@ test "the first screen has the mountain, the resort and its guests" {
   expect not pixels(tab, 4700, 1450, radius: 1).any(is_white)  // Snow in a ridge's shadow
   expect pixels(tab, 2150, 3400).any(is_dark)                  // Trees
   expect pixels(tab, 1425, 1075).any(is_brown)                 // A hut
+  expect pixels(tab, 3760, 655).any(is_red)                    // The rim of a station that's open
   expect pixels(tab, 3035, 2550).any(is_orange)                // Gondolas
 
   // Only experts are on the black run from the summit, and the lines have all sorts.

@@ -1,6 +1,9 @@
 // These read what the page says, and need no GPU.
 import test_tabs { BrowserTab, css, open_tab, wait }
 import ./helpers { drag, open_resort, skip_hours, start_drag }
+import ./map/sample { three_valleys }
+import ./rules/clock { hour }
+import ./world { World }
 
 with test_tabs
 
@@ -145,4 +148,22 @@ test "the guide opens and closes" {
   expect tab.is_visible("How it works")
   tab.click("Back to the mountain")
   expect not tab.is_visible("How it works")
+}
+
+test "each of the tally's counts is of the guests that it names" {
+  set_time_limit(2m)
+  var twin = World(three_valleys())
+  twin.advance_to(10 * hour)
+  doing = twin.day.guests.map(guest => guest.activity)
+
+  tab = open_tab("/")
+  expect tab.texts(css(".tally dt"))
+    == ["To come", "Skiing", "In line", "On lifts", "Resting", "Stranded", "Rescued", "Home"]
+  expect tally(tab)[..5] == [
+    doing.count(it => it is :expected),
+    doing.count(it => it is :skiing(_)),
+    doing.count(it => it is :in_line(_, _)),
+    doing.count(it => it is :riding(_, _)),
+    doing.count(it => it is :resting),
+  ]
 }

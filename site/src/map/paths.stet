@@ -103,3 +103,9 @@ test "a path keeps its ends, and has no long stretch" (a: Spot, b: Spot, c: Spot
   expect path[0] == a and path[path.size - 1] == c
   for k in 1..path.size { expect path[k].distance_to(path[k - 1].at()) < 47 }
 }
+
+test "a slope is the meters dropped in a hundred, rounded up, and a climb has none" {
+  (high, low) = (Spot { x: 3900, y: 1000 }, Spot { x: 3960, y: 1080 })
+  expect 0 <= F32(slopes([high, low])[0]) - (high.height() - low.height()) < 1
+  expect slopes([low, high]) == [0]
+}
