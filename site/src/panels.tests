@@ -116,6 +116,48 @@ test "stopping the only lift out of a valley flags it, and strands the guests th
   expect tab.count(css(".inspector")) == 0
 }
 
+// The counts are taken four times a second, so this looks both before and after the next time.
+fn expect_card(tab: BrowserTab, model: Str, traffic: Str) {
+  expect tab.has_text(css(".inspector small"), model)
+  expect tab.texts(css(".inspector p")) == [traffic]
+  wait(300ms)
+  expect tab.texts(css(".inspector p")) == [traffic]
+}
+
+test "a lift's card keeps its line through new chairs, Undo, Redo and being drawn again" {
+  set_time_limit(2m)
+  rush = "280 riding, 3,344 in line (35 min)"
+  tab = open_resort()
+  skip_hours(tab, 6)
+  drag(tab, [(5300, 2085)])
+  expect_card(tab, "Eight-seat chair", rush)
+  tab.type("Model", "Twelve-seat gondola")
+  expect_card(tab, "Twelve-seat gondola", rush)
+  tab.type("Model", "Double chair")
+  expect_card(tab, "Double chair", rush)
+  tab.click("Undo")
+  expect_card(tab, "Twelve-seat gondola", rush)
+  tab.click("Redo")
+  expect_card(tab, "Double chair", rush)
+
+  tab.click("Remove")
+  tab.click("Lift")
+  drag(tab, [(5800, 2150), (4770, 2020)])
+  tab.click("Look")
+  drag(tab, [(5300, 2085)])
+  expect tab.texts(css(".inspector h2")) == ["Falcon"]
+  expect_card(tab, "Six-seat chair", rush)
+}
+
+test "a lift's card keeps its minutes when its chairs get smaller" {
+  set_time_limit(2m)
+  tab = open_resort()
+  drag(tab, [(3645, 2560)])
+  expect tab.texts(css(".inspector h2")) == ["Midway"]
+  tab.type("Model", "Quad chair")
+  expect_card(tab, "Quad chair", "360 riding, 455 in line (4 min)")
+}
+
 test "a guest of the chosen ability can be followed until they're home" {
   set_time_limit(2m)
   tab = open_resort()

@@ -1,7 +1,9 @@
+import ./map/plan { Lift, Model, Piece }
 import ./map/sample { three_valleys }
 import ./map/sketch
 import ./rules/census { Census }
 import ./rules/clock { minute }
+import ./rules/day { Booking }
 
 fn route_named(world: World, name: Str) -> Size {
   world.resort.routes.find_where(route => route.piece.name == name) else panic("no such route")
@@ -9,6 +11,14 @@ fn route_named(world: World, name: Str) -> Size {
 
 fn without(name: Str) -> Plan {
   Plan { pieces: three_valleys().pieces.filter(piece => piece.name != name) }
+}
+
+fn with_chairs(take plan: Plan, name: Str, model: Model) -> Plan {
+  for edit piece in plan.pieces {
+    if piece.name == name and edit piece.lift is some(lift) { lift.model = model }
+  }
+
+  plan
 }
 
 test "every piece of the sample could have been drawn by hand" {
@@ -36,12 +46,7 @@ test "thirty thousand guests use every lift and run, keep the lines short, and a
 }
 
 test "guests shun a lift whose line is slow" {
-  var plan = three_valleys()
-  for edit piece in plan.pieces {
-    if piece.name == "Midway" and edit piece.lift is some(lift) { lift.model = :double }
-  }
-
-  var world = World(plan)
+  var world = World(with_chairs(three_valleys(), "Midway", :double))
   world.advance_to(9 * hour + 30 * minute)
   (slow, fast) = (route_named(world, "Midway"), route_named(world, "Sunset"))
   expect world.day.lines[slow].chair < world.day.lines[fast].chair + 10 * minute
@@ -93,3 +98,118 @@ test "each descent is noted once for its track, and the next day starts with non
   world.advance_to(31 * hour)
   expect world.descents.is_empty()
 }
+
+// The guests who left a lift's bottom station on the last tick. This goes by where the lift stands,
+// as a viewer would, and not by its number.
+fn just_boarded(world: World, lift: Piece) -> List<Int> {
+  var found = List<Int>()
+  for id, guest in world.day.guests {
+    :riding(route, _) = guest.activity else continue
+    if guest.since == world.day.now - 1 and world.resort.routes[route].piece.path == lift.path {
+      found.push(id)
+    }
+  }
+
+  found
+}
+
+test "when Last Chair becomes a gondola in the rush, its line leaves first, on the old chairs" {
+  set_time_limit(2m)
+  var world = World(three_valleys()), waiting = Set<Int>()
+  world.advance_to(15 * hour + 40 * minute)
+  route = route_named(world, "Last Chair")
+  lift = world.resort.routes[route].piece
+  for id, guest in world.day.guests {
+    if guest.activity is :in_line(joined, _) and joined == route { waiting.add(id) }
+  }
+
+  expect waiting.size == 3276
+
+  world.rebuild(with_chairs(world.plan, "Last Chair", :gondola))
+  while waiting.size > 0 {
+    world.advance(1.0)
+    riders = just_boarded(world, lift)
+    expect riders.size == min(8, waiting.size)
+    for id in riders { expect waiting.swap_remove(id) }
+  }
+
+  expect clock.text(world.day.now - 1) == "16:14"
+
+  var fullest = 0
+  while not world.is_over() {
+    world.advance(1.0)
+    fullest = max(fullest, just_boarded(world, lift).size)
+  }
+
+  expect fullest == 12
+  expect Census.of(world.day.guests) == Census { home: 30_000 }
+}
+
+test "the day's longest line counts the wait for a lift's old chairs as well as its new ones" {
+  set_time_limit(2m)
+  var world = World(three_valleys())
+  world.advance_to(15 * hour + 40 * minute)
+  world.rebuild(with_chairs(world.plan, "Last Chair", :double))
+  world.advance_to(15 * hour + 45 * minute)
+  lift = world.resort.routes[world.longest_line.lift].piece
+  newcomers = world.day.guests.count(guest => {
+    :in_line(route, _) = guest.activity else return false
+    world.resort.routes[route].piece.path == lift.path and guest.since > 15 * hour + 40 * minute
+  })
+
+  // The old line takes 410 chairs, of which 60 have left.
+  expect lift.name == "Last Chair"
+  expect world.longest_line.wait == 350 + newcomers / 2
+}
+
+// A resort with one lift, Snowdrop, where so many guests arrive on each tick from opening.
+fn nursery(model: Model, arrivals: [Size]) -> World {
+  pieces = three_valleys().pieces.filter(piece => piece.name is "Snowdrop" | "First Turns")
+  var world = World(with_chairs(Plan { pieces }, "Snowdrop", model), guests: 0)
+  var bookings = List<Booking>()
+  for tick, count in arrivals {
+    bookings.grow_by(count, Booking { ability: :expert, arrives: opening + tick })
+  }
+
+  world.day = Day(world.resort.links(), bookings)
+  world
+}
+
+// Plays a tick at the nursery, where each guest wants one ride as soon as they arrive.
+fn play_tick(edit world: World) {
+  lift = world.resort.routes.find_where(it => it.piece.lift is not none and not it.is_removed)
+  world.day.step((day, id) => {
+    if day.guests[id].activity is :expected and lift is some(route) {
+      :follow(route)
+    } else {
+      :head_home
+    }
+  })
+}
+
+// Each group joins the line on a tick of its own, just after the lift has been given those chairs.
+// This returns how many are on each chair from the next on, and expects them to board in order.
+fn loads(groups: [(Model, Size)]) -> List<Int> {
+  var world = nursery(:double, groups.map(group => group.1)), chairs = List<List<Int>>()
+  while chairs.sum(riders => riders.size) < world.day.guests.size {
+    if groups.get(chairs.size) is some((model, _)) {
+      world.rebuild(with_chairs(world.plan, "Snowdrop", model))
+    }
+
+    play_tick(edit world)
+    chairs.push(just_boarded(world, world.plan.pieces[0]))
+  }
+
+  expect chairs.flat_map(riders => riders) == List.filled_by(world.day.guests.size, id => id)
+  chairs[1..].map(riders => riders.size)
+}
+
+test "new chairs start after the last old one that has a guest" {
+  expect loads([(:quad, 10), (:six, 7)]) == [4, 4, 2, 6, 1]
+}
+
+test "chairs that are changed back start after those that replaced them" {
+  expect loads([(:quad, 10), (:six, 7), (:quad, 5)]) == [4, 4, 2, 6, 1, 4, 1]
+}
+
+test "new chairs start at once if nobody is waiting" { expect loads([(:eight, 9)]) == [8, 1] }
