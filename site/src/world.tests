@@ -175,9 +175,13 @@ fn nursery(model: Model, arrivals: [Size]) -> World {
   world
 }
 
+fn standing_lift(world: World) -> Size? {
+  world.resort.routes.find_where(it => it.piece.lift is not none and not it.is_removed)
+}
+
 // Plays a tick at the nursery, where each guest wants one ride as soon as they arrive.
 fn play_tick(edit world: World) {
-  lift = world.resort.routes.find_where(it => it.piece.lift is not none and not it.is_removed)
+  lift = standing_lift(world)
   world.day.step((day, id) => {
     if day.guests[id].activity is :expected and lift is some(route) {
       :follow(route)
@@ -213,3 +217,81 @@ test "chairs that are changed back start after those that replaced them" {
 }
 
 test "new chairs start at once if nobody is waiting" { expect loads([(:eight, 9)]) == [8, 1] }
+
+// A plain model of one lift. `fitting` counts the times that its chairs have been changed.
+data Waiter { id: Int, fitting: Int, seats: Int }
+type PlainLift { seats: Int, fitting: Int = 0, line: List<Waiter> = [] }
+
+// A chair takes guests from the front, until it's full or the next joined after a change.
+fn PlainLift.send_chair(edit self) -> List<Int> {
+  front = copy (@line.first() else return [])
+  var riders = List<Int>()
+  while riders.size < front.seats and @line.first()?.fitting == front.fitting {
+    riders.push(@line[0].id)
+    _ = @line.remove(0)
+  }
+
+  riders
+}
+
+// To fit chairs to a lift that has been removed is to draw it again.
+type Change = fit(Model) | remove | stop | close_early | undo
+type Arrivals = Size where it <= 30
+data Turn { changes: List<Change>, arrivals: Arrivals }
+type Turns = List<Turn> where it.size <= 12
+
+fn changed(lift: Lift?, change: Change, before: Lift?) -> Lift? {
+  match change {
+    :fit(model) => Lift { model }
+    :remove => none
+    :stop => Lift { ..try lift, is_running: false }
+    :close_early => Lift { ..try lift, closes: 10 * hour }
+    :undo => before
+  }
+}
+
+test "however a lift is changed, it has one line and sends off one chair at a time" (turns: Turns) {
+  var world = nursery(:quad, turns.map(turn => turn.arrivals)), plain = PlainLift { seats: 4 }
+  (piece, run) = (copy world.plan.pieces[0], copy world.plan.pieces[1])
+  var lift = piece.lift, before = piece.lift, arrived = 0, departures = List<Int>()
+  for tick in 0..turns.size + turns.sum(turn => turn.arrivals) {
+    turn = turns.get(tick) else Turn { changes: [], arrivals: 0 }
+    for change in turn.changes {
+      (lift, before) = (changed(lift, change, before), lift)
+      world.rebuild(Plan {
+        pieces: if lift is none { [run] } else { [Piece { ..piece, lift }, run] },
+      })
+
+      if lift is some(built) and built.model.seats != plain.seats {
+        (plain.seats, plain.fitting) = (built.model.seats, plain.fitting + 1)
+      }
+
+      expect_traffic(world, plain, departures)
+    }
+
+    play_tick(edit world)
+    riders = plain.send_chair()
+    expect just_boarded(world, piece) == riders
+
+    departures.grow_by(riders.size, opening + tick)
+    for id in arrived..arrived + turn.arrivals {
+      if lift?.is_running == true {
+        plain.line.push(Waiter { id, fitting: plain.fitting, seats: plain.seats })
+      }
+    }
+
+    arrived += turn.arrivals
+    expect_traffic(world, plain, departures)
+  }
+
+  expect Census.of(world.day.guests).in_line == 0
+}
+
+// Checks what the card of the nursery's lift is given, unless the lift has been removed.
+fn expect_traffic(world: World, plain: PlainLift, departures: [Int]) {
+  id = standing_lift(world) else return
+  traffic = census.traffic(world.day.guests, world.resort.routes.size)[id]
+  ride = world.resort.routes[id].link.ride_ticks()
+  expect traffic.waiting == plain.line.size
+  expect traffic.moving == departures.count(time => time + ride >= world.day.now)
+}

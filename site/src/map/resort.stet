@@ -9,6 +9,14 @@ import ./plan { Piece, Plan, village_spot }
 pub data Route { piece: Piece, link: Link, is_removed: Bool = false }
 
 pub type Resort { pub readonly junctions: List<Spot>, pub readonly routes: List<Route> = [] }
+  // The rules keep a line and its chairs for each number, so no lift may have two.
+  claim every later in 0..@routes.size {
+    every earlier in 0..later { not are_one_lift(@routes[earlier], @routes[later]) }
+  }
+
+spec fn are_one_lift(a: Route, b: Route) -> Bool {
+  a.link.way is :lift(_) and b.link.way is :lift(_) and a.piece.path == b.piece.path
+}
 
 pub fn Resort.new(plan: Plan) -> Resort {
   var resort = Resort { junctions: [village_spot] }
