@@ -41,10 +41,8 @@ pub fn World.new(take plan: Plan, guests: Size = guest_count, day_number: Int = 
 
 // Changes the resort in the middle of a day.
 pub fn World.rebuild(edit self, take plan: Plan) {
-  known = @resort.routes.size
   @resort.adopt(plan)
-  links = @resort.links()
-  @day.alter(links[..known].map(link => link.closes), links[known..])
+  @day.alter(@resort.links())
   @plan = plan
   @revision += 1
 }

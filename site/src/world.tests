@@ -218,6 +218,14 @@ test "chairs that are changed back start after those that replaced them" {
 
 test "new chairs start at once if nobody is waiting" { expect loads([(:eight, 9)]) == [8, 1] }
 
+test "a line's minutes count a last chair that isn't full" {
+  for (waiting, minutes) in [(0, 0), (1, 1), (48, 1), (49, 2)] {
+    var world = nursery(:quad, [waiting])
+    play_tick(edit world)
+    expect census.traffic(world.day.guests, 2)[0].minutes_to_board(opening) == minutes
+  }
+}
+
 // A plain model of one lift. `fitting` counts the times that its chairs have been changed.
 data Waiter { id: Int, fitting: Int, seats: Int }
 type PlainLift { seats: Int, fitting: Int = 0, line: List<Waiter> = [] }
@@ -294,4 +302,8 @@ fn expect_traffic(world: World, plain: PlainLift, departures: [Int]) {
   ride = world.resort.routes[id].link.ride_ticks()
   expect traffic.waiting == plain.line.size
   expect traffic.moving == departures.count(time => time + ride >= world.day.now)
+
+  var ahead = copy plain, ticks = 0
+  while not ahead.send_chair().is_empty() { ticks += 1 }
+  expect traffic.minutes_to_board(world.day.now - 1) == ticks.ceil_div(12)
 }

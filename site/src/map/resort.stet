@@ -37,9 +37,16 @@ pub fn Resort.adopt(edit self, plan: Plan) {
       link: Link { from, to, way, meters: paths.meters(piece.path), closes: closing_time(piece) },
     }
 
-    known =
-      @routes.find_where(it => it.is_removed and it.link.way == way and it.piece.path == piece.path)
+    known = @routes.find_where(it => route.takes_number_of(it))
     if known is some(id) { @routes[id] = route } else { @routes.push(route) }
+  }
+}
+
+// A lift is known by its two stations, whatever chairs it has.
+fn Route.takes_number_of(self, other: Route) -> Bool {
+  @piece.path == other.piece.path and match @link.way {
+    :lift(_) => other.link.way is :lift(_)
+    :run(_) => other.is_removed and other.link.way == @link.way
   }
 }
 

@@ -69,7 +69,7 @@ view PieceCard(id: Size, piece: Piece) {
     <small>{tools.describe(piece)}</small>
     if piece.lift is some(lift) {
       <p>
-        "{@crowd.moving.with_commas()} riding, {@crowd.waiting.with_commas()} in line ({(@crowd.waiting / lift.model.seats).ceil_div(minute)} min)"
+        "{@crowd.moving.with_commas()} riding, {@crowd.waiting.with_commas()} in line ({@crowd.minutes_to_board(session.reading.time)} min)"
       </p>
       <LiftSettings
         lift={lift}

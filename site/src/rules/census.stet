@@ -1,4 +1,5 @@
 // Counts the guests by what they're doing, for the page to show.
+import ./clock { minute, no_time }
 import ./grades { Ability }
 import ./guests { Guest }
 
@@ -58,14 +59,22 @@ spec fn Census.describes(self, guests: [Guest], ability: Ability?) -> Bool {
       == guests.count(guest => is_among(guest, ability))
 }
 
-pub data Traffic { moving: Int = 0, waiting: Int = 0 }
+// `last_chair` is when the last of those who are waiting boards.
+pub data Traffic { moving: Int = 0, waiting: Int = 0, last_chair: Int = no_time }
+
+pub fn Traffic.minutes_to_board(self, time: Int) -> Int {
+  if @waiting == 0 { 0 } else { (@last_chair - time).ceil_div(minute) }
+}
 
 // How many are on each link, and in line for it.
 pub fn traffic(guests: [Guest], link_count: Size) -> List<Traffic> {
   var counts = List.filled(link_count, Traffic {})
   for guest in guests {
     if guest.activity is :skiing(id) | :riding(id, _) { counts[id].moving += 1 }
-    if guest.activity is :in_line(id, _) { counts[id].waiting += 1 }
+    if guest.activity is :in_line(id, seat) {
+      counts[id].waiting += 1
+      counts[id].last_chair = max(counts[id].last_chair, seat.chair)
+    }
   }
 
   counts

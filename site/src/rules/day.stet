@@ -4,7 +4,7 @@ import ./clock { opening, sweep }
 import ./grades { Ability }
 import ./guests { Guest, Wish }
 import ./lines { Line }
-import ./links { Link }
+import ./links { Link, Seats }
 import ./timetable { Timetable }
 
 pub type ArrivalTime = Int where opening <= it <= sweep
@@ -39,7 +39,7 @@ pub type Day {
   // Nobody's turn is ever missed.
   claim every guest in @guests { guest.has_left() or guest.until >= @now }
 
-spec fn seats_of(link: Link) -> Int {
+spec fn seats_of(link: Link) -> Seats {
   if link.way is :lift(seats) { seats } else { 1 }
 }
 
@@ -92,18 +92,18 @@ fn Day.move_on(edit self, id: Size, wish: Wish) {
   @guests[id] = next
 }
 
-// Gives the links new closing times, and adds more links. None is ever removed, so those who are on
-// one or in its line carry on. To take one out of use, close it at `no_time`.
-pub fn Day.alter(edit self, closing_times: [Int], added: [Link]) {
-  require closing_times.size == @timetable.links.size
+// Gives the links new closing times or chairs, and adds more links. None is ever removed, so those
+// who are on one or in its line carry on. To take one out of use, close it at `no_time`.
+pub fn Day.alter(edit self, take links: List<Link>) {
+  require links.size >= @timetable.links.size
+  require every id, link in @timetable.links { link.may_become(links[id]) }
   claim @guests == old @guests
 
-  kept = List.filled_by(closing_times.size, id => Link {
-    ..@timetable.links[id],
-    closes: closing_times[id],
-  })
+  for id, link in @timetable.links {
+    if link.way is :lift(seats) and links[id].way != link.way { @lines[id].retire_chairs(seats) }
+  }
 
-  @timetable = Timetable(kept + added)
-  @lines.grow_by(added.size, Line())
+  @lines.grow_by(links.size - @lines.size, Line())
+  @timetable = Timetable(links)
   @was_altered = true
 }

@@ -70,7 +70,7 @@ test "closing the only lift out strands those behind it, but not those in its li
   late = Booking { ability: :beginner, arrives: opening + 20 }
   var day = Day([run(0, 1), lift(1, 0, 16 * hour)], beginners(9) + [late])
   play_until(edit day, opening + 52, _ => :follow(0))
-  day.alter([sweep, clock.no_time], [])
+  day.alter([run(0, 1), lift(1, 0, clock.no_time)])
   play_until(edit day, 9 * hour, _ => :follow(0))
   expect Census.of(day.guests) == Census { home: 9, stranded: 1 }
 

@@ -1,21 +1,41 @@
 // A lift's line. A chair leaves on every tick and the line is first come, first served, so a
-// guest's chair is known as soon as they join. The line only has to remember the next free seat.
+// guest's chair is known as soon as they join. The line only has to remember the next free seat,
+// and the sizes of any chairs that have since been changed. `seats` is always the lift's size now.
 import ./links { Seats }
 
 // A chair is named by the tick on which it leaves.
 pub data Seat { chair: Int, place: Size }
 
-// Every chair before `chair` has left or is full, and that one has `taken` guests.
-pub type Line { pub readonly chair: Int = 0, pub readonly taken: Size = 0 }
+// Chairs that a lift no longer offers. They follow any that were retired earlier, and `end` is the
+// first chair after them.
+pub data OldChairs { seats: Seats, end: Int }
+
+// Every chair before `chair` has left, is full or is an old one, and that one has `taken` guests.
+pub type Line {
+  pub readonly chair: Int = 0,
+  pub readonly taken: Size = 0,
+  pub readonly retired: List<OldChairs> = [],
+}
+  claim every chairs in @retired { chairs.end <= @chair }
 
 pub fn Line.new() -> Line { Line {} }
 
 // How long a guest who joined now would wait.
 pub fn Line.wait(self, now: Int) -> Int { max(@chair - now, 1) }
 
+pub fn Line.seats_on(self, chair: Int, seats: Seats) -> Seats {
+  @retired.first_where(chairs => chair < chairs.end)?.seats else seats
+}
+
 // The most guests that this line can have put on a chair.
-pub spec fn Line.load(self, chair: Int, seats: Int) -> Int {
-  if chair < @chair { seats } else if chair == @chair { min(@taken, seats - 1) } else { 0 }
+pub spec fn Line.load(self, chair: Int, seats: Seats) -> Int {
+  if chair < @chair {
+    @seats_on(chair, seats)
+  } else if chair == @chair {
+    min(@taken, seats - 1)
+  } else {
+    0
+  }
 }
 
 pub fn Line.join(edit self, now: Int, seats: Seats) -> Seat {
@@ -26,12 +46,20 @@ pub fn Line.join(edit self, now: Int, seats: Seats) -> Seat {
   // Whoever joins next can't leave before this guest does.
   claim @chair >= result.chair
 
-  if @chair <= now { self = Line { chair: now + 1 } }
+  if @chair <= now { @start_chair(now + 1) }
   seat = Seat { chair: @chair, place: @taken }
   @taken += 1
-  if @taken >= seats { self = Line { chair: @chair + 1 } }
+  if @taken >= seats { @start_chair(@chair + 1) }
   seat
 }
+
+// Those in line keep their chairs, and the new ones start after the last that has a guest.
+pub fn Line.retire_chairs(edit self, seats: Seats) {
+  if @taken > 0 { @start_chair(@chair + 1) }
+  @retired.push(OldChairs { seats, end: @chair })
+}
+
+fn Line.start_chair(edit self, chair: Int) { (@chair, @taken) = (chair, 0) }
 
 test "chairs fill in order, and one that has left can't be boarded" {
   var line = Line()
@@ -40,4 +68,15 @@ test "chairs fill in order, and one that has left can't be boarded" {
     == [(101, 0), (101, 1), (102, 0), (102, 1), (103, 0)]
   expect line.wait(100) == 3
   expect line.join(103, 2) == Seat { chair: 104, place: 0 }
+}
+
+test "each chair keeps its size through changes that are made before any leaves" {
+  var line = Line(), chairs = List<Int>()
+  for _ in 0..10 { chairs.push(line.join(100, 4).chair) }
+  line.retire_chairs(4)
+  for _ in 0..7 { chairs.push(line.join(100, 6).chair) }
+  line.retire_chairs(6)
+  for _ in 0..5 { chairs.push(line.join(100, 4).chair) }
+  expect List.filled_by(7, k => chairs.count(chair => chair == 101 + k)) == [4, 4, 2, 6, 1, 4, 1]
+  expect List.filled_by(7, k => line.seats_on(101 + k, 4)) == [4, 4, 4, 6, 6, 4, 4]
 }

@@ -24,6 +24,12 @@ pub fn Link.suits(self, ability: Ability) -> Bool {
   }
 }
 
+// During a day, only a link's closing time and a lift's chairs can change.
+pub fn Link.may_become(self, next: Link) -> Bool {
+  (@from, @to, @meters) == (next.from, next.to, next.meters)
+    and (if @way is :lift(_) { next.way is :lift(_) } else { next.way == @way })
+}
+
 pub fn Link.ride_ticks(self) -> Int { @meters / cable_pace + 1 }
 
 // How long a plan leaves for getting from one end to the other.
