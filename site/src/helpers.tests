@@ -1,4 +1,13 @@
 import test_tabs { BrowserTab, css, open_blank_tab, wait }
+import ./map/plan { Model, Plan }
+
+pub fn with_chairs(take plan: Plan, name: Str, model: Model) -> Plan {
+  for edit piece in plan.pieces {
+    if piece.name == name and edit piece.lift is some(lift) { lift.model = model }
+  }
+
+  plan
+}
 
 // At the size that these tests use, the window shows the whole map.
 pub const meters_per_pixel = 6.0

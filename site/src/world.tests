@@ -1,3 +1,4 @@
+import ./helpers { with_chairs }
 import ./map/plan { Lift, Model, Piece }
 import ./map/sample { three_valleys }
 import ./map/sketch
@@ -11,14 +12,6 @@ fn route_named(world: World, name: Str) -> Size {
 
 fn without(name: Str) -> Plan {
   Plan { pieces: three_valleys().pieces.filter(piece => piece.name != name) }
-}
-
-fn with_chairs(take plan: Plan, name: Str, model: Model) -> Plan {
-  for edit piece in plan.pieces {
-    if piece.name == name and edit piece.lift is some(lift) { lift.model = model }
-  }
-
-  plan
 }
 
 test "every piece of the sample could have been drawn by hand" {

@@ -3,8 +3,10 @@
 import math { tau }
 import shading { Vec2, direction, floor, noise, random, saturate, sin, smoothstep, vec2 }
 import ../map/resort { Resort }
+import ../rules/day { Day }
 import ../rules/guests { Guest }
 import ../rules/links { village }
+import ../world { World }
 import ./buildings { hut_offset }
 import ./lifts { cable_offset, seat_offset }
 import ./pistes { half_width }
@@ -15,6 +17,8 @@ pub type Pose = hidden | skiing | in_line | riding | resting | strolling | stran
 const walk_ticks: F32 = 70
 
 // The guest's path is `count` of an Atlas's points, from `first` on. `level` is their ability.
+// `seats` is the size of their chair. Their line moves up by `line_pace` seats on this tick, and
+// `extra_ahead` is how many more seats are before them than if every chair were of that size.
 pub data Figure {
   id: i32,
   level: i32,
@@ -25,6 +29,8 @@ pub data Figure {
   count: i32 = 1,
   place: F32 = 0,
   seats: F32 = 1,
+  line_pace: F32 = 0,
+  extra_ahead: F32 = 0,
 }
 
 // The points of all the junctions and then of all the routes, with where each route's begin.
@@ -40,7 +46,7 @@ pub fn Atlas.new(resort: Resort) -> Atlas {
   Atlas { points, firsts }
 }
 
-pub fn Atlas.figure(self, resort: Resort, id: Size, guest: Guest) -> Figure {
+pub fn Atlas.figure(self, world: World, id: Size, guest: Guest) -> Figure {
   var figure = Figure {
     id: i32(id),
     level: i32(Int(guest.ability)),
@@ -51,12 +57,24 @@ pub fn Atlas.figure(self, resort: Resort, id: Size, guest: Guest) -> Figure {
   }
 
   if guest.activity is :skiing(link) | :in_line(link, _) | :riding(link, _) {
-    (figure.first, figure.count) = (@firsts[link], i32(resort.routes[link].piece.path.size))
-    if resort.routes[link].link.way is :lift(seats) { figure.seats = F32(seats) }
+    (figure.first, figure.count) = (@firsts[link], i32(world.resort.routes[link].piece.path.size))
   }
 
-  if guest.activity is :in_line(_, seat) | :riding(_, seat) { figure.place = F32(seat.place) }
+  figure.take_seat(guest, world.day)
   figure
+}
+
+fn Figure.take_seat(edit self, guest: Guest, day: Day) {
+  (:in_line(lift, seat) | :riding(lift, seat)) = guest.activity else return
+  :lift(seats) = day.timetable.links[lift].way else return
+  line = day.lines[lift]
+  (@place, @seats) = (F32(seat.place), F32(line.seats_on(seat.chair, seats)))
+  if guest.activity is :riding(_, _) { return }
+
+  pace = line.seats_on(day.now, seats)
+  end = seat.chair + 1
+  @line_pace = F32(pace)
+  @extra_ahead = F32(line.seats_between(day.now, end, seats) - (end - day.now) * pace)
 }
 
 fn pose_of(guest: Guest) -> Pose {
@@ -134,7 +152,7 @@ fn Figure.swerve(self, along: F32) -> F32 {
 
 // A line fans out behind the station, so its area shows how many are in it.
 fn Figure.in_line(self, bottom: Vec2, top: Vec2, time: F32) -> Vec2 {
-  ahead = max(@until - time, 0) * @seats
+  ahead = max((@until - time) * @line_pace + @extra_ahead, 0)
   angle = ((@place + @quirk(0)) / @seats - 0.5) * 0.62
   bottom
     + (bottom - top).normalize_or_zero().rotate(direction(angle))

@@ -58,7 +58,7 @@ fn Built.of(world: World, relief_map: g.Texture) -> Built {
 
 fn Cast.of(world: World, atlas: Atlas) -> Cast {
   guests = world.day.guests
-  all = List.filled_by(guests.size, id => atlas.figure(world.resort, id, guests[id]))
+  all = List.filled_by(guests.size, id => atlas.figure(world, id, guests[id]))
   Cast {
     moment: (world.revision, world.day.now),
     figures: gpu.Buffer.of(all),

@@ -40,8 +40,7 @@ pub fn Tracks.catch_up(edit self, world: World, atlas: Atlas, points: gpu.Buffer
   @time = to
   fresh = world.descents.filter(descent => F32(descent.guest.until) > from)
   if fresh.is_empty() or to <= from { return }
-  figures =
-    gpu.Buffer.of(fresh.map(descent => atlas.figure(world.resort, descent.id, descent.guest)))
+  figures = gpu.Buffer.of(fresh.map(descent => atlas.figure(world, descent.id, descent.guest)))
   @picture.redraw(none, (edit pass) => carve(edit pass, figures, points, from, to))
 }
 

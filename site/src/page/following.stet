@@ -20,7 +20,7 @@ const close_zoom = 0.8
 live atlas = Atlas(session.world.resort)
 
 pub live place: Vec2? = focus.guest.map(id => {
-  @atlas.figure(session.world.resort, id, session.world.day.guests[id])
+  @atlas.figure(session.world, id, session.world.day.guests[id])
     .at(@atlas.points, F32(session.world.time))
 })
 

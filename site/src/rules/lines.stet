@@ -27,6 +27,18 @@ pub fn Line.seats_on(self, chair: Int, seats: Seats) -> Seats {
   @retired.first_where(chairs => chair < chairs.end)?.seats else seats
 }
 
+// How many seats there are on the chairs from `first` up to `end`, which is left out.
+pub fn Line.seats_between(self, first: Int, end: Int, seats: Seats) -> Int {
+  var total = 0, next = first
+  for chairs in @retired {
+    stop = chairs.end.clamp(next, end)
+    total += (stop - next) * chairs.seats
+    next = stop
+  }
+
+  total + (end - next) * seats
+}
+
 // The most guests that this line can have put on a chair.
 pub spec fn Line.load(self, chair: Int, seats: Seats) -> Int {
   if chair < @chair {
@@ -79,4 +91,5 @@ test "each chair keeps its size through changes that are made before any leaves"
   for _ in 0..5 { chairs.push(line.join(100, 4).chair) }
   expect List.filled_by(7, k => chairs.count(chair => chair == 101 + k)) == [4, 4, 2, 6, 1, 4, 1]
   expect List.filled_by(7, k => line.seats_on(101 + k, 4)) == [4, 4, 4, 6, 6, 4, 4]
+  expect line.seats_between(103, 107, 4) == 4 + 6 + 6 + 4
 }
