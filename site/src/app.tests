@@ -151,3 +151,34 @@ test "a helicopter goes to stranded guests, and at night there are lamps and sno
   expect pixels(tab, 1425, 1075).any(it => it.r > 240 and it.g > 200)  // A hut's windows
   expect pixels(tab, 6414, 1130, radius: 2).any(it => it.r > 170 and it.r > it.b)  // Headlights
 }
+
+test "a lift's old chairs go on up with their riders, and the new ones follow" {
+  set_time_limit(20m)
+  tab = open_picture()
+  drag(tab, [(3645, 2560)])
+  tab.type("Model", "Double chair")
+  wait(100ms)
+  unseen(tab, () => {
+    tab.click("Close")
+    for _ in 0..2 { tab.click("Zoom in") }
+    helpers.drag(tab, [(3600, 2880), (3900, 1800), (4320, 900)])
+    tab.click("Zoom in")
+    tab.click("Play")
+    wait(6200ms)
+    tab.click("Pause")
+  })
+
+  // This is the top of Midway, with a chair every 40 pixels. Those on the right are going up.
+  wait(200ms)
+  expect [277, 316, 356, 395].map(y => has_gondola(tab, 912, y)) == [true, true, false, false]
+  expect not has_gondola(tab, 880, 316)
+}
+
+// The place is in the window's pixels. Riders hide much of a gondola, and some have orange helmets.
+fn has_gondola(tab: BrowserTab, x: Int, y: Int) -> Bool {
+  colors = List.filled_by(
+    17 * 9,
+    k => tab.color_at(css("canvas"), F64(x + k % 17 - 8), F64(y + k / 17 - 4)),
+  )
+  colors.count(is_orange) > 25
+}

@@ -1,4 +1,4 @@
-// Cables, towers, stations and chairs. Each lift is one long quad.
+// Cables, towers, stations and chairs. A lift is one long quad for each size of chair on it.
 import gpu
 import graphics as g
 import shading { Quad, Rgba, Vec2, abs, clamp, fract, rgb, round, vec2 }
@@ -13,8 +13,20 @@ import ./shapes { Layers, box }
 pub const cable_offset: F32 = 12
 const seat_width: F32 = 2.4
 
-// After `stops` the chairs hang still.
-pub data Cableway { from: Vec2, to: Vec2, seats: F32, ride_ticks: F32, stops: F32 }
+// This is later than any chair leaves.
+const far_future: F32 = 1e9
+
+// The part of a lift that has the chairs from `first_chair` to `last_chair`, which is all of it
+// unless they've been changed. After `stops` the chairs hang still.
+pub data Cableway {
+  from: Vec2,
+  to: Vec2,
+  seats: F32,
+  ride_ticks: F32,
+  stops: F32,
+  first_chair: F32 = 0,
+  last_chair: F32 = far_future,
+}
 
 // Where a seat is on its chair, along the cable and across it. A gondola has two benches.
 pub fn seat_offset(place: F32, seats: F32) -> Vec2 {
@@ -34,13 +46,21 @@ pub fn cableways(world: World) -> gpu.Buffer<Cableway> {
     :lift(seats) = route.link.way else continue
     stops = max(route.link.closes, world.day.lines[id].chair) + route.link.ride_ticks()
     if route.is_removed and F64(stops) < world.time { continue }
-    found.push(Cableway {
+    var rest = Cableway {
       from: route.piece.start().at(),
       to: route.piece.end().at(),
       seats: F32(seats),
       ride_ticks: F32(route.link.ride_ticks()),
       stops: F32(stops),
-    })
+    }
+
+    for chairs in world.day.lines[id].retired {
+      if F64(chairs.end + route.link.ride_ticks()) < world.time { continue }
+      found.push(Cableway { ..rest, seats: F32(chairs.seats), last_chair: F32(chairs.end - 1) })
+      rest.first_chair = F32(chairs.end)
+    }
+
+    found.push(rest)
   }
 
   gpu.Buffer.of(found)
@@ -64,8 +84,13 @@ fn Cableway.color_at(self, at: Vec2, light: Light) -> Rgba {
   (length, forward) = (max((@to - @from).length(), 1), (@to - @from).normalize_or_zero())
   (along, across) = ((at - @from).dot(forward), (at - @from).dot(forward.perpendicular()))
   past_ends = abs(along - length / 2) - length / 2
-  var layers = Layers { pixel: light.pixel }
+  time = min(max(light.time, F32(opening)), @stops)
 
+  // The empty chairs on the way down are always the newest.
+  departure = if across > 0 { round(time - along / length * @ride_ticks) } else { far_future }
+  if departure < @first_chair or departure > @last_chair { return shading.transparent }
+
+  var layers = Layers { pixel: light.pixel }
   tower = box(
     vec2(along - round(along / 180) * 180, across),
     Vec2.zero(),
@@ -74,7 +99,7 @@ fn Cableway.color_at(self, at: Vec2, light: Light) -> Rgba {
   cables = abs(abs(across) - cable_offset) - max(light.unit * 0.6 - 0.5, 0.4)
   layers.paint(light.on(steel), max(min(tower, cables), past_ends))
 
-  moved = fract(min(max(light.time, F32(opening)), @stops)) * shading.sign(across)
+  moved = fract(time) * shading.sign(across)
   from_chair = (fract(along / length * @ride_ticks - moved + 0.5) - 0.5) * length / @ride_ticks
   half_size = seat_offset(@seats - 1, @seats) + 2.4
   chair = max(box(vec2(from_chair, abs(across)), vec2(0, cable_offset), half_size), past_ends)
