@@ -27,6 +27,11 @@ pub fn Resort.new(plan: Plan) -> Resort {
 pub fn Resort.links(self) -> List<Link> { @routes.map(route => route.link) }
 
 pub fn Resort.adopt(edit self, plan: Plan) {
+  claim @routes.size >= old @routes.size
+  claim every id, before in old @routes {
+    if before.link.way is :lift(_) { are_one_lift(before, @routes[id]) }
+  }
+
   for edit route in @routes { (route.is_removed, route.link.closes) = (true, no_time) }
   for piece in plan.pieces {
     way: Way = if piece.lift is some(lift) { :lift(lift.model.seats) } else { :run(piece.grade()) }

@@ -68,8 +68,13 @@ pub fn Traffic.minutes_to_board(self, time: Int) -> Int {
 
 // How many are on each link, and in line for it.
 pub fn traffic(guests: [Guest], link_count: Size) -> List<Traffic> {
+  claim result.size == link_count
+  claim every link, count in result { count.describes(guests, link) }
+
   var counts = List.filled(link_count, Traffic {})
-  for guest in guests {
+  for at, guest in guests {
+    invariant every link, count in counts { count.describes(guests[..at], link) }
+
     if guest.activity is :skiing(id) | :riding(id, _) { counts[id].moving += 1 }
     if guest.activity is :in_line(id, seat) {
       counts[id].waiting += 1
@@ -78,4 +83,9 @@ pub fn traffic(guests: [Guest], link_count: Size) -> List<Traffic> {
   }
 
   counts
+}
+
+spec fn Traffic.describes(self, guests: [Guest], link: Int) -> Bool {
+  @moving == guests.count(guest => guest.activity is :skiing(id) | :riding(id, _) and id == link)
+    and @waiting == guests.count(guest => guest.activity is :in_line(id, _) and id == link)
 }

@@ -33,6 +33,15 @@ pub type Day {
         <= @lines[lift].load(chair, seats_of(@timetable.links[lift]))
     }
   }
+  // Nobody overtakes in a line, since the next free seat is behind everyone in it.
+  claim every guest in @guests {
+    every other in @guests { not guest.overtakes(other) }
+  }
+  claim every guest in @guests {
+    if guest.activity is :in_line(lift, seat) {
+      seat.chair <= @lines[lift].chair and guest.since <= @now
+    }
+  }
   // The gate's counts agree with where the guests are.
   claim @came_in == @guests.count(guest => guest.activity is not :expected)
   claim @went_out == @guests.count(guest => guest.has_left())
@@ -41,6 +50,11 @@ pub type Day {
 
 spec fn seats_of(link: Link) -> Seats {
   if link.way is :lift(seats) { seats } else { 1 }
+}
+
+// The size of the chair that leaves a lift at this tick.
+pub spec fn Day.seats_on(self, lift: Int, chair: Int) -> Int {
+  @lines[lift].seats_on(chair, seats_of(@timetable.links[lift]))
 }
 
 pub fn Day.new(take links: List<Link>, bookings: [Booking]) -> Day {
@@ -59,6 +73,7 @@ pub fn Day.new(take links: List<Link>, bookings: [Booking]) -> Day {
 pub fn Day.step(edit self, choose: fn(Day, Size) -> Wish) {
   claim @now == old @now + 1 and @guests.size == old @guests.size
   claim identical(@timetable, old @timetable) and @was_altered == old @was_altered
+  claim every lift, line in @lines { line.retired == (old @lines)[lift].retired }
   claim every id, before in old @guests { took_turn(before, @guests[id], old @now, @timetable) }
 
   for id in 0..@guests.size {
@@ -83,6 +98,7 @@ fn Day.move_on(edit self, id: Size, wish: Wish) {
   proved require id < @guests.size and @guests[id].until == @now and not @guests[id].has_left()
   claim @now == old @now and @guests.size == old @guests.size
   claim identical(@timetable, old @timetable) and @was_altered == old @was_altered
+  claim every lift, line in @lines { line.retired == (old @lines)[lift].retired }
   claim took_turn(old @guests[id], @guests[id], @now, @timetable)
   claim every other in 0..@guests.size { other == id or @guests[other] == (old @guests)[other] }
 
@@ -97,7 +113,14 @@ fn Day.move_on(edit self, id: Size, wish: Wish) {
 pub fn Day.alter(edit self, take links: List<Link>) {
   require links.size >= @timetable.links.size
   require every id, link in @timetable.links { link.may_become(links[id]) }
-  claim @guests == old @guests
+  claim @guests == old @guests and @timetable.links == links
+
+  // Everyone who has a chair keeps it, at the size that it was.
+  claim every guest in @guests {
+    if guest.activity is :in_line(lift, seat) | :riding(lift, seat) {
+      @seats_on(lift, seat.chair) == (old self).seats_on(lift, seat.chair)
+    }
+  }
 
   for id, link in @timetable.links {
     if link.way is :lift(seats) and links[id].way != link.way { @lines[id].retire_chairs(seats) }

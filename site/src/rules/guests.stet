@@ -45,6 +45,15 @@ pub spec fn Guest.has_chair(self, lift: Int, chair: Int) -> Bool {
   }
 }
 
+// Whether the guest would board ahead of someone who joined the same line on an earlier tick.
+pub spec fn Guest.overtakes(self, other: Guest) -> Bool {
+  @activity is :in_line(lift, seat)
+    and other.activity is :in_line(other_lift, other_seat)
+    and lift == other_lift
+    and @since > other.since
+    and seat.chair < other_seat.chair
+}
+
 // A skier is on a run that they can ski, and a passenger is on a lift and keeps to their chair's
 // times.
 pub spec fn Guest.belongs_on(self, links: [Link]) -> Bool {

@@ -54,6 +54,7 @@ pub fn Line.join(edit self, now: Int, seats: Seats) -> Seat {
   claim result.chair == now + (old self).wait(now)
   claim @load(result.chair, seats) > (old self).load(result.chair, seats)
   claim every chair: Int { @load(chair, seats) >= (old self).load(chair, seats) }
+  claim @seats_on(result.chair, seats) == seats and @retired == old @retired
 
   // Whoever joins next can't leave before this guest does.
   claim @chair >= result.chair
@@ -67,11 +68,23 @@ pub fn Line.join(edit self, now: Int, seats: Seats) -> Seat {
 
 // Those in line keep their chairs, and the new ones start after the last that has a guest.
 pub fn Line.retire_chairs(edit self, seats: Seats) {
+  claim @chair == old @chair + min(old @taken, 1) and @taken == 0
+  claim every chair: Int {
+    every next: Seats {
+      @seats_on(chair, next)
+        == (if chair < @chair { (old self).seats_on(chair, seats) } else { next })
+    }
+  }
+
   if @taken > 0 { @start_chair(@chair + 1) }
   @retired.push(OldChairs { seats, end: @chair })
 }
 
-fn Line.start_chair(edit self, chair: Int) { (@chair, @taken) = (chair, 0) }
+fn Line.start_chair(edit self, chair: Int) {
+  proved require chair > @chair
+
+  (@chair, @taken) = (chair, 0)
+}
 
 test "chairs fill in order, and one that has left can't be boarded" {
   var line = Line()

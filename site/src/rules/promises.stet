@@ -19,12 +19,19 @@ pub proof fn nobody_skis_above_their_ability(day: Day) {
 
 pub proof fn no_chair_carries_more_than_its_seats(day: Day, lift: Size, chair: Int) {
   require lift < day.timetable.links.size
-  claim if day.timetable.links[lift].way is :lift(seats) {
-    day.guests.count(guest => guest.has_chair(lift, chair)) <= seats
-  }
+  claim day.guests.count(guest => guest.has_chair(lift, chair)) <= day.seats_on(lift, chair)
 
-  if day.timetable.links[lift].way is :lift(seats) {
-    prove day.lines[lift].load(chair, seats) <= seats
+  // That's the lift's own size, unless it's one of the old chairs from before a change.
+  spec line = day.lines[lift]
+  claim if day.timetable.links[lift].way is :lift(seats)
+      and (line.retired.is_empty() or chair >= line.chair) {
+    day.seats_on(lift, chair) == seats
+  }
+}
+
+pub proof fn nobody_boards_before_someone_who_joined_earlier(day: Day) {
+  claim every guest in day.guests {
+    every other in day.guests { not guest.overtakes(other) }
   }
 }
 
