@@ -54,8 +54,8 @@ pub fn cableways(world: World) -> gpu.Buffer<Cableway> {
       stops: F32(stops),
     }
 
-    for chairs in world.day.lines[id].retired {
-      if F64(chairs.end + route.link.ride_ticks()) < world.time { continue }
+    chair_at_top = world.time.to_int_clamped() - route.link.ride_ticks()
+    for chairs in world.day.lines[id].retired_from(chair_at_top) {
       found.push(Cableway { ..rest, seats: F32(chairs.seats), last_chair: F32(chairs.end - 1) })
       rest.first_chair = F32(chairs.end)
     }

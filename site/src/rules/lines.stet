@@ -23,14 +23,20 @@ pub fn Line.new() -> Line { Line {} }
 // How long a guest who joined now would wait.
 pub fn Line.wait(self, now: Int) -> Int { max(@chair - now, 1) }
 
+// The old chairs from this one on. It searches backward, so that changes long past cost nothing.
+pub fn Line.retired_from(self, chair: Int) -> [OldChairs] {
+  last_gone = @retired.find_last_where(chairs => chairs.end <= chair) else -1
+  @retired[last_gone + 1..]
+}
+
 pub fn Line.seats_on(self, chair: Int, seats: Seats) -> Seats {
-  @retired.first_where(chairs => chair < chairs.end)?.seats else seats
+  @retired_from(chair).first()?.seats else seats
 }
 
 // How many seats there are on the chairs from `first` up to `end`, which is left out.
 pub fn Line.seats_between(self, first: Int, end: Int, seats: Seats) -> Int {
   var total = 0, next = first
-  for chairs in @retired {
+  for chairs in @retired_from(first) {
     stop = chairs.end.clamp(next, end)
     total += (stop - next) * chairs.seats
     next = stop
