@@ -72,9 +72,7 @@ pub fn traffic(guests: [Guest], link_count: Size) -> List<Traffic> {
   claim every link, count in result { count.describes(guests, link) }
 
   var counts = List.filled(link_count, Traffic {})
-  for at, guest in guests {
-    invariant every link, count in counts { count.describes(guests[..at], link) }
-
+  for guest in guests {
     if guest.activity is :skiing(id) | :riding(id, _) { counts[id].moving += 1 }
     if guest.activity is :in_line(id, seat) {
       counts[id].waiting += 1
