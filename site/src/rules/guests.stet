@@ -99,7 +99,12 @@ pub spec fn Guest.may_become(self, next: Guest, timetable: Timetable) -> Bool {
   overrun = if next.activity is :in_line(_, _) { next.until - @until - line_allowance } else { 0 }
   earns_excuse = next.excused <= @excused + max(overrun, 0)
   stays_safe = next.is_safe(timetable) or not @is_safe(timetable)
-  next.ability == @ability and gets_ride and heads_somewhere_safe and earns_excuse and stays_safe
+  next.ability == @ability
+    and next.since == @until
+    and gets_ride
+    and heads_somewhere_safe
+    and earns_excuse
+    and stays_safe
 }
 
 // What the rules let a guest do on reaching a junction.
