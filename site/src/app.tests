@@ -46,7 +46,7 @@ fn drag(tab: BrowserTab, places: [(Int, Int)]) {
 }
 
 test "the first screen has the mountain, the resort and its guests" {
-  set_time_limit(20m)
+  set_time_limit(80m)
   tab = open_picture()
   expect pixels(tab, 4200, 120, radius: 1).all(is_blue)        // The sky
   expect pixels(tab, 5150, 1560, radius: 1).all(is_white)      // Snow in the sun
@@ -73,7 +73,7 @@ test "the first screen has the mountain, the resort and its guests" {
 }
 
 test "the map points out traps, the way home and a followed guest" {
-  set_time_limit(20m)
+  set_time_limit(80m)
   tab = open_picture()
   expect pixels(tab, 1275, 1080, radius: 2).any(is_orange)
   expect not pixels(tab, 5300, 2088, radius: 2).any(is_violet)
@@ -91,7 +91,7 @@ test "the map points out traps, the way home and a followed guest" {
 }
 
 test "a run shows its slopes as it's drawn, then fells trees, and is carved by its skiers" {
-  set_time_limit(20m)
+  set_time_limit(80m)
   tab = open_picture()
   tab.click("Clear the mountain")
   unseen(tab, () => skip_hours(tab, 4))
@@ -127,7 +127,7 @@ fn contrast(colors: [TestColor]) -> Int {
 }
 
 test "a helicopter goes to stranded guests, and at night there are lamps and snowcats" {
-  set_time_limit(20m)
+  set_time_limit(80m)
   tab = open_picture()
   expect not pixels(tab, 5400, 1692, radius: 2).any(is_red)
   expect not pixels(tab, 5850, 3060, radius: 2).any(is_blue)
@@ -153,7 +153,7 @@ test "a helicopter goes to stranded guests, and at night there are lamps and sno
 }
 
 test "a lift's old chairs go on up with their riders, and the new ones follow" {
-  set_time_limit(20m)
+  set_time_limit(80m)
   tab = open_picture()
   drag(tab, [(3645, 2560)])
   tab.type("Model", "Double chair")

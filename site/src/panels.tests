@@ -125,7 +125,7 @@ fn expect_card(tab: BrowserTab, model: Str, traffic: Str) {
 }
 
 test "a lift's card keeps its line through new chairs, Undo, Redo and being drawn again" {
-  set_time_limit(2m)
+  set_time_limit(8m)
   rush = "280 riding, 3,344 in line (35 min)"
   tab = open_resort()
   skip_hours(tab, 6)

@@ -252,6 +252,7 @@ fn changed(lift: Lift?, change: Change, before: Lift?) -> Lift? {
 }
 
 test "however a lift is changed, it has one line and sends off one chair at a time" (turns: Turns) {
+  set_time_limit(2m)
   var world = nursery(:quad, turns.map(turn => turn.arrivals)), plain = PlainLift { seats: 4 }
   (piece, run) = (copy world.plan.pieces[0], copy world.plan.pieces[1])
   var lift = piece.lift, before = piece.lift, arrived = 0, departures = List<Int>()
