@@ -31,6 +31,8 @@ pub fn Census.of(guests: [Guest], ability: Ability? = none) -> Census {
 }
 
 fn is_among(guest: Guest, ability: Ability?) -> Bool {
+  claim result == (ability is none or ability == guest.ability)
+
   guest.ability == (ability else guest.ability)
 }
 
@@ -51,11 +53,21 @@ fn Census.add(edit self, guest: Guest) {
 
 pub fn Census.on_mountain(self) -> Int { @skiing + @in_line + @riding + @resting + @stranded }
 
+// Each count is of the guests that it names, and nobody is left out.
 spec fn Census.describes(self, guests: [Guest], ability: Ability?) -> Bool {
-  on_mountain = @skiing + @in_line + @riding + @resting + @stranded
   @expected == guests.count(guest => is_among(guest, ability) and guest.activity is :expected)
+    and @skiing == guests.count(guest => is_among(guest, ability) and guest.activity is :skiing(_))
+    and @in_line
+      == guests.count(guest => is_among(guest, ability) and guest.activity is :in_line(_, _))
+    and @riding
+      == guests.count(guest => is_among(guest, ability) and guest.activity is :riding(_, _))
+    and @resting == guests.count(guest => is_among(guest, ability) and guest.activity is :resting)
+    and @stranded == guests.count(guest => is_among(guest, ability) and guest.activity is :stranded)
+    and @home == guests.count(guest => is_among(guest, ability) and guest.activity is :home)
+    and @rescued == guests.count(guest => is_among(guest, ability) and guest.activity is :rescued)
+    and @late == guests.count(guest => is_among(guest, ability) and guest.was_late)
     and @home + @rescued == guests.count(guest => is_among(guest, ability) and guest.has_left())
-    and @expected + on_mountain + @home + @rescued
+    and @expected + @skiing + @in_line + @riding + @resting + @stranded + @home + @rescued
       == guests.count(guest => is_among(guest, ability))
 }
 
@@ -63,6 +75,12 @@ spec fn Census.describes(self, guests: [Guest], ability: Ability?) -> Bool {
 pub data Traffic { moving: Int = 0, waiting: Int = 0, last_chair: Int = no_time }
 
 pub fn Traffic.minutes_to_board(self, time: Int) -> Int {
+  claim if @waiting == 0 {
+    result == 0
+  } else {
+    time + (result - 1) * minute < @last_chair <= time + result * minute
+  }
+
   if @waiting == 0 { 0 } else { (@last_chair - time).ceil_div(minute) }
 }
 
@@ -70,6 +88,19 @@ pub fn Traffic.minutes_to_board(self, time: Int) -> Int {
 pub fn traffic(guests: [Guest], link_count: Size) -> List<Traffic> {
   claim result.size == link_count
   claim every link, count in result { count.describes(guests, link) }
+
+  // The last chair is that of someone in the line, and nobody's is later.
+  claim every guest in guests {
+    if guest.activity is :in_line(link, seat) {
+      link < link_count and seat.chair <= result[link].last_chair
+    }
+  }
+
+  claim every link, count in result {
+    count.last_chair == no_time or any guest in guests {
+      guest.activity is :in_line(id, seat) and id == link and seat.chair == count.last_chair
+    }
+  }
 
   var counts = List.filled(link_count, Traffic {})
   for guest in guests {
