@@ -1,10 +1,12 @@
 // How a day went, once everyone has left.
 import fields
 import ./rules/census { Census }
-import ./rules/clock { minute }
+import ./rules/clock { minute, sweep }
 import ./rules/grades { Ability }
 import ./rules/traps { usable_links }
 import ./world { World }
+
+const all_is_well = "Everyone got home in time"
 
 pub data Row { ability: Text, home: Text, late: Text, rescued: Text, last_back: Text }
 pub Row is fields.Fields
@@ -12,6 +14,24 @@ pub Row is fields.Fields
 pub data Report { day_number: Int, verdict: Text, remarks: List<Text>, rows: List<Row> }
 
 pub fn Report.of(world: World) -> Report {
+  spec guests = world.day.guests
+  spec rescued = guests.count(guest => guest.activity is :rescued)
+  spec late = guests.count(guest => guest.was_late)
+  claim if rescued > 0 {
+    result.verdict == "{rescued.with_commas()} had to be rescued"
+  }
+
+  claim if rescued == 0 and late > 0 {
+    result.verdict == "Long lines made {late.with_commas()} late"
+  }
+
+  claim if rescued == 0 and late == 0 { result.verdict == all_is_well }
+
+  // The card never says that all is well if anyone was fetched, or came back after the sweep.
+  claim if world.is_over() and result.verdict == all_is_well {
+    every guest in guests { guest.activity is :home and guest.since <= sweep }
+  }
+
   Report {
     day_number: world.day_number,
     verdict: verdict(Census.of(world.day.guests)),
@@ -22,11 +42,7 @@ pub fn Report.of(world: World) -> Report {
 
 fn verdict(count: Census) -> Text {
   if count.rescued > 0 { return "{count.rescued.with_commas()} had to be rescued" }
-  if count.late > 0 {
-    "Long lines made {count.late.with_commas()} late"
-  } else {
-    "Everyone got home in time"
-  }
+  if count.late > 0 { "Long lines made {count.late.with_commas()} late" } else { all_is_well }
 }
 
 fn remarks(world: World) -> List<Text> {

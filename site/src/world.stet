@@ -47,7 +47,7 @@ pub fn World.rebuild(edit self, take plan: Plan) {
   @revision += 1
 }
 
-pub fn World.is_over(self) -> Bool { @day.went_out == @day.guests.size }
+pub fn World.is_over(self) -> Bool { @day.is_over() }
 
 pub fn World.is_asleep(self) -> Bool { @is_over() or @time < F64(opening) }
 

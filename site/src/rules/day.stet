@@ -26,6 +26,8 @@ pub type Day {
   claim every guest in @guests { guest.belongs_on(@timetable.links) }
   // Everyone has a way home, unless the resort was changed under them.
   claim @was_altered or every guest in @guests { guest.is_safe(@timetable) }
+  // Whoever isn't counted as late has kept to the timetable.
+  claim every guest in @guests { guest.is_late_or_punctual(@timetable.links) }
   // No chair has more guests than its line put there, which is at most its seats.
   claim every lift in 0..@lines.size {
     every chair: Int {
@@ -59,6 +61,7 @@ pub spec fn Day.seats_on(self, lift: Int, chair: Int) -> Int {
 
 pub fn Day.new(take links: List<Link>, bookings: [Booking]) -> Day {
   claim result.guests.size == bookings.size
+  claim every guest in result.guests { guest.activity is :expected and not guest.was_late }
 
   guests = bookings.map(booking => Guest {
     ability: booking.ability,
@@ -67,6 +70,12 @@ pub fn Day.new(take links: List<Link>, bookings: [Booking]) -> Day {
   })
 
   Day { lines: List.filled(links.size, Line()), timetable: Timetable(links), guests }
+}
+
+pub fn Day.is_over(self) -> Bool {
+  claim result == every guest in @guests { guest.has_left() }
+
+  @went_out == @guests.size
 }
 
 // Plays one tick. `choose` is asked for the wish of each guest whose activity has ended.
@@ -91,7 +100,9 @@ pub fn Day.step(edit self, choose: fn(Day, Size) -> Wish) {
 
 spec fn took_turn(before: Guest, after: Guest, now: Int, timetable: Timetable) -> Bool {
   if before.has_left() or before.until != now { return after == before }
-  before.may_become(after, timetable) and (after.has_left() or after.until > now)
+  before.may_become(after, timetable)
+    and before.is_fairly_marked(after, timetable)
+    and (after.has_left() or after.until > now)
 }
 
 fn Day.move_on(edit self, id: Size, wish: Wish) {

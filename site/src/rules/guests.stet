@@ -1,6 +1,6 @@
 // One guest, and the rules for what they may do next. A guest can wish for anything, but a wish is
 // only granted if it leaves them a way home.
-import ./clock { minute, no_time }
+import ./clock { minute, no_time, sweep }
 import ./grades { Ability }
 import ./lines { Line, Seat }
 import ./links { Link, line_allowance, village }
@@ -24,7 +24,7 @@ pub type Wish = follow(Size) | rest(ticks: Size) | head_home
 
 // The activity lasts from `since` to `until`, and ends at `junction`. `zest` is added to the pace
 // of the guest's ability. `excused` is how far behind the timetable long lines have put them. The
-// lifts on their way home are held that long for them.
+// lifts on their way home are held that long for them, and `was_late` stays true from then on.
 pub data Guest {
   ability: Ability,
   zest: Size = 0,
@@ -63,6 +63,21 @@ pub spec fn Guest.belongs_on(self, links: [Link]) -> Bool {
     :riding(id, _) => id < links.size and links[id].way is :lift(_)
     else => true
   }
+}
+
+// When the guest reaches their junction. Someone in a line still has the ride to come.
+pub spec fn Guest.arrival(self, links: [Link]) -> Int {
+  if @activity is :in_line(id, _) and id < links.size {
+    @until + links[id].ride_ticks()
+  } else {
+    @until
+  }
+}
+
+// Nothing is held for a guest who isn't counted as late, and they're back by the sweep.
+pub spec fn Guest.is_late_or_punctual(self, links: [Link]) -> Bool {
+  (@activity is not :home or (@junction == village and @since == @until))
+    and (@was_late or (@excused == 0 and (@junction != village or @arrival(links) <= sweep)))
 }
 
 // Whether the guest will reach their junction by its last safe departure, or has an excuse.
@@ -107,6 +122,15 @@ pub spec fn Guest.may_become(self, next: Guest, timetable: Timetable) -> Bool {
     and stays_safe
 }
 
+// A guest becomes late on setting off to reach a junction after its last safe departure. That only
+// happens in a line that takes longer than was allowed.
+pub spec fn Guest.is_fairly_marked(self, next: Guest, timetable: Timetable) -> Bool {
+  falls_behind = next.activity is :skiing(_) | :in_line(_, _)
+    and next.arrival(timetable.links) > timetable.last_departure(@ability, next.junction)
+  has_long_line = next.activity is :in_line(_, seat) and seat.chair - @until > line_allowance
+  next.was_late == (@was_late or falls_behind) and (@was_late or has_long_line or not next.was_late)
+}
+
 // What the rules let a guest do on reaching a junction.
 pub type Move = follow(Size) | rest(ticks: Size) | leave | call_patrol
 
@@ -141,6 +165,8 @@ pub fn Guest.arrival_by(self, link: Link, line: Line) -> Int {
 // The guest once their present activity has ended.
 pub fn Guest.next(self, wish: Wish, timetable: Timetable, edit lines: [Line]) -> Guest {
   proved require @belongs_on(timetable.links) and not @has_left()
+  proved require @is_late_or_punctual(timetable.links)
+  claim @is_fairly_marked(result, timetable) and result.is_late_or_punctual(timetable.links)
   claim @may_become(result, timetable) and result.belongs_on(timetable.links)
   claim result.has_left() or result.until > @until
 

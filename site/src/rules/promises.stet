@@ -1,5 +1,6 @@
 // The resort's promises in plain terms. Each is proved of every Day, from that type's claims.
 import ./census { Census }
+import ./clock { sweep }
 import ./day { Day }
 import ./timetable { can_get_home, is_exact }
 
@@ -56,6 +57,13 @@ pub proof fn everyone_in_line_has_a_chair_coming(day: Day) {
 
 pub proof fn only_a_change_to_the_resort_strands_anyone(day: Day) {
   claim day.was_altered or every guest in day.guests { guest.activity is not :stranded | :rescued }
+}
+
+// This holds even on a day when the resort was changed.
+pub proof fn whoever_is_home_after_the_sweep_is_counted_as_late(day: Day) {
+  claim every guest in day.guests {
+    if guest.activity is :home and guest.since > sweep { guest.was_late }
+  }
 }
 
 pub proof fn the_guest_count_balances(day: Day) {

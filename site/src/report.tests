@@ -1,0 +1,47 @@
+import ./helpers { with_chairs }
+import ./map/paths { Path, Spot }
+import ./map/plan { Lift, Piece, Plan, village_spot }
+import ./map/sample { three_valleys }
+import ./rules/clock { hour }
+
+test "each ability's row has its own counts, on a day when some are late and some are rescued" {
+  set_time_limit(2m)
+  var world = World(with_chairs(three_valleys(), "Last Chair", :double), guests: 15_000)
+  world.advance_to(15 * hour)
+  world.rebuild(Plan { pieces: world.plan.pieces.filter(piece => piece.name != "Homeward") })
+  world.advance_to(24 * hour)
+  expect world.is_over()
+
+  rows = Report.of(world).rows
+  expect rows.map(it => it.ability) == ["Beginners", "Intermediates", "Advanced", "Experts"]
+  for ability in Ability.all {
+    var home = 0, late = 0, rescued = 0, last_back = 0
+    for guest in world.day.guests {
+      if guest.ability != ability { continue }
+      if guest.activity == :home { home += 1 } else { rescued += 1 }
+      if guest.was_late { late += 1 }
+      last_back = max(last_back, guest.until)
+    }
+
+    // Only the weaker skiers need Homeward. Their counts all differ, so a swap would be seen.
+    if ability is :beginner | :intermediate { expect Set.of([0, home, late, rescued]).size == 4 }
+
+    shown = rows[Int(ability)]
+    expect [shown.home, shown.late, shown.rescued]
+      == [home, late, rescued].map(n => n.with_commas())
+    expect shown.last_back == clock.text(last_back)
+  }
+}
+
+test "the remarks name just the abilities that can't reach a run and get home" {
+  pieces = three_valleys().pieces.filter(piece => piece.name is "Snowdrop" | "First Turns")
+  expect remarks(World(Plan { pieces }, guests: 0)).is_empty()
+  expect remarks(World(Plan { pieces: pieces[1..] }, guests: 0)).size == 4
+
+  // A line straight down from the summit is black.
+  path: Path = [village_spot, Spot { x: 3760, y: 640 }]
+  lift = Piece { name: "Up", path, lift: Lift {} }
+  run = Piece { name: "Down", path: paths.through(path.reversed().map(spot => spot.at())) }
+  expect remarks(World(Plan { pieces: [lift, run] }, guests: 0))
+    == ["Beginners", "Intermediates", "Advanced"].map(who => "{who} have no run to ski.")
+}
