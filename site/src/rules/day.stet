@@ -5,13 +5,14 @@ import ./grades { Ability }
 import ./guests { Guest, Wish }
 import ./lines { Line }
 import ./links { Link, Seats }
-import ./timetable { Timetable }
+import ./timetable { Timetable, closes_nothing_earlier, keeps_every_departure }
 
 pub type ArrivalTime = Int where opening <= it <= sweep
 pub data Booking { ability: Ability, zest: Size = 0, arrives: ArrivalTime = opening }
 
 // `now` is the next tick to be played. `came_in` and `went_out` are the counts at the village gate.
-// There's a line for each link, though a run's is never used.
+// There's a line for each link, though a run's is never used. For each guest, `cut_off` says
+// whether the latest change to the resort left them with no way home.
 pub type Day {
   pub readonly timetable: Timetable,
   pub readonly lines: List<Line>,
@@ -19,15 +20,16 @@ pub type Day {
   pub readonly now: Int = opening,
   pub readonly came_in: Int = 0,
   pub readonly went_out: Int = 0,
-  pub readonly was_altered: Bool = false,
+  pub readonly cut_off: ProofOnly<List<Bool>>,
 }
   claim @lines.size == @timetable.links.size
   // Nobody is on a run above their ability.
   claim every guest in @guests { guest.belongs_on(@timetable.links) }
-  // Everyone has a way home, unless the resort was changed under them.
-  claim @was_altered or every guest in @guests { guest.is_safe(@timetable) }
+  // Everyone has a way home, unless a change to the resort took theirs away.
+  claim @cut_off.size == @guests.size
+  claim every id, guest in @guests { @cut_off[id] or guest.is_safe(@timetable) }
   // Whoever isn't counted as late has kept to the timetable.
-  claim every guest in @guests { guest.is_late_or_punctual(@timetable.links) }
+  claim every guest in @guests { guest.keeps_time(@timetable.links) }
   // No chair has more guests than its line put there, which is at most its seats.
   claim every lift in 0..@lines.size {
     every chair: Int {
@@ -62,6 +64,7 @@ pub spec fn Day.seats_on(self, lift: Int, chair: Int) -> Int {
 pub fn Day.new(take links: List<Link>, bookings: [Booking]) -> Day {
   claim result.guests.size == bookings.size
   claim every guest in result.guests { guest.activity is :expected and not guest.was_late }
+  claim every is_cut_off in result.cut_off { not is_cut_off }
 
   guests = bookings.map(booking => Guest {
     ability: booking.ability,
@@ -69,7 +72,12 @@ pub fn Day.new(take links: List<Link>, bookings: [Booking]) -> Day {
     until: booking.arrives,
   })
 
-  Day { lines: List.filled(links.size, Line()), timetable: Timetable(links), guests }
+  Day {
+    lines: List.filled(links.size, Line()),
+    timetable: Timetable(links),
+    cut_off: proof_only(guests.map(_ => false)),
+    guests,
+  }
 }
 
 pub fn Day.is_over(self) -> Bool {
@@ -81,7 +89,7 @@ pub fn Day.is_over(self) -> Bool {
 // Plays one tick. `choose` is asked for the wish of each guest whose activity has ended.
 pub fn Day.step(edit self, choose: fn(Day, Size) -> Wish) {
   claim @now == old @now + 1 and @guests.size == old @guests.size
-  claim identical(@timetable, old @timetable) and @was_altered == old @was_altered
+  claim identical(@timetable, old @timetable) and @cut_off == old @cut_off
   claim every lift, line in @lines { line.retired == (old @lines)[lift].retired }
   claim every id, before in old @guests { took_turn(before, @guests[id], old @now, @timetable) }
 
@@ -108,7 +116,7 @@ spec fn took_turn(before: Guest, after: Guest, now: Int, timetable: Timetable) -
 fn Day.move_on(edit self, id: Size, wish: Wish) {
   proved require id < @guests.size and @guests[id].until == @now and not @guests[id].has_left()
   claim @now == old @now and @guests.size == old @guests.size
-  claim identical(@timetable, old @timetable) and @was_altered == old @was_altered
+  claim identical(@timetable, old @timetable) and @cut_off == old @cut_off
   claim every lift, line in @lines { line.retired == (old @lines)[lift].retired }
   claim took_turn(old @guests[id], @guests[id], @now, @timetable)
   claim every other in 0..@guests.size { other == id or @guests[other] == (old @guests)[other] }
@@ -126,6 +134,12 @@ pub fn Day.alter(edit self, take links: List<Link>) {
   require every id, link in @timetable.links { link.may_become(links[id]) }
   claim @guests == old @guests and @timetable.links == links
 
+  // A change only cuts off those whose way home it takes, and undoing it in time restores them.
+  claim every id, guest in @guests { @cut_off[id] == not guest.is_safe(@timetable) }
+  claim if closes_nothing_earlier(old @timetable.links, links) {
+    every id, is_cut_off in @cut_off { (old @cut_off)[id] or not is_cut_off }
+  }
+
   // Everyone who has a chair keeps it, at the size that it was.
   claim every guest in @guests {
     if guest.activity is :in_line(lift, seat) | :riding(lift, seat) {
@@ -138,6 +152,10 @@ pub fn Day.alter(edit self, take links: List<Link>) {
   }
 
   @lines.grow_by(links.size - @lines.size, Line())
+  spec before = @timetable
   @timetable = Timetable(links)
-  @was_altered = true
+  @cut_off = proof_only(@guests.map(guest => not guest.is_safe(@timetable)))
+  proof if closes_nothing_earlier(before.links, @timetable.links) {
+    keeps_every_departure(before, @timetable)
+  }
 }

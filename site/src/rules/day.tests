@@ -79,6 +79,16 @@ test "closing the only lift out strands those behind it, but not those in its li
   expect Census.of(day.guests, ability: :expert) == Census {}
 }
 
+test "a closure that's undone before anyone reaches the lift strands nobody" {
+  var day = Day([run(0, 1), lift(1, 0, 16 * hour)], beginners(9))
+  play_until(edit day, opening + 10, _ => :follow(0))
+  day.alter([run(0, 1), lift(1, 0, clock.no_time)])
+  play_until(edit day, opening + 50, _ => :head_home)
+  day.alter([run(0, 1), lift(1, 0, 16 * hour, seats: 4)])
+  play_until(edit day, 9 * hour, _ => :head_home)
+  expect Census.of(day.guests) == Census { home: 9 }
+}
+
 type Junction = Int where 0 <= it < 4
 data Sketch { from: Junction, to: Junction, way: links.Way, meters: u8, open_for: u8 }
 

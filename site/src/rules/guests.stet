@@ -75,8 +75,9 @@ pub spec fn Guest.arrival(self, links: [Link]) -> Int {
 }
 
 // Nothing is held for a guest who isn't counted as late, and they're back by the sweep.
-pub spec fn Guest.is_late_or_punctual(self, links: [Link]) -> Bool {
+pub spec fn Guest.keeps_time(self, links: [Link]) -> Bool {
   (@activity is not :home or (@junction == village and @since == @until))
+    and @excused <= @arrival(links)
     and (@was_late or (@excused == 0 and (@junction != village or @arrival(links) <= sweep)))
 }
 
@@ -105,8 +106,12 @@ pub spec fn Guest.may_become(self, next: Guest, timetable: Timetable) -> Bool {
     :skiing(id) | :in_line(id, _) => id < timetable.links.size
       and next.junction == timetable.links[id].to
       and timetable.links[id].admits(@ability, @junction, @until - @excused)
+      and timetable.links[id].closes != no_time
       and next.is_safe(timetable)
     :home => @junction == village
+    :stranded => next.junction == @junction
+      and @until - @excused > timetable.last_departure(@ability, @junction)
+    :rescued => next.junction == @junction and @activity is :stranded
     :expected => false
     else => next.junction == @junction
   }
@@ -165,8 +170,8 @@ pub fn Guest.arrival_by(self, link: Link, line: Line) -> Int {
 // The guest once their present activity has ended.
 pub fn Guest.next(self, wish: Wish, timetable: Timetable, edit lines: [Line]) -> Guest {
   proved require @belongs_on(timetable.links) and not @has_left()
-  proved require @is_late_or_punctual(timetable.links)
-  claim @is_fairly_marked(result, timetable) and result.is_late_or_punctual(timetable.links)
+  proved require @keeps_time(timetable.links)
+  claim @is_fairly_marked(result, timetable) and result.keeps_time(timetable.links)
   claim @may_become(result, timetable) and result.belongs_on(timetable.links)
   claim result.has_left() or result.until > @until
 

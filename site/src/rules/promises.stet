@@ -2,7 +2,8 @@
 import ./census { Census }
 import ./clock { sweep }
 import ./day { Day }
-import ./timetable { can_get_home, is_exact }
+import ./grades { Ability }
+import ./timetable { Timetable, can_get_home, is_exact, keeps_every_departure }
 
 pub proof fn nobody_skis_above_their_ability(day: Day) {
   claim every guest in day.guests {
@@ -38,7 +39,7 @@ pub proof fn nobody_boards_before_someone_who_joined_earlier(day: Day) {
 
 // A guest can get home from where they're heading, once the time that lines overran is given back.
 pub proof fn everyone_has_a_way_home(day: Day, id: Size) {
-  require id < day.guests.size and not day.was_altered
+  require id < day.guests.size and not day.cut_off[id]
 
   spec guest = day.guests[id]
   spec time = max(guest.until - guest.excused, 0)
@@ -55,8 +56,26 @@ pub proof fn everyone_in_line_has_a_chair_coming(day: Day) {
   }
 }
 
-pub proof fn only_a_change_to_the_resort_strands_anyone(day: Day) {
-  claim day.was_altered or every guest in day.guests { guest.activity is not :stranded | :rescued }
+pub proof fn only_those_whom_a_change_cut_off_are_stranded(day: Day) {
+  claim every id, guest in day.guests {
+    day.cut_off[id] or guest.activity is not :stranded | :rescued
+  }
+}
+
+pub proof fn new_chairs_move_no_departure(before: Timetable, after: Timetable) {
+  require before.links.size == after.links.size
+  require every id, link in before.links {
+    link.may_become(after.links[id]) and link.closes == after.links[id].closes
+  }
+
+  claim every ability: Ability {
+    every junction: Int {
+      after.last_departure(ability, junction) == before.last_departure(ability, junction)
+    }
+  }
+
+  keeps_every_departure(before, after)
+  keeps_every_departure(after, before)
 }
 
 // This holds even on a day when the resort was changed.

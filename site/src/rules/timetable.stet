@@ -118,3 +118,35 @@ pub proof fn is_exact(timetable: Timetable, ability: Ability, junction: Int, tim
     }
   }
 }
+
+// Whether all the old links are still there, and none closes any earlier than it did.
+pub spec fn closes_nothing_earlier(before: [Link], after: [Link]) -> Bool {
+  before.size <= after.size and every id, link in before {
+    link.may_become(after[id]) and link.closes <= after[id].closes
+  }
+}
+
+// New chairs, new links and later closing times never bring a last safe departure forward.
+pub proof fn keeps_every_departure(before: Timetable, after: Timetable) {
+  require closes_nothing_earlier(before.links, after.links)
+  claim every ability: Ability {
+    every junction: Int {
+      before.last_departure(ability, junction) <= after.last_departure(ability, junction)
+    }
+  } by {
+    keeps_departure(before, after, ability, junction)
+  }
+}
+
+proof fn keeps_departure(before: Timetable, after: Timetable, ability: Ability, junction: Int) {
+  require closes_nothing_earlier(before.links, after.links)
+  decreases sweep - before.last_departure(ability, junction)
+  claim before.last_departure(ability, junction) <= after.last_departure(ability, junction)
+
+  if junction != village
+      and before.last_departure(ability, junction) != no_time
+      and before.last_link(ability, junction) is some(id) {
+    keeps_departure(before, after, ability, before.links[id].to)
+    prove not improves(after.links[id], ability, after.departures[Int(ability)])
+  }
+}
