@@ -119,6 +119,10 @@ fn Day.move_on(edit self, id: Size, wish: Wish) {
   claim identical(@timetable, old @timetable) and @cut_off == old @cut_off
   claim every lift, line in @lines { line.retired == (old @lines)[lift].retired }
   claim took_turn(old @guests[id], @guests[id], @now, @timetable)
+  claim if (old @guests[id]).can_have(wish, @timetable.links, old @lines) {
+    (old @guests[id]).is_granted(wish, @guests[id], @timetable)
+  }
+
   claim every other in 0..@guests.size { other == id or @guests[other] == (old @guests)[other] }
 
   next = @guests[id].next(wish, @timetable, edit @lines)

@@ -4,7 +4,7 @@ import ./clock { minute, no_time, sweep }
 import ./grades { Ability }
 import ./lines { Line, Seat }
 import ./links { Link, line_allowance, village }
-import ./timetable { Timetable }
+import ./timetable { Timetable, can_get_home, is_exact }
 
 // How long the ski patrol takes to fetch a stranded guest.
 pub const rescue_ticks = 40 * minute
@@ -136,6 +136,30 @@ pub spec fn Guest.is_fairly_marked(self, next: Guest, timetable: Timetable) -> B
   next.was_late == (@was_late or falls_behind) and (@was_late or has_long_line or not next.was_late)
 }
 
+// Whether a guest who's free to choose could have their wish, and still get home.
+pub spec fn Guest.can_have(self, wish: Wish, links: [Link], lines: [Line]) -> Bool {
+  @activity is not :in_line(_, _) | :stranded and match wish {
+    :follow(id) => id < links.size
+      and id < lines.size
+      and links[id].admits(@ability, @junction, @until)
+      and can_get_home(links, @ability, links[id].to, @arrival_by(links[id], lines[id]))
+    :rest(ticks) => ticks >= 1 and can_get_home(links, @ability, @junction, @until + ticks)
+    :head_home => @junction == village or can_get_home(links, @ability, @junction, @until)
+  }
+}
+
+// Whether the guest is doing as they wished. The nearer a junction is to home, the later its last
+// safe departure.
+pub spec fn Guest.is_granted(self, wish: Wish, next: Guest, timetable: Timetable) -> Bool {
+  match wish {
+    :follow(id) => next.activity is :skiing(taken) | :in_line(taken, _) and taken == id
+    :rest(ticks) => next.activity is :resting and next.until == @until + ticks
+    :head_home if @junction == village => next.activity is :home
+    :head_home => timetable.last_departure(@ability, next.junction)
+      > timetable.last_departure(@ability, @junction)
+  }
+}
+
 // What the rules let a guest do on reaching a junction.
 pub type Move = follow(Size) | rest(ticks: Size) | leave | call_patrol
 
@@ -161,6 +185,11 @@ fn Guest.can_afford(self, id: Size, timetable: Timetable, lines: [Line]) -> Bool
 
 // When the guest would reach the far end of a link, if they took it next.
 pub fn Guest.arrival_by(self, link: Link, line: Line) -> Int {
+  // The timetable allows enough time for everything but a long line.
+  claim if link.way is :run(_) or line.wait(@until) <= line_allowance {
+    @until < result <= @until + link.allowed_ticks(@ability)
+  }
+
   match link.way {
     :run(_) => @until + link.meters / (@ability.pace + @zest) + 1
     :lift(_) => @until + line.wait(@until) + link.ride_ticks()
@@ -174,6 +203,28 @@ pub fn Guest.next(self, wish: Wish, timetable: Timetable, edit lines: [Line]) ->
   claim @is_fairly_marked(result, timetable) and result.keeps_time(timetable.links)
   claim @may_become(result, timetable) and result.belongs_on(timetable.links)
   claim result.has_left() or result.until > @until
+
+  // A safe wish is granted, and a link takes as long as was foreseen.
+  claim if @can_have(wish, timetable.links, old lines) { @is_granted(wish, result, timetable) }
+  claim if result.activity is :skiing(id) | :in_line(id, _) {
+    id < lines.size
+      and result.arrival(timetable.links) == @arrival_by(timetable.links[id], (old lines)[id])
+  }
+
+  claim if @activity is :in_line(_, _) { result.until == @arrival(timetable.links) }
+
+  proof {
+    is_exact(timetable, @ability, @junction, @until)
+    if wish is :rest(ticks) { is_exact(timetable, @ability, @junction, @until + ticks) }
+    if wish is :follow(id) and id < timetable.links.size and id < lines.size {
+      is_exact(
+        timetable,
+        @ability,
+        timetable.links[id].to,
+        @arrival_by(timetable.links[id], lines[id]),
+      )
+    }
+  }
 
   if @activity is :in_line(lift, seat) {
     return @then(:riding(lift, seat), timetable.links[lift].ride_ticks())
