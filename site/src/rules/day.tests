@@ -1,6 +1,7 @@
 import random
 import ./census { Census }
 import ./clock { hour, minute }
+import ./ending { play_out }
 import ./grades
 import ./links
 
@@ -87,6 +88,15 @@ test "a closure that's undone before anyone reaches the lift strands nobody" {
   day.alter([run(0, 1), lift(1, 0, 16 * hour, seats: 4)])
   play_until(edit day, 9 * hour, _ => :head_home)
   expect Census.of(day.guests) == Census { home: 9 }
+}
+
+test "a guest who never wants to stop goes round until there's no time for another lap" {
+  var day = Day([lift(0, 1, sweep), run(1, 0)], beginners(1)), wishes = Map<(Size, Int), Wish>()
+  for time in opening..2 * sweep { wishes[(0, time)] = :follow(0) }
+  play_out(edit day, wishes)
+
+  // A lap is a tick in line, 21 on the lift and 51 on the run, so 88 fit into the nine hours.
+  expect day.guests[0].activity == :home and day.guests[0].since == opening + 88 * 73
 }
 
 type Junction = Int where 0 <= it < 4

@@ -96,10 +96,12 @@ pub spec fn Guest.is_safe(self, timetable: Timetable) -> Bool {
 
 // What holds of every change to a guest.
 pub spec fn Guest.may_become(self, next: Guest, timetable: Timetable) -> Bool {
-  gets_ride = if @activity is :in_line(lift, seat) {
+  gets_ride_or_rescue = if @activity is :in_line(lift, seat) {
     next.activity == :riding(lift, seat) and next.junction == @junction
+  } else if @activity is :stranded {
+    next.activity is :rescued
   } else {
-    next.activity is not :riding(_, _)
+    next.activity is not :riding(_, _) | :rescued
   }
 
   heads_somewhere_safe = match next.activity {
@@ -111,7 +113,6 @@ pub spec fn Guest.may_become(self, next: Guest, timetable: Timetable) -> Bool {
     :home => @junction == village
     :stranded => next.junction == @junction
       and @until - @excused > timetable.last_departure(@ability, @junction)
-    :rescued => next.junction == @junction and @activity is :stranded
     :expected => false
     else => next.junction == @junction
   }
@@ -121,7 +122,7 @@ pub spec fn Guest.may_become(self, next: Guest, timetable: Timetable) -> Bool {
   stays_safe = next.is_safe(timetable) or not @is_safe(timetable)
   next.ability == @ability
     and next.since == @until
-    and gets_ride
+    and gets_ride_or_rescue
     and heads_somewhere_safe
     and earns_excuse
     and stays_safe
@@ -136,6 +137,20 @@ pub spec fn Guest.is_fairly_marked(self, next: Guest, timetable: Timetable) -> B
   next.was_late == (@was_late or falls_behind) and (@was_late or has_long_line or not next.was_late)
 }
 
+// Once the sweep has passed nobody rests, and each link leads nearer to home.
+pub spec fn Guest.stops_lingering(self, next: Guest, timetable: Timetable) -> Bool {
+  @until <= sweep or match next.activity {
+    :resting => false
+    :skiing(_) | :in_line(_, _) => @is_nearer_home(next, timetable)
+    else => true
+  }
+}
+
+// The nearer a junction is to home, the later its last safe departure.
+spec fn Guest.is_nearer_home(self, next: Guest, timetable: Timetable) -> Bool {
+  timetable.last_departure(@ability, next.junction) > timetable.last_departure(@ability, @junction)
+}
+
 // Whether a guest who's free to choose could have their wish, and still get home.
 pub spec fn Guest.can_have(self, wish: Wish, links: [Link], lines: [Line]) -> Bool {
   @activity is not :in_line(_, _) | :stranded and match wish {
@@ -148,15 +163,13 @@ pub spec fn Guest.can_have(self, wish: Wish, links: [Link], lines: [Line]) -> Bo
   }
 }
 
-// Whether the guest is doing as they wished. The nearer a junction is to home, the later its last
-// safe departure.
+// Whether the guest is doing as they wished.
 pub spec fn Guest.is_granted(self, wish: Wish, next: Guest, timetable: Timetable) -> Bool {
   match wish {
     :follow(id) => next.activity is :skiing(taken) | :in_line(taken, _) and taken == id
     :rest(ticks) => next.activity is :resting and next.until == @until + ticks
     :head_home if @junction == village => next.activity is :home
-    :head_home => timetable.last_departure(@ability, next.junction)
-      > timetable.last_departure(@ability, @junction)
+    :head_home => @is_nearer_home(next, timetable)
   }
 }
 
@@ -203,6 +216,7 @@ pub fn Guest.next(self, wish: Wish, timetable: Timetable, edit lines: [Line]) ->
   claim @is_fairly_marked(result, timetable) and result.keeps_time(timetable.links)
   claim @may_become(result, timetable) and result.belongs_on(timetable.links)
   claim result.has_left() or result.until > @until
+  claim @stops_lingering(result, timetable)
 
   // A safe wish is granted, and a link takes as long as was foreseen.
   claim if @can_have(wish, timetable.links, old lines) { @is_granted(wish, result, timetable) }
