@@ -60,7 +60,8 @@ pub fn World.advance(edit self, ticks: F64) {
     @note_longest_line()
   }
 
-  if @is_over() and @time >= F64(dawn + 24 * hour) { @start_next_day() }
+  // A line can last all night. The resort then stays empty for an hour, so the day gets its card.
+  if @is_over() and @time >= F64(max(dawn + 24 * hour, @day.now + hour)) { @start_next_day() }
 }
 
 fn World.note_descents(edit self) {

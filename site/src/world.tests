@@ -1,5 +1,6 @@
 import ./helpers { with_chairs }
-import ./map/plan { Lift, Model, Piece }
+import ./map/paths { Spot }
+import ./map/plan { Lift, Model, Piece, village_spot }
 import ./map/sample { three_valleys }
 import ./map/sketch
 import ./rules/census { Census }
@@ -78,6 +79,28 @@ test "on a bare mountain the guests wait in the village, and come again the next
   world.advance_to(31 * hour)
   expect world.day_number == 2
   expect Census.of(world.day.guests) == Census { expected: 100 }
+}
+
+test "a day whose line lasts past the next dawn is seen to end, so it gets its evening's card" {
+  set_time_limit(3m)
+  below = Spot { x: 3650, y: 3500 }
+  var world = World(Plan {
+    pieces: [
+      Piece { name: "Down", path: paths.through([village_spot.at(), below.at()]) },
+      Piece { name: "Back", path: [below, village_spot], lift: Lift { model: :gondola } },
+    ],
+  })
+
+  world.advance_to(12 * hour)
+  world.rebuild(with_chairs(world.plan, "Back", :double))
+
+  // An hour is the most that the page lets pass between two looks at the world.
+  while not world.is_over() and world.day_number == 1 { world.advance(F64(hour)) }
+  expect world.day_number == 1 and world.day.now > dawn + 24 * hour
+  expect Census.of(world.day.guests).home == 30_000
+
+  world.advance(F64(hour))
+  expect world.day_number == 2
 }
 
 test "each descent is noted once for its track, and the next day starts with none" {
