@@ -37,6 +37,19 @@ pub type Day {
         <= @lines[lift].load(chair, seats_of(@timetable.links[lift]))
     }
   }
+  // The chairs fill up, so a line is no longer than its guests make it.
+  claim @now >= opening
+  claim every lift, line in @lines { line.taken < seats_of(@timetable.links[lift]) }
+  claim every lift in 0..@lines.size {
+    every chair: Int {
+      chair <= @now
+        or @guests.count(guest => guest.has_chair(lift, chair))
+          >= @lines[lift].least_load(chair, seats_of(@timetable.links[lift]))
+    }
+  }
+  claim every guest in @guests {
+    if guest.activity is :riding(_, seat) { seat.chair <= @now }
+  }
   // Nobody overtakes in a line, since the next free seat is behind everyone in it.
   claim every guest in @guests {
     every other in @guests { not guest.overtakes(other) }

@@ -56,14 +56,29 @@ pub spec fn Line.load(self, chair: Int, seats: Seats) -> Int {
   }
 }
 
+// The fewest that it has put on a chair that's still to leave. Only the last of the old chairs
+// before a change may have been passed over with seats to spare.
+pub spec fn Line.least_load(self, chair: Int, seats: Seats) -> Int {
+  if @is_last_old(chair) { 1 } else { @load(chair, seats) }
+}
+
+pub spec fn Line.is_last_old(self, chair: Int) -> Bool {
+  any chairs in @retired { chairs.end == chair + 1 }
+}
+
 pub fn Line.join(edit self, now: Int, seats: Seats) -> Seat {
   claim result.chair == now + (old self).wait(now)
   claim @load(result.chair, seats) > (old self).load(result.chair, seats)
   claim every chair: Int { @load(chair, seats) >= (old self).load(chair, seats) }
   claim @seats_on(result.chair, seats) == seats and @retired == old @retired
 
-  // Whoever joins next can't leave before this guest does.
-  claim @chair >= result.chair
+  // A chair's seats are given out in order, and the next chair is started once they're all taken.
+  claim result.place == (if result.chair == old @chair { old @taken } else { 0 })
+  claim if result.place + 1 < seats {
+    @chair == result.chair and @taken == result.place + 1
+  } else {
+    @chair == result.chair + 1 and @taken == 0
+  }
 
   if @chair <= now { @start_chair(now + 1) }
   seat = Seat { chair: @chair, place: @taken }
@@ -75,6 +90,7 @@ pub fn Line.join(edit self, now: Int, seats: Seats) -> Seat {
 // Those in line keep their chairs, and the new ones start after the last that has a guest.
 pub fn Line.retire_chairs(edit self, seats: Seats) {
   claim @chair == old @chair + min(old @taken, 1) and @taken == 0
+  claim @retired == old @retired + [OldChairs { seats, end: @chair }]
   claim every chair: Int {
     every next: Seats {
       @seats_on(chair, next)

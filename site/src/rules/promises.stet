@@ -31,6 +31,15 @@ pub proof fn no_chair_carries_more_than_its_seats(day: Day, lift: Size, chair: I
   }
 }
 
+// A change of chairs is the only thing that can leave a seat empty ahead of someone who's waiting.
+pub proof fn nobody_waits_behind_a_spare_seat(day: Day, id: Size, chair: Int) {
+  require id < day.guests.size
+  claim if day.guests[id].activity is :in_line(lift, seat) and day.now < chair < seat.chair {
+    spec riders = day.guests.count(guest => guest.has_chair(lift, chair))
+    riders == day.seats_on(lift, chair) or (riders >= 1 and day.lines[lift].is_last_old(chair))
+  }
+}
+
 pub proof fn nobody_boards_before_someone_who_joined_earlier(day: Day) {
   claim every guest in day.guests {
     every other in day.guests { not guest.overtakes(other) }
