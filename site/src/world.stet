@@ -32,6 +32,10 @@ pub type World {
   pub readonly longest_line: LongLine = LongLine {},
   crowd: Crowd,
 }
+  // The day is played on the links of the resort, and the resort is the plan that's shown.
+  claim @day.timetable.links.size == @resort.routes.size
+  claim every id, route in @resort.routes { @day.timetable.links[id] == route.link }
+  claim @resort.shows(@plan)
 
 pub fn World.new(take plan: Plan, guests: Size = guest_count, day_number: Int = 1) -> World {
   resort = Resort(plan)
@@ -41,6 +45,8 @@ pub fn World.new(take plan: Plan, guests: Size = guest_count, day_number: Int = 
 
 // Changes the resort in the middle of a day.
 pub fn World.rebuild(edit self, take plan: Plan) {
+  claim @plan == plan and @day.guests == old @day.guests
+
   @resort.adopt(plan)
   @day.alter(@resort.links())
   @plan = plan

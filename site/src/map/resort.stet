@@ -13,12 +13,46 @@ pub type Resort { pub readonly junctions: List<Spot>, pub readonly routes: List<
   claim every later in 0..@routes.size {
     every earlier in 0..later { not are_one_lift(@routes[earlier], @routes[later]) }
   }
+  // Two pieces meet at a junction just when they end on the same spot.
+  claim @junctions.get(village) == village_spot
+  claim every later in 0..@junctions.size {
+    every earlier in 0..later { @junctions[earlier] != @junctions[later] }
+  }
+  claim every route in @routes { route.is_true_to_piece(@junctions) }
+
+// Whether the link that the rules are given is the piece that was drawn.
+spec fn Route.is_true_to_piece(self, junctions: [Spot]) -> Bool {
+  (link, path) = (@link, @piece.path)
+  junctions.get(link.from) == path[0]
+    and junctions.get(link.to) == path[path.size - 1]
+    and link.meters == paths.meters(path)
+    and match @piece.lift {
+      some(lift) => link.way == :lift(lift.model.seats)
+        and link.closes == (if lift.is_running and not @is_removed { lift.closes } else { no_time })
+      none => link.way == :run(@piece.grade())
+        and link.closes == (if @is_removed { no_time } else { sweep })
+    }
+}
+
+// Whether just the plan's pieces are standing. If it has two lifts in one place, one of them is.
+pub spec fn Resort.shows(self, plan: Plan) -> Bool {
+  (every route in @routes { route.is_removed or plan.pieces.has(route.piece) })
+    and every piece in plan.pieces {
+      any route in @routes { route.stands_for(piece) }
+    }
+}
+
+spec fn Route.stands_for(self, piece: Piece) -> Bool {
+  not @is_removed and @piece.path == piece.path and (@piece.lift is none) == (piece.lift is none)
+}
 
 spec fn are_one_lift(a: Route, b: Route) -> Bool {
   a.link.way is :lift(_) and b.link.way is :lift(_) and a.piece.path == b.piece.path
 }
 
 pub fn Resort.new(plan: Plan) -> Resort {
+  claim result.shows(plan)
+
   var resort = Resort { junctions: [village_spot] }
   resort.adopt(plan)
   resort
@@ -27,7 +61,12 @@ pub fn Resort.new(plan: Plan) -> Resort {
 pub fn Resort.links(self) -> List<Link> { @routes.map(route => route.link) }
 
 pub fn Resort.adopt(edit self, plan: Plan) {
+  claim @shows(plan)
   claim @routes.size >= old @routes.size
+  claim every id, before in old @routes {
+    before.link.may_become(@routes[id].link) and before.piece.path == @routes[id].piece.path
+  }
+
   claim every id, before in old @routes {
     if before.link.way is :lift(_) { are_one_lift(before, @routes[id]) }
   }

@@ -75,7 +75,7 @@ pub spec fn Day.seats_on(self, lift: Int, chair: Int) -> Int {
 }
 
 pub fn Day.new(take links: List<Link>, bookings: [Booking]) -> Day {
-  claim result.guests.size == bookings.size
+  claim result.timetable.links == links and result.guests.size == bookings.size
   claim every guest in result.guests { guest.activity is :expected and not guest.was_late }
   claim every is_cut_off in result.cut_off { not is_cut_off }
 
@@ -148,8 +148,8 @@ fn Day.move_on(edit self, id: Size, wish: Wish) {
 // Gives the links new closing times or chairs, and adds more links. None is ever removed, so those
 // who are on one or in its line carry on. To take one out of use, close it at `no_time`.
 pub fn Day.alter(edit self, take links: List<Link>) {
-  require links.size >= @timetable.links.size
-  require every id, link in @timetable.links { link.may_become(links[id]) }
+  proved require links.size >= @timetable.links.size
+  proved require every id, link in @timetable.links { link.may_become(links[id]) }
   claim @guests == old @guests and @timetable.links == links
 
   // A change only cuts off those whose way home it takes, and undoing it in time restores them.
