@@ -44,14 +44,31 @@ pub fn distance_to(path: [Spot], at: Vec2) -> F32 {
   nearest
 }
 
-// How steeply each stretch drops, as a percentage. It's rounded up, so that no run is graded too
-// easy.
+// How steeply each stretch drops.
 pub fn slopes(path: Path) -> List<Size> {
+  claim result.size == path.size - 1
+  claim every k, slope in result { slope == slope_between(path[k], path[k + 1]) }
+
   heights = path.map(spot => spot.height())
   List.filled_by(path.size - 1, k => {
-    across = max(path[k].distance_to(path[k + 1].at()), 1)
-    ((heights[k] - heights[k + 1]) / across * 100).ceil().to_int_clamped(0, 1000)
+    percent(heights[k] - heights[k + 1], max(path[k].distance_to(path[k + 1].at()), 1))
   })
+}
+
+pub spec fn slope_between(from: Spot, to: Spot) -> Size {
+  percent(from.height() - to.height(), max(from.distance_to(to.at()), 1))
+}
+
+// A slope is rounded up, so that no run is graded too easy. A climb has none.
+fn percent(drop: F32, across: F32) -> Size {
+  spec exact = F64(drop) * 100.0 / F64(across)
+  claim if 0 <= drop <= 10_000 and 1 <= across <= 10_000 and exact <= 999.0 {
+    exact - 0.001 <= F64(result) <= exact + 1.001
+  }
+
+  claim if -10_000 <= drop <= 0 and 1 <= across <= 10_000 { result == 0 }
+
+  (drop / across * 100).ceil().to_int_clamped(0, 1000)
 }
 
 // How far each point is above the lowest one before it.

@@ -2,9 +2,9 @@
 import json { Json }
 import shading { Vec2 }
 import ../rules/clock { hour }
-import ../rules/grades { Grade, grade_of_run }
+import ../rules/grades { Ability, Grade, can_hold, grade_of_run }
 import ../rules/links { Seats }
-import ./paths { Path, Spot }
+import ./paths { Path, Spot, slope_between }
 
 pub const village_spot = Spot { x: 3650, y: 3020 }
 
@@ -30,7 +30,16 @@ pub Plan is Json
 
 pub fn Piece.start(self) -> Spot { @path[0] }
 pub fn Piece.end(self) -> Spot { @path[@path.size - 1] }
-pub fn Piece.grade(self) -> Grade { grade_of_run(paths.slopes(@path)) }
+
+pub fn Piece.grade(self) -> Grade {
+  claim every ability: Ability { ability.can_ski(result) == @is_gentle_enough_for(ability) }
+
+  grade_of_run(paths.slopes(@path))
+}
+
+pub spec fn Piece.is_gentle_enough_for(self, ability: Ability) -> Bool {
+  every k in 0..@path.size - 1 { can_hold(ability, slope_between(@path[k], @path[k + 1])) }
+}
 
 // The place where a piece that ends near `at` would join the plan: a junction, or failing that a
 // point on a run.

@@ -37,7 +37,7 @@ pub fn grade_of_run(slopes: [Size]) -> Grade {
   grade_of_slope(slopes.max() else 0)
 }
 
-spec fn can_hold(ability: Ability, slope: Int) -> Bool {
+pub spec fn can_hold(ability: Ability, slope: Int) -> Bool {
   match ability {
     :beginner => slope <= 25
     :intermediate => slope <= 40

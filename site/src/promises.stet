@@ -1,0 +1,20 @@
+// What's promised about the lines that were drawn on the map. rules/promises.stet has the rest,
+// which are about the rules' links.
+import ./rules/clock { no_time }
+import ./world { World }
+
+pub proof fn nobody_is_on_a_run_with_a_stretch_too_steep_for_them(world: World) {
+  claim every guest in world.day.guests {
+    if guest.activity is :skiing(id) {
+      spec piece = world.resort.routes[id].piece
+      piece.lift is none and piece.is_gentle_enough_for(guest.ability)
+    }
+  }
+}
+
+// Day.step claims that nobody sets off on a link that closes at `no_time`.
+pub proof fn only_what_is_in_the_plan_is_open(world: World) {
+  claim every id, link in world.day.timetable.links {
+    link.closes == no_time or world.plan.pieces.has(world.resort.routes[id].piece)
+  }
+}
