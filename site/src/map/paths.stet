@@ -126,3 +126,10 @@ test "a slope is the meters dropped in a hundred, rounded up, and a climb has no
   expect 0 <= F32(slopes([high, low])[0]) - (high.height() - low.height()) < 1
   expect slopes([low, high]) == [0]
 }
+
+// A height that wasn't a number would give a slope of 0, and so a green run.
+test "every place on the map has a height, between the valley floor and the highest summit" {
+  for x in 0..=7200 by 20 {
+    for y in 0..=3600 by 20 { expect 1200 < Spot { x, y }.height() < 2700 }
+  }
+}

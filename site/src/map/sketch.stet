@@ -44,7 +44,10 @@ pub fn Sketch.extend(edit self, to: Vec2) {
 pub fn Sketch.piece(self, plan: Plan, reach: F32) -> Piece {
   start = plan.joint_near(@points[0], reach) else Spot.near(@points[0])
   end = plan.joint_near(@tip, reach) else Spot.near(@tip)
-  between = @points.filter(at => min(start.distance_to(at), end.distance_to(at)) > reach)
+
+  // A drag can leave the map. It's brought back first, or the stretches would bunch up at the edge.
+  on_map = @points.map(at => Spot.near(at).at())
+  between = on_map.filter(at => min(start.distance_to(at), end.distance_to(at)) > reach)
   var path: Path = if @is_lift {
     [start, end]
   } else {

@@ -1,5 +1,8 @@
+import random { Rng }
 import shading { vec2 }
+import ../rules/grades { Grade }
 import ./plan { village_spot }
+import ./sample { three_valleys }
 
 fn drawn(plan: Plan, points: [Vec2], is_lift: Bool = false) -> Piece {
   var sketch = Sketch(points[0], is_lift: is_lift)
@@ -46,4 +49,116 @@ test "each new piece gets a name of its own" {
   }
 
   expect Set.of(plan.pieces.map(piece => piece.name)).size == 10
+}
+
+test "a run that's dragged off the map keeps its stretches even along the edge" {
+  run = drawn(Plan {}, [vec2(7018, 1340), vec2(7272, 1610), vec2(7467, 1746), vec2(7781, 1737)])
+  expect flaw_in(run) is none
+  expect stretches(run).all(((from, to)) => 25.0 < meters_across(from, to) < 35.0)
+}
+
+// A line such as a hand might draw. It wanders down the map, and may double back or leave it.
+fn scribble(edit rng: Rng) -> List<Vec2> {
+  var at = vec2(F32(rng.below(7200)), F32(900 + rng.below(2000)))
+  points = List.filled_by(2 + rng.below(12), _ => {
+    at += vec2(F32(rng.below(301) - 150), F32(rng.below(200) - 30))
+    at
+  })
+
+  if rng.chance(0.5) { points } else { points.reversed() }
+}
+
+fn stretches(piece: Piece) -> List<(Spot, Spot)> {
+  List.filled_by(piece.path.size - 1, k => (piece.path[k], piece.path[k + 1]))
+}
+
+fn meters_across(from: Spot, to: Spot) -> F64 {
+  F64((to.x - from.x).pow(2) + (to.y - from.y).pow(2)).sqrt()
+}
+
+// These two go by README.md, and share only the terrain with the code.
+fn plain_grade(run: Piece) -> Grade {
+  is_within = [25.0, 40.0, 60.0].map(limit => stretches(run).all(((from, to)) => {
+    F64(from.height() - to.height()) * 100.0 <= limit * meters_across(from, to)
+  }))
+
+  Grade.all[is_within.count(it => not it)]
+}
+
+fn rises_too_far(run: Piece) -> Bool {
+  heights = run.path.map(spot => spot.height())
+  for k, height in heights {
+    if heights[..k].any(earlier => height - earlier > 12) { return true }
+  }
+
+  false
+}
+
+test "any run that's built follows its line downhill, in stretches of about 30 m" (seed: u32) {
+  var rng = random.new(seed)
+  for _ in 0..10 {
+    points = scribble(edit rng)
+    run = drawn(Plan {}, points)
+    flaw = flaw_in(run)
+    if flaw is none or flaw == :uphill { expect (flaw == :uphill) == rises_too_far(run) }
+    if flaw is not none { continue }
+
+    expect run.start().height() >= run.end().height()
+    expect run.grade() == plain_grade(run)
+
+    // A stretch is shorter where it cuts a bend, and its ends are rounded to whole meters.
+    lengths = stretches(run).map(((from, to)) => meters_across(from, to))
+    expect lengths.all(meters => meters < 35.0)
+    expect lengths.count(meters => meters < 25.0) <= points.size
+    expect (F64(paths.meters(run.path)) - lengths.sum()).abs() < 1.1
+
+    expect_to_follow(run, points.map(at => Spot.near(at)))
+  }
+}
+
+fn expect_to_follow(run: Piece, line: [Spot]) {
+  (first, last) = (line[0], line[line.size - 1])
+  ends = [first, last].map(end => if meters_across(end, village_spot) <= 80.0 {
+    village_spot
+  } else {
+    end
+  })
+
+  expect Set.of([run.start(), run.end()]) == Set.of(ends)
+
+  // Smoothing takes out the points that are close to an end or to the one before. If there are
+  // none, it only cuts the corners, by at most a quarter of the longest leg and half a stretch.
+  legs = List.filled_by(line.size - 1, k => meters_across(line[k], line[k + 1]))
+  is_by_an_end =
+    line[1..line.size - 1].any(spot => ends.any(end => meters_across(spot, end) <= 80.0))
+  if ends.has(village_spot) or is_by_an_end or legs.any(leg => leg < 55.0) { return }
+  most_cut = F32(legs.max() else 0.0) / 4 + 17
+  expect run.path.all(spot => paths.distance_to(line, spot.at()) <= most_cut)
+  expect line.all(spot => paths.distance_to(run.path, spot.at()) <= most_cut)
+}
+
+test "any lift goes straight up between the two ends of its drag" (from: Spot, to: Spot) {
+  lift = drawn(Plan {}, [from.at(), vec2(3600, 1800), to.at()], is_lift: true)
+  expect lift.path.size == 2 and lift.start().height() <= lift.end().height()
+  expect [from, to].all(end => lift.path.any(station => station.distance_to(end.at()) <= 80))
+}
+
+test "a piece that joins runs partway down splits them there, and loses no stretch" (seed: u32) {
+  var rng = random.new(seed), plan = three_valleys()
+  for _ in 0..4 {
+    spots = plan.pieces.flat_map(piece => piece.path)
+    ends = List.filled_by(2, _ => spots[rng.below(spots.size)].at() + vec2(9, -9))
+    lift = drawn(plan, ends, is_lift: true)
+    expected = (plan.pieces + [lift]).flat_map(named_stretches).sorted()
+    plan.add(lift)
+    expect plan.pieces.flat_map(named_stretches).sorted() == expected
+    expect lift.path.all(station => spots.has(station))
+    for piece in plan.pieces {
+      expect not piece.path[1..piece.path.size - 1].any(spot => lift.path.has(spot))
+    }
+  }
+}
+
+fn named_stretches(piece: Piece) -> List<Text> {
+  stretches(piece).map(((from, to)) => "{piece.name} {from.x},{from.y} {to.x},{to.y}")
 }
