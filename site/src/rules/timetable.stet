@@ -89,6 +89,7 @@ spec fn is_settled(links: [Link], ability: Ability, deadlines: [Deadline]) -> Bo
 
 fn work_backward(links: [Link], ability: Ability) -> List<Deadline> {
   claim is_sound(links, ability, result) and is_settled(links, ability, result)
+  claim terminates
 
   highest = links.map(link => link.from).max() else village
   var deadlines = List<Deadline>.filled(highest + 1, no_time)
@@ -96,6 +97,7 @@ fn work_backward(links: [Link], ability: Ability) -> List<Deadline> {
   loop {
     // Deadlines only get later, so the link that supports each one goes on supporting it.
     invariant is_sound(links, ability, deadlines)
+    decreases deadlines.sum(deadline => sweep - deadline)
 
     link = links.first_where(link => improves(link, ability, deadlines)) else return deadlines
     deadlines[link.from] = last_start(link, ability, deadlines)
