@@ -1,6 +1,7 @@
 // These read what the page says, and need no GPU.
 import test_tabs { BrowserTab, css, open_tab, wait }
 import ./helpers { drag, open_resort, skip_hours, start_drag }
+import ./map/plan { Plan }
 import ./map/sample { three_valleys }
 import ./rules/clock { hour }
 import ./world { World }
@@ -182,6 +183,29 @@ test "the evening's card says how each ability got home, and goes once the next 
   expect tab.has_text(css(".inspector"), "min, for Last Chair at 15:")
   skip_hours(tab, 16)
   expect tab.is_visible("Day 2") and tab.count(css(".inspector")) == 0
+}
+
+test "the evening's card and the tally count those who were rescued apart from the rest" {
+  set_time_limit(8m)
+  var twin = World(three_valleys())
+  twin.advance_to(15 * hour)
+  twin.rebuild(Plan { pieces: twin.plan.pieces.filter(piece => piece.name != "Last Chair") })
+  twin.advance_to(19 * hour)
+  rescued = twin.day.guests.filter(guest => guest.activity == :rescued)
+  beginners = rescued.count(guest => guest.ability == :beginner)
+  expect beginners > 0
+
+  tab = open_resort()
+  skip_hours(tab, 5)
+  drag(tab, [(5300, 2085)])
+  tab.click("Remove")
+  skip_hours(tab, 4)
+  expect tab.texts(css(".inspector h2"))
+    == ["Day 1: {rescued.size.with_commas()} had to be rescued"]
+  expect tally(tab)[5..] == [0, rescued.size, 30_000 - rescued.size]
+  expect tab.texts(css("thead th")) == ["Ability", "Home", "Late", "Rescued", "Last back"]
+  expect tab.texts(css("tbody tr:first-child > *"))[..4]
+    == ["Beginners", (7500 - beginners).with_commas(), "0", beginners.with_commas()]
 }
 
 test "the guide opens and closes" {

@@ -6,6 +6,7 @@ import ./map/sketch
 import ./rules/census { Census }
 import ./rules/clock { minute }
 import ./rules/day { Booking }
+import ./rules/grades { Ability }
 
 fn route_named(world: World, name: Str) -> Size {
   world.resort.routes.find_where(route => route.piece.name == name) else panic("no such route")
@@ -67,6 +68,68 @@ test "a piece that's put back has its old number" {
   world.rebuild(without("Eagle"))
   world.rebuild(three_valleys())
   expect world.day.timetable.links == before
+}
+
+// Each ability's last safe departure from each junction, by its place and not its number.
+fn signs(world: World) -> Map<Spot, List<Int>> {
+  Map.of(
+    world.resort.junctions_in_use(),
+    id => (
+      world.resort.junctions[id],
+      Ability.all.map(ability => Int(world.day.timetable.last_departure(ability, id))),
+    ),
+  )
+}
+
+test "new chairs on every lift move no sign, and strand nobody" {
+  var world = World(three_valleys(), guests: 1000)
+  before = signs(world)
+  for k, model in Model.all {
+    world.advance_to((12 + k) * hour)
+    for piece in three_valleys().pieces {
+      if piece.lift is not none { world.rebuild(with_chairs(world.plan, piece.name, model)) }
+    }
+
+    expect signs(world) == before
+  }
+
+  world.advance_to(18 * hour)
+  expect Census.of(world.day.guests) == Census { home: 1000 }
+}
+
+// Each number picks a piece of the plan. A lift is built from the village to the middle of one.
+type Edit = remove(u8) | alter(u8, Lift) | build_to(u8) | restore
+type Edits = List<Edit> where it.size <= 6
+
+fn edited(take plan: Plan, change: Edit) -> Plan {
+  match change {
+    :remove(k) => _ = plan.pieces.remove(Int(k) % plan.pieces.size)
+    :alter(k, lift) => {
+      edit piece = plan.pieces[Int(k) % plan.pieces.size]
+      if piece.lift is not none { piece.lift = lift }
+    }
+    :build_to(k) => {
+      path = copy plan.pieces[Int(k) % plan.pieces.size].path
+      piece = Piece { name: "New", path: [village_spot, path[path.size / 2]], lift: Lift {} }
+      if sketch.flaw_in(piece, plan) is none { plan.add(piece) }
+    }
+    :restore => return three_valleys()
+  }
+
+  plan
+}
+
+test "after any edits, the signs are those of a resort that was built that way" (edits: Edits) {
+  set_time_limit(2m)
+  var world = World(three_valleys(), guests: 40)
+  for k, change in edits {
+    world.advance_to((10 + k) * hour)
+    world.rebuild(edited(world.plan, change))
+    expect signs(world) == signs(World(world.plan, guests: 0))
+  }
+
+  world.advance_to(19 * hour)
+  expect world.is_over()
 }
 
 test "on a bare mountain the guests wait in the village, and come again the next day" {
