@@ -1,6 +1,7 @@
 // These read what the page says, and need no GPU.
 import test_tabs { BrowserTab, css, open_tab, wait }
 import ./helpers { drag, open_resort, skip_hours, start_drag }
+import ./map/paths
 import ./map/plan { Plan }
 import ./map/sample { three_valleys }
 import ./rules/clock { hour }
@@ -168,6 +169,14 @@ test "a guest of the chosen ability can be followed until they're home" {
   expect tab.has_text(css(".inspector"), "who skis up to red runs")
   expect not tab.is_disabled("Zoom out")
 
+  // The card says which guest was picked, so a second world can say where they're heading.
+  var twin = World(three_valleys())
+  twin.advance_to(10 * hour)
+  notes = tab.texts(css(".inspector small"))
+  number = notes[0].words().list()[1].replace(",", "").to_int() else panic("not a number")
+  deadline = twin.day.timetable.last_departure(:advanced, twin.day.guests[number - 1].junction)
+  expect notes[1] == "Has to leave the next junction by {clock.text(deadline)}"
+
   skip_hours(tab, 8)
   expect tab.has_text(css(".inspector"), "Home since 1")
   tab.click("Follow")
@@ -185,21 +194,28 @@ test "the evening's card says how each ability got home, and goes once the next 
   expect tab.is_visible("Day 2") and tab.count(css(".inspector")) == 0
 }
 
-test "the evening's card and the tally count those who were rescued apart from the rest" {
+test "the cards and the tally count the stranded and the rescued apart from those who got home" {
   set_time_limit(8m)
   var twin = World(three_valleys())
-  twin.advance_to(15 * hour)
+  twin.advance_to(12 * hour)
   twin.rebuild(Plan { pieces: twin.plan.pieces.filter(piece => piece.name != "Last Chair") })
+  twin.advance_to(13 * hour)
+  stranded = twin.day.guests.count(it => it.activity == :stranded and it.ability == :beginner)
   twin.advance_to(19 * hour)
   rescued = twin.day.guests.filter(guest => guest.activity == :rescued)
   beginners = rescued.count(guest => guest.ability == :beginner)
-  expect beginners > 0
+  expect 0 < stranded < beginners
 
   tab = open_resort()
-  skip_hours(tab, 5)
+  skip_hours(tab, 2)
   drag(tab, [(5300, 2085)])
   tab.click("Remove")
-  skip_hours(tab, 4)
+  skip_hours(tab, 1)
+  expect tab.texts(css(".ability.green small"))[1] == "{stranded.with_commas()} stranded"
+
+  skip_hours(tab, 6)
+  expect tab.texts(css(".ability.green small"))[1]
+    == "{(7500 - beginners).with_commas()} of 7,500 home"
   expect tab.texts(css(".inspector h2"))
     == ["Day 1: {rescued.size.with_commas()} had to be rescued"]
   expect tally(tab)[5..] == [0, rescued.size, 30_000 - rescued.size]
@@ -214,6 +230,23 @@ test "the guide opens and closes" {
   expect tab.is_visible("How it works")
   tab.click("Back to the mountain")
   expect not tab.is_visible("How it works")
+}
+
+test "a run's card has its grade, its length, its steepest stretch and its skiers" {
+  set_time_limit(2m)
+  var twin = World(three_valleys())
+  twin.advance_to(10 * hour)
+  id = twin.resort.routes.find_where(it => it.piece.name == "Glide") else panic("no such run")
+  path = twin.resort.routes[id].piece.path
+  skiers = twin.day.guests.count(guest => guest.activity == :skiing(id))
+  steepest = paths.slopes(path).sorted()[path.size - 2]
+
+  tab = open_resort()
+  drag(tab, [(path[path.size / 2].x, path[path.size / 2].y)])
+  expect tab.texts(css(".inspector small"))
+    == ["Blue run, 1,330 m long, {steepest}% at its steepest"]
+  expect tab.texts(css(".inspector p")) == ["{skiers} skiing"]
+  expect skiers > 0
 }
 
 test "each of the tally's counts is of the guests that it names" {

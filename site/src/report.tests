@@ -45,3 +45,20 @@ test "the remarks name just the abilities that can't reach a run and get home" {
   expect remarks(World(Plan { pieces: [lift, run] }, guests: 0))
     == ["Beginners", "Intermediates", "Advanced"].map(who => "{who} have no run to ski.")
 }
+
+test "the remark on the longest line has its minutes, its lift and its time" {
+  set_time_limit(2m)
+  var world = World(three_valleys()), longest = 0, joined = 0
+  world.advance_to(15 * hour)
+  while not world.is_over() {
+    world.advance(1.0)
+    for guest in world.day.guests {
+      if guest.activity is :in_line(_, _) and guest.until - guest.since > longest {
+        (longest, joined) = (guest.until - guest.since, guest.since)
+      }
+    }
+  }
+
+  expect remarks(world)
+    == ["The longest line was {longest / minute} min, for Last Chair at {clock.text(joined)}."]
+}

@@ -38,6 +38,8 @@ pub type World {
   claim @resort.shows(@plan)
 
 pub fn World.new(take plan: Plan, guests: Size = guest_count, day_number: Int = 1) -> World {
+  claim result.plan == plan and result.day.guests.size == guests and result.day_number == day_number
+
   resort = Resort(plan)
   day = Day(resort.links(), crowd.bookings(guests, day_number))
   World { plan, resort, day, day_number, crowd: Crowd(guests, day_number) }
@@ -89,6 +91,9 @@ fn World.note_longest_line(edit self) {
 pub fn World.advance_to(edit self, time: Int) { @advance(max(F64(time) - @time, 0.0)) }
 
 pub fn World.start_next_day(edit self) {
+  claim @plan == old @plan and @day.guests.size == old @day.guests.size
+  claim @day_number == old @day_number + 1
+
   next = World(@plan, guests: @day.guests.size, day_number: @day_number + 1)
   self = World { ..next, revision: @revision + 1 }
 }

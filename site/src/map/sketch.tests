@@ -37,6 +37,25 @@ test "what can't be built is refused with its reason" {
   expect flaw_in(drawn(Plan {}, [vec2(1000, 3000), vec2(5000, 2000)], is_lift: true)) == :too_long
 }
 
+test "a piece is at least 150 m long, a lift at most 3 km and a run at most 8 km" {
+  foot = Spot { x: 3650, y: 3500 }
+  flaws = [149, 150, 3000, 3001].map(meters => {
+    flaw_in(Piece {
+      name: "Lift",
+      path: [foot, Spot { ..foot, x: foot.x + meters }],
+      lift: Lift {},
+    })
+  })
+
+  expect flaws == [some(Flaw.too_short), none, none, some(Flaw.too_long)]
+
+  // This goes to and fro on a meter of ground, so it can be any length without climbing.
+  for (meters, flaw) in [(8000, none), (8001, some(Flaw.too_long))] {
+    path = List.filled_by(meters, k => Spot { ..foot, x: foot.x + k % 2 })
+    expect flaw_in(Piece { name: "Run", path: [Spot { ..foot, y: foot.y - 1 }] + path }) == flaw
+  }
+}
+
 test "the same lift can't be built twice" {
   lift = drawn(Plan {}, [vec2(3650, 2300), vec2(3650, 3000)], is_lift: true)
   expect flaw_in(lift, plan: Plan { pieces: [lift] }) == :duplicate

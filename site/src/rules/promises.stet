@@ -97,6 +97,6 @@ pub proof fn whoever_is_home_after_the_sweep_is_counted_as_late(day: Day) {
 pub proof fn the_guest_count_balances(day: Day) {
   spec count = Census.of(day.guests)
   spec on_mountain = count.skiing + count.in_line + count.riding + count.resting + count.stranded
-  claim on_mountain == day.came_in - day.went_out
+  claim on_mountain == count.on_mountain() == day.came_in - day.went_out
   claim count.expected + on_mountain + count.home + count.rescued == day.guests.size
 }
