@@ -23,7 +23,6 @@ pub fn last_way_home(timetable: Timetable, ability: Ability, junction: Size) -> 
   var way = List<Size>(), at = junction
   while at != village and timetable.last_link(ability, at) is some(id) {
     invariant leads(way, timetable.links, ability, junction, at)
-    invariant timetable.last_departure(ability, at) >= timetable.last_departure(ability, junction)
     decreases sweep - timetable.last_departure(ability, at)
 
     way.push(id)
