@@ -132,6 +132,34 @@ test "after any edits, the signs are those of a resort that was built that way" 
   expect world.is_over()
 }
 
+// Adds a lift from the village to a point of a run, which splits that run in two.
+fn with_lift_to(take plan: Plan, run: Str, point: Size) -> Plan {
+  piece = plan.pieces.first_where(it => it.name == run) else panic("no such run")
+  lift = Piece { name: "New", path: [village_spot, piece.path[point]], lift: Lift {} }
+  expect sketch.flaw_in(lift, plan) is none
+  plan.add(lift)
+  plan
+}
+
+test "undoing a lift that split a run leaves those on the run to ski on down it" {
+  var world = World(three_valleys(), guests: 2000)
+  world.advance_to(11 * hour)
+  world.rebuild(with_lift_to(world.plan, "Long Way Down", 15))
+  world.advance_to(11 * hour + 10 * minute)
+  world.rebuild(three_valleys())
+  world.advance_to(18 * hour)
+  expect Census.of(world.day.guests) == Census { home: 2000 }
+}
+
+test "a new lift that splits a run strands nobody, even at the run's last safe departure" {
+  set_time_limit(2m)
+  var world = World(three_valleys())
+  world.advance_to(15 * hour + 50 * minute)
+  world.rebuild(with_lift_to(world.plan, "Flame", 13))
+  world.advance_to(18 * hour)
+  expect Census.of(world.day.guests) == Census { home: 30_000 }
+}
+
 test "on a bare mountain the guests wait in the village, and come again the next day" {
   var world = World(Plan {}, guests: 100)
   world.advance_to(12 * hour)
