@@ -1,6 +1,6 @@
 // What's promised about the lines that were drawn on the map. rules/promises.stet has the rest,
 // which are about the rules' links.
-import ./rules/clock { no_time }
+import ./rules/clock { no_time, sweep }
 import ./world { World }
 
 pub proof fn nobody_is_on_a_run_with_a_stretch_too_steep_for_them(world: World) {
@@ -16,5 +16,14 @@ pub proof fn nobody_is_on_a_run_with_a_stretch_too_steep_for_them(world: World) 
 pub proof fn only_what_is_in_the_plan_is_open(world: World) {
   claim every id, link in world.day.timetable.links {
     link.closes == no_time or world.plan.pieces.has(world.resort.routes[id].piece)
+  }
+}
+
+// Splitting a run, or joining its halves again, closes none of it.
+pub proof fn a_run_is_open_for_as_long_as_all_of_it_is_in_the_plan(world: World) {
+  claim every id, link in world.day.timetable.links {
+    if link.way is :run(_) and world.plan.has_runs_along(world.resort.routes[id].piece.path) {
+      link.closes == sweep
+    }
   }
 }

@@ -160,6 +160,45 @@ test "a new lift that splits a run strands nobody, even at the run's last safe d
   expect Census.of(world.day.guests) == Census { home: 30_000 }
 }
 
+// Each number picks a run of the plan, and a point on it.
+type Joining = build_to(run: u8, point: u8) | undo
+type Joinings = List<Joining> where it.size <= 8
+
+test "lifts that are built onto runs and undone take no way home from anywhere" (steps: Joinings) {
+  set_time_limit(2m)
+  var world = World(three_valleys(), guests: 200), earlier = List<Plan>()
+  for k, step in steps {
+    world.advance_to(15 * hour + k * 3 * minute)
+    before = copy world.day.timetable
+    match step {
+      :build_to(run, point) => {
+        var plan = copy world.plan
+        runs = plan.pieces.filter(piece => piece.lift is none)
+        path = runs[Int(run) % runs.size].path
+        plan.add(Piece {
+          name: "New {k}",
+          path: [village_spot, path[Int(point) % (path.size - 1)]],
+          lift: Lift {},
+        })
+
+        earlier.push(world.plan)
+        world.rebuild(plan)
+      }
+      :undo => world.rebuild(earlier.pop() else continue)
+    }
+
+    for junction in 0..world.resort.junctions.size {
+      expect Ability.all.all(ability => {
+        world.day.timetable.last_departure(ability, junction)
+          >= before.last_departure(ability, junction)
+      })
+    }
+  }
+
+  world.advance_to(18 * hour)
+  expect Census.of(world.day.guests) == Census { home: 200 }
+}
+
 test "on a bare mountain the guests wait in the village, and come again the next day" {
   var world = World(Plan {}, guests: 100)
   world.advance_to(12 * hour)

@@ -41,6 +41,24 @@ pub spec fn Piece.is_gentle_enough_for(self, ability: Ability) -> Bool {
   every k in 0..@path.size - 1 { can_hold(ability, slope_between(@path[k], @path[k + 1])) }
 }
 
+// Whether every stretch of this path is part of some run, however the runs are cut into pieces.
+pub fn Plan.has_runs_along(self, path: Path) -> Bool {
+  for k in 1..path.size {
+    if not @pieces.any(piece => piece.has_stretch(path[k - 1], path[k])) { return false }
+  }
+
+  true
+}
+
+fn Piece.has_stretch(self, from: Spot, to: Spot) -> Bool {
+  if @lift is not none { return false }
+  for k in 1..@path.size {
+    if @path[k - 1] == from and @path[k] == to { return true }
+  }
+
+  false
+}
+
 // The place where a piece that ends near `at` would join the plan: a junction, or failing that a
 // point on a run.
 pub fn Plan.joint_near(self, at: Vec2, reach: F32) -> Spot? {
