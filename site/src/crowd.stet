@@ -1,5 +1,6 @@
 // What the guests want. These are only wishes, and rules/guests.stet decides which are granted.
 import random { Rng }
+import ./map/resort { Resort }
 import ./rules/clock { hour, minute, opening }
 import ./rules/day { Booking, Day }
 import ./rules/grades { Ability }
@@ -71,7 +72,7 @@ fn Crowd.wait_by(self, id: Size, ability: Ability, day: Day) -> F64 {
   if link.way is :lift(_) { F64(day.lines[id].wait(day.now)) + beyond / 2.0 } else { beyond }
 }
 
-pub fn Crowd.wish(edit self, day: Day, id: Size) -> Wish {
+pub fn Crowd.wish(edit self, day: Day, resort: Resort, id: Size) -> Wish {
   guest = day.guests[id]
   if guest.activity is :in_line(_, _) { return :head_home }
   if guest.activity is :riding(_, _) and @pause_at_top(id, day.now) is some(ticks) {
@@ -79,7 +80,7 @@ pub fn Crowd.wish(edit self, day: Day, id: Size) -> Wish {
   }
 
   is_tired = day.now >= @habits[id].leaves
-  if not is_tired and @pick(day, guest, caution: @habits[id].caution) is some(link) {
+  if not is_tired and @pick(day, resort, guest, caution: @habits[id].caution) is some(link) {
     return :follow(link)
   }
 
@@ -87,7 +88,11 @@ pub fn Crowd.wish(edit self, day: Day, id: Size) -> Wish {
     return :rest(minute + @rng.below(8 * minute))
   }
 
-  if @pick(day, guest, is_homeward: true) is some(link) { :follow(link) } else { :head_home }
+  if @pick(day, resort, guest, is_homeward: true) is some(link) {
+    :follow(link)
+  } else {
+    :head_home
+  }
 }
 
 fn Crowd.pause_at_top(edit self, id: Size, now: Int) -> Size? {
@@ -104,6 +109,7 @@ fn Crowd.pause_at_top(edit self, id: Size, now: Int) -> Size? {
 fn Crowd.pick(
   edit self,
   day: Day,
+  resort: Resort,
   guest: Guest,
   caution: Int = 0,
   is_homeward: Bool = false,
@@ -112,6 +118,9 @@ fn Crowd.pick(
   var favorite: Size? = none, top_score = -1e9
   for id, link in day.timetable.links {
     if not link.admits(guest.ability, guest.junction, day.now) { continue }
+
+    // What's left of a split run is only for getting home, or it would be picked twice as often.
+    if resort.routes[id].is_removed { continue }
     deadline = day.timetable.last_departure(guest.ability, link.to)
     if guest.arrival_by(link, day.lines[id]) + caution > deadline { continue }
     if is_homeward and deadline <= deadline_here { continue }

@@ -66,6 +66,16 @@ test "a lift on a bare mountain is a trap until it has a run, and the plan is sa
   expect tally(tab)[1] > 100
 }
 
+test "a run that's split counts as two, and as one again after Undo" {
+  set_time_limit(2m)
+  tab = open_resort()
+  tab.click("Lift")
+  drag(tab, [(3650, 3020), (3080, 2360)])
+  expect tab.texts(css(".ability.green small"))[0] == "17 runs, 7 traps"
+  tab.click("Undo")
+  expect tab.texts(css(".ability.green small"))[0] == "16 runs, 7 traps"
+}
+
 test "a run over a ridge is refused" {
   set_time_limit(2m)
   tab = open_resort()

@@ -15,7 +15,10 @@ pub proof fn nobody_is_on_a_run_with_a_stretch_too_steep_for_them(world: World) 
 // Day.step claims that nobody sets off on a link that closes at `no_time`.
 pub proof fn only_what_is_in_the_plan_is_open(world: World) {
   claim every id, link in world.day.timetable.links {
-    link.closes == no_time or world.plan.pieces.has(world.resort.routes[id].piece)
+    spec piece = world.resort.routes[id].piece
+    link.closes == no_time
+      or world.plan.pieces.has(piece)
+      or (piece.lift is none and world.plan.has_runs_along(piece.path))
   }
 }
 

@@ -63,7 +63,7 @@ pub fn World.advance(edit self, ticks: F64) {
   @time += ticks
   while F64(@day.now) <= @time and not @is_over() {
     @crowd.watch_lines(@day, @resort.junctions.size)
-    @day.step((seen, id) => @crowd.wish(seen, id))
+    @day.step((seen, id) => @crowd.wish(seen, @resort, id))
     @note_descents()
     @note_longest_line()
   }

@@ -121,11 +121,18 @@ fn edited(take plan: Plan, change: Edit) -> Plan {
 
 test "after any edits, the signs are those of a resort that was built that way" (edits: Edits) {
   set_time_limit(2m)
-  var world = World(three_valleys(), guests: 40)
+  var world = World(three_valleys(), guests: 40), splits = 0
   for k, change in edits {
     world.advance_to((10 + k) * hour)
     world.rebuild(edited(world.plan, change))
-    expect signs(world) == signs(World(world.plan, guests: 0))
+    if change is :build_to(_) { splits += 1 } else if change is :restore { splits = 0 }
+
+    // Each link's time is rounded up, so a run that was split today can be a tick quicker whole.
+    (shown, fresh) = (signs(world), signs(World(world.plan, guests: 0)))
+    expect Set.of(shown.keys()) == Set.of(fresh.keys())
+    for spot, times in fresh {
+      for level, time in times { expect 0 <= shown[spot][level] - time <= splits }
+    }
   }
 
   world.advance_to(19 * hour)
@@ -158,6 +165,25 @@ test "a new lift that splits a run strands nobody, even at the run's last safe d
   world.rebuild(with_lift_to(world.plan, "Flame", 13))
   world.advance_to(18 * hour)
   expect Census.of(world.day.guests) == Census { home: 30_000 }
+}
+
+test "guests take the halves of a split run, and it closes once either half is removed" {
+  var world = World(three_valleys(), guests: 2000)
+  whole = route_named(world, "Long Way Down")
+  world.rebuild(with_lift_to(world.plan, "Long Way Down", 15))
+  for time in 10 * hour..14 * hour by 5 * minute {
+    world.advance_to(time)
+    expect not world.day.guests.any(guest => guest.activity == :skiing(whole))
+  }
+
+  halves = world.plan.pieces.filter(piece => piece.name == "Long Way Down")
+  split = copy world.plan
+  for half in halves {
+    world.rebuild(split)
+    expect world.day.timetable.links[whole].closes == clock.sweep
+    world.rebuild(Plan { pieces: split.pieces.filter(piece => piece != half) })
+    expect world.day.timetable.links[whole].closes == clock.no_time
+  }
 }
 
 // Each number picks a run of the plan, and a point on it.

@@ -29,8 +29,7 @@ spec fn Route.is_true_to_piece(self, junctions: [Spot]) -> Bool {
     and match @piece.lift {
       some(lift) => link.way == :lift(lift.model.seats)
         and link.closes == (if lift.is_running and not @is_removed { lift.closes } else { no_time })
-      none => link.way == :run(@piece.grade())
-        and link.closes == (if @is_removed { no_time } else { sweep })
+      none => link.way == :run(@piece.grade()) and (@is_removed or link.closes == sweep)
     }
 }
 
@@ -39,6 +38,9 @@ pub spec fn Resort.shows(self, plan: Plan) -> Bool {
   (every route in @routes { route.is_removed or plan.pieces.has(route.piece) })
     and every piece in plan.pieces {
       any route in @routes { route.stands_for(piece) }
+    }
+    and every route in @routes {
+      not route.is_removed or route.link.closes == closing_time_once_removed(route.piece, plan)
     }
 }
 
@@ -71,7 +73,10 @@ pub fn Resort.adopt(edit self, plan: Plan) {
     if before.link.way is :lift(_) { are_one_lift(before, @routes[id]) }
   }
 
-  for edit route in @routes { (route.is_removed, route.link.closes) = (true, no_time) }
+  for edit route in @routes {
+    (route.is_removed, route.link.closes) = (true, closing_time_once_removed(route.piece, plan))
+  }
+
   for piece in plan.pieces {
     way: Way = if piece.lift is some(lift) { :lift(lift.model.seats) } else { :run(piece.grade()) }
     from = @junction_at(piece.start())
@@ -97,6 +102,12 @@ fn Route.takes_number_of(self, other: Route) -> Bool {
 fn closing_time(piece: Piece) -> Int {
   lift = piece.lift else return sweep
   if lift.is_running { lift.closes } else { no_time }
+}
+
+// A run that has been split, or joined again, is no longer a piece of the plan. But its snow is
+// still there, so it stays open for those who were counting on it.
+fn closing_time_once_removed(piece: Piece, plan: Plan) -> Int {
+  if piece.lift is none and plan.has_runs_along(piece.path) { sweep } else { no_time }
 }
 
 fn Resort.junction_at(edit self, spot: Spot) -> Size {

@@ -21,6 +21,11 @@ fn traps_for(ability: Ability) -> List<Spot> {
     .map(id => session.world.resort.junctions[id])
 }
 
+fn is_standing_run(id: Size) -> Bool {
+  route = session.world.resort.routes[id]
+  route.piece.lift is none and not route.is_removed
+}
+
 pub fn choose(ability: Ability) { @chosen = ability }
 
 pub view AbilityCards() {
@@ -32,7 +37,7 @@ pub view AbilityCards() {
 view Card(ability: Ability) {
   live count = session.reading.by_ability[Int(ability)]
   live guests = @count.expected + @count.on_mountain() + @count.home + @count.rescued
-  live runs = usable_links(@timetable, ability).count(id => @timetable.links[id].way is :run(_))
+  live runs = usable_links(@timetable, ability).count(is_standing_run)
   live traps = traps_for(ability).size
 
   <button
