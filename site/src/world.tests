@@ -62,6 +62,22 @@ test "removing the way out of a valley strands those in it, and the patrol bring
   expect Census.of(world.day.guests) == Census { home: 1000 - rescued, rescued }
 }
 
+test "when a lift's only run down is removed, its line in the village doesn't ride into the trap" {
+  set_time_limit(2m)
+  var world = World(three_valleys()), waiting = List<Int>()
+  world.advance_to(10 * hour)
+  snowdrop = route_named(world, "Snowdrop")
+  for id, guest in world.day.guests {
+    if guest.activity is :in_line(lift, _) and lift == snowdrop { waiting.push(id) }
+  }
+
+  expect waiting.size > 300
+
+  world.rebuild(without("First Turns"))
+  world.advance_to(18 * hour)
+  expect waiting.count(id => world.day.guests[id].activity != :home) == 0
+}
+
 test "a piece that's put back has its old number" {
   var world = World(three_valleys(), guests: 10)
   before = world.resort.links()
