@@ -122,6 +122,7 @@ pub fn Day.step(edit self, choose: fn(Day, Size) -> Wish) {
 spec fn took_turn(before: Guest, after: Guest, now: Int, timetable: Timetable) -> Bool {
   if before.has_left() or before.until != now { return after == before }
   before.may_become(after, timetable)
+    and before.keeps_way_home(after, timetable)
     and before.stops_lingering(after, timetable)
     and before.is_fairly_marked(after, timetable)
     and (after.has_left() or after.until > now)

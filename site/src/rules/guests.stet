@@ -128,6 +128,19 @@ pub spec fn Guest.may_become(self, next: Guest, timetable: Timetable) -> Bool {
     and stays_safe
 }
 
+// Nobody gives up a way home. Someone in a line is still at the foot of the lift, and could be out
+// of the line on the next tick.
+pub spec fn Guest.keeps_way_home(self, next: Guest, timetable: Timetable) -> Bool {
+  has_way_home = match @activity {
+    :in_line(id, _) => id < timetable.links.size
+      and @until + 1 <= timetable.last_departure(@ability, timetable.links[id].from)
+    :stranded => false
+    else => @until <= timetable.last_departure(@ability, @junction)
+  }
+
+  next.is_safe(timetable) or not has_way_home
+}
+
 // A guest becomes late on setting off to reach a junction after its last safe departure. That only
 // happens in a line that takes longer than was allowed.
 pub spec fn Guest.is_fairly_marked(self, next: Guest, timetable: Timetable) -> Bool {
@@ -216,6 +229,7 @@ pub fn Guest.next(self, wish: Wish, timetable: Timetable, edit lines: [Line]) ->
   claim @is_fairly_marked(result, timetable) and result.keeps_time(timetable.links)
   claim @may_become(result, timetable) and result.belongs_on(timetable.links)
   claim result.has_left() or result.until > @until
+  claim @keeps_way_home(result, timetable)
   claim @stops_lingering(result, timetable)
 
   // A safe wish is granted, and a link takes as long as was foreseen.
