@@ -80,6 +80,24 @@ test "closing the only lift out strands those behind it, but not those in its li
   expect Census.of(day.guests, ability: :expert) == Census {}
 }
 
+test "those whom a lift would now trap leave its line, and the others ride though it has closed" {
+  (up, steep) = (lift(0, 1, opening, seats: 1), run(1, 0, grade: :black))
+  var day = Day([up, run(1, 0), steep], beginners(2) + [Booking { ability: :expert }])
+  play_until(edit day, opening + 1, _ => :follow(0))
+  day.alter([up, Link { ..run(1, 0), closes: clock.no_time }, steep])
+  play_until(edit day, opening + 4, _ => :follow(0))
+  expect Census.of(day.guests) == Census { home: 2, riding: 1 }
+  expect day.guests[2].activity is :riding(0, _)
+}
+
+test "those in line who have no way home from either end of the lift still get their ride" {
+  var day = Day([run(0, 1), lift(1, 2, 16 * hour), run(2, 0)], beginners(4))
+  play_until(edit day, opening + 52, guest => :follow(guest.junction))
+  day.alter([run(0, 1), lift(1, 2, 16 * hour), Link { ..run(2, 0), closes: clock.no_time }])
+  play_until(edit day, opening + 54, _ => :head_home)
+  expect Census.of(day.guests) == Census { riding: 4 }
+}
+
 test "a closure that's undone before anyone reaches the lift strands nobody" {
   var day = Day([run(0, 1), lift(1, 0, 16 * hour)], beginners(9))
   play_until(edit day, opening + 10, _ => :follow(0))

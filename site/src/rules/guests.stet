@@ -94,10 +94,21 @@ pub spec fn Guest.is_safe(self, timetable: Timetable) -> Bool {
   }
 }
 
+// Whether a change to the resort has left a guest in line with no way home from the top of the lift,
+// while they still have one from its foot.
+pub fn Guest.should_leave_line(self, lift: Link, timetable: Timetable) -> Bool {
+  @until + lift.ride_ticks() - @excused > timetable.last_departure(@ability, @junction)
+    and @until < timetable.last_departure(@ability, lift.from)
+}
+
 // What holds of every change to a guest.
 pub spec fn Guest.may_become(self, next: Guest, timetable: Timetable) -> Bool {
   gets_ride_or_rescue = if @activity is :in_line(lift, seat) {
-    next.activity == :riding(lift, seat) and next.junction == @junction
+    if lift < timetable.links.size and @should_leave_line(timetable.links[lift], timetable) {
+      next.activity is :resting and next.junction == timetable.links[lift].from
+    } else {
+      next.activity == :riding(lift, seat) and next.junction == @junction
+    }
   } else if @activity is :stranded {
     next.activity is :rescued
   } else {
@@ -114,7 +125,7 @@ pub spec fn Guest.may_become(self, next: Guest, timetable: Timetable) -> Bool {
     :stranded => next.junction == @junction
       and @until - @excused > timetable.last_departure(@ability, @junction)
     :expected => false
-    else => next.junction == @junction
+    else => next.junction == @junction or @activity is :in_line(_, _)
   }
 
   overrun = if next.activity is :in_line(_, _) { next.until - @until - line_allowance } else { 0 }
@@ -239,7 +250,12 @@ pub fn Guest.next(self, wish: Wish, timetable: Timetable, edit lines: [Line]) ->
       and result.arrival(timetable.links) == @arrival_by(timetable.links[id], (old lines)[id])
   }
 
-  claim if @activity is :in_line(_, _) { result.until == @arrival(timetable.links) }
+  claim if result.activity is :riding(_, _) { result.until == @arrival(timetable.links) }
+
+  // Whoever is in line and has a way home from the top gets their ride.
+  claim if @activity is :in_line(lift, seat) and @is_safe(timetable) {
+    result.activity == :riding(lift, seat)
+  }
 
   proof {
     is_exact(timetable, @ability, @junction, @until)
@@ -255,7 +271,12 @@ pub fn Guest.next(self, wish: Wish, timetable: Timetable, edit lines: [Line]) ->
   }
 
   if @activity is :in_line(lift, seat) {
-    return @then(:riding(lift, seat), timetable.links[lift].ride_ticks())
+    link = timetable.links[lift]
+    if @should_leave_line(link, timetable) {
+      return Guest { ..@then(:resting, 1), junction: link.from, excused: 0 }
+    }
+
+    return @then(:riding(lift, seat), link.ride_ticks())
   }
 
   if @activity is :stranded { return @then(:rescued, 0) }

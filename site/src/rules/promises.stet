@@ -58,7 +58,7 @@ pub proof fn everyone_has_a_way_home(day: Day, id: Size) {
 }
 
 // Everyone in a line holds a seat on a chair that's still to leave, whenever the lift closes.
-// Day.step claims that they're on it once its tick has been played.
+// Day.step claims that they're on it once its tick has been played, unless it would trap them.
 pub proof fn everyone_in_line_has_a_chair_coming(day: Day) {
   claim every guest in day.guests {
     if guest.activity is :in_line(_, seat) { guest.until == seat.chair >= day.now }
