@@ -78,6 +78,19 @@ test "when a lift's only run down is removed, its line in the village doesn't ri
   expect waiting.count(id => world.day.guests[id].activity != :home) == 0
 }
 
+test "guests whom a line made late take another run home when theirs is removed" {
+  set_time_limit(2m)
+  var world = World(with_chairs(three_valleys(), "Last Chair", :quad))
+  world.advance_to(16 * hour + 10 * minute)
+  late = Census.of(world.day.guests).late
+  expect late > 1000
+
+  // Gentian leaves from the same junction, suits everyone, and takes a few minutes longer.
+  world.rebuild(without("Link"))
+  world.advance_to(20 * hour)
+  expect world.day.guests.count(guest => guest.was_late and guest.activity == :home) == late
+}
+
 test "a piece that's put back has its old number" {
   var world = World(three_valleys(), guests: 10)
   before = world.resort.links()
