@@ -94,8 +94,8 @@ pub spec fn Guest.is_safe(self, timetable: Timetable) -> Bool {
   }
 }
 
-// Whether a change to the resort has left a guest in line with no way home from the top of the lift,
-// while they still have one from its foot.
+// Whether a change to the resort has left a guest in line with no way home from the top of the
+// lift, while they still have one from its foot.
 pub fn Guest.should_leave_line(self, lift: Link, timetable: Timetable) -> Bool {
   @until + lift.ride_ticks() - @excused > timetable.last_departure(@ability, @junction)
     and @until < timetable.last_departure(@ability, lift.from)
@@ -248,6 +248,12 @@ pub fn Guest.next(self, wish: Wish, timetable: Timetable, edit lines: [Line]) ->
   claim if result.activity is :skiing(id) | :in_line(id, _) {
     id < lines.size
       and result.arrival(timetable.links) == @arrival_by(timetable.links[id], (old lines)[id])
+  }
+
+  // A line that makes someone late takes none of the time that they had in hand.
+  claim if result.activity is :skiing(id) | :in_line(id, _) and result.excused > 0 {
+    result.arrival(timetable.links) - result.excused
+      <= @until - @excused + timetable.links[id].allowed_ticks(@ability)
   }
 
   claim if result.activity is :riding(_, _) { result.until == @arrival(timetable.links) }
