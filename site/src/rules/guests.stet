@@ -23,8 +23,9 @@ pub type Activity =
 pub type Wish = follow(Size) | rest(ticks: Size) | head_home
 
 // The activity lasts from `since` to `until`, and ends at `junction`. `zest` is added to the pace
-// of the guest's ability. `excused` is how far behind the timetable long lines have put them. The
-// lifts on their way home are held that long for them, and `was_late` stays true from then on.
+// of the guest's ability. While long lines have put them behind the timetable, `excused` is how
+// long those lines overran. The lifts on their way home are held for up to that long, and
+// `was_late` stays true from then on.
 pub data Guest {
   ability: Ability,
   zest: Size = 0,
@@ -308,6 +309,8 @@ fn Guest.set_off(self, id: Size, timetable: Timetable, edit line: Line) -> Guest
     @then(:skiing(id), arrival - @until)
   }
 
-  excused = max(arrival - timetable.last_departure(@ability, link.to), 0)
-  Guest { ..started, junction: link.to, excused, was_late: @was_late or excused > 0 }
+  is_behind = arrival > timetable.last_departure(@ability, link.to)
+  overrun = max(arrival - @until - link.allowed_ticks(@ability), 0)
+  excused = if is_behind { @excused + overrun } else { 0 }
+  Guest { ..started, junction: link.to, excused, was_late: @was_late or is_behind }
 }
