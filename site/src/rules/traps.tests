@@ -17,3 +17,17 @@ test "a summit with only a red run traps those who can't ski it" {
   expect usable_links(timetable, :beginner).sorted() == [0, 3]
   expect usable_links(timetable, :expert).size == 4
 }
+
+test "a place is given no way home if its way would mean leaving before the resort opens" {
+  chain = List.filled_by(6, k => Link {
+    from: k + 1,
+    to: k,
+    way: :lift(4),
+    meters: 1799,
+    closes: 10 * hour,
+  })
+
+  timetable = Timetable(chain)
+  expect not is_trap(timetable, :expert, 5) and last_way_home(timetable, :expert, 5).size == 5
+  expect is_trap(timetable, :expert, 6) and last_way_home(timetable, :expert, 6).is_empty()
+}
