@@ -1,6 +1,6 @@
 // What the timetable says about the resort as a whole: where the traps are, and the ways round
 // them.
-import ./clock { no_time, opening, sweep }
+import ./clock { opening, sweep }
 import ./grades { Ability }
 import ./links { Link, village }
 import ./timetable { Timetable, can_get_home, is_exact }
@@ -16,7 +16,9 @@ pub fn is_trap(timetable: Timetable, ability: Ability, junction: Size) -> Bool {
 // The links that lead home from a junction at its last safe departure, in order.
 pub fn last_way_home(timetable: Timetable, ability: Ability, junction: Size) -> List<Size> {
   claim terminates
-  claim if timetable.last_departure(ability, junction) != no_time {
+  claim if is_trap(timetable, ability, junction) {
+    result.is_empty()
+  } else {
     leads(result, timetable.links, ability, junction, village)
   }
 
