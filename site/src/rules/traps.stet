@@ -22,6 +22,7 @@ pub fn last_way_home(timetable: Timetable, ability: Ability, junction: Size) -> 
     leads(result, timetable.links, ability, junction, village)
   }
 
+  if is_trap(timetable, ability, junction) { return [] }
   var way = List<Size>(), at = junction
   while at != village and timetable.last_link(ability, at) is some(id) {
     invariant leads(way, timetable.links, ability, junction, at)
