@@ -112,6 +112,31 @@ test "a junction's card has each ability's last departure, which follows a lift'
   expect tab.has_text(css(".inspector"), "Intermediates go by Glide → Last Chair → Balcony →")
 }
 
+// Drags the thumb of the closing time's slider through these hours, from where it is at the first.
+fn slide(tab: BrowserTab, hours: [Int]) {
+  box = tab.bounding_box("Closing time")
+  for k, closes in hours {
+    tab.point_at(
+      "Closing time",
+      8.0 + (box.width - 16.0) * F64(closes - 10) / 7.0,
+      box.height / 2.0,
+    )
+    if k == 0 { tab.pointer_down() }
+  }
+
+  tab.pointer_up()
+}
+
+test "a lift's card follows Undo after its slider has been dragged away and back" {
+  set_time_limit(2m)
+  tab = open_resort()
+  drag(tab, [(5300, 2085)])
+  slide(tab, [16, 15])
+  slide(tab, [15, 13, 15])
+  tab.click("Undo")
+  expect tab.texts(css("output")) == ["Closes 16:00"]
+}
+
 test "stopping the only lift out of a valley flags it, and strands the guests there" {
   set_time_limit(2m)
   tab = open_resort()
