@@ -1,8 +1,10 @@
 // These read what the page says, and need no GPU.
+import json
+import random
 import test_tabs { BrowserTab, css, open_tab, wait }
 import ./helpers { drag, open_resort, skip_hours, start_drag }
 import ./map/paths
-import ./map/plan { Plan }
+import ./map/plan { Lift, Model, Plan }
 import ./map/sample { three_valleys }
 import ./rules/clock { hour }
 import ./world { World }
@@ -135,6 +137,45 @@ test "a lift's card follows Undo after its slider has been dragged away and back
   slide(tab, [15, 13, 15])
   tab.click("Undo")
   expect tab.texts(css("output")) == ["Closes 16:00"]
+}
+
+fn saved_lift(tab: BrowserTab, name: Str) -> Lift {
+  plan = if tab.stored(:local, "plan") is some(text) {
+    json.decode<Plan>(text)
+  } else {
+    three_valleys()
+  }
+
+  plan.pieces.first_where(piece => piece.name == name)?.lift else panic("no such lift")
+}
+
+fn expect_saved_settings(tab: BrowserTab) {
+  lift = saved_lift(tab, "Last Chair")
+  expect tab.texts(css("output")) == ["Closes {clock.text(lift.closes)}"]
+  expect tab.value("Closing time") == "{lift.closes}"
+  expect tab.has_text(css(".inspector small"), lift.model.label)
+  expect tab.is_checked("Running") == lift.is_running
+}
+
+test "whatever is done to a lift's settings, its card shows those that are saved" {
+  set_time_limit(8m)
+  tab = open_resort()
+  drag(tab, [(5300, 2085)])
+  var rng = random.new(1)
+  for _ in 0..20 {
+    closes = saved_lift(tab, "Last Chair").closes / hour
+    match rng.below(6) {
+      0 => tab.type("Model", Model.all[rng.below(5)].label)
+      1 => tab.click("Running")
+      else => slide(tab, [closes, 10 + rng.below(8), 15 + rng.below(2)])
+    }
+
+    expect_saved_settings(tab)
+    for button in ["Undo", "Redo"] {
+      if not tab.is_disabled(button) { tab.click(button) }
+      expect_saved_settings(tab)
+    }
+  }
 }
 
 test "stopping the only lift out of a valley flags it, and strands the guests there" {
