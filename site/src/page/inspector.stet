@@ -86,7 +86,7 @@ view PieceCard(id: Size, piece: Piece) {
 
 view LiftSettings(lift: Lift, on.change: Lift) {
   // The lift only changes when the slider is let go, so that passing over an early time strands
-  // nobody.
+  // nobody. If it's let go where it began there's no change, so that time is never kept here.
   var slid_to: ClosingTime? = none
   live closes: ClosingTime = @slid_to else lift.closes
 
@@ -114,7 +114,7 @@ view LiftSettings(lift: Lift, on.change: Lift) {
       max={17 * hour}
       step={15 * minute}
       value={@closes}
-      on.input={@slid_to = value}
+      on.input={@slid_to = if value == lift.closes { none } else { value }}
       on.change={
         on.change(Lift { ..lift, closes: value })
         @slid_to = none
