@@ -1,7 +1,7 @@
 // These read what the page says, and need no GPU.
 import json
 import random
-import test_tabs { BrowserTab, css, open_tab, wait }
+import test_tabs { BrowserTab, css, open_blank_tab, open_tab, wait }
 import ./helpers { drag, open_resort, skip_hours, start_drag }
 import ./map/paths
 import ./map/plan { Lift, Model, Plan }
@@ -95,6 +95,23 @@ test "another tab's plan replaces this one's, and can't be undone from here" {
   second.click("Restore the sample resort")
   expect first.count(css(".sign")) == 21
   expect first.is_disabled("Undo")
+}
+
+// Opens the page on a resort that the viewer made on an earlier visit. It has three signs.
+fn open_own_resort() -> BrowserTab {
+  pieces = three_valleys().pieces.filter(piece => piece.name is "Snowdrop" | "Midway")
+  tab = open_blank_tab()
+  tab.store(:local, "plan", json.encode(Plan { pieces }))
+  tab.visit("/")
+  tab
+}
+
+test "a click on the sample's button doesn't lose the viewer's own resort" {
+  set_time_limit(2m)
+  tab = open_own_resort()
+  tab.click("Restore the sample resort")
+  tab.reload()
+  expect tab.count(css(".sign")) == 3
 }
 
 test "a junction's card has each ability's last departure, which follows a lift's closing time" {
