@@ -6,6 +6,7 @@ import ./helpers { drag, open_resort, skip_hours, start_drag }
 import ./map/paths
 import ./map/plan { Lift, Model, Plan }
 import ./map/sample { three_valleys }
+import ./page/commands
 import ./rules/clock { hour }
 import ./world { World }
 
@@ -112,6 +113,27 @@ test "a click on the sample's button doesn't lose the viewer's own resort" {
   tab.click("Restore the sample resort")
   tab.reload()
   expect tab.count(css(".sign")) == 3
+}
+
+test "no one button or shortcut overwrites the viewer's own resort" {
+  set_time_limit(8m)
+  tab = open_own_resort()
+  saved = tab.stored(:local, "plan")
+  for panel in [".toolbar", ".clock"] {
+    expect tab.count(css("{panel} button")) >= 5
+    for k in 1..=tab.count(css("{panel} button")) {
+      button = css("{panel} button:nth-of-type({k})")
+      if not tab.is_disabled(button) { tab.click(button) }
+      tab.press("escape")
+      expect tab.stored(:local, "plan") == saved
+    }
+  }
+
+  for command in commands.all {
+    tab.press(command.keys)
+    tab.press("escape")
+    expect tab.stored(:local, "plan") == saved
+  }
 }
 
 test "a junction's card has each ability's last departure, which follows a lift's closing time" {
