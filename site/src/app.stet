@@ -1,4 +1,5 @@
 // The page: the mountain, with the signs and panels over it.
+import widgets/dialog { ConfirmDialog }
 import widgets/shortcuts
 import widgets/toasts { ToastList }
 import widgets/tooltips { Tooltips }
@@ -23,6 +24,7 @@ view Page() {
     <footer class="bar" class.to-left={focus.is_on_right}><Toolbar/><Inspector/></footer>
     <Signs on.choose={focus.pick(:junction(value))}/>
     <Help/>
+    <ConfirmDialog/>
     <ToastList/>
     <Tooltips/>
   </main>

@@ -115,6 +115,20 @@ test "a click on the sample's button doesn't lose the viewer's own resort" {
   expect tab.count(css(".sign")) == 3
 }
 
+test "the viewer's own resort is replaced only if they agree, and Undo brings it back" {
+  set_time_limit(2m)
+  tab = open_own_resort()
+  tab.click("Clear the mountain")
+  tab.click("Keep it")
+  expect tab.count(css(".sign")) == 3 and tab.is_visible("Day 1")
+
+  tab.click("Clear the mountain")
+  tab.click("Replace it")
+  expect tab.count(css(".sign")) == 1 and tab.is_visible("Day 2")
+  tab.click("Undo")
+  expect tab.count(css(".sign")) == 3
+}
+
 test "no one button or shortcut overwrites the viewer's own resort" {
   set_time_limit(8m)
   tab = open_own_resort()
@@ -130,7 +144,7 @@ test "no one button or shortcut overwrites the viewer's own resort" {
   }
 
   for command in commands.all {
-    tab.press(command.keys)
+    tab.press(command.keys.replace("mod", "ctrl"))
     tab.press("escape")
     expect tab.stored(:local, "plan") == saved
   }

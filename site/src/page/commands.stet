@@ -1,5 +1,6 @@
 // The toolbar and the keyboard's shortcuts.
 import icons { Icon }
+import widgets/dialog
 import widgets/shortcuts { Command }
 import ../map/plan { Plan }
 import ../map/sample { three_valleys }
@@ -52,7 +53,22 @@ pub fn perform(wanted: Action) {
 }
 
 // A whole new resort opens on a new day, so that nobody is left on the old one.
-fn start_over(plan: Plan, tool: Tool) {
+action start_over(plan: Plan, tool: Tool) {
+  skip if running
+
+  is_own = not session.world.plan.pieces.is_empty() and session.world.plan != three_valleys()
+  if is_own {
+    is_sure = await dialog.confirm(
+      "Replace your resort?",
+      detail: "Undo can bring it back, but only until you close or reload this page.",
+      accept: "Replace it",
+      decline: "Keep it",
+      is_destructive: true,
+    )
+
+    if not is_sure { return }
+  }
+
   design.change_to(plan)
   session.open_next_day()
   tools.pick(tool)
