@@ -167,6 +167,22 @@ test "a junction's card has each ability's last departure, which follows a lift'
   expect tab.has_text(css(".inspector"), "Intermediates go by Glide → Last Chair → Balcony →")
 }
 
+test "a lift that's under a run can still be changed, from its bottom station" {
+  set_time_limit(2m)
+  tab = open_resort()
+  tab.click("Clear the mountain")
+  drag(tab, [(3650, 3020), (3650, 2300)])
+  tab.click("Run")
+  drag(tab, [(3650, 2300), (3650, 3020)])
+  tab.click("Look")
+  drag(tab, [(3650, 2600)])
+  expect tab.texts(css(".inspector h2")) == ["Fox"]
+
+  drag(tab, [(3650, 3020)])
+  tab.click("Falcon")
+  expect tab.is_visible("Closes 16:00")
+}
+
 // Drags the thumb of the closing time's slider through these hours, from where it is at the first.
 fn slide(tab: BrowserTab, hours: [Int]) {
   box = tab.bounding_box("Closing time")
