@@ -183,6 +183,26 @@ test "a lift that's under a run can still be changed, from its bottom station" {
   expect tab.is_visible("Closes 16:00")
 }
 
+test "every lift and run has a card that the keyboard can open" {
+  set_time_limit(8m)
+  tab = open_tab("/")
+  tab.press("p")
+  var opened = List<Text>()
+  for k in 1..=tab.count(css(".sign")) {
+    sign = css(".sign:nth-of-type({k})")
+    tab.press_in(sign, "enter")
+    for name in tab.texts(css(".onward button")) {
+      tab.press_in(sign, "enter")
+      expect tab.is_focused(css(".inspector"))
+      tab.press_in(name, "enter")
+      expect tab.is_focused(css(".inspector"))
+      opened.append(tab.texts(css(".inspector h2")))
+    }
+  }
+
+  expect opened.sorted() == three_valleys().pieces.map(piece => piece.name).sorted()
+}
+
 // Drags the thumb of the closing time's slider through these hours, from where it is at the first.
 fn slide(tab: BrowserTab, hours: [Int]) {
   box = tab.bounding_box("Closing time")
