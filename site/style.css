@@ -108,6 +108,7 @@ canvas.drawing { cursor: crosshair; }
 .departures { display: grid; grid-template-columns: 1fr auto; gap: 3px; margin: 0; }
 .panel .departures dt { color: white; font-size: inherit; }
 .departures dd { margin: 0; font-weight: 700; text-align: right; }
+.onward { display: flex; flex-wrap: wrap; gap: 4px; }
 .settings { display: grid; grid-template-columns: minmax(0, 1fr) auto; align-items: center; gap: 6px 10px; }
 .settings select { font-size: inherit; }
 .inspector:has(table) { width: 390px; }

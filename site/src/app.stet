@@ -22,7 +22,7 @@ view Page() {
     <Stage/>
     <header class="bar"><ClockPanel/><Tally/><AbilityCards/></header>
     <footer class="bar" class.to-left={focus.is_on_right}><Toolbar/><Inspector/></footer>
-    <Signs on.choose={focus.pick(:junction(value))}/>
+    <Signs on.choose={focus.open_card(:junction(value))}/>
     <Help/>
     <ConfirmDialog/>
     <ToastList/>

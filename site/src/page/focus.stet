@@ -38,6 +38,12 @@ fn is_right_of_middle(spot: Spot) -> Bool {
 
 pub fn pick(chosen: Focus?) { @picked = chosen }
 
+// For a button that picks something. The keyboard goes on from the card that opens.
+pub fn open_card(chosen: Focus) {
+  pick(chosen)
+  Window.focus("card")
+}
+
 pub fn pick_near(at: Vec2) {
   if @resort.junction_near(at, camera.reach) is some(id) {
     return pick(:junction(@resort.junctions[id]))

@@ -33,6 +33,7 @@ pub view Inspector() {
 view JunctionCard(id: Size) {
   live way_home =
     last_way_home(@timetable, abilities.chosen, id).map(link => @routes[link].piece.name)
+  live onward = @routes.filter(route => route.link.from == id and not route.is_removed)
 
   spot = session.world.resort.junctions.get(id) else return
 
@@ -59,6 +60,14 @@ view JunctionCard(id: Size) {
     if not @way_home.is_empty() {
       <p>"{abilities.chosen.label} go by {@way_home.join(" → ")}."</p>
     }
+    <div class="onward" role="group" aria-label="Lifts and runs from here">
+      for k, route in @onward key k {
+        <button class="small" on.click={focus.open_card(:piece(route.piece.path))}>
+          <Icon name={if route.piece.lift is none { icons.spline } else { icons.cable_car }}/>
+          {route.piece.name}
+        </button>
+      }
+    </div>
   </Card>
 }
 

@@ -2,7 +2,7 @@
 import icons { Icon }
 
 pub view Card(title: Str, children: view(), on.close) {
-  <section class="panel inspector" aria-label={title}>
+  <section id="card" tabindex="-1" class="panel inspector" aria-label={title}>
     <header>
       <h2>{title}</h2>
       <IconButton label="Close" on.click={on.close()}><Icon name={icons.x}/></IconButton>
