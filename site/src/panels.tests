@@ -3,8 +3,8 @@ import json
 import random
 import test_tabs { BrowserTab, css, open_blank_tab, open_tab, wait }
 import ./helpers { drag, open_resort, skip_hours, start_drag }
-import ./map/paths
-import ./map/plan { Lift, Model, Plan }
+import ./map/paths { Spot }
+import ./map/plan { Lift, Model, Plan, village_spot }
 import ./map/sample { three_valleys }
 import ./page/commands
 import ./rules/clock { hour }
@@ -67,6 +67,38 @@ test "a lift on a bare mountain is a trap until it has a run, and the plan is sa
   tab.reload()
   expect tab.texts(css(".sign")) == ["Village", "17:24"]
   expect tally(tab)[1] > 100
+}
+
+// The pen starts in the middle of the window, and each press moves it by 12 pixels.
+const pen_start = Spot { x: 3600, y: 1800 }
+
+// Moves the pen as near as it can get to a place, and returns where that is.
+fn walk_pen(tab: BrowserTab, from: Spot, to: Spot) -> Spot {
+  (across, down) = ((to.x - from.x + 36).floor_div(72), (to.y - from.y + 36).floor_div(72))
+  for _ in 0..across.abs() {
+    tab.press(if across > 0 { "right" } else { "left" })
+  }
+
+  for _ in 0..down.abs() {
+    tab.press(if down > 0 { "down" } else { "up" })
+  }
+
+  Spot { x: from.x + across * 72, y: from.y + down * 72 }
+}
+
+test "a lift and a run can be drawn with only the keyboard" {
+  set_time_limit(2m)
+  tab = open_resort()
+  tab.press_in("Clear the mountain", "enter")
+  top = Spot { x: 3650, y: 2300 }
+  for (tool, sign) in [("l", "Trap"), ("r", "17:24")] {
+    tab.press(tool)
+    at = walk_pen(tab, pen_start, top)
+    tab.press("enter")
+    _ = walk_pen(tab, at, village_spot)
+    tab.press("enter")
+    expect tab.texts(css(".sign")) == ["Village", sign]
+  }
 }
 
 test "a run that's split counts as two, and as one again after Undo" {
