@@ -16,6 +16,10 @@ fn tally(tab: BrowserTab) -> List<Int> {
   tab.texts(css(".tally dd")).map(text => text.replace(",", "").to_int() else panic("not a number"))
 }
 
+fn saved_plan(tab: BrowserTab) -> Plan {
+  if tab.stored(:local, "plan") is some(text) { json.decode<Plan>(text) } else { three_valleys() }
+}
+
 test "the clock runs, pauses and skips, and the tally always comes to thirty thousand" {
   set_time_limit(2m)
   tab = open_tab("/")
@@ -98,6 +102,21 @@ test "a lift and a run can be drawn with only the keyboard" {
     _ = walk_pen(tab, at, village_spot)
     tab.press("enter")
     expect tab.texts(css(".sign")) == ["Village", sign]
+  }
+}
+
+test "the keyboard's pen can join a lift to every junction of the sample" {
+  set_time_limit(8m)
+  tab = open_resort()
+  tab.press("l")
+  var at = pen_start
+  for junction in World(three_valleys(), guests: 0).resort.junctions {
+    at = walk_pen(tab, at, junction)
+    tab.press("enter")
+    at = walk_pen(tab, at, Spot { ..junction, y: junction.y + 360 })
+    tab.press("enter")
+    expect saved_plan(tab).pieces.last()?.path.has(junction) == true
+    tab.press("ctrl+z")
   }
 }
 
@@ -261,13 +280,7 @@ test "a lift's card follows Undo after its slider has been dragged away and back
 }
 
 fn saved_lift(tab: BrowserTab, name: Str) -> Lift {
-  plan = if tab.stored(:local, "plan") is some(text) {
-    json.decode<Plan>(text)
-  } else {
-    three_valleys()
-  }
-
-  plan.pieces.first_where(piece => piece.name == name)?.lift else panic("no such lift")
+  saved_plan(tab).pieces.first_where(piece => piece.name == name)?.lift else panic("no such lift")
 }
 
 fn expect_saved_settings(tab: BrowserTab) {
