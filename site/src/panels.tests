@@ -78,6 +78,8 @@ const pen_start = Spot { x: 3600, y: 1800 }
 
 // Moves the pen as near as it can get to a place, and returns where that is.
 fn walk_pen(tab: BrowserTab, from: Spot, to: Spot) -> Spot {
+  // Asking for the layout moves the test to Chromium. The simulated browser gives the map no size.
+  expect tab.bounding_box(css("canvas")).width == 1200.0
   (across, down) = ((to.x - from.x + 36).floor_div(72), (to.y - from.y + 36).floor_div(72))
   for _ in 0..across.abs() {
     tab.press(if across > 0 { "right" } else { "left" })
@@ -95,7 +97,9 @@ test "a lift and a run can be drawn with only the keyboard" {
   tab = open_resort()
   tab.press_in("Clear the mountain", "enter")
   top = Spot { x: 3650, y: 2300 }
-  for (tool, sign) in [("l", "Trap"), ("r", "17:24")] {
+
+  // The pen stops at (3672, 2304), so the run is just under 720 m, and is allowed five minutes.
+  for (tool, sign) in [("l", "Trap"), ("r", "17:25")] {
     tab.press(tool)
     at = walk_pen(tab, pen_start, top)
     tab.press("enter")
@@ -106,11 +110,12 @@ test "a lift and a run can be drawn with only the keyboard" {
 }
 
 test "the keyboard's pen can join a lift to every junction of the sample" {
-  set_time_limit(8m)
+  set_time_limit(20m)
   tab = open_resort()
   tab.press("l")
   var at = pen_start
-  for junction in World(three_valleys(), guests: 0).resort.junctions {
+  junctions = World(three_valleys(), guests: 0).resort.junctions
+  for junction in junctions.sorted_by(spot => (spot.x / 1000, spot.y)) {
     at = walk_pen(tab, at, junction)
     tab.press("enter")
     at = walk_pen(tab, at, Spot { ..junction, y: junction.y + 360 })

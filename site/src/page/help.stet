@@ -24,6 +24,10 @@ pub view Help() {
       "Try giving beginners a way down from a summit, easing the evening crush at Last Chair, or "
       "stopping that lift while its valley is full."
     </p>
+    <p>
+      "To draw by keyboard, press L or R, move the pen with the arrows, and press Enter at each "
+      "end. To change a lift, tab to the sign at its foot."
+    </p>
     <button class="primary" on.click={@is_open = false}>"Back to the mountain"</button>
     <shortcuts.Sheet commands={commands.all}/>
   </Dialog>

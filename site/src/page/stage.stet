@@ -63,16 +63,13 @@ fn light_on(canvas: HTMLCanvasElement, milliseconds: F64) -> Light {
 
 pub view Stage() {
   <canvas
+    id="map"
     role="img"
     aria-label="A mountain with three valleys, and the skiers on its lifts and runs"
     on.mount={@screen = element}
     class.drawing={tools.tool != :look}
     tabindex="0"
-    on.keydown={
-      if gestures.key(event, camera.shown.width, camera.shown.height) is some(motion) {
-        camera.follow(motion)
-      }
-    }
+    on.keydown={tools.press_key(event)}
     on.pointerdown={tools.press(event)}
     on.pointermove={tools.move(event)}
     on.pointerup={tools.release(event)}
