@@ -26,7 +26,9 @@ live picked: List<Mark> = if focus.route is some(id) {
   []
 }
 
-live drafted = (tools.draft.map(piece => traced(piece)) else []) + ring_at(tools.joint?.at()) + ring_at(tools.pen)
+live drafted = (tools.draft.map(piece => traced(piece)) else [])
+  + ring_at(tools.joint?.at())
+  + ring_at(tools.pen)
 
 fn way_home(junction: Size) -> List<Mark> {
   last_way_home(session.world.day.timetable, abilities.chosen, junction)

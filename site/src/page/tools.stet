@@ -1,5 +1,5 @@
-// What the pointer and the keyboard do on the map. With any tool, two fingers or another mouse button
-// pan it.
+// What the pointer and the keyboard do on the map. With any tool, two fingers or another mouse
+// button pan it.
 import shading { Vec2, vec2 }
 import extra/gestures
 import widgets/toasts
@@ -88,12 +88,12 @@ pub fn press_key(event: KeyEvent) {
 }
 
 table pen_direction(key: Str) -> Vec2? {
-  "ArrowLeft" => vec2(-1, 0)
+  "ArrowLeft"  => vec2(-1, 0)
   "ArrowRight" => vec2(1, 0)
-  "ArrowUp" => vec2(0, -1)
-  "ArrowDown" => vec2(0, 1)
-  "Enter" => Vec2.zero()
-  else => none
+  "ArrowUp"    => vec2(0, -1)
+  "ArrowDown"  => vec2(0, 1)
+  "Enter"      => Vec2.zero()
+  else         => none
 }
 
 fn move_pen(direction: Vec2) -> Vec2 {
