@@ -36,10 +36,10 @@ fn is_right_of_middle(spot: Spot) -> Bool {
   camera.shown.to_window(spot.at()).0 > camera.shown.width * 0.6
 }
 
-pub fn pick(chosen: Focus?) { @picked = chosen }
+pub fn pick(take chosen: Focus?) { @picked = chosen }
 
 // For a button that picks something. The keyboard goes on from the card that opens.
-pub fn open_card(chosen: Focus) {
+pub fn open_card(take chosen: Focus) {
   pick(chosen)
   Window.focus("card")
 }
