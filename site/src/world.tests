@@ -3,6 +3,7 @@ import ./map/paths { Spot }
 import ./map/plan { Lift, Model, Piece, village_spot }
 import ./map/sample { three_valleys }
 import ./map/sketch
+import ./report { Report }
 import ./rules/census { Census }
 import ./rules/clock { minute }
 import ./rules/day { Booking }
@@ -60,6 +61,74 @@ test "removing the way out of a valley strands those in it, and the patrol bring
   // Nobody else goes there.
   world.advance_to(18 * hour)
   expect Census.of(world.day.guests) == Census { home: 1000 - rescued, rescued }
+}
+
+// The sample's first day up to `to`, with Last Chair removed at `from`.
+fn without_last_chair(from: Int, to: Int) -> World {
+  var world = World(three_valleys())
+  world.advance_to(from)
+  world.rebuild(without("Last Chair"))
+  world.advance_to(to)
+  world
+}
+
+test "nobody is rescued if Last Chair is put back before the patrol comes" {
+  set_time_limit(4m)
+  for minutes in [1, 10, 39] {
+    var world = without_last_chair(12 * hour, 12 * hour + minutes * minute)
+    expect Census.of(world.day.guests).stranded > 700
+
+    world.rebuild(three_valleys())
+    world.advance(1.0)
+    expect Census.of(world.day.guests).stranded == 0
+    world.advance_to(20 * hour)
+    expect Census.of(world.day.guests).home == 30_000
+  }
+}
+
+test "those who were fetched before Last Chair is put back stay rescued, and the rest ski on" {
+  set_time_limit(3m)
+  var world = without_last_chair(12 * hour, 12 * hour + 45 * minute)
+  count = Census.of(world.day.guests)
+  expect (count.rescued, count.stranded) == (3815, 2043)
+
+  var left_alone = copy world
+  left_alone.advance_to(20 * hour)
+  expect Census.of(left_alone.day.guests).rescued == 5858
+
+  world.rebuild(three_valleys())
+  world.advance_to(20 * hour)
+  expect world.is_over() and Census.of(world.day.guests).rescued == 3815
+}
+
+test "a new lift out of the valley frees all but the beginners, whom it would trap" {
+  set_time_limit(2m)
+  var world = without_last_chair(12 * hour, 12 * hour + 10 * minute)
+  waiting = Census.of(world.day.guests).stranded
+  var plan = copy world.plan
+  plan.add(Piece {
+    name: "New",
+    path: [Spot { x: 5800, y: 2150 }, Spot { x: 4480, y: 1000 }],
+    lift: Lift {},
+  })
+
+  beginners = Census.of(world.day.guests, ability: :beginner).stranded
+  expect waiting - beginners == 4033
+  world.rebuild(plan)
+  world.advance(1.0)
+  expect world.day.guests.all(guest => guest.activity != :stranded or guest.ability == :beginner)
+
+  world.advance_to(22 * hour)
+  expect world.is_over() and Report.of(world).verdict == "1,286 had to be rescued"
+  expect Census.of(world.day.guests, ability: :beginner).rescued == 1286
+}
+
+test "putting Last Chair back after it has closed frees nobody" {
+  set_time_limit(2m)
+  var world = without_last_chair(15 * hour + 50 * minute, 16 * hour + 5 * minute)
+  world.rebuild(three_valleys())
+  world.advance_to(20 * hour)
+  expect world.is_over() and Census.of(world.day.guests).rescued == 631
 }
 
 test "when a lift's only run down is removed, its line in the village doesn't ride into the trap" {
