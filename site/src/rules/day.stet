@@ -4,8 +4,8 @@ import ./clock { opening, sweep }
 import ./grades { Ability }
 import ./guests { Guest, Wish }
 import ./lines { Line }
-import ./links { Link, Seats }
-import ./timetable { Timetable, closes_nothing_earlier, keeps_every_departure }
+import ./links { Link, Seats, line_allowance }
+import ./timetable { Timetable, can_get_home, closes_nothing_earlier, keeps_every_departure }
 
 pub type ArrivalTime = Int where opening <= it <= sweep
 pub data Booking { ability: Ability, zest: Size = 0, arrives: ArrivalTime = opening }
@@ -105,6 +105,9 @@ pub fn Day.step(edit self, choose: fn(Day, Size) -> Wish) {
   claim identical(@timetable, old @timetable) and @cut_off == old @cut_off
   claim every lift, line in @lines { line.retired == (old @lines)[lift].retired }
   claim every id, before in old @guests { took_turn(before, @guests[id], old @now, @timetable) }
+  claim every id, before in old @guests {
+    waits_only_if_stuck(before, @guests[id], old @now, @timetable)
+  }
 
   for id in 0..@guests.size {
     invariant every done in 0..id {
@@ -126,6 +129,24 @@ spec fn took_turn(before: Guest, after: Guest, now: Int, timetable: Timetable) -
     and before.stops_lingering(after, timetable)
     and before.is_fairly_marked(after, timetable)
     and (after.has_left() or after.until > now)
+}
+
+// The patrol never fetches a guest who has a way home, and nor is one left waiting for it. They go
+// on with a way home, and only a long line can make them late. The others keep their time.
+spec fn waits_only_if_stuck(before: Guest, after: Guest, now: Int, timetable: Timetable) -> Bool {
+  if before.activity is not :stranded {
+    after.activity is not :rescued or before.activity is :rescued
+  } else if can_get_home(timetable.links, before.ability, before.junction, now - before.excused) {
+    has_long_line = after.activity is :in_line(_, seat) and seat.chair - now > line_allowance
+    after.activity is not :stranded | :rescued
+      and after.since == now
+      and after.is_safe(timetable)
+      and (after.was_late == before.was_late or has_long_line)
+  } else if before.until == now {
+    after.activity is :rescued
+  } else {
+    after == before
+  }
 }
 
 fn Day.move_on(edit self, id: Size, wish: Wish) {
