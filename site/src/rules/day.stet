@@ -5,14 +5,17 @@ import ./grades { Ability }
 import ./guests { Guest, Wish }
 import ./lines { Line }
 import ./links { Link, Seats, line_allowance }
-import ./timetable { Timetable, can_get_home, closes_nothing_earlier, keeps_every_departure }
+import ./timetable {
+  Timetable, can_get_home, closes_nothing_earlier, is_exact, keeps_every_departure,
+}
 
 pub type ArrivalTime = Int where opening <= it <= sweep
 pub data Booking { ability: Ability, zest: Size = 0, arrives: ArrivalTime = opening }
 
 // `now` is the next tick to be played. `came_in` and `went_out` are the counts at the village gate.
 // There's a line for each link, though a run's is never used. For each guest, `cut_off` says
-// whether the latest change to the resort left them with no way home.
+// whether the latest change to the resort left them with no way home. For a stranded guest, it
+// stays true until they stop waiting.
 pub type Day {
   pub readonly timetable: Timetable,
   pub readonly lines: List<Line>,
@@ -64,6 +67,10 @@ pub type Day {
   claim @went_out == @guests.count(guest => guest.has_left())
   // Nobody's turn is ever missed.
   claim every guest in @guests { guest.has_left() or guest.until >= @now }
+  // A wait for the patrol has already begun, so it can be ended on any tick.
+  claim every guest in @guests {
+    if guest.activity is :stranded { guest.excused <= guest.since <= @now }
+  }
 
 spec fn seats_of(link: Link) -> Seats {
   if link.way is :lift(seats) { seats } else { 1 }
@@ -99,27 +106,50 @@ pub fn Day.is_over(self) -> Bool {
   @went_out == @guests.size
 }
 
-// Plays one tick. `choose` is asked for the wish of each guest whose activity has ended.
+// Plays one tick. `choose` is asked for the wish of each guest whose activity has ended, or who no
+// longer has to wait for the patrol.
 pub fn Day.step(edit self, choose: fn(Day, Size) -> Wish) {
   claim @now == old @now + 1 and @guests.size == old @guests.size
-  claim identical(@timetable, old @timetable) and @cut_off == old @cut_off
+  claim identical(@timetable, old @timetable)
+  claim every id, before in old @guests {
+    @cut_off[id] == ((old @cut_off)[id] and not before.can_stop_waiting(old @now, @timetable))
+  }
+
   claim every lift, line in @lines { line.retired == (old @lines)[lift].retired }
-  claim every id, before in old @guests { took_turn(before, @guests[id], old @now, @timetable) }
+  claim every id, before in old @guests { played_tick(before, @guests[id], old @now, @timetable) }
   claim every id, before in old @guests {
     waits_only_if_stuck(before, @guests[id], old @now, @timetable)
   }
 
   for id in 0..@guests.size {
     invariant every done in 0..id {
-      took_turn((old @guests)[done], @guests[done], @now, @timetable)
+      played_tick((old @guests)[done], @guests[done], @now, @timetable)
+        and waits_only_if_stuck((old @guests)[done], @guests[done], @now, @timetable)
+    }
+
+    invariant every k, before in old @guests {
+      @cut_off[k]
+        == ((old @cut_off)[k] and not (k < id and before.can_stop_waiting(@now, @timetable)))
     }
 
     invariant every later in id..@guests.size { @guests[later] == (old @guests)[later] }
 
+    proof is_exact(
+      @timetable,
+      @guests[id].ability,
+      @guests[id].junction,
+      max(@now - @guests[id].excused, 0),
+    )
+    if @guests[id].can_stop_waiting(@now, @timetable) { @end_wait(id) }
     if @guests[id].until == @now and not @guests[id].has_left() { @move_on(id, choose(self, id)) }
   }
 
   @now += 1
+}
+
+spec fn played_tick(before: Guest, after: Guest, now: Int, timetable: Timetable) -> Bool {
+  is_freed = before.can_stop_waiting(now, timetable)
+  took_turn(if is_freed { before.done_waiting(now) } else { before }, after, now, timetable)
 }
 
 spec fn took_turn(before: Guest, after: Guest, now: Int, timetable: Timetable) -> Bool {
@@ -147,6 +177,13 @@ spec fn waits_only_if_stuck(before: Guest, after: Guest, now: Int, timetable: Ti
   } else {
     after == before
   }
+}
+
+fn Day.end_wait(edit self, id: Size) {
+  proved require id < @guests.size and @guests[id].can_stop_waiting(@now, @timetable)
+
+  @guests[id] = @guests[id].done_waiting(@now)
+  @cut_off = proof_only(@cut_off[..id] + [false] + @cut_off[id + 1..])
 }
 
 fn Day.move_on(edit self, id: Size, wish: Wish) {

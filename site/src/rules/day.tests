@@ -108,6 +108,89 @@ test "a closure that's undone before anyone reaches the lift strands nobody" {
   expect Census.of(day.guests) == Census { home: 9 }
 }
 
+// A valley whose only way out is a lift with one seat.
+fn valley(closes: Int) -> List<Link> { [run(0, 1), lift(1, 0, closes, seats: 1)] }
+
+// The lift is stopped while the guests are skiing down, so they're all stranded on this tick.
+const stranded_at = opening + 51
+
+fn stranded_in_valley(bookings: [Booking]) -> Day {
+  var day = Day(valley(16 * hour), bookings)
+  play_until(edit day, opening + 1, _ => :follow(0))
+  day.alter(valley(clock.no_time))
+  play_until(edit day, stranded_at + 1, _ => :head_home)
+  expect day.guests.all(guest => guest.activity == :stranded)
+  day
+}
+
+test "a lift that reopens frees a guest up to the tick that it closes, or that the patrol comes" {
+  fetched_at = stranded_at + 40 * minute
+  for (reopens, closes, end) in [
+    (9 * hour, 9 * hour, Census { home: 1 }),
+    (9 * hour, 9 * hour - 1, Census { rescued: 1 }),
+    (fetched_at, 16 * hour, Census { home: 1 }),
+    (fetched_at + 1, 16 * hour, Census { rescued: 1 }),
+  ] {
+    var day = stranded_in_valley(beginners(1))
+    play_until(edit day, reopens, _ => :head_home)
+    day.alter(valley(closes))
+    play_until(edit day, 10 * hour, _ => :head_home)
+    expect Census.of(day.guests) == end
+    expect day.guests[0].since == (if end.home == 1 { reopens + 22 } else { fetched_at })
+  }
+}
+
+test "a guest who's stranded a second time waits the whole 40 minutes again" {
+  var day = stranded_in_valley(beginners(1))
+  play_until(edit day, 9 * hour, _ => :head_home)
+  day.alter(valley(16 * hour))
+  play_until(edit day, 9 * hour + 1, _ => :rest(minute))
+  day.alter(valley(clock.no_time))
+  play_until(edit day, 10 * hour, _ => :head_home)
+  expect day.guests[0].activity == :rescued and day.guests[0].since == 9 * hour + 41 * minute
+}
+
+test "a way home that's given and taken again between two ticks doesn't move the rescue" {
+  var day = stranded_in_valley(beginners(1))
+  play_until(edit day, 9 * hour, _ => :head_home)
+  day.alter(valley(16 * hour))
+  day.alter(valley(clock.no_time))
+  play_until(edit day, 10 * hour, _ => :head_home)
+  expect day.guests[0].activity == :rescued and day.guests[0].since == stranded_at + 40 * minute
+}
+
+test "guests who stop waiting join a line behind those who were left in it" {
+  late = Booking { ability: :beginner, arrives: opening + 5 }
+  var day = Day(valley(16 * hour), [late, late] + beginners(30))
+  play_until(edit day, opening + 52, _ => :follow(0))
+  day.alter(valley(clock.no_time))
+  play_until(edit day, opening + 60, _ => :head_home)
+  expect Census.of(day.guests).stranded == 2
+
+  day.alter(valley(16 * hour))
+  play_until(edit day, opening + 61, _ => :head_home)
+  expect day.guests[..2].map(guest => guest.until) == [opening + 82, opening + 83]
+  expect day.guests[2..].map(guest => guest.until).max() == opening + 81
+}
+
+test "a late guest who stops waiting still has the lift held for as long as their line overran" {
+  way_round = [run(0, 1), lift(1, 2, 16 * hour, seats: 1), lift(2, 3, 9 * hour), run(3, 0)]
+  var day = Day(way_round, beginners(600))
+  play_until(edit day, 9 * hour + 10 * minute, _ => :follow(0))
+  day.alter(way_round[..3] + [Link { ..run(3, 0), closes: clock.no_time }])
+  play_until(edit day, 9 * hour + 20 * minute, _ => :head_home)
+
+  // The line's overrun grows by a tick for each guest, and so each has until 9 minutes after they
+  // reach the second lift.
+  waiting = day.guests.filter(guest => guest.activity == :stranded and guest.junction == 2)
+  in_time = waiting.count(guest => day.now - guest.excused <= 9 * hour)
+  expect (waiting.size, in_time) == (120, 108)
+
+  day.alter(way_round)
+  play_until(edit day, day.now + 1, _ => :head_home)
+  expect day.guests.count(guest => guest.activity == :stranded and guest.junction == 2) == 12
+}
+
 test "a guest who never wants to stop goes round until there's no time for another lap" {
   var day = Day([lift(0, 1, sweep), run(1, 0)], beginners(1)), wishes = Map<(Size, Int), Wish>()
   for time in opening..2 * sweep { wishes[(0, time)] = :follow(0) }

@@ -102,7 +102,22 @@ pub fn Guest.should_leave_line(self, lift: Link, timetable: Timetable) -> Bool {
     and @until < timetable.last_departure(@ability, lift.from)
 }
 
-// What holds of every change to a guest.
+// Whether the guest would have no way home if they set off from their junction at this time.
+fn Guest.is_stuck(self, time: Int, timetable: Timetable) -> Bool {
+  time - @excused > timetable.last_departure(@ability, @junction)
+}
+
+// Whether a change to the resort has given a stranded guest a way home.
+pub fn Guest.can_stop_waiting(self, now: Int, timetable: Timetable) -> Bool {
+  @activity is :stranded and not @is_stuck(now, timetable)
+}
+
+// The wait counts as a rest that ends now, so the guest goes on like anyone at their junction.
+pub fn Guest.done_waiting(self, now: Int) -> Guest {
+  Guest { ..self, activity: :resting, until: now }
+}
+
+// What holds of every turn that a guest takes.
 pub spec fn Guest.may_become(self, next: Guest, timetable: Timetable) -> Bool {
   gets_ride_or_rescue = if @activity is :in_line(lift, seat) {
     if lift < timetable.links.size and @should_leave_line(timetable.links[lift], timetable) {
@@ -210,7 +225,7 @@ pub fn Guest.decide(self, wish: Wish, timetable: Timetable, lines: [Line]) -> Mo
   }
 
   if @junction == village { return :leave }
-  if @until - @excused > deadline { return :call_patrol }
+  if @is_stuck(@until, timetable) { return :call_patrol }
   :follow(timetable.last_link(@ability, @junction) else return :call_patrol)
 }
 
