@@ -7,6 +7,7 @@ import ./map/paths { Spot }
 import ./map/plan { Lift, Model, Plan, village_spot }
 import ./map/sample { three_valleys }
 import ./page/commands
+import ./report { Report }
 import ./rules/clock { hour }
 import ./world { World }
 
@@ -407,6 +408,37 @@ test "the evening's card says how each ability got home, and goes once the next 
   expect tab.has_text(css(".inspector"), "min, for Last Chair at 15:")
   skip_hours(tab, 16)
   expect tab.is_visible("Day 2") and tab.count(css(".inspector")) == 0
+}
+
+fn card_titles(tab: BrowserTab) -> List<Text> { tab.texts(css(".inspector h2")) }
+
+test "the evening's card takes the place of a lift's, and stays until the next evening" {
+  set_time_limit(4m)
+  first_evening = "Day 1: Everyone got home in time"
+  tab = open_resort()
+  drag(tab, [(5300, 2085)])
+  expect card_titles(tab) == ["Last Chair"]
+  skip_hours(tab, 8)
+  expect card_titles(tab) == [first_evening]
+  remarks = tab.texts(css(".inspector p"))
+  rows = tab.texts(css("tbody td"))
+
+  skip_hours(tab, 16)
+  expect tab.is_visible("Day 2") and tab.texts(css("time")) == ["10:00"]
+  expect card_titles(tab) == [first_evening]
+  drag(tab, [(3645, 2560)])
+  expect card_titles(tab) == ["Midway"]
+  tab.click("Close")
+  expect card_titles(tab) == [first_evening]
+  expect tab.texts(css(".inspector p")) == remarks and tab.texts(css("tbody td")) == rows
+
+  var twin = World(three_valleys(), day_number: 2)
+  twin.advance_to(18 * hour)
+  second = Report.of(twin)
+  skip_hours(tab, 8)
+  expect card_titles(tab) == ["Day 2: {second.verdict}"]
+  expect tab.texts(css(".inspector p")) == second.remarks and second.remarks != remarks
+  expect tab.texts(css("tbody tr > :last-child")) == second.rows.map(row => row.last_back)
 }
 
 test "the cards and the tally count the stranded and the rescued apart from those who got home" {
