@@ -441,6 +441,94 @@ test "the evening's card takes the place of a lift's, and stays until the next e
   expect tab.texts(css("tbody tr > :last-child")) == second.rows.map(row => row.last_back)
 }
 
+type Visit = junction | lift | guest | close | cancel | new_chairs | restore | decline | hour
+
+// The card that should be shown is `report`'s, such as "Day 1", unless another is over it.
+type Cards { report: Text? = none, is_covered: Bool = false }
+
+fn is_evening(tab: BrowserTab) -> Bool { tally(tab)[6..].sum() == 30_000 }
+
+fn open_midway(tab: BrowserTab) {
+  tab.press_in(css(".sign", text: "Village"), "enter")
+  tab.press_in("Midway", "enter")
+}
+
+// Does something on the page, and checks which card it then shows.
+fn Cards.follow(edit self, tab: BrowserTab, visit: Visit) {
+  is_own = saved_plan(tab) != three_valleys()
+  match visit {
+    :junction => {
+      tab.press_in(css(".sign", text: "Village"), "enter")
+      @is_covered = true
+    }
+    :lift | :new_chairs => {
+      open_midway(tab)
+      if visit == :new_chairs { tab.type("Model", "Eight-seat chair") }
+      @is_covered = true
+    }
+    :guest if tally(tab)[1] > 500 => {
+      tab.click("Follow")
+      @is_covered = true
+    }
+    :close if not card_titles(tab).is_empty() => {
+      tab.click("Close")
+      if @is_covered { @is_covered = false } else { @report = none }
+    }
+    :cancel => {
+      tab.press("escape")
+      @is_covered = false
+    }
+    :restore => {
+      tab.click("Restore the sample resort")
+      if is_own { tab.click("Replace it") }
+      wait(300ms)
+      self = Cards {}
+    }
+    :decline if is_own => {
+      tab.click("Clear the mountain")
+      tab.click("Keep it")
+    }
+    :hour => {
+      was_evening = is_evening(tab)
+      skip_hours(tab, 1)
+      if is_evening(tab) and not was_evening {
+        self = Cards { report: tab.texts(css(".clock small"))[0] }
+      }
+    }
+    else => {}
+  }
+
+  if @is_covered {
+    expect card_titles(tab).map(title => title.starts_with("Day ")) == [false]
+  } else if @report is some(day) {
+    expect card_titles(tab).map(title => title.starts_with("{day}: ")) == [true]
+  } else {
+    expect card_titles(tab).is_empty()
+  }
+}
+
+test "whatever is opened and closed, each evening's card is shown until it's done with" {
+  set_time_limit(10m)
+  tab = open_tab("/")
+  tab.press("p")
+  var cards = Cards {}, rng = random.new(1)
+  visits = [Visit.junction, :lift, :guest, :close, :cancel, :new_chairs, :restore, :decline]
+
+  // A day ends under each kind of card. Everything is then tried, in any order, over the next day.
+  for last in [Visit.junction, :lift, :guest, :new_chairs, :cancel] {
+    while tally(tab)[1] <= 500 { cards.follow(tab, :hour) }
+    cards.follow(tab, last)
+    while not is_evening(tab) { cards.follow(tab, :hour) }
+
+    var order = visits.list()
+    rng.shuffle(edit order)
+    for visit in order {
+      cards.follow(tab, visit)
+      for _ in 0..rng.below(6) { cards.follow(tab, :hour) }
+    }
+  }
+}
+
 test "the cards and the tally count the stranded and the rescued apart from those who got home" {
   set_time_limit(8m)
   var twin = World(three_valleys())
