@@ -1,7 +1,7 @@
 // These read what the page says, and need no GPU.
 import json
 import random
-import test_tabs { BrowserTab, css, open_blank_tab, open_tab, wait }
+import test_tabs { BrowserTab, becomes_true, css, open_blank_tab, open_tab, wait }
 import ./helpers { drag, open_resort, skip_hours, start_drag }
 import ./map/paths { Spot }
 import ./map/plan { Lift, Model, Plan, village_spot }
@@ -16,6 +16,8 @@ with test_tabs
 fn tally(tab: BrowserTab) -> List<Int> {
   tab.texts(css(".tally dd")).map(text => text.replace(",", "").to_int() else panic("not a number"))
 }
+
+fn card_titles(tab: BrowserTab) -> List<Text> { tab.texts(css(".inspector h2")) }
 
 fn saved_plan(tab: BrowserTab) -> Plan {
   if tab.stored(:local, "plan") is some(text) { json.decode<Plan>(text) } else { three_valleys() }
@@ -393,13 +395,20 @@ test "a guest of the chosen ability can be followed until they're home" {
   deadline = twin.day.timetable.last_departure(:advanced, twin.day.guests[number - 1].junction)
   expect notes[1] == "Has to leave the next junction by {clock.text(deadline)}"
 
-  skip_hours(tab, 8)
-  expect tab.has_text(css(".inspector"), "Home since 1")
+  // The evening's card takes the place of theirs, so this looks before the last guest is back.
+  twin.advance_to(17 * hour)
+  guest = twin.day.guests[number - 1]
+  expect guest.activity == :home and not twin.is_over()
+  skip_hours(tab, 7)
+  expect tab.texts(css(".inspector p")) == ["Home since {clock.text(guest.since)}"]
+
+  skip_hours(tab, 1)
+  expect card_titles(tab) == ["Day 1: Everyone got home in time"]
   tab.click("Follow")
   expect tab.has_text(css(".toast"), "Nobody of that ability")
 }
 
-test "the evening's card says how each ability got home, and goes once the next day is busy" {
+test "the evening's card says how each ability got home, and stays once the next day is busy" {
   set_time_limit(2m)
   tab = open_resort()
   skip_hours(tab, 8)
@@ -407,10 +416,45 @@ test "the evening's card says how each ability got home, and goes once the next 
   expect tab.texts(css("tbody tr:first-child > *"))[..4] == ["Beginners", "7,500", "0", "0"]
   expect tab.has_text(css(".inspector"), "min, for Last Chair at 15:")
   skip_hours(tab, 16)
-  expect tab.is_visible("Day 2") and tab.count(css(".inspector")) == 0
+  expect tab.is_visible("Day 2") and card_titles(tab) == ["Day 1: Everyone got home in time"]
 }
 
-fn card_titles(tab: BrowserTab) -> List<Text> { tab.texts(css(".inspector h2")) }
+test "the evening's card goes when another resort is started, and not if that's declined" {
+  set_time_limit(2m)
+  tab = open_own_resort()
+  tab.press("p")
+  skip_hours(tab, 8)
+  tab.click("Clear the mountain")
+  tab.click("Keep it")
+  expect card_titles(tab) == ["Day 1: Everyone got home in time"]
+  tab.click("Clear the mountain")
+  tab.click("Replace it")
+  expect card_titles(tab).is_empty()
+
+  skip_hours(tab, 10)
+  expect card_titles(tab) == ["Day 2: Everyone got home in time"]
+  tab.click("Restore the sample resort")
+  expect card_titles(tab).is_empty()
+}
+
+test "a day that ends as the clock runs gets its card once, however the resort is then changed" {
+  set_time_limit(2m)
+  tab = open_tab("/")
+  tab.set_frame_rate(10)
+  skip_hours(tab, 7)
+  open_midway(tab)
+  tab.click("Fast")
+  expect becomes_true(10s, () => card_titles(tab) == ["Day 1: Everyone got home in time"])
+
+  open_midway(tab)
+  tab.click("Running")
+  wait(1s)
+  expect card_titles(tab) == ["Midway"]
+  for _ in 0..2 { tab.click("Close") }
+  tab.click("Undo")
+  wait(1s)
+  expect tab.is_visible("Day 1") and card_titles(tab).is_empty()
+}
 
 test "the evening's card takes the place of a lift's, and stays until the next evening" {
   set_time_limit(4m)
@@ -464,6 +508,9 @@ fn Cards.follow(edit self, tab: BrowserTab, visit: Visit) {
     :lift | :new_chairs => {
       open_midway(tab)
       if visit == :new_chairs { tab.type("Model", "Eight-seat chair") }
+
+      // A select keeps the keys for itself, so the shortcuts wouldn't be heard from there.
+      tab.focus(css(".inspector"))
       @is_covered = true
     }
     :guest if tally(tab)[1] > 500 => {

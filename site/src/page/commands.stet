@@ -6,6 +6,7 @@ import ../map/plan { Plan }
 import ../map/sample { three_valleys }
 import ../map/sketch { flaw_in }
 import ./design
+import ./evening
 import ./following
 import ./help
 import ./parts { IconButton }
@@ -71,6 +72,7 @@ action start_over(plan: Plan, tool: Tool) {
 
   design.change_to(plan)
   session.open_next_day()
+  evening.close()
   tools.pick(tool)
 }
 

@@ -1,19 +1,23 @@
-// The card that sums up a day. It stays until it's closed, or the next day is under way.
+// The card that sums up a day. It takes the place of any that's open, and stays until it's closed
+// or the next evening's replaces it.
 import extra/data_table { column }
 import ../report { Report }
+import ./focus
 import ./parts { Card }
 import ./session
 
 var latest: Report? = none
 
 live is_over = session.world.is_over()
-live is_under_way = session.reading.everyone.on_mountain() > 5000
 
 task sum_up {
-  restart on @is_over, @is_under_way
+  run while @is_over
 
-  if @is_over { @latest = Report.of(session.world) } else if @is_under_way { @latest = none }
+  @latest = Report.of(session.world)
+  focus.pick(none)
 }
+
+pub fn close() { @latest = none }
 
 pub view EveningCard() {
   if @latest is some(summary) { <Summary summary={summary}/> }
@@ -29,7 +33,7 @@ view Summary(summary: Report) {
   ]
   live results = data_table.table(summary.rows, row => row.ability, @columns)
 
-  <Card title="Day {summary.day_number}: {summary.verdict}" on.close={@latest = none}>
+  <Card title="Day {summary.day_number}: {summary.verdict}" on.close={close()}>
     <data_table.Table table={@results} label="How each ability got home" cards={false}/>
     for remark in summary.remarks { <p>{remark}</p> }
   </Card>
