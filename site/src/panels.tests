@@ -648,3 +648,33 @@ test "each of the tally's counts is of the guests that it names" {
     doing.count(it => it is :resting),
   ]
 }
+
+// Where the village's sign is, in pixels from the middle of the window.
+fn village_from_middle(tab: BrowserTab) -> (F64, F64) {
+  (map, sign) = (tab.bounding_box(css("canvas")), tab.bounding_box(css(".sign", text: "Village")))
+  ((sign.x - map.width / 2.0).round(), (sign.y - map.height / 2.0).round())
+}
+
+test "resizing the window keeps the zoom, and the spot that's in the middle" {
+  set_time_limit(2m)
+  tab = open_resort()
+  for _ in 0..20 {
+    if not tab.is_disabled("Zoom in") { tab.click("Zoom in") }
+  }
+
+  before = village_from_middle(tab)
+  tab.resize(1200, 590)
+  expect tab.is_disabled("Zoom in")
+  expect village_from_middle(tab) == before
+}
+
+test "a view that has only been clicked on still fits itself to the window" {
+  set_time_limit(2m)
+  tab = open_resort()
+  before = village_from_middle(tab)
+  drag(tab, [(5300, 2085)])
+  tab.resize(900, 450)
+  expect tab.is_disabled("Zoom out")
+  tab.resize(1200, 600)
+  expect village_from_middle(tab) == before
+}
