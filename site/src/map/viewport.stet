@@ -38,6 +38,8 @@ pub fn Viewport.follow(edit self, motion: Motion) {
   @placement.y = max(min(@placement.y, 0.0), @height - size.y)
 }
 
+pub fn Viewport.resize(edit self, width: F64, height: F64) { self = Viewport(width, height) }
+
 pub fn Viewport.zoom_by(edit self, scale: F64) {
   @follow(Motion { x: @width / 2.0, y: @height / 2.0, scale })
 }

@@ -6,7 +6,7 @@ import ../map/viewport { Viewport }
 pub var shown = Viewport(1280.0, 720.0)
 
 pub fn fit_window(width: F64, height: F64) {
-  if (width, height) != (@shown.width, @shown.height) { @shown = Viewport(width, height) }
+  if (width, height) != (@shown.width, @shown.height) { @shown.resize(width, height) }
 }
 
 pub fn follow(motion: Motion) { @shown.follow(motion) }
