@@ -5,8 +5,13 @@ import ./terrain
 
 const closest_zoom = 2.0
 
-// The window's size is in the page's pixels.
-pub type Viewport { pub readonly width: F64, pub readonly height: F64, placement: Placement }
+// The window's size is in the page's pixels. `is_moved` is true once it has been panned or zoomed.
+pub type Viewport {
+  pub readonly width: F64,
+  pub readonly height: F64,
+  placement: Placement,
+  is_moved: Bool = false,
+}
 
 // Shows the whole mountain, or as much as a narrow window can at a size that's still readable.
 pub fn Viewport.new(width: F64, height: F64) -> Viewport {
@@ -18,7 +23,7 @@ pub fn Viewport.new(width: F64, height: F64) -> Viewport {
     placement: Placement { x: (width - F64(terrain.size.x) * scale) / 2.0, y: -1e6, scale },
   }
 
-  viewport.follow(Motion { x: 0.0, y: 0.0 })
+  viewport.move_within_map(Motion { x: 0.0, y: 0.0 })
   viewport
 }
 
@@ -30,15 +35,34 @@ fn Viewport.farthest_zoom(self) -> F64 { min(@width / F64(terrain.size.x), close
 pub fn Viewport.can_zoom_in(self) -> Bool { @zoom() < closest_zoom }
 pub fn Viewport.can_zoom_out(self) -> Bool { @zoom() > @farthest_zoom() }
 
-// Pans and zooms, but never past the map's sides or bottom. The sky goes on upward.
 pub fn Viewport.follow(edit self, motion: Motion) {
+  before = @placement
+  @move_within_map(motion)
+
+  // A drag that has nowhere to go can still leave a rounding error.
+  shift = (@placement.x - before.x).abs() + (@placement.y - before.y).abs()
+  if shift > 1e-6 or @zoom() != before.scale { @is_moved = true }
+}
+
+// Pans and zooms, but never past the map's sides or bottom. The sky goes on upward.
+fn Viewport.move_within_map(edit self, motion: Motion) {
   @placement.follow(motion, min_scale: @farthest_zoom(), max_scale: closest_zoom)
   size = terrain.size.to_f64() * @zoom()
   @placement.x = max(min(@placement.x, 0.0), @width - size.x)
   @placement.y = max(min(@placement.y, 0.0), @height - size.y)
 }
 
-pub fn Viewport.resize(edit self, width: F64, height: F64) { self = Viewport(width, height) }
+// Keeps the zoom and the place in the middle, or fits the new window if it has never been moved.
+pub fn Viewport.resize(edit self, width: F64, height: F64) {
+  if not @is_moved {
+    self = Viewport(width, height)
+    return
+  }
+
+  (dx, dy) = ((width - @width) / 2.0, (height - @height) / 2.0)
+  (@width, @height) = (width, height)
+  @move_within_map(Motion { x: width / 2.0, y: height / 2.0, dx, dy })
+}
 
 pub fn Viewport.zoom_by(edit self, scale: F64) {
   @follow(Motion { x: @width / 2.0, y: @height / 2.0, scale })

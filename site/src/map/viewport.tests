@@ -3,8 +3,8 @@ type Step = resize(width: Pixels, height: Pixels) | drag(dx: i16, dy: i16) | zoo
 
 // The zoom, and the place that's in the middle of the window.
 fn outlook(viewport: Viewport) -> (F64, F64, F64) {
-  middle = viewport.to_map(viewport.width / 2.0, viewport.height / 2.0)
-  (viewport.zoom(), F64(middle.x), F64(middle.y))
+  (x, y) = viewport.placement.point_under(viewport.width / 2.0, viewport.height / 2.0)
+  (viewport.zoom(), x, y)
 }
 
 fn are_alike(a: (F64, F64, F64), b: (F64, F64, F64)) -> Bool {
