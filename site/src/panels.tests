@@ -631,6 +631,36 @@ test "a run's card has its grade, its length, its steepest stretch and its skier
   expect skiers > 0
 }
 
+// The number on the card of the run that starts at this junction.
+fn skiers_from(tab: BrowserTab, place: (Int, Int), name: Str) -> Int {
+  drag(tab, [place])
+  tab.click(name)
+  expect card_titles(tab) == [name]
+  tab.texts(css(".inspector p"))[0].strip_suffix(" skiing")?.to_int() else panic("not a count")
+}
+
+test "the cards of a split run's halves share its skiers, and Undo gives them back to the whole" {
+  set_time_limit(2m)
+  top = (3640, 2130)
+  middle = (3490, 2440)
+  tab = open_resort()
+  expect skiers_from(tab, top, "Home Run") == 477
+
+  tab.click("Lift")
+  drag(tab, [middle, (3130, 1990)])
+  tab.click("Look")
+  halves = [top, middle].map(place => skiers_from(tab, place, "Home Run"))
+  expect halves.sum() == 477 and not halves.has(0)
+
+  // The counts are taken four times a second, so this looks both before and after the next time.
+  wait(300ms)
+  expect [top, middle].map(place => skiers_from(tab, place, "Home Run")) == halves
+  tab.click("Undo")
+  expect skiers_from(tab, top, "Home Run") == 477
+  wait(300ms)
+  expect skiers_from(tab, top, "Home Run") == 477
+}
+
 test "each of the tally's counts is of the guests that it names" {
   set_time_limit(2m)
   var twin = World(three_valleys())
