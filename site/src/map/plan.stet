@@ -52,7 +52,7 @@ pub fn Plan.has_runs_along(self, path: Path) -> Bool {
   true
 }
 
-fn Piece.has_stretch(self, from: Spot, to: Spot) -> Bool {
+pub fn Piece.has_stretch(self, from: Spot, to: Spot) -> Bool {
   if @lift is not none { return false }
   for k in 1..@path.size {
     if @path[k - 1] == from and @path[k] == to { return true }

@@ -73,6 +73,7 @@ view JunctionCard(id: Size) {
 
 view PieceCard(id: Size, piece: Piece) {
   live crowd = session.reading.traffic.get(id) else Traffic {}
+  live skiers = session.reading.skiers.get(id) else 0
 
   <Card title={piece.name} on.close={focus.pick(none)}>
     <small>{tools.describe(piece)}</small>
@@ -85,7 +86,7 @@ view PieceCard(id: Size, piece: Piece) {
         on.change={design.replace_piece(piece, Piece { ..piece, lift: value })}
       />
     } else {
-      <p>"{@crowd.moving.with_commas()} skiing"</p>
+      <p>"{@skiers.with_commas()} skiing"</p>
     }
     <button class="small" on.click={design.replace_piece(piece, none)}>
       <Icon name={icons.trash_2}/>"Remove"

@@ -3,6 +3,7 @@ import ../map/plan { Plan }
 import ../rules/census { Census, Traffic }
 import ../rules/clock { hour, opening }
 import ../rules/grades { Ability }
+import ../run_counts { skiers_by_run }
 import ../world { World }
 import ./design
 
@@ -20,7 +21,7 @@ const night_haste = 36.0
 const fastest_night = 900.0
 
 // What the panels show. Counting every guest on every frame would be a waste, and a blur to read.
-pub data Reading { time: Int, everyone: Census, by_ability: List<Census>, traffic: List<Traffic> }
+pub data Reading { time: Int, everyone: Census, by_ability: List<Census>, traffic: List<Traffic>, skiers: List<Int> }
 
 pub var world = busy_world()
 pub var speed = Speed.normal
@@ -39,6 +40,7 @@ fn reading_of(seen: World) -> Reading {
     everyone: Census.of(seen.day.guests),
     by_ability: Ability.all.map(ability => Census.of(seen.day.guests, ability: ability)),
     traffic: census.traffic(seen.day.guests, seen.resort.routes.size),
+    skiers: skiers_by_run(seen),
   }
 }
 

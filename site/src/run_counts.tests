@@ -1,0 +1,56 @@
+import ./map/plan { Lift, Piece, Plan, village_spot }
+import ./map/sample { three_valleys }
+import ./rules/clock { hour }
+
+// Each number picks one of these runs' pieces, or a point on it.
+const edited_runs: List<Text> = ["Home Run", "Timber"]
+
+type Edit = split(piece: u8, point: u8) | remove(piece: u8) | undo | wait(ticks: u8)
+type Edits = List<Edit> where it.size <= 10
+
+fn picked(plan: Plan, number: u8) -> Piece? {
+  pieces = plan.pieces.filter(piece => edited_runs.has(piece.name))
+  if pieces.is_empty() { none } else { pieces[Int(number) % pieces.size] }
+}
+
+// A plain model, which walks each skier down the run that they set off on, and then looks for the
+// piece of that name in which the point behind them isn't the last.
+fn plain_count(world: World, piece: Piece) -> Int {
+  world.day.guests.count(guest => {
+    :skiing(id) = guest.activity else return false
+    run = world.resort.routes[id].piece
+    (skied, whole) = (world.day.now - 1 - guest.since, guest.until - guest.since)
+    var behind = 0
+    while (behind + 1) * whole <= skied * (run.path.size - 1) { behind += 1 }
+    run.name == piece.name and piece.path[..piece.path.size - 1].has(run.path[behind])
+  })
+}
+
+test "however runs are split, joined and removed, each counts those who are on it" (edits: Edits) {
+  set_time_limit(2m)
+  var world = World(three_valleys(), guests: 1000), earlier = List<Plan>()
+  world.advance_to(10 * hour)
+  for change in edits {
+    var plan = copy world.plan
+    match change {
+      :split(number, point) => {
+        path = copy (picked(plan, number) else continue).path
+        top = path[Int(point) % (path.size - 1)]
+        plan.add(Piece { name: "New", path: [village_spot, top], lift: Lift {} })
+      }
+      :remove(number) => {
+        gone = picked(plan, number) else continue
+        plan.pieces.retain(piece => piece != gone)
+      }
+      :undo => plan = earlier.pop() else continue
+      :wait(ticks) => world.advance(F64(ticks % 60))
+    }
+
+    if change is :split(_, _) | :remove(_) { earlier.push(world.plan) }
+    world.rebuild(plan)
+    counts = skiers_by_run(world)
+    for id, route in world.resort.routes {
+      if not route.is_removed { expect counts[id] == plain_count(world, route.piece) }
+    }
+  }
+}
