@@ -54,3 +54,31 @@ test "however runs are split, joined and removed, each counts those who are on i
     }
   }
 }
+
+fn counts_named(world: World, name: Str) -> List<Int> {
+  var found = List<Int>()
+  for id, count in skiers_by_run(world) {
+    route = world.resort.routes[id]
+    if route.piece.name == name and not route.is_removed { found.push(count) }
+  }
+
+  found
+}
+
+test "a split run's skiers stay on its halves, and count on another only if that's all that's left" {
+  var world = World(three_valleys(), guests: 3000)
+  world.advance_to(10 * hour)
+  [whole] = counts_named(world, "Home Run") else panic("it's one piece")
+  path = copy picked(world.plan, 0)?.path else panic("no such run")
+
+  // This one lies along all of Home Run but its first stretch, and comes first in the plan.
+  var plan = Plan { pieces: [Piece { name: "Twin", path: path[1..] }] + world.plan.pieces }
+  plan.add(Piece { name: "New", path: [village_spot, path[1]], lift: Lift {} })
+  world.rebuild(plan)
+  [upper, lower] = counts_named(world, "Home Run") else panic("it should be split")
+  expect upper + lower == whole and lower > 0
+  expect counts_named(world, "Twin") == [0]
+
+  world.rebuild(Plan { pieces: plan.pieces.filter(piece => piece.name != "Home Run") })
+  expect counts_named(world, "Twin") == [lower]
+}

@@ -52,7 +52,12 @@ pub fn Plan.has_runs_along(self, path: Path) -> Bool {
   true
 }
 
-pub fn Piece.has_stretch(self, from: Spot, to: Spot) -> Bool {
+// Whether this is a run that goes straight from one of these spots to the other.
+pub spec fn Piece.goes_along(self, from: Spot, to: Spot) -> Bool {
+  @lift is none and any k in 0..@path.size - 1 { @path[k] == from and @path[k + 1] == to }
+}
+
+fn Piece.has_stretch(self, from: Spot, to: Spot) -> Bool {
   if @lift is not none { return false }
   for k in 1..@path.size {
     if @path[k - 1] == from and @path[k] == to { return true }

@@ -21,7 +21,13 @@ const night_haste = 36.0
 const fastest_night = 900.0
 
 // What the panels show. Counting every guest on every frame would be a waste, and a blur to read.
-pub data Reading { time: Int, everyone: Census, by_ability: List<Census>, traffic: List<Traffic>, skiers: List<Int> }
+pub data Reading {
+  time: Int,
+  everyone: Census,
+  by_ability: List<Census>,
+  traffic: List<Traffic>,
+  skiers: List<Int>,
+}
 
 pub var world = busy_world()
 pub var speed = Speed.normal
@@ -70,7 +76,11 @@ fn let_time_pass(seconds: F64) {
   )
 }
 
-pub fn rebuild(plan: Plan) { @world.rebuild(plan) }
+// A change can move skiers from one run's card to another's, so they're counted again at once.
+pub fn rebuild(plan: Plan) {
+  @world.rebuild(plan)
+  @reading = reading_of(@world)
+}
 
 pub fn open_next_day() {
   @world.start_next_day()

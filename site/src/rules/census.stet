@@ -84,7 +84,7 @@ pub fn Traffic.minutes_to_board(self, time: Int) -> Int {
   if @waiting == 0 { 0 } else { (@last_chair - time).ceil_div(minute) }
 }
 
-// How many are on each link, and in line for it.
+// How many are on each lift, and in line for it, by the links' numbers.
 pub fn traffic(guests: [Guest], link_count: Size) -> List<Traffic> {
   claim result.size == link_count
   claim every link, count in result { count.describes(guests, link) }
@@ -104,7 +104,7 @@ pub fn traffic(guests: [Guest], link_count: Size) -> List<Traffic> {
 
   var counts = List.filled(link_count, Traffic {})
   for guest in guests {
-    if guest.activity is :skiing(id) | :riding(id, _) { counts[id].moving += 1 }
+    if guest.activity is :riding(id, _) { counts[id].moving += 1 }
     if guest.activity is :in_line(id, seat) {
       counts[id].waiting += 1
       counts[id].last_chair = max(counts[id].last_chair, seat.chair)
@@ -115,6 +115,6 @@ pub fn traffic(guests: [Guest], link_count: Size) -> List<Traffic> {
 }
 
 spec fn Traffic.describes(self, guests: [Guest], link: Int) -> Bool {
-  @moving == guests.count(guest => guest.activity is :skiing(id) | :riding(id, _) and id == link)
+  @moving == guests.count(guest => guest.activity is :riding(id, _) and id == link)
     and @waiting == guests.count(guest => guest.activity is :in_line(id, _) and id == link)
 }
