@@ -22,6 +22,17 @@ pub proof fn only_what_is_in_the_plan_is_open(world: World) {
   }
 }
 
+pub proof fn a_run_is_closed_once_any_stretch_of_it_is_removed(world: World, id: Size, k: Size) {
+  require id < world.resort.routes.size
+
+  spec run = world.resort.routes[id].piece
+  claim if run.lift is none
+      and k + 1 < run.path.size
+      and world.day.timetable.links[id].closes != no_time {
+    any piece in world.plan.pieces { piece.goes_along(run.path[k], run.path[k + 1]) }
+  }
+}
+
 // Splitting a run, or joining its halves again, closes none of it.
 pub proof fn a_run_is_open_for_as_long_as_all_of_it_is_in_the_plan(world: World) {
   claim every id, link in world.day.timetable.links {

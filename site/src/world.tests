@@ -284,6 +284,25 @@ test "guests take the halves of a split run, and it closes once either half is r
   }
 }
 
+test "a run closes when just its first or its last stretch is removed" {
+  for (cut, is_top) in [(Spot { x: 3128, y: 2020 }, true), (Spot { x: 3621, y: 3012 }, false)] {
+    var world = World(three_valleys(), guests: 200)
+    world.advance_to(10 * hour)
+    whole = route_named(world, "Long Way Down")
+    path = copy world.resort.routes[whole].piece.path
+    stretch = if is_top { path[..2] } else { path[path.size - 2..] }
+    expect stretch.has(cut)
+
+    var plan = copy world.plan
+    plan.add(Piece { name: "New", path: [village_spot, cut], lift: Lift {} })
+    world.rebuild(plan)
+    expect world.day.timetable.links[whole].closes == clock.sweep
+    world.rebuild(Plan { pieces: plan.pieces.filter(piece => piece.path[..] != stretch) })
+    expect world.plan.pieces.size == plan.pieces.size - 1
+    expect world.day.timetable.links[whole].closes == clock.no_time
+  }
+}
+
 // Each number picks a run of the plan, and a point on it.
 type Joining = build_to(run: u8, point: u8) | undo
 type Joinings = List<Joining> where it.size <= 8

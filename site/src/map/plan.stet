@@ -43,6 +43,10 @@ pub spec fn Piece.is_gentle_enough_for(self, ability: Ability) -> Bool {
 
 // Whether every stretch of this path is part of some run, however the runs are cut into pieces.
 pub fn Plan.has_runs_along(self, path: Path) -> Bool {
+  claim result == every k in 0..path.size - 1 {
+    any piece in @pieces { piece.goes_along(path[k], path[k + 1]) }
+  }
+
   // Nearly every path that's asked about is a whole run, and this is much the quicker search.
   if @pieces.any(piece => piece.lift is none and piece.path == path) { return true }
   for k in 1..path.size {
