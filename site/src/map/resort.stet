@@ -78,6 +78,11 @@ pub fn Resort.adopt(edit self, plan: Plan) {
   }
 
   for piece in plan.pieces {
+    invariant @routes.size >= old @routes.size
+    invariant every id, before in old @routes {
+      before.link.may_become(@routes[id].link) and before.piece.path == @routes[id].piece.path
+    }
+
     way: Way = if piece.lift is some(lift) { :lift(lift.model.seats) } else { :run(piece.grade()) }
     from = @junction_at(piece.start())
     to = @junction_at(piece.end())
