@@ -5,6 +5,7 @@ import ./grades { Ability }
 import ./guests { Guest, Wish }
 import ./lines { Line }
 import ./links { Link, Seats, line_allowance }
+import ./logbook { Logbook, Spent }
 import ./timetable {
   Timetable, can_get_home, closes_nothing_earlier, is_exact, keeps_every_departure,
 }
@@ -20,6 +21,7 @@ pub type Day {
   pub readonly timetable: Timetable,
   pub readonly lines: List<Line>,
   pub readonly guests: List<Guest>,
+  pub readonly logbook: Logbook,
   pub readonly now: Int = opening,
   pub readonly came_in: Int = 0,
   pub readonly went_out: Int = 0,
@@ -71,6 +73,9 @@ pub type Day {
   claim every guest in @guests {
     if guest.activity is :stranded { guest.excused <= guest.since <= @now }
   }
+  // The logbook has all of each guest's day, up to what they're doing now.
+  claim @logbook.diaries.size == @guests.size and @logbook.links.size == @lines.size
+  claim every id, guest in @guests { @logbook.diaries[id].is_up_to_date(guest) }
 
 spec fn seats_of(link: Link) -> Seats {
   if link.way is :lift(seats) { seats } else { 1 }
@@ -85,6 +90,7 @@ pub fn Day.new(take links: List<Link>, bookings: [Booking]) -> Day {
   claim result.timetable.links == links and result.guests.size == bookings.size
   claim every guest in result.guests { guest.activity is :expected and not guest.was_late }
   claim every is_cut_off in result.cut_off { not is_cut_off }
+  claim every id, booking in bookings { result.logbook.diaries[id].arrives == booking.arrives }
 
   guests = bookings.map(booking => Guest {
     ability: booking.ability,
@@ -94,11 +100,15 @@ pub fn Day.new(take links: List<Link>, bookings: [Booking]) -> Day {
 
   Day {
     lines: List.filled(links.size, Line()),
+    logbook: Logbook(bookings.map(booking => Int(booking.arrives)), links.size),
     timetable: Timetable(links),
     cut_off: proof_only(guests.map(_ => false)),
     guests,
   }
 }
+
+// How a guest has spent their day, up to the tick that was played last.
+pub fn Day.spent(self, id: Size) -> Spent { @logbook.diaries[id].spent_by(@guests[id], @now - 1) }
 
 pub fn Day.is_over(self) -> Bool {
   claim result == every guest in @guests { guest.has_left() }
@@ -119,6 +129,12 @@ pub fn Day.step(edit self, choose: fn(Day, Size) -> Wish) {
   claim every id, before in old @guests { played_tick(before, @guests[id], old @now, @timetable) }
   claim every id, before in old @guests {
     waits_only_if_stuck(before, @guests[id], old @now, @timetable)
+  }
+
+  // Each guest's day grows by a tick, under what they were doing.
+  claim every id, before in old @guests {
+    @spent(id) == (old self).spent(id).plus(before.activity, 1)
+      and @logbook.diaries[id].arrives == (old @logbook).diaries[id].arrives
   }
 
   for id in 0..@guests.size {
@@ -182,7 +198,9 @@ spec fn waits_only_if_stuck(before: Guest, after: Guest, now: Int, timetable: Ti
 fn Day.end_wait(edit self, id: Size) {
   proved require id < @guests.size and @guests[id].can_stop_waiting(@now, @timetable)
 
-  @guests[id] = @guests[id].done_waiting(@now)
+  next = @guests[id].done_waiting(@now)
+  @logbook.note(id, @guests[id], next)
+  @guests[id] = next
   @cut_off = proof_only(@cut_off[..id] + [false] + @cut_off[id + 1..])
 }
 
@@ -201,6 +219,7 @@ fn Day.move_on(edit self, id: Size, wish: Wish) {
   next = @guests[id].next(wish, @timetable, edit @lines)
   if @guests[id].activity is :expected { @came_in += 1 }
   if next.has_left() { @went_out += 1 }
+  @logbook.note(id, @guests[id], next)
   @guests[id] = next
 }
 
@@ -210,6 +229,7 @@ pub fn Day.alter(edit self, take links: List<Link>) {
   proved require links.size >= @timetable.links.size
   proved require every id, link in @timetable.links { link.may_become(links[id]) }
   claim @guests == old @guests and @timetable.links == links
+  claim @now == old @now and @logbook.diaries == old @logbook.diaries
 
   // A change only cuts off those whose way home it takes, and undoing it in time restores them.
   claim every id, guest in @guests { @cut_off[id] == not guest.is_safe(@timetable) }
@@ -228,6 +248,7 @@ pub fn Day.alter(edit self, take links: List<Link>) {
     if link.way is :lift(seats) and links[id].way != link.way { @lines[id].retire_chairs(seats) }
   }
 
+  @logbook.add_links(links.size - @lines.size)
   @lines.grow_by(links.size - @lines.size, Line())
   spec before = @timetable
   @timetable = Timetable(links)

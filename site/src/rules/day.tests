@@ -4,6 +4,7 @@ import ./clock { hour, minute }
 import ./ending { play_out }
 import ./grades
 import ./links
+import ./logbook { Waits }
 
 fn run(from: Size, to: Size, grade: grades.Grade = :green) -> Link {
   Link { from, to, way: :run(grade), meters: 600, closes: sweep }
@@ -198,6 +199,44 @@ test "a guest who never wants to stop goes round until there's no time for anoth
 
   // A lap is a tick in line, 21 on the lift and 51 on the run, so 88 fit into the nine hours.
   expect day.guests[0].activity == :home and day.guests[0].since == opening + 88 * 73
+}
+
+test "the logbook has a guest's time as it passes, and nothing once they're home" {
+  var day = Day([lift(0, 1, opening), run(1, 0)], beginners(3))
+  play_until(edit day, opening + 11, _ => :follow(0))
+  expect day.spent(2) == Spent { in_line: 2, riding: 8 }
+  expect not day.logbook.diaries[2].has_skied
+
+  play_until(edit day, 10 * hour, guest => if guest.activity is :riding(_, _) {
+    :rest(5)
+  } else {
+    :follow(1)
+  })
+
+  expect day.spent(2) == Spent { in_line: 2, riding: 21, resting: 5, skiing: 51 }
+  expect day.logbook.diaries[2].has_skied and day.logbook.links[1].descents == [3, 0, 0, 0]
+}
+
+test "a wait for the patrol is logged as stranded, whether a change or the patrol ends it" {
+  var freed = stranded_in_valley(beginners(1)), fetched = stranded_in_valley(beginners(1))
+  play_until(edit freed, stranded_at + 100, _ => :head_home)
+  freed.alter(valley(16 * hour))
+  play_until(edit freed, 10 * hour, _ => :head_home)
+  expect freed.spent(0) == Spent { skiing: 51, stranded: 100, in_line: 1, riding: 21 }
+
+  play_until(edit fetched, 10 * hour, _ => :head_home)
+  expect fetched.spent(0) == Spent { skiing: 51, stranded: 40 * minute }
+}
+
+test "those who leave a line add to its time, but are no ride or wait" {
+  (up, steep) = (lift(0, 1, opening, seats: 1), run(1, 0, grade: :black))
+  var day = Day([up, run(1, 0), steep], [Booking { ability: :expert }] + beginners(2))
+  play_until(edit day, opening + 1, _ => :follow(0))
+  day.alter([up, Link { ..run(1, 0), closes: clock.no_time }, steep])
+  play_until(edit day, 9 * hour, _ => :follow(0))
+  log = day.logbook.links[0]
+  expect log.line_ticks == 1 + 2 + 3 and log.waits[8..] == [Waits { rides: 1, ticks: 1 }]
+  expect log.longest_wait == 1 and log.last_boarding == opening + 1
 }
 
 type Junction = Int where 0 <= it < 4

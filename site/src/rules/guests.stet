@@ -112,9 +112,9 @@ pub fn Guest.can_stop_waiting(self, now: Int, timetable: Timetable) -> Bool {
   @activity is :stranded and not @is_stuck(now, timetable)
 }
 
-// The wait counts as a rest that ends now, so the guest goes on like anyone at their junction.
+// The wait gives way to a rest of no length, so the guest goes on like anyone at their junction.
 pub fn Guest.done_waiting(self, now: Int) -> Guest {
-  Guest { ..self, activity: :resting, until: now }
+  Guest { ..self, activity: :resting, since: now, until: now }
 }
 
 // What holds of every turn that a guest takes.
