@@ -2,7 +2,7 @@
 import fields
 import ./rules/clock { hour, minute }
 
-const dash = "–"
+pub const dash = "–"
 
 // `shown` is none for an average of nobody.
 pub data Stat { shown: Int?, is_in_tenths: Bool = false }

@@ -1,8 +1,10 @@
-// A day's report: how good it was for the guests.
+// A day's report: how good it was for the guests, and where they stood in line.
 import fields
-import ./map/resort { Resort }
+import ./map/paths { Path }
+import ./map/resort { Resort, Route }
 import ./rules/day { Day }
 import ./rules/grades { Ability }
+import ./rules/logbook { LinkLog }
 import ./rules/totals { Totals }
 import ./stat { Stat }
 
@@ -21,7 +23,22 @@ pub data GuestRow {
 
 pub GuestRow is fields.Fields
 
-pub data Stats { abilities: List<GuestRow>, everyone: GuestRow }
+// `line_ticks` is the time that `hours` shows, before it's rounded.
+pub data LiftRow {
+  stations: Path,
+  name: Text,
+  is_removed: Bool,
+  line_ticks: Int,
+  rides: Stat,
+  hours: Stat,
+  average_wait: Stat,
+  longest_wait: Stat,
+  last_boarding: Int?,
+}
+
+pub LiftRow is fields.Fields
+
+pub data Stats { abilities: List<GuestRow>, everyone: GuestRow, lifts: List<LiftRow> }
 
 pub fn Stats.of(day: Day, resort: Resort) -> Stats {
   drops = total_drops(day, resort)
@@ -30,6 +47,7 @@ pub fn Stats.of(day: Day, resort: Resort) -> Stats {
       it => guest_row(it.label, Totals.of(day, ability: it), drops[Int(it)])
     ),
     everyone: guest_row("Everyone", Totals.of(day), drops.sum()),
+    lifts: lift_rows(day, resort),
   }
 }
 
@@ -45,17 +63,54 @@ fn total_drops(day: Day, resort: Resort) -> List<Int> {
   drops
 }
 
-fn guest_row(who: Str, totals: Totals, millimeters: Int) -> GuestRow {
-  (arrived, spent) = (totals.arrived, totals.spent)
+fn guest_row(who: Str, sums: Totals, millimeters: Int) -> GuestRow {
+  (arrived, spent) = (sums.arrived, sums.spent)
   GuestRow {
     who,
     arrived,
-    no_run: Stat.count(totals.without_run),
+    no_run: Stat.count(sums.without_run),
     vertical: Stat.vertical(millimeters, arrived),
     skiing: Stat.minutes(spent.skiing, arrived),
     riding: Stat.minutes(spent.riding, arrived),
     in_line: Stat.minutes(spent.in_line, arrived),
     resting: Stat.minutes(spent.resting, arrived),
     stranded: Stat.minutes(spent.stranded, arrived),
+  }
+}
+
+// A lift keeps its number all day, and its route has its latest name.
+fn lift_rows(day: Day, resort: Resort) -> List<LiftRow> {
+  lines = totals.of_lines(day)
+  var rows = List<LiftRow>()
+  for id, route in resort.routes {
+    is_standing = route.piece.lift is not none and not route.is_removed
+
+    // Someone who has only just joined a line has spent no time in it yet.
+    had_anyone = lines[id].ticks != 0 or lines[id].waiting > 0
+    if is_standing or had_anyone {
+      rows.push(lift_row(route, day.logbook.links[id], lines[id].ticks))
+    }
+  }
+
+  rows.sort_by(row => (-row.line_ticks, row.name[..]))
+  rows
+}
+
+fn lift_row(route: Route, log: LinkLog, line_ticks: Int) -> LiftRow {
+  rides = log.waits.sum(waits => waits.rides)
+  LiftRow {
+    stations: route.piece.path,
+    name: route.piece.name,
+    is_removed: route.is_removed,
+    line_ticks,
+    rides: Stat.count(rides),
+    hours: Stat.hours(line_ticks),
+    average_wait: Stat.wait(log.waits.sum(waits => waits.ticks), rides),
+    longest_wait: if log.longest_wait is some(ticks) {
+      Stat.wait(ticks, 1)
+    } else {
+      Stat { shown: none }
+    },
+    last_boarding: log.last_boarding,
   }
 }

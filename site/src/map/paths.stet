@@ -1,4 +1,5 @@
 // Lines on the map, and how the ground rises and falls along them.
+import fields
 import json { Json }
 import shading { Vec2, vec2 }
 import ./terrain
@@ -12,6 +13,7 @@ type Down = Int where 0 <= it <= 3600
 // A place in whole meters, so that two paths that meet have exactly the same end.
 pub data Spot { x: Across, y: Down }
 pub Spot is Json
+pub Spot is fields.Fields
 
 pub type Path = List<Spot> where it.size >= 2
 

@@ -26,3 +26,19 @@ fn Totals.add(edit self, spent: Spent, has_skied: Bool) {
   @spent.resting += spent.resting
   @spent.stranded += spent.stranded
 }
+
+// All the time that has been spent in a line, and how many are in it now.
+pub data LineTotals { ticks: Int, waiting: Size = 0 }
+
+// These are by the links' numbers.
+pub fn of_lines(day: Day) -> List<LineTotals> {
+  var lines = day.logbook.links.map(log => LineTotals { ticks: log.line_ticks })
+  for guest in day.guests {
+    if guest.activity is :in_line(lift, _) {
+      lines[lift].ticks += day.now - 1 - guest.since
+      lines[lift].waiting += 1
+    }
+  }
+
+  lines
+}
