@@ -1,7 +1,9 @@
+import ./helpers { with_chairs }
 import ./map/paths { Spot }
 import ./map/plan { Lift, Piece, Plan, village_spot }
 import ./map/sample { three_valleys }
-import ./rules/clock { hour, opening }
+import ./rules/clock { hour, minute, opening }
+import ./rules/guests { Guest }
 import ./world { World }
 
 fn stats_at(edit world: World, time: Int) -> Stats {
@@ -137,4 +139,136 @@ test "before anyone has arrived, every average is a dash" {
     expect minutes(row) + [row.vertical.text(), row.no_run.text()]
       == List<Text>.filled(6, "–") + ["0"]
   }
+}
+
+// A plain model of the report, which looks at every guest on every tick and knows lifts by where
+// they stand. `ticks` is by the five headings, and each ride is when it was joined and boarded.
+type Watched { guest: Guest, ticks: [Int; 5] = [0; 5], runs: Int = 0, meters: F64 = 0.0 }
+type WatchedLine { ticks: Int = 0, rides: List<(Int, Int)> = [] }
+type Watcher { guests: List<Watched>, lines: Map<Path, WatchedLine> = Map() }
+
+fn Watcher.play_tick(edit self, edit world: World) {
+  now = world.day.now
+  world.advance_to(now)
+  routes = world.resort.routes
+  for id, guest in world.day.guests {
+    edit seen = @guests[id]
+    match seen.guest.activity {
+      :skiing(_) => seen.ticks[0] += 1
+      :riding(_, _) => seen.ticks[1] += 1
+      :in_line(lift, _) => {
+        seen.ticks[2] += 1
+        edit line = @lines.get_or_insert(routes[lift].piece.path, WatchedLine {})
+        line.ticks += 1
+        if guest.activity is :riding(_, _) { line.rides.push((seen.guest.since, now)) }
+      }
+      :resting => seen.ticks[3] += 1
+      :stranded => seen.ticks[4] += 1
+      else => {}
+    }
+
+    if guest.since == now and guest.activity is :skiing(run) {
+      seen.runs += 1
+      seen.meters += F64(routes[run].piece.start().height() - routes[run].piece.end().height())
+    }
+
+    if guest.since == now and guest.activity is :in_line(lift, _) {
+      _ = @lines.get_or_insert(routes[lift].piece.path, WatchedLine {})
+    }
+
+    seen.guest = guest
+  }
+}
+
+fn nearest(total: Int, divisor: Int) -> Int? {
+  if divisor == 0 { none } else { (F64(total) / F64(divisor) + 0.5).floor().to_int() }
+}
+
+fn expect_guests(row: GuestRow, guests: [Watched]) {
+  arrived = guests.filter(it => it.guest.activity != :expected)
+  expect row.arrived == arrived.size and row.no_run.shown == arrived.count(it => it.runs == 0)
+  for k, figure in [row.skiing, row.riding, row.in_line, row.resting, row.stranded] {
+    expect figure.shown == nearest(arrived.sum(it => it.ticks[k]), arrived.size * 12)
+  }
+
+  var meters = 0.0
+  for it in arrived { meters += it.meters }
+  expect (row.vertical.shown is none) == arrived.is_empty()
+  if row.vertical.shown is some(shown) {
+    expect shown % 10 == 0 and (F64(shown) - meters / F64(arrived.size)).abs() < 5.02
+  }
+}
+
+fn Watcher.expect_stats(self, world: World) {
+  stats = Stats.of(world.day, world.resort)
+  expect_guests(stats.everyone, @guests)
+  for k, row in stats.abilities {
+    expect_guests(row, @guests.filter(it => Int(it.guest.ability) == k))
+  }
+
+  standing = world.plan.pieces.filter(piece => piece.lift is not none).map(piece => piece.path)
+  listed = Set.of(standing + @lines.keys())
+  expect stats.lifts.size == listed.size and Set.of(stats.lifts.map(row => row.stations)) == listed
+  for row in stats.lifts {
+    line = @lines.get(row.stations) else WatchedLine {}
+    waits = line.rides.map(((joined, boarded)) => boarded - joined)
+    expect row.is_removed == not standing.has(row.stations)
+    expect row.line_ticks == line.ticks and row.hours.shown == nearest(line.ticks, 720)
+    expect row.rides.shown == waits.size
+    expect row.average_wait.shown == nearest(waits.sum() * 10, waits.size * 12)
+    expect row.longest_wait.shown == nearest((waits.max() else 0) * 10, min(waits.size, 1) * 12)
+    expect row.last_boarding == line.rides.map(ride => ride.1).max()
+  }
+}
+
+// Its lines are long even with few guests, and most of its pieces are someone's only way home.
+fn small_resort() -> Plan {
+  var plan = Plan {
+    pieces: three_valleys().pieces.filter(piece => {
+      piece.name is "Snowdrop" | "First Turns" | "Sunrise" | "Plunge" | "Balcony" | "Gentian"
+        | "Panorama" | "Last Chair"
+    }),
+  }
+
+  for name in ["Snowdrop", "Sunrise", "Last Chair"] { plan = with_chairs(plan, name, :double) }
+  plan
+}
+
+// Each number picks a piece of the plan. A lift is built from the village to the middle of one.
+type Edit = remove(u8) | alter(u8, Lift) | build_to(u8) | restore
+data Turn { minutes: u8, change: Edit }
+type Turns = List<Turn> where it.size <= 6
+
+fn edited(take plan: Plan, change: Edit) -> Plan {
+  match change {
+    :remove(k) => _ = plan.pieces.remove(Int(k) % plan.pieces.size)
+    :alter(k, lift) => {
+      edit piece = plan.pieces[Int(k) % plan.pieces.size]
+      if piece.lift is not none { piece.lift = lift }
+    }
+    :build_to(k) => {
+      path = copy plan.pieces[Int(k) % plan.pieces.size].path
+      plan.add(Piece { name: "New", path: [village_spot, path[path.size / 2]], lift: Lift {} })
+    }
+    :restore => return small_resort()
+  }
+
+  plan
+}
+
+test "however the resort changes, the report is what watching every tick would give" (
+  turns: Turns,
+) {
+  set_time_limit(4m)
+  var world = World(small_resort(), guests: 800), time = 9 * hour + 30 * minute
+  var watcher = Watcher { guests: world.day.guests.map(guest => Watched { guest }) }
+  for turn in turns {
+    time += Int(turn.minutes) % 50 * minute
+    while world.day.now <= time and not world.is_over() { watcher.play_tick(edit world) }
+    world.rebuild(edited(world.plan, turn.change))
+    watcher.expect_stats(world)
+  }
+
+  while not world.is_over() { watcher.play_tick(edit world) }
+  watcher.expect_stats(world)
 }
