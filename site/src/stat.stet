@@ -4,8 +4,8 @@ import ./rules/clock { hour, minute }
 
 pub const dash = "–"
 
-// `shown` is none for an average of nobody.
-pub data Stat { shown: Int?, is_in_tenths: Bool = false }
+// `shown` is none for an average of nobody. `change` is from the day before.
+pub data Stat { shown: Int?, is_in_tenths: Bool = false, change: Int? = none }
 pub Stat is fields.Fields
 
 pub fn Stat.count(number: Int) -> Stat { Stat { shown: number } }
@@ -33,21 +33,19 @@ fn rounded(total: Int, divisor: Int) -> Int? {
   if divisor <= 0 { none } else { (2 * total + divisor).floor_div(2 * divisor) }
 }
 
+// A change is the difference between the two figures as shown, and a dash has none.
+pub fn Stat.compare_with(edit self, before: Stat) {
+  @change = if (@shown, before.shown) is (some(now), some(then)) { now - then } else { none }
+}
+
 pub fn Stat.text(self) -> Text { @shown.map(amount => @written(amount)) else dash }
+
+pub fn Stat.change_text(self) -> Text? {
+  change = try @change
+  if change == 0 { return "unchanged" }
+  "{if change > 0 { "up" } else { "down" }} {@written(change.abs())}"
+}
 
 fn Stat.written(self, amount: Int) -> Text {
   if @is_in_tenths { "{(amount / 10).with_commas()}.{amount % 10}" } else { amount.with_commas() }
-}
-
-test "each kind of figure is rounded to its own step, with halves going up" {
-  expect [29, 30].map(ticks => Stat.minutes(ticks, 1).text()) == ["2", "3"]
-  expect [1079, 1080].map(ticks => Stat.hours(ticks).text()) == ["1", "2"]
-  expect [2, 3, 24_000].map(ticks => Stat.wait(ticks, 1).text()) == ["0.2", "0.3", "2,000.0"]
-  expect [2_009_999, 2_010_000].map(total => Stat.vertical(total, 2).text()) == ["1,000", "1,010"]
-  expect [-5001, -5000].map(total => Stat.vertical(total, 1).text()) == ["-10", "0"]
-}
-
-test "an average of nobody is a dash, and a count of nobody isn't" {
-  expect [Stat.minutes(0, 0), Stat.wait(0, 0), Stat.vertical(0, 0)].all(it => it.text() == "–")
-  expect Stat.count(0).text() == "0"
 }

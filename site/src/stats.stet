@@ -28,6 +28,7 @@ pub data LiftRow {
   stations: Path,
   name: Text,
   is_removed: Bool,
+  is_new: Bool = false,
   line_ticks: Int,
   rides: Stat,
   hours: Stat,
@@ -38,7 +39,12 @@ pub data LiftRow {
 
 pub LiftRow is fields.Fields
 
-pub data Stats { abilities: List<GuestRow>, everyone: GuestRow, lifts: List<LiftRow> }
+pub data Stats {
+  abilities: List<GuestRow>,
+  everyone: GuestRow,
+  lifts: List<LiftRow>,
+  is_compared: Bool = false,
+}
 
 pub fn Stats.of(day: Day, resort: Resort) -> Stats {
   drops = total_drops(day, resort)
@@ -49,6 +55,28 @@ pub fn Stats.of(day: Day, resort: Resort) -> Stats {
     everyone: guest_row("Everyone", Totals.of(day), drops.sum()),
     lifts: lift_rows(day, resort),
   }
+}
+
+pub fn Stats.compare_with(edit self, yesterday: Stats) {
+  @is_compared = true
+  @everyone.compare_with(yesterday.everyone)
+  for edit row in @lifts {
+    if yesterday.lifts.first_where(it => it.stations == row.stations) is some(before) {
+      row.average_wait.compare_with(before.average_wait)
+    } else {
+      row.is_new = true
+    }
+  }
+}
+
+fn GuestRow.compare_with(edit self, before: GuestRow) {
+  @no_run.compare_with(before.no_run)
+  @vertical.compare_with(before.vertical)
+  @skiing.compare_with(before.skiing)
+  @riding.compare_with(before.riding)
+  @in_line.compare_with(before.in_line)
+  @resting.compare_with(before.resting)
+  @stranded.compare_with(before.stranded)
 }
 
 // For each ability, the millimeters that its guests have set off down.

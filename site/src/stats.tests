@@ -8,7 +8,7 @@ import ./world { World }
 
 fn stats_at(edit world: World, time: Int) -> Stats {
   world.advance_to(time)
-  Stats.of(world.day, world.resort)
+  world.stats()
 }
 
 fn remove(edit world: World, name: Str, time: Int) {
@@ -139,6 +139,83 @@ test "before anyone has arrived, every average is a dash" {
     expect minutes(row) + [row.vertical.text(), row.no_run.text()]
       == List<Text>.filled(6, "–") + ["0"]
   }
+}
+
+fn changes(row: GuestRow) -> List<Text> {
+  [
+    row.no_run,
+    row.vertical,
+    row.skiing,
+    row.riding,
+    row.in_line,
+    row.resting,
+    row.stranded,
+  ].filter_map(it => it.change_text())
+}
+
+fn compares_nothing(stats: Stats) -> Bool {
+  changes(stats.everyone).is_empty()
+    and stats.lifts.all(row => row.average_wait.change is none and not row.is_new)
+}
+
+test "making Last Chair a gondola helps on the next day, and leaves the first day's report alone" {
+  set_time_limit(2m)
+  var world = World(three_valleys())
+  first = stats_at(edit world, 20 * hour)
+  expect compares_nothing(first)
+  world.rebuild(with_chairs(world.plan, "Last Chair", :gondola))
+  expect world.stats() == first
+
+  world.start_next_day()
+  expect compares_nothing(stats_at(edit world, 16 * hour))
+  second = stats_at(edit world, 20 * hour)
+  (vertical, in_line) = (second.everyone.vertical, second.everyone.in_line)
+  expect vertical.text() == "6,590" and vertical.change_text() == "up 110"
+  expect in_line.text() == "91" and in_line.change_text() == "down 7"
+  expect changes(second.everyone).size == 7 and second.abilities.all(row => changes(row).is_empty())
+  expect second.lifts[..2].map(
+    row => "{row.name} {row.average_wait.text()} {row.average_wait.change_text() else ""}"
+  ) == ["Homeward 4.8 unchanged", "Last Chair 5.0 down 4.6"]
+  expect second.lifts[1].rides.text() == "59,710"
+}
+
+test "lifts are matched with yesterday's by their stations, and not by name or number" {
+  var world = World(small_resort(), guests: 800)
+  first = stats_at(edit world, 20 * hour)
+
+  // Snowdrop gets another name, Sunrise another top, and Last Chair is stopped.
+  var plan = Plan { pieces: world.plan.pieces.reversed() }
+  for edit piece in plan.pieces {
+    if piece.name == "Snowdrop" { piece.name = "Falcon" }
+    if piece.name == "Sunrise" { piece.path[1] = Spot { x: 4130, y: 1960 } }
+    if piece.name == "Last Chair" { piece.lift = Lift { is_running: false } }
+  }
+
+  world.rebuild(plan)
+  expect world.stats() == first
+  world.advance_to(31 * hour)
+  second = stats_at(edit world, 20 * hour)
+  expect second.lifts.filter(row => row.is_new).map(row => row.name) == ["Sunrise"]
+  expect second.lifts.filter(row => row.average_wait.change is not none).map(row => row.name)
+    == ["Falcon"]
+  (now, before) =
+    (lift_named(second, "Falcon").average_wait, lift_named(first, "Snowdrop").average_wait)
+  expect now.change == (now.shown else 0) - (before.shown else 0)
+}
+
+test "the first day of a cleared mountain is compared with nothing, and the next one is" {
+  set_time_limit(2m)
+  var world = World(three_valleys())
+  world.advance_to(20 * hour)
+  world.rebuild(Plan {})
+  world.start_afresh()
+  second = stats_at(edit world, 20 * hour)
+  expect world.day_number == 2 and compares_nothing(second) and second.lifts.is_empty()
+  expect second.everyone.no_run.text() == "30,000" and second.everyone.vertical.text() == "0"
+  expect minutes(second.everyone) == ["0", "0", "0", "362", "0"]
+
+  world.advance_to(31 * hour)
+  expect changes(stats_at(edit world, 20 * hour).everyone).size == 7
 }
 
 // A plain model of the report, which looks at every guest on every tick and knows lifts by where

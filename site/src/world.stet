@@ -5,6 +5,7 @@ import ./map/resort { Resort }
 import ./rules/clock { hour, opening }
 import ./rules/day { Day }
 import ./rules/guests { Guest }
+import ./stats { Stats }
 
 pub const guest_count = 30_000
 
@@ -20,7 +21,8 @@ pub data Descent { id: Size, guest: Guest }
 pub data LongLine { lift: Size = 0, wait: Int = 0, time: Int = 0 }
 
 // `time` is in ticks, and runs on past midnight until dawn. `revision` counts the changes to
-// `resort`.
+// `resort`. `final_stats` is the day's report as it was on the tick that the day ended, and
+// `yesterday` is the one that it's compared with.
 pub type World {
   pub readonly plan: Plan,
   pub readonly resort: Resort,
@@ -30,6 +32,8 @@ pub type World {
   pub readonly revision: Int = 0,
   pub readonly descents: List<Descent> = [],
   pub readonly longest_line: LongLine = LongLine {},
+  pub readonly final_stats: Stats? = none,
+  pub readonly yesterday: Stats? = none,
   crowd: Crowd,
 }
   // The day is played on the links of the resort, and the resort is the plan that's shown.
@@ -48,6 +52,7 @@ pub fn World.new(take plan: Plan, guests: Size = guest_count, day_number: Int = 
 // Changes the resort in the middle of a day.
 pub fn World.rebuild(edit self, take plan: Plan) {
   claim @plan == plan and @day.guests == old @day.guests
+  claim @final_stats == old @final_stats and @yesterday == old @yesterday
 
   @resort.adopt(plan)
   @day.alter(@resort.links())
@@ -61,16 +66,28 @@ pub fn World.is_asleep(self) -> Bool { @is_over() or @time < F64(opening) }
 
 pub fn World.advance(edit self, ticks: F64) {
   @time += ticks
-  while F64(@day.now) <= @time and not @is_over() {
-    @crowd.watch_lines(@day, @resort.junctions.size)
-    @day.step((seen, id) => @crowd.wish(seen, @resort, id))
-    @note_descents()
-    @note_longest_line()
-  }
+  while F64(@day.now) <= @time and not @is_over() { @play_tick() }
 
   // A line can last all night. The resort then stays empty for an hour, so the day gets its card.
   if @is_over() and @time >= F64(max(dawn + 24 * hour, @day.now + hour)) { @start_next_day() }
 }
+
+fn World.play_tick(edit self) {
+  @crowd.watch_lines(@day, @resort.junctions.size)
+  @day.step((seen, id) => @crowd.wish(seen, @resort, id))
+  @note_descents()
+  @note_longest_line()
+  if @is_over() { @note_final_stats() }
+}
+
+fn World.note_final_stats(edit self) {
+  var today = Stats.of(@day, @resort)
+  if @yesterday is some(before) { today.compare_with(before) }
+  @final_stats = today
+}
+
+// Today's report, so far.
+pub fn World.stats(self) -> Stats { @final_stats else Stats.of(@day, @resort) }
 
 fn World.note_descents(edit self) {
   for id in 0..min(carver_count, @day.guests.size) {
@@ -95,5 +112,13 @@ pub fn World.start_next_day(edit self) {
   claim @day_number == old @day_number + 1
 
   next = World(@plan, guests: @day.guests.size, day_number: @day_number + 1)
-  self = World { ..next, revision: @revision + 1 }
+  self = World { ..next, revision: @revision + 1, yesterday: @final_stats }
+}
+
+// The next day, for a whole new resort, so it isn't compared with this one.
+pub fn World.start_afresh(edit self) {
+  claim @yesterday is none
+
+  @start_next_day()
+  @yesterday = none
 }

@@ -83,7 +83,7 @@ pub fn rebuild(plan: Plan) {
 }
 
 pub fn open_next_day() {
-  @world.start_next_day()
+  @world.start_afresh()
   @world.advance_to(opening)
 }
 
