@@ -43,7 +43,8 @@ footer.to-left { flex-flow: column-reverse nowrap; align-items: start; }
 .clock { display: grid; grid-template-columns: 1fr auto; align-items: baseline; gap: 4px 12px; }
 .clock h1 { margin: 0; font: italic 700 17px Georgia, serif; }
 .clock time { margin-right: 5px; font-size: 24px; font-weight: 700; }
-.clock .buttons { grid-column: 1 / -1; justify-content: space-between; }
+.clock .buttons { grid-column: 1 / -1; flex-wrap: wrap; justify-content: space-between; }
+.clock button:not(.icon) { padding-inline: 8px; }
 
 .tally { display: grid; grid-template-columns: repeat(4, minmax(54px, 1fr)); gap: 2px 8px; }
 .tally dd { margin: 0; font-weight: 600; }
@@ -118,7 +119,7 @@ canvas.drawing { cursor: crosshair; }
 .asleep .sign { opacity: 0.4; transition: opacity 2s; }
 .asleep .sign.passed { opacity: 0.25; }
 
-@media (max-width: 1000px) {
+@media (max-width: 1100px) {
   header.bar > * { flex: 1 1 auto; }
   .abilities { display: grid; grid-template-columns: repeat(4, 1fr); }
 }

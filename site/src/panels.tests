@@ -485,6 +485,23 @@ test "the evening's card takes the place of a lift's, and stays until the next e
   expect tab.texts(css("tbody tr > :last-child")) == second.rows.map(row => row.last_back)
 }
 
+test "Play to evening pauses with that day's card, and then plays the whole of the next day" {
+  set_time_limit(2m)
+  tab = open_tab("/")
+  open_midway(tab)
+  tab.click("Play to evening")
+  expect card_titles(tab) == ["Day 1: Everyone got home in time"] and is_evening(tab)
+  wait(2s)
+  expect tab.texts(css("time")) == ["17:01"] and tab.is_visible("Play")
+
+  open_midway(tab)
+  tab.click("Play to evening")
+  expect card_titles(tab) == ["Day 2: Everyone got home in time"]
+  tab.click("Close")
+  tab.click("Play to evening")
+  expect card_titles(tab).map(title => title.starts_with("Day 3: ")) == [true]
+}
+
 type Visit = junction | lift | guest | close | cancel | new_chairs | restore | decline | hour
 
 // The card that should be shown is `report`'s, such as "Day 1", unless another is over it.

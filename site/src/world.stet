@@ -107,6 +107,16 @@ fn World.note_longest_line(edit self) {
 
 pub fn World.advance_to(edit self, time: Int) { @advance(max(F64(time) - @time, 0.0)) }
 
+// Plays the rest of the day, or all of the next if this one has ended. The clock stops on the tick
+// that the last guest is back, however late that is.
+pub fn World.play_to_evening(edit self) {
+  claim @is_over()
+
+  if @is_over() { @start_next_day() }
+  while not @is_over() { @play_tick() }
+  @time = F64(@day.now - 1)
+}
+
 pub fn World.start_next_day(edit self) {
   claim @plan == old @plan and @day.guests.size == old @day.guests.size
   claim @day_number == old @day_number + 1

@@ -354,8 +354,8 @@ test "on a bare mountain the guests wait in the village, and come again the next
   expect Census.of(world.day.guests) == Census { expected: 100 }
 }
 
-test "a day whose line lasts past the next dawn is seen to end, so it gets its evening's card" {
-  set_time_limit(3m)
+// It's noon, and there's only a double chair to bring everyone back up to the village.
+fn stuck_below_village() -> World {
   below = Spot { x: 3650, y: 3500 }
   var world = World(Plan {
     pieces: [
@@ -366,6 +366,12 @@ test "a day whose line lasts past the next dawn is seen to end, so it gets its e
 
   world.advance_to(12 * hour)
   world.rebuild(with_chairs(world.plan, "Back", :double))
+  world
+}
+
+test "a day whose line lasts past the next dawn is seen to end, so it gets its evening's card" {
+  set_time_limit(3m)
+  var world = stuck_below_village()
 
   // An hour is the most that the page lets pass between two looks at the world.
   while not world.is_over() and world.day_number == 1 { world.advance(F64(hour)) }
@@ -374,6 +380,27 @@ test "a day whose line lasts past the next dawn is seen to end, so it gets its e
 
   world.advance(F64(hour))
   expect world.day_number == 2
+}
+
+test "playing to evening stops as the last guest is back, even if that's after the next dawn" {
+  set_time_limit(3m)
+  var world = stuck_below_village()
+  world.play_to_evening()
+  expect world.day_number == 1 and world.is_over() and world.time > F64(dawn + 24 * hour)
+  expect world.day.guests.map(guest => F64(guest.since)).max() == world.time
+}
+
+type Pace = Int where 1 <= it <= 7200
+
+test "a day and its report are the same at any speed, or skipped" (tenths: Pace) {
+  set_time_limit(2m)
+  var skipped = World(three_valleys(), guests: 100), played = World(three_valleys(), guests: 100)
+  for day in 1..=2 {
+    skipped.play_to_evening()
+    while played.day_number < day or not played.is_over() { played.advance(F64(tenths) / 10.0) }
+    expect skipped.day_number == day and skipped.day.guests == played.day.guests
+    expect skipped.stats() == played.stats() and skipped.stats().is_compared == (day == 2)
+  }
 }
 
 test "each descent is noted once for its track, and the next day starts with none" {

@@ -28,6 +28,7 @@ pub view ClockPanel() {
       <IconButton label="Next hour" on.click={session.skip_to_next_hour()}>
         <Icon name={icons.skip_forward}/>
       </IconButton>
+      <button class="ghost small" on.click={session.play_to_evening()}>"Play to evening"</button>
     </div>
   </section>
 }

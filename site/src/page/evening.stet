@@ -13,6 +13,9 @@ live is_over = session.world.is_over()
 task sum_up {
   run while @is_over
 
+  // Play to evening can go from one evening straight to the next.
+  restart on session.world.day_number
+
   @latest = Report.of(session.world)
   focus.pick(none)
 }

@@ -95,3 +95,8 @@ pub fn skip_to_next_hour() {
   @world.advance_to((@world.time.to_int_clamped() / hour + 1) * hour)
   @reading = reading_of(@world)
 }
+
+pub fn play_to_evening() {
+  @world.play_to_evening()
+  (@is_paused, @reading) = (true, reading_of(@world))
+}
