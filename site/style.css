@@ -116,12 +116,45 @@ canvas.drawing { cursor: crosshair; }
 .inspector :is(table, thead, tr, th, td, div) { --row-background: transparent; background: none; }
 .inspector :is(th, td) { height: auto; padding: 4px 6px; font-size: 12px; white-space: nowrap; }
 
+.inspector.report { grid-template-rows: auto minmax(0, 1fr); width: min(650px, 100%); max-height: max(100dvh - 150px, 200px); background: rgb(14 27 58 / 0.96); }
+.report .pages { margin-top: 4px; overflow-y: auto; scrollbar-width: thin; }
+.report h3 { margin: 6px 0 0; font-size: 14px; }
+.report .guests tbody tr:last-child > * { font-weight: 700; }
+.report :is(th, td) { padding-inline: 4px; }
+.report .row-link { font-size: inherit; }
+.panel .change { font-weight: 400; }
+.guests .change { display: block; }
+.lifts .change { display: inline-block; min-width: 6em; text-align: left; }
+.panel .mark { color: var(--amber); }
+
 .asleep .sign { opacity: 0.4; transition: opacity 2s; }
 .asleep .sign.passed { opacity: 0.25; }
 
+/* The report goes above the toolbar once there's no room beside it. */
+@media (max-width: 1199px) {
+  footer.bar:has(.report) { flex-flow: column-reverse nowrap; align-items: start; }
+  .inspector.report { max-height: max(100dvh - 210px, 200px); margin: 0; }
+}
+
 @media (max-width: 1100px) {
+  .inspector.report { max-height: max(100dvh - 300px, 200px); }
   header.bar > * { flex: 1 1 auto; }
   .abilities { display: grid; grid-template-columns: repeat(4, 1fr); }
+}
+
+/* This is where a data table's rows become cards. Each figure goes under its own heading. */
+@media (max-width: 48rem) {
+  .report tbody tr { display: flex; flex-flow: row wrap; gap: 2px 0; padding: 6px 0; }
+  .report tbody tr > * { flex: 0 0 25%; min-height: 0; padding: 0; line-height: 1.25; text-align: left; white-space: normal; }
+  .report .lifts tbody tr > * { flex: 1 0 auto; }
+  .report .pages tbody tr > :first-child { flex: 0 0 100%; font-size: 13px; }
+  .report tbody tr > :not(:first-child)::before { display: block; float: none; width: auto; margin: 0; padding: 0; color: var(--faint); font-size: 11px; font-weight: 400; }
+  .report .change { display: block; }
+}
+
+@media (max-width: 660px) {
+  .toolbar button:not(.icon) { gap: 4px; padding-inline: 3px; font-size: 13px; }
+  .inspector.report { max-height: max(100dvh - 360px, 200px); }
 }
 
 @media (max-width: 560px) {
@@ -132,6 +165,6 @@ canvas.drawing { cursor: crosshair; }
   footer.bar { flex-flow: column-reverse nowrap; }
   .toolbar, .inspector, .inspector:has(table) { width: 100%; margin: 0; }
   .toolbar .buttons { flex-wrap: wrap; justify-content: space-between; }
-  .toolbar button:not(.icon) { flex: 1 0 23%; }
+  .toolbar button:not(.icon) { flex: 1 0 19%; }
   .zoom { display: none; }
 }

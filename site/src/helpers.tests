@@ -41,3 +41,5 @@ pub fn drag(tab: BrowserTab, places: [(Int, Int)]) {
 pub fn skip_hours(tab: BrowserTab, hours: Int) {
   for _ in 0..hours { tab.press("n") }
 }
+
+pub fn card_titles(tab: BrowserTab) -> List<Text> { tab.texts(css(".inspector h2")) }

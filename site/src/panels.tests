@@ -2,7 +2,7 @@
 import json
 import random
 import test_tabs { BrowserTab, becomes_true, css, open_blank_tab, open_tab, wait }
-import ./helpers { drag, open_resort, skip_hours, start_drag }
+import ./helpers { card_titles, drag, open_resort, skip_hours, start_drag }
 import ./map/paths { Spot }
 import ./map/plan { Lift, Model, Plan, village_spot }
 import ./map/sample { three_valleys }
@@ -16,8 +16,6 @@ with test_tabs
 fn tally(tab: BrowserTab) -> List<Int> {
   tab.texts(css(".tally dd")).map(text => text.replace(",", "").to_int() else panic("not a number"))
 }
-
-fn card_titles(tab: BrowserTab) -> List<Text> { tab.texts(css(".inspector h2")) }
 
 fn saved_plan(tab: BrowserTab) -> Plan {
   if tab.stored(:local, "plan") is some(text) { json.decode<Plan>(text) } else { three_valleys() }
@@ -502,7 +500,17 @@ test "Play to evening pauses with that day's card, and then plays the whole of t
   expect card_titles(tab).map(title => title.starts_with("Day 3: ")) == [true]
 }
 
-type Visit = junction | lift | guest | close | cancel | new_chairs | restore | decline | hour
+type Visit =
+  | junction
+  | lift
+  | guest
+  | report
+  | close
+  | cancel
+  | new_chairs
+  | restore
+  | decline
+  | hour
 
 // The card that should be shown is `report`'s, such as "Day 1", unless another is over it.
 type Cards { report: Text? = none, is_covered: Bool = false }
@@ -528,6 +536,10 @@ fn Cards.follow(edit self, tab: BrowserTab, visit: Visit) {
 
       // A select keeps the keys for itself, so the shortcuts wouldn't be heard from there.
       tab.focus(css(".inspector"))
+      @is_covered = true
+    }
+    :report => {
+      tab.click("Report")
       @is_covered = true
     }
     :guest if tally(tab)[1] > 500 => {
@@ -576,10 +588,20 @@ test "whatever is opened and closed, each evening's card is shown until it's don
   tab = open_tab("/")
   tab.press("p")
   var cards = Cards {}, rng = random.new(1)
-  visits = [Visit.junction, :lift, :guest, :close, :cancel, :new_chairs, :restore, :decline]
+  visits = [
+    Visit.junction,
+    :lift,
+    :guest,
+    :report,
+    :close,
+    :cancel,
+    :new_chairs,
+    :restore,
+    :decline,
+  ]
 
   // A day ends under each kind of card. Everything is then tried, in any order, over the next day.
-  for last in [Visit.junction, :lift, :guest, :new_chairs, :cancel] {
+  for last in [Visit.junction, :lift, :guest, :report, :new_chairs, :cancel] {
     while tally(tab)[1] <= 500 { cards.follow(tab, :hour) }
     cards.follow(tab, last)
     while not is_evening(tab) { cards.follow(tab, :hour) }

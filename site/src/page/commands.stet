@@ -7,6 +7,7 @@ import ../map/sample { three_valleys }
 import ../map/sketch { flaw_in }
 import ./design
 import ./evening
+import ./focus
 import ./following
 import ./help
 import ./parts { IconButton }
@@ -85,6 +86,9 @@ pub view Toolbar() {
       <ToolButton tool={:run}><Icon name={icons.spline}/></ToolButton>
       <button class="ghost" on.click={perform(:follow)}>
         <Icon name={icons.binoculars}/>"Follow"
+      </button>
+      <button class="ghost" on.click={focus.open_card(:todays_report)}>
+        <Icon name={icons.clipboard_list}/>"Report"
       </button>
       <IconButton label="Undo" disabled={not design.history.can_undo()} on.click={perform(:undo)}>
         <Icon name={icons.undo_2}/>

@@ -12,6 +12,7 @@ import ./evening { EveningCard }
 import ./focus
 import ./following { GuestCard }
 import ./parts { Card }
+import ./report_card { TodaysReport }
 import ./session
 import ./tools
 
@@ -25,6 +26,8 @@ pub view Inspector() {
     <PieceCard key={@routes[id].piece.name} id={id} piece={@routes[id].piece}/>
   } else if focus.guest is some(id) {
     <GuestCard id={id}/>
+  } else if focus.is_on_todays_report {
+    <TodaysReport/>
   } else {
     <EveningCard/>
   }
