@@ -109,6 +109,8 @@ canvas.drawing { cursor: crosshair; }
 .departures { display: grid; grid-template-columns: 1fr auto; gap: 3px; margin: 0; }
 .panel .departures dt { color: white; font-size: inherit; }
 .departures dd { margin: 0; font-weight: 700; text-align: right; }
+.highlights { display: grid; grid-template-columns: 1fr 1fr; gap: 8px; margin: 4px 0 0; }
+.highlights dd { margin: 0; font-size: 16px; font-weight: 700; }
 .onward { display: flex; flex-wrap: wrap; gap: 4px; }
 .settings { display: grid; grid-template-columns: minmax(0, 1fr) auto; align-items: center; gap: 6px 10px; }
 .settings select { font-size: inherit; }

@@ -1,3 +1,4 @@
+import json
 import test_tabs { BrowserTab, css, open_blank_tab, wait }
 import ./map/plan { Model, Plan }
 
@@ -12,9 +13,10 @@ pub fn with_chairs(take plan: Plan, name: Str, model: Model) -> Plan {
 // At the size that these tests use, the window shows the whole map.
 pub const meters_per_pixel = 6.0
 
-pub fn open_resort(has_gpu: Bool = false) -> BrowserTab {
+pub fn open_resort(has_gpu: Bool = false, saved: Plan? = none) -> BrowserTab {
   tab = open_blank_tab()
   if has_gpu { tab.add_gpu() }
+  if saved is some(plan) { tab.store(:local, "plan", json.encode(plan)) }
   tab.resize(1200, 600)
   tab.set_frame_rate(10)
   tab.visit("/")

@@ -1,9 +1,10 @@
-// How a day went, once everyone has left.
+// How a day went, once everyone has left. This is what the evening's card says.
 import fields
 import ./rules/census { Census }
 import ./rules/clock { minute, sweep }
 import ./rules/grades { Ability }
 import ./rules/traps { usable_links }
+import ./stats { Stats }
 import ./world { World }
 
 const all_is_well = "Everyone got home in time"
@@ -11,7 +12,7 @@ const all_is_well = "Everyone got home in time"
 pub data Row { ability: Text, home: Text, late: Text, rescued: Text, last_back: Text }
 pub Row is fields.Fields
 
-pub data Report { day_number: Int, verdict: Text, remarks: List<Text>, rows: List<Row> }
+pub data Report { day_number: Int, verdict: Text, remarks: List<Text>, rows: List<Row>, stats: Stats }
 
 pub fn Report.of(world: World) -> Report {
   spec guests = world.day.guests
@@ -37,6 +38,7 @@ pub fn Report.of(world: World) -> Report {
     verdict: verdict(Census.of(world.day.guests)),
     remarks: remarks(world),
     rows: Ability.all.map(ability => row(world, ability)),
+    stats: world.stats(),
   }
 }
 

@@ -1,9 +1,11 @@
 // The card that sums up a day. It takes the place of any that's open, and stays until it's closed
 // or the next evening's replaces it.
 import extra/data_table { column }
+import icons { Icon }
 import ../report { Report }
 import ./focus
-import ./parts { Card }
+import ./parts { Card, Figure }
+import ./report_card { ReportCard }
 import ./session
 
 var latest: Report? = none
@@ -23,7 +25,12 @@ task sum_up {
 pub fn close() { @latest = none }
 
 pub view EveningCard() {
-  if @latest is some(summary) { <Summary summary={summary}/> }
+  summary = @latest else return
+  if focus.is_on_evenings_report {
+    <ReportCard title="Report for day {summary.day_number}" stats={summary.stats}/>
+  } else {
+    <Summary summary={summary}/>
+  }
 }
 
 view Summary(summary: Report) {
@@ -37,7 +44,16 @@ view Summary(summary: Report) {
   live results = data_table.table(summary.rows, row => row.ability, @columns)
 
   <Card title="Day {summary.day_number}: {summary.verdict}" on.close={close()}>
+    everyone = summary.stats.everyone
+    <dl class="highlights">
+      <div><dt>"Average vertical"</dt><dd><Figure stat={everyone.vertical} unit=" m"/></dd></div>
+      <div><dt>"Average time in line"</dt><dd><Figure stat={everyone.in_line} unit=" min"/></dd></div>
+    </dl>
+    if everyone.no_run.shown != 0 { <p class="trouble">"{everyone.no_run.text()} skied no run."</p> }
     <data_table.Table table={@results} label="How each ability got home" cards={false}/>
     for remark in summary.remarks { <p>{remark}</p> }
+    <button class="small" on.click={focus.open_card(:evenings_report)}>
+      <Icon name={icons.clipboard_list}/>"Day {summary.day_number}'s report"
+    </button>
   </Card>
 }

@@ -5,7 +5,7 @@ import ../map/paths { Path, Spot }
 import ./camera
 import ./session
 
-pub type Focus = junction(Spot) | piece(Path) | guest(Size) | todays_report
+pub type Focus = junction(Spot) | piece(Path) | guest(Size) | todays_report | evenings_report
 
 var picked: Focus? = none
 
@@ -26,6 +26,7 @@ pub live route: Size? = if @picked is some(:piece(path)) {
 pub live guest: Size? = if @picked is some(:guest(id)) { id } else { none }
 
 pub live is_on_todays_report = @picked is some(:todays_report)
+pub live is_on_evenings_report = @picked is some(:evenings_report)
 
 // The card for something on the right of the window goes on the left, so as not to cover it.
 pub live is_on_right = match @picked {

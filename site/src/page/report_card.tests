@@ -1,6 +1,8 @@
 // These read the report on the page. stats.tests has more about its figures.
 import test_tabs { BrowserTab, css, open_tab, wait }
 import ../helpers { card_titles, drag, open_resort, skip_hours }
+import ../map/paths { Spot }
+import ../map/plan { Lift, Piece, Plan, village_spot }
 
 with test_tabs
 
@@ -81,4 +83,87 @@ test "the report of a cleared mountain has no lifts, and no changes from the day
   tab.click("Report")
   expect card_titles(tab) == ["Report for day 2"] and tab.is_visible("There are no lifts.")
   expect everyone(tab) == ["Everyone", "30,000", "0", "0", "0", "0", "362", "0"]
+}
+
+fn highlights(tab: BrowserTab) -> List<Text> { tab.texts(css(".highlights dd")) }
+
+test "the evening's card and its report say whether a gondola at Last Chair helped" {
+  set_time_limit(4m)
+  tab = open_paused()
+  tab.click("Play to evening")
+  expect card_titles(tab) == ["Day 1: Everyone got home in time"]
+  expect highlights(tab) == ["6,480 m", "98 min"] and not tab.has_text(css(".inspector"), "no run")
+  tab.click("Day 1's report")
+  expect card_titles(tab) == ["Report for day 1"] and tab.is_focused(css(".inspector"))
+  expect everyone(tab) == ["Everyone", "0", "6,480", "165", "77", "98", "61", "0"]
+  expect tab.texts(css(".guests tbody tr > :nth-child(3)"))[..4]
+    == ["5,000", "5,900", "7,050", "10,140"]
+  expect lift_row(tab, 1) == ["Last Chair", "43,024", "6,850", "9.6", "38.3", "16:34"]
+  expect lift_names(tab).size == 18
+    and [1, 17].map(k => lift_names(tab)[k]) == ["Homeward", "Eagle"]
+  first = tab.texts(css("tbody tr > *"))
+
+  tab.click("Last Chair")
+  tab.type("Model", "Twelve-seat gondola")
+  tab.click("Close")
+  tab.click("Day 1's report")
+  expect tab.texts(css("tbody tr > *")) == first
+
+  tab.click("Play to evening")
+  expect highlights(tab) == ["6,590 m (up 110)", "91 min (down 7)"]
+  tab.click("Day 2's report")
+  expect [2, 5].map(k => everyone(tab)[k]) == ["6,590 (up 110)", "91 (down 7)"]
+  expect tab.count(css(".guests .change")) == 7 and tab.count(css(".lifts .change")) == 18
+  expect [0, 3].map(k => lift_row(tab, 1)[k]) == ["Homeward", "4.8 (unchanged)"]
+  expect [0, 1, 3].map(k => lift_row(tab, 2)[k]) == ["Last Chair", "59,710", "5.0 (down 4.6)"]
+}
+
+test "a finished day's report stays as it was, when a lift is removed and when the next day begins" {
+  set_time_limit(4m)
+  tab = open_paused()
+  tab.click("Play to evening")
+  tab.click("Report")
+  first = tab.texts(css("tbody tr > *"))
+  tab.click("Eagle")
+  tab.click("Remove")
+  for button in ["Day 1's report", "Report"] {
+    tab.click(button)
+    expect tab.texts(css("tbody tr > *")) == first and tab.count(css(".lifts button")) == 17
+  }
+
+  skip_hours(tab, 14)
+  expect card_titles(tab) == ["Report for day 2 so far"] and lift_names(tab).size == 17
+  expect everyone(tab) == ["Everyone", "0", "–", "–", "–", "–", "–", "–"]
+  tab.click("Close")
+  tab.click("Day 1's report")
+  skip_hours(tab, 2)
+  expect card_titles(tab) == ["Report for day 1"] and tab.texts(css("tbody tr > *")) == first
+
+  // Day 1 had Eagle, though it was removed that evening, so it isn't new when it's put back.
+  tab.click("Undo")
+  tab.click("Play to evening")
+  tab.click("Day 2's report")
+  expect lift_names(tab).has("Eagle") and tab.count(css(".mark")) == 0
+}
+
+test "the evening's card says how many skied no run, and the next report marks a new lift" {
+  set_time_limit(4m)
+  top = Spot { x: 3650, y: 2300 }
+  plan = Plan {
+    pieces: [
+      Piece { name: "Up", path: [village_spot, top], lift: Lift {} },
+      Piece { name: "Down", path: paths.through([top.at(), village_spot.at()]) },
+    ],
+  }
+
+  tab = open_resort(saved: plan)
+  tab.click("Play to evening")
+  expect card_titles(tab) == ["Day 1: Everyone got home in time"]
+  expect tab.is_visible("25,841 skied no run.") and highlights(tab) == ["140 m", "13 min"]
+
+  tab.click("Lift")
+  drag(tab, [(3650, 3020), (3000, 2300)])
+  tab.click("Play to evening")
+  tab.click("Day 2's report")
+  expect lift_names(tab)[0] == "Up" and lift_row(tab, 2) == ["Falcon new", "0", "0", "–", "–", "–"]
 }
