@@ -102,7 +102,7 @@ canvas.drawing { cursor: crosshair; }
 .toolbar button:not(.icon) { padding-inline: 9px; }
 .toasts { --toasts-inset: auto auto 7.5rem 10px; }
 
-.inspector { display: grid; gap: 6px; width: 290px; margin-bottom: 40px; padding-bottom: 12px; font-size: 13px; }
+.inspector { display: grid; grid-auto-rows: max-content; gap: 6px; width: 310px; max-height: calc(100dvh - 130px); margin-bottom: 40px; padding-bottom: 12px; overflow-y: auto; font-size: 13px; }
 .to-left .inspector { margin-bottom: 0; }
 .inspector header { display: flex; align-items: center; justify-content: space-between; margin-bottom: -6px; }
 .inspector h2 { margin: 0; font-size: 16px; }
@@ -112,6 +112,13 @@ canvas.drawing { cursor: crosshair; }
 .highlights { display: grid; grid-template-columns: 1fr 1fr; gap: 8px; margin: 4px 0 0; }
 .highlights dd { margin: 0; font-size: 16px; font-weight: 700; }
 .onward { display: flex; flex-wrap: wrap; gap: 4px; }
+.waits { margin: 0; }
+.waits figcaption { margin: 0; color: var(--faint); font-size: 11px; }
+.waits dl { display: flex; flex-wrap: wrap; align-items: end; gap: 6px 5px; margin: 4px 0 0; text-align: center; }
+.waits dl div { display: flex; flex-direction: column-reverse; min-width: 26px; }
+.panel .waits dt { font-size: 10px; }
+.waits dd { margin: 0; font-size: 11px; font-weight: 600; }
+.waits dd span { display: block; margin: 1px 2px; border-bottom: 1px solid var(--faint); border-radius: 2px 2px 0 0; background: var(--amber); }
 .settings { display: grid; grid-template-columns: minmax(0, 1fr) auto; align-items: center; gap: 6px 10px; }
 .settings select { font-size: inherit; }
 .inspector:has(table) { width: 390px; }

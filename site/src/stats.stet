@@ -2,9 +2,10 @@
 import fields
 import ./map/paths { Path }
 import ./map/resort { Resort, Route }
+import ./rules/clock { hour, opening }
 import ./rules/day { Day }
 import ./rules/grades { Ability }
-import ./rules/logbook { LinkLog }
+import ./rules/logbook { LinkLog, Waits }
 import ./rules/totals { Totals }
 import ./stat { Stat }
 
@@ -141,4 +142,17 @@ fn lift_row(route: Route, log: LinkLog, line_ticks: Int) -> LiftRow {
     },
     last_boarding: log.last_boarding,
   }
+}
+
+// The average wait of the riders who joined a line in the hour from `start`.
+pub data HourlyWait { start: Int, wait: Stat }
+
+// From the hour of opening to the last in which any rider joined.
+pub fn waits_by_hour(logged: [Waits]) -> List<HourlyWait> {
+  var hours = List<HourlyWait>()
+  for k in opening / hour..logged.size {
+    hours.push(HourlyWait { start: k * hour, wait: Stat.wait(logged[k].ticks, logged[k].rides) })
+  }
+
+  hours
 }

@@ -295,6 +295,16 @@ fn Watcher.expect_stats(self, world: World) {
     expect row.average_wait.shown == nearest(waits.sum() * 10, waits.size * 12)
     expect row.longest_wait.shown == nearest((waits.max() else 0) * 10, min(waits.size, 1) * 12)
     expect row.last_boarding == line.rides.map(ride => ride.1).max()
+
+    id = world.resort.routes.find_where(
+      it => it.piece.lift is not none and it.piece.path == row.stations
+    ) else panic("no route")
+    chart = waits_by_hour(world.day.logbook.links[id].waits)
+    expect line.rides.all(ride => chart.any(it => it.start <= ride.0 < it.start + hour))
+    for bar in chart {
+      rides = line.rides.filter(ride => bar.start <= ride.0 < bar.start + hour)
+      expect bar.wait.shown == nearest(rides.sum(ride => ride.1 - ride.0) * 10, rides.size * 12)
+    }
   }
 }
 

@@ -15,6 +15,7 @@ import ./parts { Card }
 import ./report_card { TodaysReport }
 import ./session
 import ./tools
+import ./wait_chart { WaitChart }
 
 live timetable = session.world.day.timetable
 live routes = session.world.resort.routes
@@ -84,6 +85,7 @@ view PieceCard(id: Size, piece: Piece) {
       <p>
         "{@crowd.moving.with_commas()} riding, {@crowd.waiting.with_commas()} in line ({@crowd.minutes_to_board(session.reading.time)} min)"
       </p>
+      <WaitChart lift={id}/>
       <LiftSettings
         lift={lift}
         on.change={design.replace_piece(piece, Piece { ..piece, lift: value })}

@@ -167,3 +167,20 @@ test "the evening's card says how many skied no run, and the next report marks a
   tab.click("Day 2's report")
   expect lift_names(tab)[0] == "Up" and lift_row(tab, 2) == ["Falcon new", "0", "0", "–", "–", "–"]
 }
+
+test "a lift's card has a chart of today's waits, by the hour in which its riders joined" {
+  set_time_limit(2m)
+  tab = open_paused()
+  tab.click("Report")
+  tab.click("Last Chair")
+  expect tab.texts(css(".waits dt")) == ["8:00", "9:00"]
+
+  tab.click("Play to evening")
+  tab.click("Report")
+  tab.click("Last Chair")
+  expect tab.texts(css(".waits dt")) == List.filled_by(9, k => "{8 + k}:00")
+  expect [2, 7, 8].map(k => tab.texts(css(".waits dd"))[k]) == ["7.1", "22.5", "34.8"]
+
+  skip_hours(tab, 14)
+  expect card_titles(tab) == ["Last Chair"] and tab.is_visible("Nobody has ridden it yet today.")
+}
