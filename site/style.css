@@ -96,6 +96,23 @@ footer.to-left { flex-flow: column-reverse nowrap; align-items: start; }
 .sign.passed { background: #49536e; opacity: 0.6; text-decoration: line-through; }
 .sign.flagged { color: var(--ink); background: #ff8a2b; }
 
+/* map/labels.stet gives a name its size, so it can't spread over a sign whatever the font. */
+.lift-name {
+  position: fixed;
+  overflow: hidden;
+  border-radius: 8px;
+  color: var(--ink);
+  background: rgb(255 255 255 / 0.85);
+  box-shadow: 0 0 2px rgb(16 28 56 / 0.6);
+  font-size: 11px;
+  font-weight: 600;
+  line-height: 16px;
+  text-align: center;
+  text-overflow: ellipsis;
+  white-space: nowrap;
+  pointer-events: none;
+}
+
 canvas.drawing { cursor: crosshair; }
 .toolbar { width: min-content; }
 .toolbar .hint { min-height: 2.5em; margin-bottom: 6px; font-size: 13px; }

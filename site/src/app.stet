@@ -9,6 +9,7 @@ import ./page/dashboard { ClockPanel, Tally }
 import ./page/focus
 import ./page/help { Help }
 import ./page/inspector { Inspector }
+import ./page/lift_names { LiftNames }
 import ./page/stage { Stage }
 
 var keyboard = shortcuts.Listener()
@@ -23,6 +24,7 @@ view Page() {
     <header class="bar"><ClockPanel/><Tally/><AbilityCards/></header>
     <footer class="bar" class.to-left={focus.is_on_right}><Toolbar/><Inspector/></footer>
     <Signs on.choose={focus.open_card(:junction(value))}/>
+    <LiftNames/>
     <Help/>
     <ConfirmDialog/>
     <ToastList/>

@@ -1,6 +1,6 @@
 // How each ability fares, and the signs that show the chosen one's last safe departures on the map.
 import icons { Icon }
-import shading
+import ../map/labels { sign_foot }
 import ../map/paths { Spot }
 import ../rules/clock { minute }
 import ../rules/grades { Ability }
@@ -76,7 +76,7 @@ view Sign(junction: Size, on.choose: Spot) {
   live time_left = @deadline - session.reading.time
 
   spot = session.world.resort.junctions.get(junction) else return
-  (x, y) = camera.shown.to_window(spot.at() - shading.vec2(0, 22))
+  (x, y) = sign_foot(spot, camera.shown)
 
   <button
     class="plain sign"
