@@ -119,7 +119,7 @@ canvas.drawing { cursor: crosshair; }
 .toolbar button:not(.icon) { padding-inline: 9px; }
 .toasts { --toasts-inset: auto auto 7.5rem 10px; }
 
-.inspector { display: grid; grid-auto-rows: max-content; gap: 6px; width: 310px; max-height: calc(100dvh - 130px); margin-bottom: 40px; padding-bottom: 12px; overflow-y: auto; font-size: 13px; }
+.inspector { display: grid; grid-auto-rows: max-content; gap: 6px; width: 310px; max-height: calc(100dvh - 130px); margin-bottom: 40px; padding-bottom: 12px; overflow-y: auto; background: rgb(14 27 58 / 0.96); font-size: 13px; }
 .to-left .inspector { margin-bottom: 0; }
 .inspector header { display: flex; align-items: center; justify-content: space-between; margin-bottom: -6px; }
 .inspector h2 { margin: 0; font-size: 16px; }
@@ -142,7 +142,7 @@ canvas.drawing { cursor: crosshair; }
 .inspector :is(table, thead, tr, th, td, div) { --row-background: transparent; background: none; }
 .inspector :is(th, td) { height: auto; padding: 4px 6px; font-size: 12px; white-space: nowrap; }
 
-.inspector.report { grid-template-rows: auto minmax(0, 1fr); width: min(650px, 100%); max-height: max(100dvh - 150px, 200px); background: rgb(14 27 58 / 0.96); }
+.inspector.report { grid-template-rows: auto minmax(0, 1fr); width: min(650px, 100%); max-height: max(100dvh - 150px, 200px); }
 .report .pages { margin-top: 4px; overflow-y: auto; scrollbar-width: thin; }
 .report h3 { margin: 6px 0 0; font-size: 14px; }
 .report .guests tbody tr:last-child > * { font-weight: 700; }
@@ -186,7 +186,9 @@ canvas.drawing { cursor: crosshair; }
 @media (max-width: 560px) {
   canvas { height: calc(100% - 120px); }
   .tally { grid-template-columns: repeat(8, auto); gap: 4px; padding-inline: 8px; font-size: 11px; }
-  .ability { padding-inline: 5px; font-size: 10px; }
+  .abilities { grid-template-columns: repeat(4, auto); gap: 4px; }
+  .ability { align-content: start; padding-inline: 5px; font-size: 10px; }
+  .ability small { white-space: normal; }
   .tally dt, .ability small { font-size: 9px; }
   footer.bar { flex-flow: column-reverse nowrap; }
   .toolbar, .inspector, .inspector:has(table) { width: 100%; margin: 0; }

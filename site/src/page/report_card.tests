@@ -184,3 +184,35 @@ test "a lift's card has a chart of today's waits, by the hour in which its rider
   skip_hours(tab, 14)
   expect card_titles(tab) == ["Last Chair"] and tab.is_visible("Nobody has ridden it yet today.")
 }
+
+fn expect_inside(tab: BrowserTab, parts: Str, left: F64, right: F64) {
+  boxes = tab.bounding_boxes(css(parts))
+  expect not boxes.is_empty()
+  expect boxes.all(box => left <= box.x and box.x + box.width <= right + 0.5)
+}
+
+test "on a phone the four cards and all of the report fit, and so they do in wider windows" {
+  set_time_limit(4m)
+  tab = open_resort()
+  expect_inside(tab, ".ability", 0.0, 1200.0)
+  for _ in 0..2 { tab.click("Play to evening") }
+  tab.click("Report")
+  for (width, height) in [
+    (390, 800), (390, 660), (600, 800), (800, 600), (1150, 700), (1200, 600),
+  ] {
+    tab.resize(width, height)
+    expect_inside(
+      tab,
+      ".ability, .ability > *, .clock button, .toolbar button, .report",
+      0.0,
+      F64(width),
+    )
+    card = tab.bounding_box(css(".report"))
+    expect_inside(tab, ".report tbody tr > *, .report .change", card.x, card.x + card.width - 12.0)
+    expect not tab.bounding_boxes(css(".ability, .clock, .toolbar")).any(it => it.overlaps(card))
+
+    tab.scroll_by(css(".pages"), 0.0, 5000.0)
+    last = tab.bounding_box(css(".lifts tbody tr:last-child"))
+    expect card.y < last.y and last.y + last.height < card.y + card.height <= F64(height)
+  }
+}
