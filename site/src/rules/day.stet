@@ -16,7 +16,8 @@ pub data Booking { ability: Ability, zest: Size = 0, arrives: ArrivalTime = open
 // `now` is the next tick to be played. `came_in` and `went_out` are the counts at the village gate.
 // There's a line for each link, though a run's is never used. For each guest, `cut_off` says
 // whether the latest change to the resort left them with no way home. For a stranded guest, it
-// stays true until they stop waiting.
+// stays true until they stop waiting. `is_altered` says whether there's been a change since the
+// last tick.
 pub type Day {
   pub readonly timetable: Timetable,
   pub readonly lines: List<Line>,
@@ -26,6 +27,7 @@ pub type Day {
   pub readonly came_in: Int = 0,
   pub readonly went_out: Int = 0,
   pub readonly cut_off: ProofOnly<List<Bool>>,
+  is_altered: Bool = false,
 }
   claim @lines.size == @timetable.links.size
   // Nobody is on a run above their ability.
@@ -73,6 +75,8 @@ pub type Day {
   claim every guest in @guests {
     if guest.activity is :stranded { guest.excused <= guest.since <= @now }
   }
+  // Only a change can give a stranded guest a way home, so the other ticks needn't look for one.
+  claim @is_altered or every guest in @guests { not guest.can_stop_waiting(@now, @timetable) }
   // The logbook has all of each guest's day, up to what they're doing now.
   claim @logbook.diaries.size == @guests.size and @logbook.links.size == @lines.size
   claim every id, guest in @guests { @logbook.diaries[id].is_up_to_date(guest) }
@@ -156,11 +160,12 @@ pub fn Day.step(edit self, choose: fn(Day, Size) -> Wish) {
       @guests[id].junction,
       max(@now - @guests[id].excused, 0),
     )
-    if @guests[id].can_stop_waiting(@now, @timetable) { @end_wait(id) }
+    if @is_altered and @guests[id].can_stop_waiting(@now, @timetable) { @end_wait(id) }
     if @guests[id].until == @now and not @guests[id].has_left() { @move_on(id, choose(self, id)) }
   }
 
   @now += 1
+  @is_altered = false
 }
 
 spec fn played_tick(before: Guest, after: Guest, now: Int, timetable: Timetable) -> Bool {
@@ -252,6 +257,7 @@ pub fn Day.alter(edit self, take links: List<Link>) {
   @lines.grow_by(links.size - @lines.size, Line())
   spec before = @timetable
   @timetable = Timetable(links)
+  @is_altered = true
   @cut_off = proof_only(@guests.map(guest => not guest.is_safe(@timetable)))
   proof if closes_nothing_earlier(before.links, @timetable.links) {
     keeps_every_departure(before, @timetable)
