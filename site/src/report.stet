@@ -12,7 +12,13 @@ const all_is_well = "Everyone got home in time"
 pub data Row { ability: Text, home: Text, late: Text, rescued: Text, last_back: Text }
 pub Row is fields.Fields
 
-pub data Report { day_number: Int, verdict: Text, remarks: List<Text>, rows: List<Row>, stats: Stats }
+pub data Report {
+  day_number: Int,
+  verdict: Text,
+  remarks: List<Text>,
+  rows: List<Row>,
+  stats: Stats,
+}
 
 pub fn Report.of(world: World) -> Report {
   spec guests = world.day.guests

@@ -35,6 +35,11 @@ fn rounded(total: Int, divisor: Int) -> Int? {
 
 // A change is the difference between the two figures as shown, and a dash has none.
 pub fn Stat.compare_with(edit self, before: Stat) {
+  claim @shown == old @shown and (@change is none) == (@shown is none or before.shown is none)
+  claim if (@shown, before.shown, @change) is (some(now), some(then), some(rise)) {
+    then + rise == now
+  }
+
   @change = if (@shown, before.shown) is (some(now), some(then)) { now - then } else { none }
 }
 

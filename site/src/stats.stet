@@ -48,6 +48,13 @@ pub data Stats {
 }
 
 pub fn Stats.of(day: Day, resort: Resort) -> Stats {
+  proved require resort.routes.size == day.timetable.links.size
+
+  // Before rounding, the lifts' time in line adds up to the guests'.
+  claim result.lifts.sum(row => row.line_ticks) == Totals.of(day).spent.in_line
+  claim result.everyone.in_line
+    == Stat.minutes(Totals.of(day).spent.in_line, result.everyone.arrived)
+
   drops = total_drops(day, resort)
   Stats {
     abilities: Ability.all.map(
@@ -109,9 +116,15 @@ fn guest_row(who: Str, sums: Totals, millimeters: Int) -> GuestRow {
 
 // A lift keeps its number all day, and its route has its latest name.
 fn lift_rows(day: Day, resort: Resort) -> List<LiftRow> {
+  proved require resort.routes.size == day.timetable.links.size
+  claim result.sum(row => row.line_ticks) == totals.guests_ticks_in_line(day)
+  claim every k in 1..result.size { result[k - 1].line_ticks >= result[k].line_ticks }
+
   lines = totals.of_lines(day)
   var rows = List<LiftRow>()
   for id, route in resort.routes {
+    invariant rows.sum(row => row.line_ticks) == lines[..id].sum(line => line.ticks)
+
     is_standing = route.piece.lift is not none and not route.is_removed
 
     // Someone who has only just joined a line has spent no time in it yet.

@@ -40,6 +40,8 @@ pub type World {
   claim @day.timetable.links.size == @resort.routes.size
   claim every id, route in @resort.routes { @day.timetable.links[id] == route.link }
   claim @resort.shows(@plan)
+  // A day has its final report from the moment that its last guest is back, and not before.
+  claim (@final_stats is not none) == (@day.guests.size > 0 and @day.went_out == @day.guests.size)
 
 pub fn World.new(take plan: Plan, guests: Size = guest_count, day_number: Int = 1) -> World {
   claim result.plan == plan and result.day.guests.size == guests and result.day_number == day_number
@@ -65,6 +67,8 @@ pub fn World.is_over(self) -> Bool { @day.is_over() }
 pub fn World.is_asleep(self) -> Bool { @is_over() or @time < F64(opening) }
 
 pub fn World.advance(edit self, ticks: F64) {
+  claim if old @is_over() and @day_number == old @day_number { @final_stats == old @final_stats }
+
   @time += ticks
   while F64(@day.now) <= @time and not @is_over() { @play_tick() }
 
@@ -73,17 +77,21 @@ pub fn World.advance(edit self, ticks: F64) {
 }
 
 fn World.play_tick(edit self) {
+  proved require not @is_over()
+
   @crowd.watch_lines(@day, @resort.junctions.size)
   @day.step((seen, id) => @crowd.wish(seen, @resort, id))
+  if @day.is_over() { @final_stats = final_report(@day, @resort, @yesterday) }
   @note_descents()
   @note_longest_line()
-  if @is_over() { @note_final_stats() }
 }
 
-fn World.note_final_stats(edit self) {
-  var today = Stats.of(@day, @resort)
-  if @yesterday is some(before) { today.compare_with(before) }
-  @final_stats = today
+fn final_report(day: Day, resort: Resort, yesterday: Stats?) -> Stats {
+  proved require resort.routes.size == day.timetable.links.size
+
+  var today = Stats.of(day, resort)
+  if yesterday is some(before) { today.compare_with(before) }
+  today
 }
 
 // Today's report, so far.
@@ -119,7 +127,7 @@ pub fn World.play_to_evening(edit self) {
 
 pub fn World.start_next_day(edit self) {
   claim @plan == old @plan and @day.guests.size == old @day.guests.size
-  claim @day_number == old @day_number + 1
+  claim @day_number == old @day_number + 1 and @yesterday == old @final_stats
 
   next = World(@plan, guests: @day.guests.size, day_number: @day_number + 1)
   self = World { ..next, revision: @revision + 1, yesterday: @final_stats }

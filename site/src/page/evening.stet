@@ -1,7 +1,7 @@
 // The card that sums up a day. It takes the place of any that's open, and stays until it's closed
 // or the next evening's replaces it.
-import extra/data_table { column }
 import icons { Icon }
+import extra/data_table { column }
 import ../report { Report }
 import ./focus
 import ./parts { Card, Figure }
@@ -26,6 +26,7 @@ pub fn close() { @latest = none }
 
 pub view EveningCard() {
   summary = @latest else return
+
   if focus.is_on_evenings_report {
     <ReportCard title="Report for day {summary.day_number}" stats={summary.stats}/>
   } else {
@@ -47,9 +48,13 @@ view Summary(summary: Report) {
     everyone = summary.stats.everyone
     <dl class="highlights">
       <div><dt>"Average vertical"</dt><dd><Figure stat={everyone.vertical} unit=" m"/></dd></div>
-      <div><dt>"Average time in line"</dt><dd><Figure stat={everyone.in_line} unit=" min"/></dd></div>
+      <div>
+        <dt>"Average time in line"</dt><dd><Figure stat={everyone.in_line} unit=" min"/></dd>
+      </div>
     </dl>
-    if everyone.no_run.shown != 0 { <p class="trouble">"{everyone.no_run.text()} skied no run."</p> }
+    if everyone.no_run.shown != 0 {
+      <p class="trouble">"{everyone.no_run.text()} skied no run."</p>
+    }
     <data_table.Table table={@results} label="How each ability got home" cards={false}/>
     for remark in summary.remarks { <p>{remark}</p> }
     <button class="small" on.click={focus.open_card(:evenings_report)}>

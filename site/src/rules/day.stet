@@ -152,6 +152,10 @@ pub fn Day.step(edit self, choose: fn(Day, Size) -> Wish) {
         == ((old @cut_off)[k] and not (k < id and before.can_stop_waiting(@now, @timetable)))
     }
 
+    invariant every k, before in old @guests {
+      @logbook.diaries[k].agrees_with(@guests[k], (old @logbook).diaries[k], before, @now)
+    }
+
     invariant every later in id..@guests.size { @guests[later] == (old @guests)[later] }
 
     proof is_exact(
@@ -220,6 +224,9 @@ fn Day.move_on(edit self, id: Size, wish: Wish) {
   }
 
   claim every other in 0..@guests.size { other == id or @guests[other] == (old @guests)[other] }
+  claim every k, before in old @guests {
+    @logbook.diaries[k].agrees_with(@guests[k], (old @logbook).diaries[k], before, @now)
+  }
 
   next = @guests[id].next(wish, @timetable, edit @lines)
   if @guests[id].activity is :expected { @came_in += 1 }

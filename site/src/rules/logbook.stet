@@ -42,6 +42,11 @@ pub spec fn Diary.is_up_to_date(self, guest: Guest) -> Bool {
   }
 }
 
+// Whether an earlier copy of the diary and its guest gives the same day up to this time.
+pub spec fn Diary.agrees_with(self, guest: Guest, earlier: Diary, was: Guest, time: Int) -> Bool {
+  @arrives == earlier.arrives and @spent_by(guest, time) == earlier.spent_by(was, time)
+}
+
 // A number of rides, and how long their riders waited between them.
 pub data Waits { rides: Int = 0, ticks: Int = 0 }
 

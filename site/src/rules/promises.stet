@@ -100,3 +100,19 @@ pub proof fn the_guest_count_balances(day: Day) {
   claim on_mountain == count.on_mountain() == day.came_in - day.went_out
   claim count.expected + on_mountain + count.home + count.rescued == day.guests.size
 }
+
+// The five headings come to the whole of a guest's day, from arriving until they're home or
+// fetched. Day.step claims that each tick goes under the heading for what they were doing.
+pub proof fn every_moment_of_a_day_is_counted_once(day: Day, id: Size) {
+  require id < day.guests.size
+
+  spec guest = day.guests[id]
+  spec arrives = day.logbook.diaries[id].arrives
+  spec length = match guest.activity {
+    :expected => 0
+    :home | :rescued => guest.since - arrives
+    else => day.now - 1 - arrives
+  }
+
+  claim if day.spent(id) returns spent { spent.total() == length }
+}
