@@ -147,7 +147,7 @@ canvas.drawing { cursor: crosshair; }
 .report h3 { margin: 6px 0 0; font-size: 14px; }
 .report .guests tbody tr:last-child > * { font-weight: 700; }
 .report :is(th, td) { padding-inline: 4px; }
-.report .row-link { font-size: inherit; }
+.report .row-link { font-size: inherit; text-decoration: underline; text-underline-offset: 2px; }
 .panel .change { font-weight: 400; }
 .guests .change { display: block; }
 .lifts .change { display: inline-block; min-width: 6em; text-align: left; }

@@ -40,7 +40,9 @@ pub view ReportCard(title: Str, stats: Stats) {
       if stats.lifts.is_empty() {
         <small>"There are no lifts."</small>
       } else {
-        <small>"The most time in line comes first. Waits are in minutes."</small>
+        <small>
+          "The most time in line comes first. Waits are in minutes. Choose a lift for its card."
+        </small>
         <LiftTable rows={stats.lifts}/>
       }
     </div>

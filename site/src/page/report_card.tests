@@ -215,4 +215,15 @@ test "on a phone the four cards and all of the report fit, and so they do in wid
     last = tab.bounding_box(css(".lifts tbody tr:last-child"))
     expect card.y < last.y and last.y + last.height < card.y + card.height <= F64(height)
   }
+
+  // On a phone, all of a lift's figures are still its row.
+  tab.resize(390, 800)
+  tab.scroll_by(css(".pages"), 0.0, 5000.0)
+  row = css(".lifts tbody tr:nth-child(17)")
+  name = lift_names(tab)[16]
+  tab.point_at(row, 300.0, tab.bounding_box(row).height - 10.0)
+  tab.pointer_down()
+  tab.pointer_up()
+  expect card_titles(tab) == [name]
+  expect_inside(tab, ".waits dt, .waits dd", 10.0, 380.0)
 }
