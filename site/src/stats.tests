@@ -218,6 +218,24 @@ test "the first day of a cleared mountain is compared with nothing, and the next
   expect changes(stats_at(edit world, 20 * hour).everyone).size == 7
 }
 
+// README.md gives these limits, which were measured over 30 days.
+test "the sample varies little from day to day if it's left alone" {
+  set_time_limit(4m)
+  var world = World(three_valleys())
+  world.play_to_evening()
+  for _ in 0..3 {
+    world.play_to_evening()
+    stats = world.stats()
+    row = stats.everyone
+    expect row.no_run.change == 0 and row.vertical.change is some(-10..=10)
+    for it in [row.skiing, row.riding, row.in_line, row.resting, row.stranded] {
+      expect it.change is some(-1..=1)
+    }
+
+    for lift in stats.lifts { expect lift.average_wait.change is some(-3..=3) }
+  }
+}
+
 // A plain model of the report, which looks at every guest on every tick and knows lifts by where
 // they stand. `ticks` is by the five headings, and each ride is when it was joined and boarded.
 type Watched { guest: Guest, ticks: [Int; 5] = [0; 5], runs: Int = 0, meters: F64 = 0.0 }
