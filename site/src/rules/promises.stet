@@ -3,6 +3,8 @@ import ./census { Census }
 import ./clock { sweep }
 import ./day { Day }
 import ./grades { Ability }
+import ./guests { Activity }
+import ./logbook { Spent }
 import ./timetable { Timetable, can_get_home, is_exact, keeps_every_departure }
 
 pub proof fn nobody_skis_above_their_ability(day: Day) {
@@ -115,4 +117,14 @@ pub proof fn every_moment_of_a_day_is_counted_once(day: Day, id: Size) {
   }
 
   claim if day.spent(id) returns spent { spent.total() == length }
+}
+
+pub proof fn time_goes_under_its_own_heading(before: Spent, activity: Activity, ticks: Int) {
+  claim if before.plus(activity, ticks) returns after {
+    after.skiing - before.skiing == (if activity is :skiing(_) { ticks } else { 0 })
+      and after.riding - before.riding == (if activity is :riding(_, _) { ticks } else { 0 })
+      and after.in_line - before.in_line == (if activity is :in_line(_, _) { ticks } else { 0 })
+      and after.resting - before.resting == (if activity is :resting { ticks } else { 0 })
+      and after.stranded - before.stranded == (if activity is :stranded { ticks } else { 0 })
+  }
 }
