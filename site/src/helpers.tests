@@ -1,10 +1,19 @@
 import json
 import test_tabs { BrowserTab, css, open_blank_tab, wait }
 import ./map/plan { Model, Plan }
+import ./rules/grades { Grade }
 
 pub fn with_chairs(take plan: Plan, name: Str, model: Model) -> Plan {
   for edit piece in plan.pieces {
     if piece.name == name and edit piece.lift is some(lift) { lift.model = model }
+  }
+
+  plan
+}
+
+pub fn with_grade(take plan: Plan, name: Str, posted: Grade?) -> Plan {
+  for edit piece in plan.pieces {
+    if piece.name == name { piece.posted = posted }
   }
 
   plan

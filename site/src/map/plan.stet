@@ -19,8 +19,9 @@ pub table Model | label: Str            | seats: Seats {
 pub type ClosingTime = Int where 10 * hour <= it <= 17 * hour
 pub data Lift { model: Model = :six, closes: ClosingTime = 16 * hour, is_running: Bool = true }
 
-// A piece is a lift, whose path has just its two stations, or else a run.
-pub data Piece { name: Text, path: Path, lift: Lift? = none }
+// A piece is a lift, whose path has just its two stations, or else a run. `posted` is the grade
+// that the designer chose for a run, if they didn't leave it to the slope.
+pub data Piece { name: Text, path: Path, lift: Lift? = none, posted: Grade? = none }
 pub data Plan { pieces: List<Piece> = [] }
 
 pub Model is Json
@@ -32,9 +33,30 @@ pub fn Piece.start(self) -> Spot { @path[0] }
 pub fn Piece.end(self) -> Spot { @path[@path.size - 1] }
 
 pub fn Piece.grade(self) -> Grade {
+  claim every ability: Ability {
+    ability.can_ski(result)
+      == (@is_gentle_enough_for(ability) and @is_posted_up_to(ability.hardest))
+  }
+
+  @posted_grade() else @grade_by_slope()
+}
+
+// A saved plan could have any grade in it, so one that can't be posted is ignored.
+pub fn Piece.posted_grade(self) -> Grade? {
+  if @posted is some(grade) and @can_be_posted(grade) { grade } else { none }
+}
+
+// An easier grade than the slope's would send guests down a stretch that's too steep for them.
+pub fn Piece.can_be_posted(self, grade: Grade) -> Bool { Int(grade) >= Int(@grade_by_slope()) }
+
+fn Piece.grade_by_slope(self) -> Grade {
   claim every ability: Ability { ability.can_ski(result) == @is_gentle_enough_for(ability) }
 
   grade_of_run(paths.slopes(@path))
+}
+
+pub fn Piece.is_posted_up_to(self, hardest: Grade) -> Bool {
+  if @posted is some(grade) { Int(grade) <= Int(hardest) } else { true }
 }
 
 pub spec fn Piece.is_gentle_enough_for(self, ability: Ability) -> Bool {
@@ -42,18 +64,36 @@ pub spec fn Piece.is_gentle_enough_for(self, ability: Ability) -> Bool {
 }
 
 // Whether every stretch of this path is part of some run, however the runs are cut into pieces.
-pub fn Plan.has_runs_along(self, path: Path) -> Bool {
+// Those that are posted harder than `hardest` are left out.
+pub fn Plan.has_runs_along(self, path: Path, hardest: Grade = :black) -> Bool {
   claim result == every k in 0..path.size - 1 {
-    any piece in @pieces { piece.goes_along(path[k], path[k + 1]) }
+    any piece in @pieces {
+      piece.goes_along(path[k], path[k + 1]) and piece.is_posted_up_to(hardest)
+    }
   }
 
   // Nearly every path that's asked about is a whole run, and this is much the quicker search.
-  if @pieces.any(piece => piece.lift is none and piece.path == path) { return true }
+  if @pieces.any(
+    piece => piece.lift is none and piece.path == path and piece.is_posted_up_to(hardest)
+  ) {
+    return true
+  }
+
   for k in 1..path.size {
-    if not @pieces.any(piece => piece.has_stretch(path[k - 1], path[k])) { return false }
+    if not @pieces.any(
+      piece => piece.is_posted_up_to(hardest) and piece.has_stretch(path[k - 1], path[k])
+    ) {
+      return false
+    }
   }
 
   true
+}
+
+// The hardest grade that's posted along a path, or green if none is. Where runs share a stretch,
+// the easiest of them counts. A path that leaves the runs has none.
+pub fn Plan.posted_along(self, path: Path) -> Grade? {
+  Grade.all.first_where(grade => @has_runs_along(path, hardest: grade))
 }
 
 // Whether this is a run that goes straight from one of these spots to the other.
@@ -84,7 +124,7 @@ fn nearest(spots: [Spot], at: Vec2, reach: F32) -> Spot? {
 }
 
 // If the piece starts or ends partway down a run, that run becomes two, which are graded
-// separately.
+// separately unless it's posted.
 pub fn Plan.add(edit self, take piece: Piece) {
   @split_at(piece.start())
   @split_at(piece.end())
@@ -96,7 +136,7 @@ fn Plan.split_at(edit self, spot: Spot) {
   for edit piece in @pieces {
     cut = piece.path.find(spot) else continue
     if cut == 0 or cut == piece.path.size - 1 { continue }
-    lower_halves.push(Piece { name: piece.name, path: piece.path[cut..] })
+    lower_halves.push(Piece { name: piece.name, path: piece.path[cut..], posted: piece.posted })
     piece.path.truncate(cut + 1)
   }
 

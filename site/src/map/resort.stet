@@ -94,13 +94,22 @@ pub fn Resort.adopt(edit self, plan: Plan) {
     known = @routes.find_where(it => route.takes_number_of(it))
     if known is some(id) { @routes[id] = route } else { @routes.push(route) }
   }
+
+  // What's left of a split or joined run mustn't be a way round a grade that's posted on it.
+  for edit route in @routes {
+    if route.is_removed and route.piece.lift is none {
+      route.piece.posted = plan.posted_along(route.piece.path)
+      route.link.way = :run(route.piece.grade())
+    }
+  }
 }
 
-// A lift is known by its two stations, whatever chairs it has.
+// A lift is known by its two stations, whatever chairs it has, and a run by its path, whatever its
+// grade.
 fn Route.takes_number_of(self, other: Route) -> Bool {
   @piece.path == other.piece.path and match @link.way {
     :lift(_) => other.link.way is :lift(_)
-    :run(_) => other.is_removed and other.link.way == @link.way
+    :run(_) => other.is_removed and other.link.way is :run(_)
   }
 }
 

@@ -1,4 +1,5 @@
 // How hard a run is, and who can ski it.
+import json { Json }
 
 pub table Grade | label: Str {
   green         | "Green"
@@ -6,6 +7,8 @@ pub table Grade | label: Str {
   red           | "Red"
   black         | "Black"
 }
+
+pub Grade is Json
 
 // `pace` is how many meters the slowest such guest covers in a tick, with their stops.
 pub table Ability | label: Str      | hardest: Grade | pace: Pace {

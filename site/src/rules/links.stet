@@ -24,10 +24,10 @@ pub fn Link.suits(self, ability: Ability) -> Bool {
   }
 }
 
-// During a day, only a link's closing time and a lift's chairs can change.
+// During a day, only a link's closing time, a lift's chairs and a run's grade can change.
 pub fn Link.may_become(self, next: Link) -> Bool {
   (@from, @to, @meters) == (next.from, next.to, next.meters)
-    and (if @way is :lift(_) { next.way is :lift(_) } else { next.way == @way })
+    and (@way is :lift(_)) == (next.way is :lift(_))
 }
 
 pub fn Link.ride_ticks(self) -> Int { @meters / cable_pace + 1 }
