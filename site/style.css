@@ -137,7 +137,7 @@ canvas.drawing { cursor: crosshair; }
 .waits dd { margin: 0; font-size: 11px; font-weight: 600; }
 .waits dd span { display: block; margin: 1px 2px; border-bottom: 1px solid var(--faint); border-radius: 2px 2px 0 0; background: var(--amber); }
 .settings { display: grid; grid-template-columns: minmax(0, 1fr) auto; align-items: center; gap: 6px 10px; }
-.settings select { font-size: inherit; }
+.inspector select { font-size: inherit; }
 .inspector:has(table) { width: 390px; }
 .inspector :is(table, thead, tr, th, td, div) { --row-background: transparent; background: none; }
 .inspector :is(th, td) { height: auto; padding: 4px 6px; font-size: 12px; white-space: nowrap; }

@@ -121,6 +121,31 @@ test "a run shows its slopes as it's drawn, then fells trees, and is carved by i
   expect contrast(pixels(tab, 3650, 2500, radius: 2)) > 20
 }
 
+test "a posted run is drawn in that grade's color, and so is the line that picks it out" {
+  set_time_limit(80m)
+  tab = open_picture()
+  tab.click("Clear the mountain")
+  unseen(tab, () => skip_hours(tab, 4))
+  tab.click("Run")
+  drag(tab, [(3650, 2300), (3650, 3020)])
+  tab.click("Look")
+  drag(tab, [(3650, 2500)])
+  wait(100ms)
+  before = pixels(tab, 3650, 2500, radius: 2)
+  expect before.any(is_green) and not before.any(is_blue)
+
+  tab.type("Grade", "Blue")
+  wait(100ms)
+  after = pixels(tab, 3650, 2500, radius: 2)
+  expect after.any(is_blue) and not after.any(is_green)
+  tab.click("Close")
+  wait(100ms)
+
+  // A run's edge is about a pixel wide, so by day the snow makes it pale.
+  edge = pixels(tab, 3686, 2500, radius: 1)
+  expect edge.any(it => it.b > it.g + 50 and it.g > it.r) and not edge.any(is_green)
+}
+
 fn contrast(colors: [TestColor]) -> Int {
   reds = colors.map(it => it.r).sorted()
   reds[reds.size - 1] - reds[0]

@@ -648,7 +648,7 @@ test "the cards and the tally count the stranded and the rescued apart from thos
 test "the guide opens and closes" {
   tab = open_resort()
   tab.click("Help")
-  expect tab.is_visible("How it works")
+  expect tab.is_visible("How it works") and tab.has_text(css("dialog"), "its Grade list")
   tab.click("Back to the mountain")
   expect not tab.is_visible("How it works")
 }

@@ -16,6 +16,11 @@ pub view Help() {
       "black beyond. Each guest wears the color of the hardest grade that they can ski."
     </p>
     <p>
+      "To post a grade yourself, click a run and choose from its Grade list, where “By its slope” "
+      "takes it back. It can't be easier than the slope's, so nobody is sent down a stretch that's "
+      "too steep for them."
+    </p>
+    <p>
       "The signs are worked backward from the lifts' closing times and the 17:30 sweep, with 15 "
       "minutes for each line. If a line takes longer, the lifts after it wait for those who were "
       "in it. A flag marks a trap, where the chosen ability would have no way home."

@@ -3,7 +3,7 @@ import icons { Icon }
 import ../map/plan { ClosingTime, Lift, Model, Piece }
 import ../rules/census { Traffic }
 import ../rules/clock { hour, minute }
-import ../rules/grades { Ability }
+import ../rules/grades { Ability, Grade }
 import ../rules/links { village }
 import ../rules/traps { is_trap, last_way_home }
 import ./abilities
@@ -92,11 +92,30 @@ view PieceCard(id: Size, piece: Piece) {
       />
     } else {
       <p>"{@skiers.with_commas()} skiing"</p>
+      <GradeList
+        run={piece}
+        on.change={design.replace_piece(piece, Piece { ..piece, posted: value })}
+      />
     }
     <button class="small" on.click={design.replace_piece(piece, none)}>
       <Icon name={icons.trash_2}/>"Remove"
     </button>
   </Card>
+}
+
+view GradeList(run: Piece, on.change: Grade?) {
+  <label>
+    "Grade"
+    <select value={run.posted_grade()} on.change={on.change(value)}>
+      <option value="">"By its slope"</option>
+      for grade in Grade.all {
+        is_allowed = run.can_be_posted(grade)
+        <option value={grade.name} disabled={not is_allowed}>
+          if is_allowed { {grade.label} } else { "{grade.label} (too steep)" }
+        </option>
+      }
+    </select>
+  </label>
 }
 
 view LiftSettings(lift: Lift, on.change: Lift) {

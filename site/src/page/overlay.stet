@@ -40,11 +40,13 @@ fn ring_at(place: Vec2?) -> List<Mark> {
 }
 
 // Each stretch of a run has the color of its own slope, which shows where the run gets its grade.
+// A posted run has that grade's color all the way.
 fn traced(piece: Piece) -> List<Mark> {
   if piece.lift is not none { return marks.along(piece.path, _ => palette.orange) }
+  posted = piece.posted_grade()
   (slopes, climbs) = (paths.slopes(piece.path), paths.climbs(piece.path))
   marks.along(piece.path, k => {
     if climbs[k + 1] > most_climb { return palette.violet }
-    palette.of_level(i32(Int(grade_of_slope(slopes[k]))))
+    palette.of_level(i32(Int(posted else grade_of_slope(slopes[k]))))
   })
 }

@@ -118,6 +118,24 @@ test "the evening's card and its report say whether a gondola at Last Chair help
   expect [0, 1, 3].map(k => lift_row(tab, 2)[k]) == ["Last Chair", "59,710", "5.0 (down 4.6)"]
 }
 
+test "the next evening's card says what came of posting Balcony Blue" {
+  set_time_limit(4m)
+  tab = open_paused()
+  tab.click("Play to evening")
+  expect highlights(tab) == ["6,480 m", "98 min"]
+  tab.press_in(css(".sign", text: "17:12"), "enter")
+  tab.click("Balcony")
+  tab.type("Grade", "Blue")
+
+  tab.click("Play to evening")
+  expect card_titles(tab) == ["Day 2: Everyone got home in time"]
+  expect highlights(tab) == ["6,460 m (down 20)", "99 min (up 1)"]
+  tab.click("Day 2's report")
+  beginners = tab.texts(css(".guests tbody tr:first-child > *"))
+  expect beginners[2] == "4,730" and beginners[5] == "96"
+  expect [0, 3].map(k => lift_row(tab, 1)[k]) == ["Last Chair", "7.5 (down 2.1)"]
+}
+
 test "a finished day's report stays as it was, when a lift is removed and when the next day begins" {
   set_time_limit(4m)
   tab = open_paused()
