@@ -155,6 +155,7 @@ canvas.drawing { cursor: crosshair; }
 
 .asleep .sign { opacity: 0.4; transition: opacity 2s; }
 .asleep .sign.passed { opacity: 0.25; }
+.signs.floodlit .sign { opacity: 1; text-decoration: none; transition: none; }
 
 /* The report goes above the toolbar once there's no room beside it. */
 @media (max-width: 1199px) {

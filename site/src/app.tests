@@ -1,6 +1,7 @@
 // These look in the picture for each kind of thing that the viewer watches.
 import test_tabs { BrowserTab, TestColor, css, wait }
 import ./helpers { meters_per_pixel, open_resort, skip_hours, start_drag }
+import ./map/sample { three_valleys }
 
 with test_tabs
 
@@ -175,6 +176,40 @@ test "a helicopter goes to stranded guests, and at night there are lamps and sno
   expect pixels(tab, 4200, 120, radius: 1).any(is_dark)
   expect pixels(tab, 1425, 1075).any(it => it.r > 240 and it.g > 200)  // A hut's windows
   expect pixels(tab, 6414, 1130, radius: 2).any(it => it.r > 170 and it.r > it.b)  // Headlights
+}
+
+// The pixel in the middle of one of the sample's runs, this many stretches from its top.
+fn snow_of(tab: BrowserTab, name: Str, stretches: Size) -> TestColor {
+  run = three_valleys().pieces.first_where(piece => piece.name == name) else panic("no such run")
+  pixels(tab, run.path[stretches].x, run.path[stretches].y, radius: 0)[0]
+}
+
+fn expect_grades_clear(tab: BrowserTab) {
+  green = snow_of(tab, "Cowbell", 12)
+  blue = snow_of(tab, "Ribbon", 12)
+  red = snow_of(tab, "Corniche", 12)
+  black = snow_of(tab, "The Wall", 30)
+  expect green.g > max(green.r, green.b) + 10
+  expect blue.b > blue.r + 40 and blue.g > blue.r
+  expect red.r > max(red.g, red.b) + 25
+  expect 130 < black.r and (black.b - black.r).abs() < 20 and (black.g - black.r).abs() < 10
+}
+
+test "while the clock is paused in the evening or at night, each run shows its grade" {
+  set_time_limit(80m)
+  tab = open_picture()
+  unseen(tab, () => skip_hours(tab, 7))
+  wait(100ms)
+  expect_grades_clear(tab)
+
+  unseen(tab, () => skip_hours(tab, 4))
+  wait(100ms)
+  expect_grades_clear(tab)
+
+  // Once the clock runs, there's only the moon again.
+  tab.click("Slow")
+  wait(100ms)
+  expect snow_of(tab, "Corniche", 12).r < 100
 }
 
 test "a lift's old chairs go on up with their riders, and the new ones follow" {

@@ -500,6 +500,31 @@ test "Play to evening pauses with that day's card, and then plays the whole of t
   expect card_titles(tab).map(title => title.starts_with("Day 3: ")) == [true]
 }
 
+// A test can't read a sign's pixels, so this goes by the class that keeps it from fading.
+fn are_signs_lit(tab: BrowserTab) -> Bool { tab.is_visible(css(".floodlit .sign", text: "16:01")) }
+
+test "the signs are lit while the clock is paused between dusk and opening" {
+  set_time_limit(4m)
+  tab = open_tab("/")
+  tab.press("p")
+  skip_hours(tab, 6)
+  expect not are_signs_lit(tab)
+
+  // Some guests are still out at 17:00.
+  skip_hours(tab, 1)
+  expect not is_evening(tab) and are_signs_lit(tab)
+  skip_hours(tab, 1)
+  expect is_evening(tab) and are_signs_lit(tab)
+  tab.press("p")
+  expect not are_signs_lit(tab)
+
+  tab.press("p")
+  skip_hours(tab, 14)
+  expect tab.texts(css("time")) == ["8:00"] and are_signs_lit(tab)
+  skip_hours(tab, 1)
+  expect not are_signs_lit(tab)
+}
+
 type Visit =
   | junction
   | lift

@@ -32,16 +32,20 @@ fn color_at(at: Vec2, maps: Maps, light: Light) -> Rgb {
   (from_middle, grade_color) = pistes.nearest_run(maps.runs, at)
   from_run = from_middle - noise(at / 110) * 16
   groomed = light.cover(from_run - half_width)
-  edge = light.cover(abs(from_run - half_width) - light.unit * 0.6)
-  piste = shading.white.mix(grade_color, 0.025 + saturate(from_run / half_width).powi(4) * 0.2)
+  edge = light.cover(abs(from_run - half_width) - light.unit * (0.6 + light.floodlight * 0.7))
+  tint = 0.025 + saturate(from_run / half_width).powi(4) * 0.2 + light.floodlight * 0.5
+  piste = shading.white.mix(grade_color, tint)
   wild = material(at, surface, pistes.distance_to_clearing(maps.clearings, at), light)
 
   // A groomed run is smooth, so the gullies' shading is mostly left off it.
   slope = surface.slope.mix(light.to_sun.xy() * -0.22 + vec2(0, -0.35), groomed * 0.8)
     + (noise(at.rotate(vec2(0.1, 0.04)) * vec2(1, 3)) - 0.5) * ((1 - groomed) * 0.07)
   carved = shading.white.mix(rgb(0.52, 0.6, 0.75), tracks.depth_at(maps.tracks, at, light))
-  (wild.mix(piste * 1.1, groomed) * carved).mix(grade_color, edge * 0.9)
-    * lighting(slope, maps.sunshine.sample(at / terrain.size).r, light)
+  natural = lighting(slope, maps.sunshine.sample(at / terrain.size).r, light)
+
+  // A floodlit run has white light and bolder colors, so its grade shows the same in any shade.
+  (wild.mix(piste * 1.1, groomed) * carved).mix(grade_color, edge * (0.9 + light.floodlight * 0.1))
+    * natural.mix(shading.white * 0.85, max(groomed, edge) * light.floodlight)
 }
 
 fn lighting(slope: Vec2, sunshine: F32, light: Light) -> Rgb {

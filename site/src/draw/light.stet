@@ -6,7 +6,7 @@ import ../rules/clock
 // `pixel` is the meters in one of the canvas's pixels, and `unit` is the meters in the unit that
 // things are drawn in, which grows on the screen as the view zooms in. `time` is the resort's, in
 // ticks, and `seconds` is the viewer's own. `night` and `glow` run from 0 to 1, and `glow` is
-// highest at sunrise and sunset.
+// highest at sunrise and sunset. `floodlight` is 1 while the runs are lit, and otherwise 0.
 pub data Light {
   camera: Camera2d,
   pixel: F32,
@@ -18,6 +18,7 @@ pub data Light {
   sky: Rgb,
   night: F32,
   glow: F32,
+  floodlight: F32 = 0,
 }
 
 const sunrise: F32 = 7.6

@@ -62,6 +62,7 @@ pub view Signs(on.choose: Spot) {
   <div
     class="signs {@chosen.hardest.name}"
     class.asleep={session.world.is_asleep()}
+    class.floodlit={session.is_floodlit}
     role="group"
     aria-label="Last safe departures"
   >

@@ -10,6 +10,9 @@ import ./design
 // A visit begins once the mountain has filled up.
 const first_sight = 10 * hour
 
+// The light is failing by now, even if some guests are still out.
+const dusk = 17 * hour
+
 pub table Speed | label: Str | ticks_a_second: F64 {
   slow          | "Slow"     | 2.0
   normal        | "Normal"   | 10.0
@@ -33,6 +36,9 @@ pub var world = busy_world()
 pub var speed = Speed.normal
 pub var is_paused = false
 pub var reading = reading_of(@world)
+
+// The runs and signs are lit for whoever stops the clock in the evening or at night.
+pub live is_floodlit = @is_paused and (@world.is_asleep() or @world.time >= F64(dusk))
 
 fn busy_world() -> World {
   var opened = World(design.saved.value)

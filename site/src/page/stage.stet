@@ -52,13 +52,15 @@ fn light_on(canvas: HTMLCanvasElement, milliseconds: F64) -> Light {
 
   // The seconds start over each hour, since an F32 that grew all day would move in jerks.
   seconds = F32(milliseconds / 1000.0 % 3600.0)
-  Light(
+  natural = Light(
     seen,
     seen.size.x / F32(canvas.width),
     F32(camera.shown.zoom()),
     F32(session.world.time),
     seconds,
   )
+
+  Light { ..natural, floodlight: if session.is_floodlit { 1 } else { 0 } }
 }
 
 pub view Stage() {
