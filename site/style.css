@@ -46,6 +46,10 @@ footer.to-left { flex-flow: column-reverse nowrap; align-items: start; }
 .clock .buttons { grid-column: 1 / -1; flex-wrap: wrap; justify-content: space-between; }
 .clock button:not(.icon) { padding-inline: 8px; }
 
+/* This keeps its width whatever it says, so that a second click can't land on its neighbor. */
+.clock .to-evening { display: grid; align-content: center; justify-items: center; gap: 0; }
+.clock .to-evening::after { content: "Play to evening"; height: 0; visibility: hidden; }
+
 .tally { display: grid; grid-template-columns: repeat(4, minmax(54px, 1fr)); gap: 2px 8px; }
 .tally dd { margin: 0; font-weight: 600; }
 .tally .nobody dd { opacity: 0.5; }

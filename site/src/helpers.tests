@@ -1,5 +1,5 @@
 import json
-import test_tabs { BrowserTab, css, open_blank_tab, wait }
+import test_tabs { BrowserTab, becomes_true, css, open_blank_tab, wait }
 import ./map/plan { Model, Plan }
 import ./rules/grades { Grade }
 
@@ -51,6 +51,11 @@ pub fn drag(tab: BrowserTab, places: [(Int, Int)]) {
 
 pub fn skip_hours(tab: BrowserTab, hours: Int) {
   for _ in 0..hours { tab.press("n") }
+}
+
+pub fn play_to_evening(tab: BrowserTab) {
+  tab.click("Play to evening")
+  expect becomes_true(1s, () => tab.is_visible("Play to evening"))
 }
 
 pub fn card_titles(tab: BrowserTab) -> List<Text> { tab.texts(css(".inspector h2")) }

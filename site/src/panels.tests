@@ -2,7 +2,7 @@
 import json
 import random
 import test_tabs { BrowserTab, becomes_true, css, open_blank_tab, open_tab, wait }
-import ./helpers { card_titles, drag, open_resort, skip_hours, start_drag }
+import ./helpers { card_titles, drag, open_resort, play_to_evening, skip_hours, start_drag }
 import ./map/paths { Spot }
 import ./map/plan { Lift, Model, Plan, village_spot }
 import ./map/sample { three_valleys }
@@ -195,6 +195,7 @@ test "no one button or shortcut overwrites the viewer's own resort" {
     for k in 1..=tab.count(css("{panel} button")) {
       button = css("{panel} button:nth-of-type({k})")
       if not tab.is_disabled(button) { tab.click(button) }
+      expect becomes_true(1s, () => not tab.is_visible("Playing…"))
       tab.press("escape")
       expect tab.stored(:local, "plan") == saved
     }
@@ -484,20 +485,38 @@ test "the evening's card takes the place of a lift's, and stays until the next e
 }
 
 test "Play to evening pauses with that day's card, and then plays the whole of the next day" {
-  set_time_limit(2m)
+  set_time_limit(8m)
   tab = open_tab("/")
   open_midway(tab)
-  tab.click("Play to evening")
+  play_to_evening(tab)
   expect card_titles(tab) == ["Day 1: Everyone got home in time"] and is_evening(tab)
   wait(2s)
   expect tab.texts(css("time")) == ["17:01"] and tab.is_visible("Play")
 
   open_midway(tab)
-  tab.click("Play to evening")
+  play_to_evening(tab)
   expect card_titles(tab) == ["Day 2: Everyone got home in time"]
   tab.click("Close")
-  tab.click("Play to evening")
+  play_to_evening(tab)
   expect card_titles(tab).map(title => title.starts_with("Day 3: ")) == [true]
+}
+
+test "Play to evening says Playing… until the card shows, and pressing it again does nothing" {
+  set_time_limit(4m)
+  tab = open_resort()
+  buttons = tab.bounding_boxes(css(".clock button"))
+  tab.double_click("Play to evening")
+  expect tab.is_visible("Playing…") and card_titles(tab).is_empty()
+  expect tab.bounding_boxes(css(".clock button")) == buttons
+
+  while card_titles(tab).is_empty() {
+    tab.click("Playing…")
+    wait(50ms)
+  }
+
+  wait(1s)
+  expect card_titles(tab) == ["Day 1: Everyone got home in time"] and tab.is_visible("Day 1")
+  expect tab.is_visible("Play to evening") and tab.is_focused("Play to evening")
 }
 
 // A test can't read a sign's pixels, so this goes by the class that keeps it from fading.

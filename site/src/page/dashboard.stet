@@ -28,7 +28,9 @@ pub view ClockPanel() {
       <IconButton label="Next hour" on.click={session.skip_to_next_hour()}>
         <Icon name={icons.skip_forward}/>
       </IconButton>
-      <button class="ghost small" on.click={session.play_to_evening()}>"Play to evening"</button>
+      <button class="ghost small to-evening" on.click={session.play_to_evening(event.time_stamp)}>
+        if session.play_to_evening.running { "Playing…" } else { "Play to evening" }
+      </button>
     </div>
   </section>
 }

@@ -1,6 +1,6 @@
 // These read the report on the page. stats.tests has more about its figures.
 import test_tabs { BrowserTab, css, open_tab, wait }
-import ../helpers { card_titles, drag, open_resort, skip_hours }
+import ../helpers { card_titles, drag, open_resort, play_to_evening, skip_hours }
 import ../map/paths { Spot }
 import ../map/plan { Lift, Piece, Plan, village_spot }
 
@@ -79,7 +79,7 @@ test "the report of a cleared mountain has no lifts, and no changes from the day
   tab.click("Clear the mountain")
   expect card_titles(tab).is_empty()
 
-  tab.click("Play to evening")
+  play_to_evening(tab)
   tab.click("Report")
   expect card_titles(tab) == ["Report for day 2"] and tab.is_visible("There are no lifts.")
   expect everyone(tab) == ["Everyone", "30,000", "0", "0", "0", "0", "362", "0"]
@@ -90,7 +90,7 @@ fn highlights(tab: BrowserTab) -> List<Text> { tab.texts(css(".highlights dd")) 
 test "the evening's card and its report say whether a gondola at Last Chair helped" {
   set_time_limit(4m)
   tab = open_paused()
-  tab.click("Play to evening")
+  play_to_evening(tab)
   expect card_titles(tab) == ["Day 1: Everyone got home in time"]
   expect highlights(tab) == ["6,480 m", "98 min"] and not tab.has_text(css(".inspector"), "no run")
   tab.click("Day 1's report")
@@ -109,7 +109,7 @@ test "the evening's card and its report say whether a gondola at Last Chair help
   tab.click("Day 1's report")
   expect tab.texts(css("tbody tr > *")) == first
 
-  tab.click("Play to evening")
+  play_to_evening(tab)
   expect highlights(tab) == ["6,590 m (up 110)", "91 min (down 7)"]
   tab.click("Day 2's report")
   expect [2, 5].map(k => everyone(tab)[k]) == ["6,590 (up 110)", "91 (down 7)"]
@@ -121,13 +121,13 @@ test "the evening's card and its report say whether a gondola at Last Chair help
 test "the next evening's card says what came of posting Balcony Blue" {
   set_time_limit(4m)
   tab = open_paused()
-  tab.click("Play to evening")
+  play_to_evening(tab)
   expect highlights(tab) == ["6,480 m", "98 min"]
   tab.press_in(css(".sign", text: "17:12"), "enter")
   tab.click("Balcony")
   tab.type("Grade", "Blue")
 
-  tab.click("Play to evening")
+  play_to_evening(tab)
   expect card_titles(tab) == ["Day 2: Everyone got home in time"]
   expect highlights(tab) == ["6,460 m (down 20)", "99 min (up 1)"]
   tab.click("Day 2's report")
@@ -139,7 +139,7 @@ test "the next evening's card says what came of posting Balcony Blue" {
 test "a finished day's report stays as it was, when a lift is removed and when the next day begins" {
   set_time_limit(4m)
   tab = open_paused()
-  tab.click("Play to evening")
+  play_to_evening(tab)
   tab.click("Report")
   first = tab.texts(css("tbody tr > *"))
   tab.click("Eagle")
@@ -159,7 +159,7 @@ test "a finished day's report stays as it was, when a lift is removed and when t
 
   // Day 1 had Eagle, though it was removed that evening, so it isn't new when it's put back.
   tab.click("Undo")
-  tab.click("Play to evening")
+  play_to_evening(tab)
   tab.click("Day 2's report")
   expect lift_names(tab).has("Eagle") and tab.count(css(".mark")) == 0
 }
@@ -175,13 +175,13 @@ test "the evening's card says how many skied no run, and the next report marks a
   }
 
   tab = open_resort(saved: plan)
-  tab.click("Play to evening")
+  play_to_evening(tab)
   expect card_titles(tab) == ["Day 1: Everyone got home in time"]
   expect tab.is_visible("25,841 skied no run.") and highlights(tab) == ["140 m", "13 min"]
 
   tab.click("Lift")
   drag(tab, [(3650, 3020), (3000, 2300)])
-  tab.click("Play to evening")
+  play_to_evening(tab)
   tab.click("Day 2's report")
   expect lift_names(tab)[0] == "Up" and lift_row(tab, 2) == ["Falcon new", "0", "0", "–", "–", "–"]
 }
@@ -193,7 +193,7 @@ test "a lift's card has a chart of today's waits, by the hour in which its rider
   tab.click("Last Chair")
   expect tab.texts(css(".waits dt")) == ["8:00", "9:00"]
 
-  tab.click("Play to evening")
+  play_to_evening(tab)
   tab.click("Report")
   tab.click("Last Chair")
   expect tab.texts(css(".waits dt")) == List.filled_by(9, k => "{8 + k}:00")
@@ -213,7 +213,7 @@ test "on a phone the four cards and all of the report fit, and so they do in wid
   set_time_limit(4m)
   tab = open_resort()
   expect_inside(tab, ".ability", 0.0, 1200.0)
-  for _ in 0..2 { tab.click("Play to evening") }
+  for _ in 0..2 { play_to_evening(tab) }
   tab.click("Report")
   for (width, height) in [
     (390, 800), (390, 660), (600, 800), (800, 600), (1150, 700), (1200, 600),

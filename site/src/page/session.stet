@@ -36,6 +36,7 @@ pub var world = busy_world()
 pub var speed = Speed.normal
 pub var is_paused = false
 pub var reading = reading_of(@world)
+var played_until = 0.0
 
 // The runs and signs are lit for whoever stops the clock in the evening or at night.
 pub live is_floodlit = @is_paused and (@world.is_asleep() or @world.time >= F64(dusk))
@@ -102,7 +103,21 @@ pub fn skip_to_next_hour() {
   @reading = reading_of(@world)
 }
 
-pub fn play_to_evening() {
+// The page stands still while a day is played, so a press that's made then is only heard afterward.
+// It's known by its time, which is on the frames' clock.
+pub action play_to_evening(pressed_at: F64) {
+  skip if running
+
+  if pressed_at < @played_until { return }
+
+  // The button needs a moment to reach the screen, and the day mustn't end by itself meanwhile.
+  @is_paused = true
+  _ = await Window.next_frame()
+  await sleep(50ms)
+
+  // Playing at the start of a frame means that the next one's time is after the card has shown.
+  _ = await Window.next_frame()
   @world.play_to_evening()
   (@is_paused, @reading) = (true, reading_of(@world))
+  @played_until = await Window.next_frame()
 }
