@@ -40,6 +40,12 @@ pub type World {
   claim @day.timetable.links.size == @resort.routes.size
   claim every id, route in @resort.routes { @day.timetable.links[id] == route.link }
   claim @resort.shows(@plan)
+  // A run may be posted harder while guests are on it, but it's never too steep for them.
+  claim every guest in @day.guests {
+    if guest.activity is :skiing(id) {
+      id < @resort.routes.size and @resort.routes[id].piece.is_gentle_enough_for(guest.ability)
+    }
+  }
   // A day has its final report from the moment that its last guest is back, and not before.
   claim (@final_stats is not none) == (@day.guests.size > 0 and @day.went_out == @day.guests.size)
 

@@ -47,7 +47,12 @@ pub fn Piece.posted_grade(self) -> Grade? {
 }
 
 // An easier grade than the slope's would send guests down a stretch that's too steep for them.
-pub fn Piece.can_be_posted(self, grade: Grade) -> Bool { Int(grade) >= Int(@grade_by_slope()) }
+pub fn Piece.can_be_posted(self, grade: Grade) -> Bool {
+  claim result
+    == every ability: Ability { @is_gentle_enough_for(ability) or not ability.can_ski(grade) }
+
+  Int(grade) >= Int(@grade_by_slope())
+}
 
 fn Piece.grade_by_slope(self) -> Grade {
   claim every ability: Ability { ability.can_ski(result) == @is_gentle_enough_for(ability) }
@@ -93,6 +98,10 @@ pub fn Plan.has_runs_along(self, path: Path, hardest: Grade = :black) -> Bool {
 // The hardest grade that's posted along a path, or green if none is. Where runs share a stretch,
 // the easiest of them counts. A path that leaves the runs has none.
 pub fn Plan.posted_along(self, path: Path) -> Grade? {
+  claim every grade: Grade {
+    @has_runs_along(path, hardest: grade) == (result is some(posted) and Int(posted) <= Int(grade))
+  }
+
   Grade.all.first_where(grade => @has_runs_along(path, hardest: grade))
 }
 

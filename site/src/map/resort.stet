@@ -42,6 +42,11 @@ pub spec fn Resort.shows(self, plan: Plan) -> Bool {
     and every route in @routes {
       not route.is_removed or route.link.closes == closing_time_once_removed(route.piece, plan)
     }
+    and every route in @routes {
+      if route.is_removed and route.piece.lift is none {
+        route.piece.posted == plan.posted_along(route.piece.path)
+      }
+    }
 }
 
 spec fn Route.stands_for(self, piece: Piece) -> Bool {

@@ -30,7 +30,6 @@ pub type Day {
   is_altered: Bool = false,
 }
   claim @lines.size == @timetable.links.size
-  // Nobody is on a run above their ability.
   claim every guest in @guests { guest.belongs_on(@timetable.links) }
   // Everyone has a way home, unless a change to the resort took theirs away.
   claim @cut_off.size == @guests.size
@@ -135,6 +134,12 @@ pub fn Day.step(edit self, choose: fn(Day, Size) -> Wish) {
     waits_only_if_stuck(before, @guests[id], old @now, @timetable)
   }
 
+  // Nobody sets off down a run above their ability. Someone who's on one when it's posted harder
+  // carries on as they were.
+  claim every id, guest in @guests {
+    guest == (old @guests)[id] or skis_within_ability(guest, @timetable.links)
+  }
+
   // Each guest's day grows by a tick, under what they were doing.
   claim every id, before in old @guests {
     @spent(id) == (old self).spent(id).plus(before.activity, 1)
@@ -170,6 +175,17 @@ pub fn Day.step(edit self, choose: fn(Day, Size) -> Wish) {
 
   @now += 1
   @is_altered = false
+}
+
+pub spec fn skis_within_ability(guest: Guest, links: [Link]) -> Bool {
+  :skiing(id) = guest.activity else return true
+  id < links.size and match links[id].way {
+    :run(:green) => true
+    :run(:blue) => guest.ability != :beginner
+    :run(:red) => guest.ability is :advanced | :expert
+    :run(:black) => guest.ability == :expert
+    :lift(_) => false
+  }
 }
 
 spec fn played_tick(before: Guest, after: Guest, now: Int, timetable: Timetable) -> Bool {
@@ -235,8 +251,8 @@ fn Day.move_on(edit self, id: Size, wish: Wish) {
   @guests[id] = next
 }
 
-// Gives the links new closing times or chairs, and adds more links. None is ever removed, so those
-// who are on one or in its line carry on. To take one out of use, close it at `no_time`.
+// Gives the links new closing times, chairs or grades, and adds more links. None is ever removed,
+// so those who are on one or in its line carry on. To take one out of use, close it at `no_time`.
 pub fn Day.alter(edit self, take links: List<Link>) {
   proved require links.size >= @timetable.links.size
   proved require every id, link in @timetable.links { link.may_become(links[id]) }

@@ -55,11 +55,10 @@ pub spec fn Guest.overtakes(self, other: Guest) -> Bool {
     and seat.chair < other_seat.chair
 }
 
-// A skier is on a run that they can ski, and a passenger is on a lift and keeps to their chair's
-// times.
+// A skier is on a run, and a passenger is on a lift and keeps to their chair's times.
 pub spec fn Guest.belongs_on(self, links: [Link]) -> Bool {
   match @activity {
-    :skiing(id) => id < links.size and links[id].way is :run(grade) and @ability.can_ski(grade)
+    :skiing(id) => id < links.size and links[id].way is :run(_)
     :in_line(id, seat) => id < links.size and links[id].way is :lift(_) and @until == seat.chair
     :riding(id, _) => id < links.size and links[id].way is :lift(_)
     else => true

@@ -7,20 +7,6 @@ import ./guests { Activity }
 import ./logbook { Spent }
 import ./timetable { Timetable, can_get_home, is_exact, keeps_every_departure }
 
-pub proof fn nobody_skis_above_their_ability(day: Day) {
-  claim every guest in day.guests {
-    if guest.activity is :skiing(id) {
-      match day.timetable.links[id].way {
-        :run(:green) => true
-        :run(:blue) => guest.ability != :beginner
-        :run(:red) => guest.ability is :advanced | :expert
-        :run(:black) => guest.ability == :expert
-        :lift(_) => false
-      }
-    }
-  }
-}
-
 pub proof fn no_chair_carries_more_than_its_seats(day: Day, lift: Size, chair: Int) {
   require lift < day.timetable.links.size
   claim day.guests.count(guest => guest.has_chair(lift, chair)) <= day.seats_on(lift, chair)
@@ -76,7 +62,9 @@ pub proof fn only_those_whom_a_change_cut_off_are_stranded(day: Day) {
 pub proof fn new_chairs_move_no_departure(before: Timetable, after: Timetable) {
   require before.links.size == after.links.size
   require every id, link in before.links {
-    link.may_become(after.links[id]) and link.closes == after.links[id].closes
+    link.may_become(after.links[id])
+      and link.closes == after.links[id].closes
+      and (link.way is :lift(_) or link.way == after.links[id].way)
   }
 
   claim every ability: Ability {

@@ -121,14 +121,18 @@ pub proof fn is_exact(timetable: Timetable, ability: Ability, junction: Int, tim
   }
 }
 
-// Whether all the old links are still there, and none closes any earlier than it did.
+// Whether all the old links are still there, and none closes any earlier than it did. A run that's
+// posted harder has closed to those who can no longer ski it.
 pub spec fn closes_nothing_earlier(before: [Link], after: [Link]) -> Bool {
   before.size <= after.size and every id, link in before {
-    link.may_become(after[id]) and link.closes <= after[id].closes
+    link.may_become(after[id])
+      and link.closes <= after[id].closes
+      and every ability: Ability { after[id].suits(ability) or not link.suits(ability) }
   }
 }
 
-// New chairs, new links and later closing times never bring a last safe departure forward.
+// New chairs, new links, later closing times and easier grades never bring a last safe departure
+// forward.
 pub proof fn keeps_every_departure(before: Timetable, after: Timetable) {
   require closes_nothing_earlier(before.links, after.links)
   claim every ability: Ability {
