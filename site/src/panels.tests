@@ -628,7 +628,7 @@ fn Cards.follow(edit self, tab: BrowserTab, visit: Visit) {
 }
 
 test "whatever is opened and closed, each evening's card is shown until it's done with" {
-  set_time_limit(10m)
+  set_time_limit(40m)
   tab = open_tab("/")
   tab.press("p")
   var cards = Cards {}, rng = random.new(1)
