@@ -75,3 +75,82 @@ Each of these follows a rule in README.md, but could hurt or mislead a user.
    and is black if it's drawn.
 8. **Panels cover some signs.** At 1280 by 720, the evening's card hides two in the east valley
    until it's closed. At 390 by 800, the summit's is under the ability cards.
+
+## 2027-01-08, a second look, at a9b7e43
+
+I looked where the review above didn't: touch, drawing while zoomed, sharp turns, and which line the
+guests choose. I saw each bug in the built page in Chromium, and touch was Chromium's emulation of
+it. Places, the window and the starting point are as above, unless a case says otherwise.
+
+These were right:
+
+- 1,569 random clicks, drags and keys over dozens of days, with 30,000 guests. The page raised no
+  error, and the tally came to 30,000 after each.
+- Drawing by finger, a pinch or a canceled touch in the middle of a line, and a drag that ends on a
+  panel.
+- Leaving the page, changing the plan in another tab, and coming Back. Nothing was lost.
+- Typing a letter in the Grade list, and Ctrl+Z from it.
+- Two days running whose lines lasted past the next dawn, and pictures of a followed guest and of a
+  night with a lift but no runs, on a software GPU.
+
+### Bugs
+
+**1. On a phone, one tap on the map can remove a run, or change a lift's closing time.**
+
+- Input: on a touch screen of 390 by 800, pinch to twice the size, so that Home Run passes about
+  615 pixels from the top. With Look, tap it there once. I tapped (3472, 2707), at pixel (151, 605).
+- Right: its card opens and the plan stays as it is, which is what a mouse's click there does.
+- Seen: Home Run is removed, with no card and no notice. That's saved, so after a reload Undo can't
+  bring it back. The place that was tapped is where the card's Remove button would be.
+- It doesn't take a zoom. At 390 by 664, tap Woodpecker at pixel (180, 448). Its card opens, and it
+  now closes at 14:30 and not 16:30. Taps on Sunset and Snowdrop moved their closing times too.
+
+**2. Zooming while drawing pulls a line's start off its junction, and nobody can ride the lift.**
+
+- Input: with Lift, press 12 pixels below the village, at (3650, 3092), and drag to (4130, 1960).
+  The hint says 1,163 m, which is from the village. Turn the wheel three notches in, to place the
+  top, and let go. The pen does the same if + is pressed between the two Enters.
+- Right: the lift starts at the village, where it had snapped. Without the zoom it does, gives
+  26,027 rides, and brings the average time in line from 98 down to 89 minutes.
+- Seen: its foot is built 72 m from the village, and is out of the window by then. There's no trap
+  or warning, and its sign says 16:00. It gives no rides, and the evening's card still says 98.
+
+**3. Guests join an hour's line to get home, when a four-minute one is a short run away.**
+
+- Input: draw a lift from (5760, 2960) to (4770, 2020), and make it a gondola (Falcon). Give Last
+  Chair double chairs. Both close at 16:00, and end at the same station. Play on.
+- Right: guests at Last Chair's foot take Lakeshore, which is green and under 7 minutes long, and
+  then Falcon. SPEC.md says that they "avoid long lines".
+- Seen: at 15:44, Last Chair's line is 58 minutes and Falcon's is 4. Last Chair's grows to 94, while
+  Falcon's never passes 6. The card says "Long lines made 500 late". On a whole day of that plan,
+  1,856 guests joined a line of over 30 minutes there while they still had time to reach Falcon.
+- So a designer is taught the wrong thing. Keep Last Chair open until 16:15, and 2,854 are late,
+  with a line of 184 minutes. Close it at 15:45, and nobody is late, with no line over 13.
+
+**4. A sharp switchback is graded by a few meters at its turn, so a green run comes out red.**
+
+- Input: clear the mountain, and draw a run by way of (1200, 1260), (1440, 1296) and (1200, 1332),
+  moving the pointer a pixel at a time.
+- Right: green. README.md says that "its steepest 30 m stretch gives its grade", and no 30 m of the
+  run that's built drops more than 20%. The tool's own hint is "Cross the slope to keep it gentle".
+- Seen: "Red run, 434 m long, 44% at its steepest", which shuts out beginners and intermediates, and
+  can't be posted any easier. The 44% is of 8 m, from (1411, 1292) to (1411, 1300). A switchback
+  that drops farther, by (1440, 1320) to (1200, 1380), is "Green run, 423 m long, 22%".
+
+**5. Zoomed in, a line that ends in the very middle of a run often doesn't join it.**
+
+- Input: turn the wheel five notches in over (3475, 2514), which is on Home Run's center line. That
+  isn't quite as close as Follow zooms. Draw a run from the junction at (3640, 2130), by way of
+  (3600, 2300), to that place.
+- Right: it joins Home Run and splits it, as it does at four notches or with no zoom. Lift's hint
+  says "The ends snap to junctions and runs", and a lift's foot fails to join there too.
+- Seen: Home Run isn't split, and the new run ends in a trap for every ability, on Home Run's snow.
+  At the closest zoom, 59% of the length of the sample's center lines can't be joined.
+
+### For the owner to decide
+
+1. **In a short window, the evening's card pushes the toolbar over the clock.** On a phone that's
+   held sideways (844 by 390), Play and Play to evening can't be pressed until the card is closed. A
+   lift's card covers them too.
+2. **A time on the next morning isn't marked as such.** After a line of 890 minutes, the card says
+   "Last back 7:56" and the clock says "7:56 Day 1", which read as before that day's opening.
