@@ -1,11 +1,12 @@
 // These touch the map on a phone, where a card opens over much of it.
-import test_tabs { BrowserTab, css, open_blank_tab }
+import random
+import test_tabs { BrowserTab, css, open_blank_tab, wait }
 import ../helpers { card_titles }
 
 with test_tabs
 
-fn open_on_phone() -> BrowserTab {
-  tab = open_blank_tab()
+fn open_on_phone(browser: Str = "phone") -> BrowserTab {
+  tab = open_blank_tab(browser: browser)
   tab.add_touch_screen()
   tab.resize(390, 664)
   tab.set_frame_rate(10)
@@ -14,9 +15,11 @@ fn open_on_phone() -> BrowserTab {
   tab
 }
 
+// The pause keeps the next tap from being taken for the second of a double one.
 fn tap_map(tab: BrowserTab, x: Int, y: Int) {
   tab.finger_down(css("canvas"), F64(x), F64(y))
   tab.finger_up()
+  wait(600ms)
 }
 
 test "a tap on a lift only opens its card, though the card's controls appear under the finger" {
@@ -37,4 +40,30 @@ test "a tap on a lift only opens its card, though the card's controls appear und
 
   tab.tap("Remove")
   expect card_titles(tab).is_empty() and tab.stored(:local, "plan")?.contains("Midway") == false
+}
+
+test "wherever the map is tapped, that does what a click does, and the resort stays as it is" {
+  set_time_limit(8m)
+  (touched, clicked) = (open_on_phone(), open_on_phone(browser: "another"))
+  var rng = random.new(1), opened = Set<List<Text>>()
+  for key in ["left", "+", "down", "right", "+"] {
+    for _ in 0..12 {
+      // This is the part of the map that a card opens over.
+      (x, y) = (rng.below(390), 340 + rng.below(170))
+      tap_map(touched, x, y)
+      clicked.point_at(css("canvas"), F64(x), F64(y))
+      clicked.pointer_down()
+      clicked.pointer_up()
+
+      expect touched.stored(:local, "plan") is none and touched.is_disabled("Undo")
+      expect touched.texts(css(".inspector")) == clicked.texts(css(".inspector"))
+      expect touched.is_focused(css("canvas")) and clicked.is_focused(css("canvas"))
+      opened.add(card_titles(touched))
+      for tab in [touched, clicked] { tab.press("escape") }
+    }
+
+    for tab in [touched, clicked] { tab.press_in(css("canvas"), key) }
+  }
+
+  expect opened.size > 10
 }
