@@ -76,6 +76,9 @@ pub view Stage() {
     on.pointermove={tools.move(event)}
     on.pointerup={tools.release(event)}
     on.pointercancel={tools.cancel(event)}
+    // A browser follows a tap with a click, on whatever is under the finger by then. That could be
+    // a control on the card that the tap has just opened.
+    on.touchend={event.prevent_default()}
     on.contextmenu={event.prevent_default()}
     on.wheel.prevent={camera.follow(gestures.wheel(event, always_zooms: true))}
   ></canvas>

@@ -45,6 +45,8 @@ pub fn pick(chosen: Tool) {
 }
 
 pub fn press(event: PointerEvent) {
+  // The map turns off the click that follows a tap, which would have given it the keyboard.
+  if event.touch or event.pen { Window.focus("map") }
   if focus.guest is not none { focus.pick(none) }
   @pen = none
   @pointers.press(event)
