@@ -1,6 +1,7 @@
 import json
 import test_tabs { BrowserTab, becomes_true, css, open_blank_tab, wait }
 import ./map/plan { Model, Plan }
+import ./map/sample { three_valleys }
 import ./rules/grades { Grade }
 
 pub fn with_chairs(take plan: Plan, name: Str, model: Model) -> Plan {
@@ -59,3 +60,7 @@ pub fn play_to_evening(tab: BrowserTab) {
 }
 
 pub fn card_titles(tab: BrowserTab) -> List<Text> { tab.texts(css(".inspector h2")) }
+
+pub fn saved_plan(tab: BrowserTab) -> Plan {
+  if tab.stored(:local, "plan") is some(text) { json.decode<Plan>(text) } else { three_valleys() }
+}

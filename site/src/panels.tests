@@ -2,7 +2,7 @@
 import json
 import random
 import test_tabs { BrowserTab, becomes_true, css, open_blank_tab, open_tab, wait }
-import ./helpers { card_titles, drag, open_resort, play_to_evening, skip_hours, start_drag }
+import ./helpers { card_titles, drag, open_resort, play_to_evening, saved_plan, skip_hours, start_drag }
 import ./map/paths { Spot }
 import ./map/plan { Lift, Model, Plan, village_spot }
 import ./map/sample { three_valleys }
@@ -15,10 +15,6 @@ with test_tabs
 
 fn tally(tab: BrowserTab) -> List<Int> {
   tab.texts(css(".tally dd")).map(text => text.replace(",", "").to_int() else panic("not a number"))
-}
-
-fn saved_plan(tab: BrowserTab) -> Plan {
-  if tab.stored(:local, "plan") is some(text) { json.decode<Plan>(text) } else { three_valleys() }
 }
 
 test "the clock runs, pauses and skips, and the tally always comes to thirty thousand" {

@@ -1,0 +1,54 @@
+// These go back and forth through the plans that a page has had.
+import test_tabs { BrowserTab, css }
+import ../helpers { drag, open_resort, saved_plan, with_grade }
+
+with test_tabs
+
+fn shows_falcon(tab: BrowserTab) -> Bool { tab.texts(css(".lift-name")).has("Falcon") }
+
+// Draws Falcon, and then restores the sample. It returns the plan that was replaced.
+fn draw_and_replace(tab: BrowserTab) -> Plan {
+  tab.click("Lift")
+  drag(tab, [(3650, 3020), (4130, 1960)])
+  own = saved_plan(tab)
+  tab.click("Restore the sample resort")
+  tab.click("Replace it")
+  expect not shows_falcon(tab)
+  own
+}
+
+test "Undo brings back a replaced resort after 150 more changes" {
+  set_time_limit(8m)
+  tab = open_resort()
+  own = draw_and_replace(tab)
+  drag(tab, [(5300, 2085)])
+  for k in 0..150 {
+    tab.type("Model", if k % 2 == 0 { "Double chair" } else { "Quad chair" })
+  }
+
+  for _ in 0..151 { tab.click("Undo") }
+  expect saved_plan(tab) == own and shows_falcon(tab)
+}
+
+test "another tab's change is one more step, which is undone and redone in both" {
+  set_time_limit(4m)
+  first = open_resort()
+  own = draw_and_replace(first)
+  second = open_resort()
+  drag(second, [(3640, 2130)])
+  second.click("Home Run")
+  second.type("Grade", "Blue")
+  drag(first, [(3640, 2130)])
+  first.click("Home Run")
+  tabs = [first, second]
+  expect tabs.all(tab => tab.value("Grade") == "blue")
+
+  first.click("Undo")
+  expect tabs.all(tab => tab.value("Grade") == "" and not shows_falcon(tab))
+  first.click("Undo")
+  expect tabs.all(tab => shows_falcon(tab)) and saved_plan(first) == own
+
+  for _ in 0..2 { first.click("Redo") }
+  expect tabs.all(tab => tab.value("Grade") == "blue" and not shows_falcon(tab))
+  expect saved_plan(first) == with_grade(three_valleys(), "Home Run", :blue)
+}
