@@ -1,6 +1,8 @@
 // These go back and forth through the plans that a page has had.
+import json
+import random
 import test_tabs { BrowserTab, css }
-import ../helpers { drag, open_resort, saved_plan, with_grade }
+import ../helpers { card_titles, drag, open_resort, saved_plan, with_grade }
 
 with test_tabs
 
@@ -51,4 +53,63 @@ test "another tab's change is one more step, which is undone and redone in both"
   for _ in 0..2 { first.click("Redo") }
   expect tabs.all(tab => tab.value("Grade") == "blue" and not shows_falcon(tab))
   expect saved_plan(first) == with_grade(three_valleys(), "Home Run", :blue)
+}
+
+// A plain model of Undo, with every plan that the page has had. It's at the last of `past`.
+type Plans { past: List<Plan>, undone: List<Plan> = [] }
+
+fn Plans.note(edit self, plan: Plan) {
+  if plan == @past.last() { return }
+  @past.push(plan)
+  @undone.clear()
+}
+
+fn Plans.undo(edit self, tab: BrowserTab) {
+  expect tab.is_disabled("Undo") == (@past.size == 1)
+  tab.press("ctrl+z")
+  if @past.size > 1 and @past.pop() is some(plan) { @undone.push(plan) }
+}
+
+fn Plans.redo(edit self, tab: BrowserTab) {
+  expect tab.is_disabled("Redo") == @undone.is_empty()
+  tab.press("ctrl+shift+z")
+  if @undone.pop() is some(plan) { @past.push(plan) }
+}
+
+fn lone_lift(name: Str) -> Plan {
+  Plan { pieces: [Piece { ..three_valleys().pieces[0], name }] }
+}
+
+test "whoever makes the changes, and however many, Undo goes back through them all" {
+  set_time_limit(8m)
+  tab = open_resort(saved: lone_lift("First"))
+  var rng = random.new(1), plans = Plans { past: [lone_lift("First")] }
+  tab.click("Report")
+  tab.click("First")
+  while plans.past.size < 200 {
+    match rng.below(8) {
+      0 => plans.undo(tab)
+      1 => plans.redo(tab)
+      2 | 3 => {
+        tab.click("Running")
+        plans.note(saved_plan(tab))
+      }
+      else => {
+        // The page hears this as another tab's change. Sometimes it's the plan that it already has.
+        plan = lone_lift("Lift {rng.below(6)}")
+        tab.store(:local, "plan", json.encode(plan) + " ")
+        plans.note(plan)
+      }
+    }
+
+    expect saved_plan(tab) == plans.past.last()
+  }
+
+  while plans.past.size > 1 {
+    plans.undo(tab)
+    expect saved_plan(tab) == plans.past.last()
+    expect card_titles(tab) == [saved_plan(tab).pieces[0].name]
+  }
+
+  expect tab.is_disabled("Undo")
 }
