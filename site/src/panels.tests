@@ -2,7 +2,9 @@
 import json
 import random
 import test_tabs { BrowserTab, becomes_true, css, open_blank_tab, open_tab, wait }
-import ./helpers { card_titles, drag, open_resort, play_to_evening, saved_plan, skip_hours, start_drag }
+import ./helpers {
+  card_titles, drag, open_resort, play_to_evening, saved_plan, skip_hours, start_drag,
+}
 import ./map/paths { Spot }
 import ./map/plan { Lift, Model, Plan, village_spot }
 import ./map/sample { three_valleys }
@@ -141,14 +143,15 @@ test "a run over a ridge is refused" {
   expect tab.is_disabled("Undo")
 }
 
-test "another tab's plan replaces this one's, and can't be undone from here" {
+test "another tab's plan replaces this one's, and can be undone from here" {
   set_time_limit(2m)
   (first, second) = (open_tab("/"), open_tab("/"))
   first.click("Clear the mountain")
   expect second.texts(css(".sign")) == ["Village"]
   second.click("Restore the sample resort")
   expect first.count(css(".sign")) == 21
-  expect first.is_disabled("Undo")
+  first.click("Undo")
+  expect second.texts(css(".sign")) == ["Village"]
 }
 
 // Opens the page on a resort that the viewer made on an earlier visit. It has three signs.

@@ -5,13 +5,17 @@ import ../map/plan { Piece, Plan }
 import ../map/sample { three_valleys }
 import ./session
 
-pub var history = History<Plan>.new(max_steps: 100)
+// No list can be longer than this, so no step is ever forgotten.
+const every_step: Size = 1 << 56
+
+pub var history = History<Plan>.new(max_steps: every_step)
 
 pub live saved = storage.slot("plan", three_valleys(), on.outside_change: adopt_saved())
 
-// Undo would erase what another tab has saved, so the history starts over.
+// Another tab's change is a step like any other, but that tab has already saved it.
 fn adopt_saved() {
-  @history.clear()
+  if @saved.value == session.world.plan { return }
+  @history.record(session.world.plan)
   session.rebuild(@saved.value)
 }
 

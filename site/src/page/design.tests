@@ -95,7 +95,7 @@ test "whoever makes the changes, and however many, Undo goes back through them a
         plans.note(saved_plan(tab))
       }
       else => {
-        // The page hears this as another tab's change. Sometimes it's the plan that it already has.
+        // The page hears this as another tab's change. The space gets even its own plan heard.
         plan = lone_lift("Lift {rng.below(6)}")
         tab.store(:local, "plan", json.encode(plan) + " ")
         plans.note(plan)
