@@ -1,12 +1,20 @@
 import json
 import test_tabs { BrowserTab, becomes_true, css, open_blank_tab, wait }
-import ./map/plan { Model, Plan }
+import ./map/plan { ClosingTime, Model, Plan }
 import ./map/sample { three_valleys }
 import ./rules/grades { Grade }
 
 pub fn with_chairs(take plan: Plan, name: Str, model: Model) -> Plan {
   for edit piece in plan.pieces {
     if piece.name == name and edit piece.lift is some(lift) { lift.model = model }
+  }
+
+  plan
+}
+
+pub fn with_closing(take plan: Plan, name: Str, closes: ClosingTime) -> Plan {
+  for edit piece in plan.pieces {
+    if piece.name == name and edit piece.lift is some(lift) { lift.closes = closes }
   }
 
   plan

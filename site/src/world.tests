@@ -1,4 +1,4 @@
-import ./helpers { with_chairs, with_grade }
+import ./helpers { with_chairs, with_closing, with_grade }
 import ./map/paths { Spot }
 import ./map/plan { Lift, Model, Piece, village_spot }
 import ./map/sample { three_valleys }
@@ -129,6 +129,30 @@ test "putting Last Chair back after it has closed frees nobody" {
   world.rebuild(three_valleys())
   world.advance_to(20 * hour)
   expect world.is_over() and Census.of(world.day.guests).rescued == 631
+}
+
+test "nobody is rescued if Last Chair is set at noon to close at 12:30" {
+  set_time_limit(2m)
+  var world = World(three_valleys())
+  world.advance_to(12 * hour)
+  world.rebuild(with_closing(world.plan, "Last Chair", 12 * hour + 30 * minute))
+  world.play_to_evening()
+  expect Census.of(world.day.guests).rescued == 0
+}
+
+test "if it's to close at 12:15, all who are resting under a sign that's still to come get home" {
+  set_time_limit(2m)
+  var world = World(three_valleys()), resting = List<Int>()
+  world.advance_to(12 * hour)
+  world.rebuild(with_closing(world.plan, "Last Chair", 12 * hour + 15 * minute))
+  for id, guest in world.day.guests {
+    sign = world.day.timetable.last_departure(guest.ability, guest.junction)
+    if guest.activity == :resting and sign > 12 * hour { resting.push(id) }
+  }
+
+  expect resting.size > 626
+  world.play_to_evening()
+  expect resting.count(id => world.day.guests[id].activity != :home) == 0
 }
 
 test "when a lift's only run down is removed, its line in the village doesn't ride into the trap" {
