@@ -134,6 +134,9 @@ pub fn Day.step(edit self, choose: fn(Day, Size) -> Wish) {
     waits_only_if_stuck(before, @guests[id], old @now, @timetable)
   }
 
+  // Nobody rests past a last safe departure that they could still have made.
+  claim every guest in @guests { not rests_through_departure(guest, old @now, @timetable) }
+
   // Nobody sets off down a run above their ability. Someone who's on one when it's posted harder
   // carries on as they were.
   claim every id, guest in @guests {
@@ -175,6 +178,11 @@ pub fn Day.step(edit self, choose: fn(Day, Size) -> Wish) {
 
   @now += 1
   @is_altered = false
+}
+
+// Whether the guest stayed resting on the last tick at which they had a way home.
+spec fn rests_through_departure(guest: Guest, tick: Int, timetable: Timetable) -> Bool {
+  guest.activity is :resting and tick == timetable.last_departure(guest.ability, guest.junction)
 }
 
 pub spec fn skis_within_ability(guest: Guest, links: [Link]) -> Bool {
