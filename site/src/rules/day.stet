@@ -15,9 +15,9 @@ pub data Booking { ability: Ability, zest: Size = 0, arrives: ArrivalTime = open
 
 // `now` is the next tick to be played. `came_in` and `went_out` are the counts at the village gate.
 // There's a line for each link, though a run's is never used. For each guest, `cut_off` says
-// whether the latest change to the resort left them with no way home. For a stranded guest, it
-// stays true until they stop waiting. `is_altered` says whether there's been a change since the
-// last tick.
+// whether the latest change to the resort left them with no way home. It stays true unless their
+// rest or their wait for the patrol is cut short. `is_altered` says whether there's been a change
+// since the last tick.
 pub type Day {
   pub readonly timetable: Timetable,
   pub readonly lines: List<Line>,
@@ -70,12 +70,12 @@ pub type Day {
   claim @went_out == @guests.count(guest => guest.has_left())
   // Nobody's turn is ever missed.
   claim every guest in @guests { guest.has_left() or guest.until >= @now }
-  // A wait for the patrol has already begun, so it can be ended on any tick.
+  // A rest or a wait for the patrol has already begun, so it can be ended on any tick.
   claim every guest in @guests {
-    if guest.activity is :stranded { guest.excused <= guest.since <= @now }
+    if guest.activity is :resting | :stranded { guest.excused <= guest.since <= @now }
   }
-  // Only a change can give a stranded guest a way home, so the other ticks needn't look for one.
-  claim @is_altered or every guest in @guests { not guest.can_stop_waiting(@now, @timetable) }
+  // Only a change can cut one of those short, so the other ticks needn't look at them.
+  claim @is_altered or every guest in @guests { not guest.should_leave_sooner(@now, @timetable) }
   // The logbook has all of each guest's day, up to what they're doing now.
   claim @logbook.diaries.size == @guests.size and @logbook.links.size == @lines.size
   claim every id, guest in @guests { @logbook.diaries[id].is_up_to_date(guest) }
@@ -125,7 +125,7 @@ pub fn Day.step(edit self, choose: fn(Day, Size) -> Wish) {
   claim @now == old @now + 1 and @guests.size == old @guests.size
   claim identical(@timetable, old @timetable)
   claim every id, before in old @guests {
-    @cut_off[id] == ((old @cut_off)[id] and not before.can_stop_waiting(old @now, @timetable))
+    @cut_off[id] == ((old @cut_off)[id] and not before.should_leave_sooner(old @now, @timetable))
   }
 
   claim every lift, line in @lines { line.retired == (old @lines)[lift].retired }
@@ -157,13 +157,14 @@ pub fn Day.step(edit self, choose: fn(Day, Size) -> Wish) {
 
     invariant every k, before in old @guests {
       @cut_off[k]
-        == ((old @cut_off)[k] and not (k < id and before.can_stop_waiting(@now, @timetable)))
+        == ((old @cut_off)[k] and not (k < id and before.should_leave_sooner(@now, @timetable)))
     }
 
     invariant every k, before in old @guests {
       @logbook.diaries[k].agrees_with(@guests[k], (old @logbook).diaries[k], before, @now)
     }
 
+    invariant every done in 0..id { not @guests[done].should_leave_sooner(@now, @timetable) }
     invariant every later in id..@guests.size { @guests[later] == (old @guests)[later] }
 
     proof is_exact(
@@ -172,7 +173,7 @@ pub fn Day.step(edit self, choose: fn(Day, Size) -> Wish) {
       @guests[id].junction,
       max(@now - @guests[id].excused, 0),
     )
-    if @is_altered and @guests[id].can_stop_waiting(@now, @timetable) { @end_wait(id) }
+    if @is_altered and @guests[id].should_leave_sooner(@now, @timetable) { @cut_short(id) }
     if @guests[id].until == @now and not @guests[id].has_left() { @move_on(id, choose(self, id)) }
   }
 
@@ -197,8 +198,9 @@ pub spec fn skis_within_ability(guest: Guest, links: [Link]) -> Bool {
 }
 
 spec fn played_tick(before: Guest, after: Guest, now: Int, timetable: Timetable) -> Bool {
-  is_freed = before.can_stop_waiting(now, timetable)
-  took_turn(if is_freed { before.done_waiting(now) } else { before }, after, now, timetable)
+  is_sooner = before.should_leave_sooner(now, timetable)
+  ready = if is_sooner { before.leaving_sooner(now, timetable) } else { before }
+  took_turn(ready, after, now, timetable)
 }
 
 spec fn took_turn(before: Guest, after: Guest, now: Int, timetable: Timetable) -> Bool {
@@ -228,10 +230,10 @@ spec fn waits_only_if_stuck(before: Guest, after: Guest, now: Int, timetable: Ti
   }
 }
 
-fn Day.end_wait(edit self, id: Size) {
-  proved require id < @guests.size and @guests[id].can_stop_waiting(@now, @timetable)
+fn Day.cut_short(edit self, id: Size) {
+  proved require id < @guests.size and @guests[id].should_leave_sooner(@now, @timetable)
 
-  next = @guests[id].done_waiting(@now)
+  next = @guests[id].leaving_sooner(@now, @timetable)
   @logbook.note(id, @guests[id], next)
   @guests[id] = next
   @cut_off = proof_only(@cut_off[..id] + [false] + @cut_off[id + 1..])

@@ -141,6 +141,23 @@ test "a lift that reopens frees a guest up to the tick that it closes, or that t
   }
 }
 
+test "a rest ends at a sign that's brought forward, unless that time has already passed" {
+  rest_ends = opening + 51 + hour
+  for (closes, end, back) in [
+    (9 * hour - 1, Census { rescued: 1 }, rest_ends + 40 * minute),
+    (9 * hour, Census { home: 1 }, 9 * hour + 22),
+    (rest_ends - 1, Census { home: 1 }, rest_ends + 21),
+    (rest_ends + 1, Census { home: 1 }, rest_ends + 22),
+  ] {
+    var day = Day(valley(16 * hour), beginners(1))
+    play_until(edit day, opening + 1, _ => :follow(0))
+    play_until(edit day, 9 * hour, _ => :rest(hour))
+    day.alter(valley(closes))
+    play_until(edit day, 11 * hour, _ => :head_home)
+    expect Census.of(day.guests) == end and day.guests[0].since == back
+  }
+}
+
 test "a guest who's stranded a second time waits the whole 40 minutes again" {
   var day = stranded_in_valley(beginners(1))
   play_until(edit day, 9 * hour, _ => :head_home)

@@ -106,14 +106,29 @@ fn Guest.is_stuck(self, time: Int, timetable: Timetable) -> Bool {
   time - @excused > timetable.last_departure(@ability, @junction)
 }
 
-// Whether a change to the resort has given a stranded guest a way home.
-pub fn Guest.can_stop_waiting(self, now: Int, timetable: Timetable) -> Bool {
-  @activity is :stranded and not @is_stuck(now, timetable)
+// Whether a change to the resort has given a stranded guest a way home, or means that a resting one
+// would sit through their last safe departure.
+pub fn Guest.should_leave_sooner(self, now: Int, timetable: Timetable) -> Bool {
+  not @is_stuck(now, timetable) and match @activity {
+    :stranded => true
+    :resting => @until > @latest_rest(now, timetable)
+    else => false
+  }
 }
 
-// The wait gives way to a rest of no length, so the guest goes on like anyone at their junction.
-pub fn Guest.done_waiting(self, now: Int) -> Guest {
-  Guest { ..self, activity: :resting, since: now, until: now }
+// A wait for the patrol gives way to a rest of no length, so the guest goes on like anyone at their
+// junction. A rest is cut short.
+pub fn Guest.leaving_sooner(self, now: Int, timetable: Timetable) -> Guest {
+  if @activity is :stranded {
+    return Guest { ..self, activity: :resting, since: now, until: now }
+  }
+
+  Guest { ..self, until: @latest_rest(now, timetable) }
+}
+
+// A rest can last until the sign's time. Someone for whom the lifts are held may be past that.
+fn Guest.latest_rest(self, now: Int, timetable: Timetable) -> Int {
+  max(timetable.last_departure(@ability, @junction), now)
 }
 
 // What holds of every turn that a guest takes.
