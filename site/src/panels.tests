@@ -134,6 +134,26 @@ test "a run that's split counts as two, and as one again after Undo" {
   expect tab.texts(css(".ability.green small"))[0] == "16 runs, 7 traps"
 }
 
+test "zoomed in, a run that ends on Home Run's center line joins it and splits it" {
+  set_time_limit(2m)
+  tab = open_resort()
+  for _ in 0..5 { tab.scroll_by(css("canvas"), 0.0, -100.0) }
+
+  // A test's wheel turns over the middle, so this drags (3475, 2514) back to where it was.
+  drag(tab, [(3600, 3300), (4035, 815)])
+  (x, y, zoom) = (3475.0 / 6.0, 2514.0 / 6.0, 0.747)
+  tab.click("Run")
+  for k, (across, down) in [(165.0, -384.0), (125.0, -214.0), (0.0, 0.0)] {
+    tab.point_at(css("canvas"), x + across * zoom, y + down * zoom)
+    if k == 0 { tab.pointer_down() }
+  }
+
+  tab.pointer_up()
+  expect saved_plan(tab).pieces.count(piece => piece.name == "Home Run") == 2
+  expect tab.texts(css(".ability.green small"))[0] == "18 runs, 7 traps"
+  expect tab.texts(css(".ability.black small"))[0] == "40 runs, 0 traps"
+}
+
 test "a run over a ridge is refused" {
   set_time_limit(2m)
   tab = open_resort()
