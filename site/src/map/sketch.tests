@@ -181,3 +181,59 @@ test "a piece that joins runs partway down splits them there, and loses no stret
 fn named_stretches(piece: Piece) -> List<Text> {
   stretches(piece).map(((from, to)) => "{piece.name} {from.x},{from.y} {to.x},{to.y}")
 }
+
+// This is the pointer's reach at the closest zoom.
+const least_reach: F32 = 9
+
+test "at the closest zoom, an end joins each of the sample's runs all along its center line" {
+  set_time_limit(2m)
+  plan = three_valleys()
+  for run in plan.pieces.filter(piece => piece.lift is none) {
+    for (from, to) in stretches(run) {
+      for tenths in 0..10 {
+        at = from.at().mix(to.at(), F32(tenths) / 10)
+        joint = plan.joint_near(at, least_reach) else panic("nothing is joined on {run.name}")
+
+        // Where two center lines cross, either run will do.
+        expect run.path.has(joint)
+          or plan.pieces.any(it => it.path.has(joint) and paths.distance_to(it.path, at) < 0.01)
+      }
+    }
+  }
+}
+
+// A place on a run's snow, which is drawn up to 52 m to either side, and not past its two ends.
+fn place_on(run: Piece, edit rng: Rng) -> Vec2 {
+  (from, to) = stretches(run)[1 + rng.below(run.path.size - 3)]
+  aside = (to.at() - from.at()).normalize_or_zero().perpendicular()
+  from.at().mix(to.at(), F32(rng.float())) + aside * F32(rng.below(103) - 51)
+}
+
+test "at any zoom, an end that's put on a run's snow splits it, or joins a junction within reach" (
+  seed: u32,
+  is_lift: Bool,
+  is_start: Bool,
+) {
+  var rng = random.new(seed)
+  for run in three_valleys().pieces.filter(piece => piece.lift is none) {
+    var plan = Plan { pieces: [run] }
+    (at, reach) = (place_on(run, edit rng), least_reach * F32(1 + rng.below(1 + rng.below(36))))
+    far = vec2(if at.x < 3600 { 6000 } else { 1200 }, at.y)
+    var sketch = Sketch(if is_start { at } else { far }, is_lift: is_lift)
+    sketch.extend(if is_start { far } else { at })
+    piece = sketch.piece(plan, reach)
+    end = if piece.start() == Spot.near(far) { piece.end() } else { piece.start() }
+    plan.add(piece)
+
+    junctions = [village_spot, run.start(), run.end()].filter(it => it.distance_to(at) <= reach)
+    if junctions.is_empty() {
+      expect plan.pieces.size == 3 and plan.pieces[0].end() == end and plan.pieces[1].start() == end
+      expect end.distance_to(at) < 60
+    } else {
+      expect plan.pieces.size == 2 and junctions.has(end)
+    }
+
+    // A straight drag stays straight, with no hook from the joint to where the end was put.
+    expect F32(paths.meters(piece.path)) < end.distance_to(far) + 2
+  }
+}
