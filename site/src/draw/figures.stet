@@ -2,6 +2,7 @@
 // That's sent to the GPU on each tick, and their exact place is worked out from it on each frame.
 import math { tau }
 import shading { Vec2, direction, floor, noise, random, saturate, sin, smoothstep, vec2 }
+import ../map/plan { half_width }
 import ../map/resort { Resort }
 import ../rules/day { Day }
 import ../rules/guests { Guest }
@@ -9,7 +10,6 @@ import ../rules/links { village }
 import ../world { World }
 import ./buildings { hut_offset }
 import ./lifts { cable_offset, seat_offset }
-import ./pistes { half_width }
 
 pub type Pose = hidden | skiing | in_line | riding | resting | strolling | stranded | walking_home
 

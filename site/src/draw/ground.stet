@@ -1,9 +1,10 @@
 // Snow, rock and runs, with their light and their contour lines.
 import graphics as g
 import shading { Rgb, Vec2, Vec3, abs, fract, noise, rgb, saturate, smoothstep, vec2 }
+import ../map/plan { half_width, ragged_edge }
 import ../map/terrain
 import ./light { Light }
-import ./pistes { half_width }
+import ./pistes
 import ./relief { Surface, surface_at }
 import ./sky
 import ./tracks
@@ -30,7 +31,7 @@ pub fn draw(edit pass: g.RenderPass, maps: Maps, light: Light) {
 fn color_at(at: Vec2, maps: Maps, light: Light) -> Rgb {
   surface = surface_at(maps.relief, at)
   (from_middle, grade_color) = pistes.nearest_run(maps.runs, at)
-  from_run = from_middle - noise(at / 110) * 16
+  from_run = from_middle - noise(at / 110) * ragged_edge
   groomed = light.cover(from_run - half_width)
   edge = light.cover(abs(from_run - half_width) - light.unit * (0.6 + light.floodlight * 0.7))
   tint = 0.025 + saturate(from_run / half_width).powi(4) * 0.2 + light.floodlight * 0.5

@@ -10,8 +10,6 @@ import ../rules/grades { Grade }
 import ./palette
 import ./relief { plain_sampler, whole_map }
 
-pub const half_width: F32 = 36
-
 // A map's values fall from 1 on a line to 0 at this distance.
 const reach: F32 = 100
 

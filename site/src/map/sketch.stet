@@ -39,15 +39,19 @@ pub fn Sketch.extend(edit self, to: Vec2) {
   if not @is_lift and (to - @points[@points.size - 1]).length() >= point_gap { @points.push(to) }
 }
 
-// The piece that this would add to a plan. Its ends snap to what's within `reach`. It can be drawn
-// from either end, since a lift always goes up and a run down.
+// The piece that this would add to a plan. Its ends snap to what they're on or within `reach` of.
+// It can be drawn from either end, since a lift always goes up and a run down.
 pub fn Sketch.piece(self, plan: Plan, reach: F32) -> Piece {
   start = plan.joint_near(@points[0], reach) else Spot.near(@points[0])
   end = plan.joint_near(@tip, reach) else Spot.near(@tip)
 
   // A drag can leave the map. It's brought back first, or the stretches would bunch up at the edge.
   on_map = @points.map(at => Spot.near(at).at())
-  between = on_map.filter(at => min(start.distance_to(at), end.distance_to(at)) > reach)
+
+  // An end can snap from beyond its reach, and the line mustn't hook back to where it was put.
+  by_start = max(reach, start.distance_to(on_map[0]))
+  by_end = max(reach, end.distance_to(Spot.near(@tip).at()))
+  between = on_map.filter(at => start.distance_to(at) > by_start and end.distance_to(at) > by_end)
   var path: Path = if @is_lift {
     [start, end]
   } else {
