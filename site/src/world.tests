@@ -48,6 +48,49 @@ test "guests shun a lift whose line is slow" {
   expect world.day.lines[slow].chair < world.day.lines[fast].chair + 10 * minute
 }
 
+test "guests go home by Falcon when Last Chair's line is long, whenever that closes" {
+  set_time_limit(4m)
+  for closes in [15 * hour + 45 * minute, 16 * hour, 16 * hour + 15 * minute] {
+    var world = World(three_valleys())
+    world.advance_to(10 * hour)
+    var plan = with_closing(with_chairs(world.plan, "Last Chair", :double), "Last Chair", closes)
+    plan.add(Piece {
+      name: "Falcon",
+      path: [Spot { x: 5760, y: 2960 }, Spot { x: 4770, y: 2020 }],
+      lift: Lift { model: :gondola },
+    })
+
+    world.rebuild(plan)
+    world.play_to_evening()
+    expect Report.of(world).verdict == "Everyone got home in time"
+    expect world.longest_line.wait < 30 * minute
+  }
+}
+
+test "nobody leaves the village down a run while the only lift back has a long line" {
+  set_time_limit(4m)
+  foot = Spot { x: 4300, y: 3450 }
+  bends = [village_spot, Spot { x: 3800, y: 3350 }, foot].map(spot => spot.at())
+  lift = Piece { name: "Falcon", path: [foot, village_spot], lift: Lift {} }
+  run = Piece { name: "Fox", path: paths.through(bends) }
+  var world = World(Plan { pieces: [lift, run] }, day_number: 2), long_ticks = 0
+  while not world.is_over() {
+    is_long = world.day.lines[0].wait(world.day.now) > 15 * minute
+    before = world.day.logbook.links[1].descents.sum()
+    world.advance_to(world.day.now)
+    if is_long {
+      expect world.day.logbook.links[1].descents.sum() == before
+      long_ticks += 1
+    }
+
+    // Those who are put off wait in the village, and don't give up for the day.
+    if world.day.now == 14 * hour { expect world.day.went_out == 0 }
+  }
+
+  expect long_ticks > 0 and world.day.logbook.links[1].descents.sum() > 1000
+  expect Census.of(world.day.guests).rescued == 0
+}
+
 test "removing the way out of a valley strands those in it, and the patrol brings them back" {
   var world = World(three_valleys(), guests: 1000)
   world.advance_to(11 * hour)
