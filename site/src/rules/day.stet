@@ -245,6 +245,7 @@ fn Day.move_on(edit self, id: Size, wish: Wish) {
   claim identical(@timetable, old @timetable) and @cut_off == old @cut_off
   claim every lift, line in @lines { line.retired == (old @lines)[lift].retired }
   claim took_turn(old @guests[id], @guests[id], @now, @timetable)
+  claim (old @guests[id]).keeps_short_way(@guests[id], @timetable.links, old @lines)
   claim if (old @guests[id]).can_have(wish, @timetable.links, old @lines) {
     (old @guests[id]).is_granted(wish, @guests[id], @timetable)
   }

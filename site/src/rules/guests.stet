@@ -4,6 +4,7 @@ import ./clock { minute, no_time, sweep }
 import ./grades { Ability }
 import ./lines { Line, Seat }
 import ./links { Link, line_allowance, village }
+import ./short_ways { has_short_way }
 import ./timetable { Timetable, can_get_home, is_exact }
 
 // How long the ski patrol takes to fetch a stranded guest.
@@ -180,6 +181,15 @@ pub spec fn Guest.keeps_way_home(self, next: Guest, timetable: Timetable) -> Boo
   }
 
   next.is_safe(timetable) or not has_way_home
+}
+
+// A guest who's free to choose, and has a way home with no long line, joins no long line and still
+// has such a way after whatever they do next.
+pub spec fn Guest.keeps_short_way(self, next: Guest, links: [Link], lines: [Line]) -> Bool {
+  if @activity is :in_line(_, _) | :stranded { return true }
+  if not has_short_way(links, lines, @until, @ability, @junction, @until) { return true }
+  (next.activity is not :in_line(_, _) or next.until - @until <= 15 * minute)
+    and has_short_way(links, lines, @until, @ability, next.junction, next.arrival(links))
 }
 
 // A guest becomes late on setting off to reach a junction after its last safe departure. That only
