@@ -623,6 +623,19 @@ test "the day's longest line counts the wait for a lift's old chairs as well as 
   expect world.longest_line.wait == 350 + newcomers / 2
 }
 
+fn remark_on_line(wait: Int) -> Text? {
+  var world = nursery(:quad, [])
+  world.longest_line = LongLine { wait, time: 15 * hour }
+  Report.of(world).remarks.last()
+}
+
+test "the evening's card gives the longest line to the nearest minute, with halves going up" {
+  for (seconds, shown) in [(40, 19), (30, 19), (25, 18)] {
+    expect remark_on_line(18 * minute + seconds / 5)
+      == "The longest line was {shown} min, for Snowdrop at 15:00."
+  }
+}
+
 // A resort with one lift, Snowdrop, where so many guests arrive on each tick from opening.
 fn nursery(model: Model, arrivals: [Size]) -> World {
   pieces = three_valleys().pieces.filter(piece => piece.name is "Snowdrop" | "First Turns")
