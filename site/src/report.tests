@@ -62,3 +62,18 @@ test "the remark on the longest line has its minutes, its lift and its time" {
   expect remarks(world)
     == ["The longest line was {longest / minute} min, for Last Chair at {clock.text(joined)}."]
 }
+
+type Crowding = Int where 300 <= it <= 900
+
+test "the remark's minutes are the nearest to the longest that anyone waited" (guests: Crowding) {
+  set_time_limit(4m)
+  pieces = three_valleys().pieces.filter(piece => piece.name is "Snowdrop" | "First Turns")
+  var world = World(with_chairs(Plan { pieces }, "Snowdrop", :double), guests: guests)
+  world.advance_to(10 * hour)
+  world.rebuild(Plan { pieces: pieces[1..] })
+  world.advance_to(11 * hour)
+
+  waited = world.day.logbook.links[0].longest_wait else panic("nobody rode")
+  shown = remarks(world).last()?.words().list()[4].to_int() else panic("no minutes")
+  expect -minute < 2 * (shown * minute - waited) <= minute
+}
