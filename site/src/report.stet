@@ -64,9 +64,8 @@ fn remarks(world: World) -> List<Text> {
 
   if longest.wait >= minute {
     name = world.resort.routes[longest.lift].piece.name
-    said.push(
-      "The longest line was {longest.wait / minute} min, for {name} at {clock.text(longest.time)}."
-    )
+    minutes = (longest.wait + minute / 2) / minute
+    said.push("The longest line was {minutes} min, for {name} at {clock.text(longest.time)}.")
   }
 
   said

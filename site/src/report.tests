@@ -59,8 +59,9 @@ test "the remark on the longest line has its minutes, its lift and its time" {
     }
   }
 
+  minutes = (F64(longest) / F64(minute)).round().to_fixed(0)
   expect remarks(world)
-    == ["The longest line was {longest / minute} min, for Last Chair at {clock.text(joined)}."]
+    == ["The longest line was {minutes} min, for Last Chair at {clock.text(joined)}."]
 }
 
 type Crowding = Int where 300 <= it <= 900

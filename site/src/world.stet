@@ -113,9 +113,12 @@ fn World.note_descents(edit self) {
 }
 
 fn World.note_longest_line(edit self) {
+  time = @day.now - 1
   for lift, line in @day.lines {
-    wait = line.wait(@day.now)
-    if wait > @longest_line.wait { @longest_line = LongLine { lift, wait, time: @day.now } }
+    // This is the wait of whoever joined last, if that was on the tick that has just been played.
+    last_chair = if line.taken > 0 { line.chair } else { line.chair - 1 }
+    wait = last_chair - time
+    if wait > @longest_line.wait { @longest_line = LongLine { lift, wait, time } }
   }
 }
 

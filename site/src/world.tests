@@ -620,7 +620,7 @@ test "the day's longest line counts the wait for a lift's old chairs as well as 
 
   // The old line takes 410 chairs, of which 60 have left.
   expect lift.name == "Last Chair"
-  expect world.longest_line.wait == 350 + newcomers / 2
+  expect world.longest_line.wait == 350 + newcomers.ceil_div(2)
 }
 
 fn remark_on_line(wait: Int) -> Text? {
