@@ -114,14 +114,15 @@ fn Crowd.pick(
   caution: Int = 0,
   is_homeward: Bool = false,
 ) -> Size? {
-  deadline_here = day.timetable.last_departure(guest.ability, guest.junction)
+  timetable = guest.goes_by(day.timetable, day.short)
+  deadline_here = timetable.last_departure(guest.ability, guest.junction)
   var favorite: Size? = none, top_score = -1e9
-  for id, link in day.timetable.links {
+  for id, link in timetable.links {
     if not link.admits(guest.ability, guest.junction, day.now) { continue }
 
     // What's left of a split run is only for getting home, or it would be picked twice as often.
     if resort.routes[id].is_removed { continue }
-    deadline = day.timetable.last_departure(guest.ability, link.to)
+    deadline = timetable.last_departure(guest.ability, link.to)
     if guest.arrival_by(link, day.lines[id]) + caution > deadline { continue }
     if is_homeward and deadline <= deadline_here { continue }
     if not is_homeward and day.lines[id].wait(day.now) > longest_wait_for_fun { continue }

@@ -364,7 +364,7 @@ fn expect_card(tab: BrowserTab, model: Str, traffic: Str) {
 
 test "a lift's card keeps its line through new chairs, Undo, Redo and being drawn again" {
   set_time_limit(8m)
-  rush = "280 riding, 3,344 in line (35 min)"
+  rush = "280 riding, 2,442 in line (26 min)"
   tab = open_resort()
   skip_hours(tab, 6)
   drag(tab, [(5300, 2085)])

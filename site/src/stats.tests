@@ -41,12 +41,12 @@ test "the sample's first day has the ticket's figures, at 10:00 and in the eveni
 
   evening = stats_at(edit world, 20 * hour)
   expect evening.everyone.vertical.text() == "6,480" and evening.everyone.no_run.text() == "0"
-  expect minutes(evening.everyone) == ["165", "77", "98", "61", "0"]
-  expect evening.abilities.map(row => row.vertical.text()) == ["5,000", "5,900", "7,050", "10,140"]
+  expect minutes(evening.everyone) == ["165", "77", "97", "61", "0"]
+  expect evening.abilities.map(row => row.vertical.text()) == ["5,000", "5,900", "7,050", "10,130"]
   expect evening.lifts.size == 18
   expect [0, 1, 17].map(k => evening.lifts[k].name) == ["Last Chair", "Homeward", "Eagle"]
-  expect figures(evening.lifts[0]) == ["43,024", "6,850", "9.6", "38.3"]
-  expect evening.lifts[0].last_boarding.map(time => clock.text(time)) == "16:34"
+  expect figures(evening.lifts[0]) == ["42,122", "6,096", "8.7", "30.0"]
+  expect evening.lifts[0].last_boarding.map(time => clock.text(time)) == "16:25"
 }
 
 test "a day on which Last Chair is removed at noon has time spent stranded" {
@@ -81,7 +81,7 @@ test "a lift that's drawn again between the same stations is one row, under its 
   expect lifts.size == 18 and not lifts.any(row => row.name == "Last Chair" or row.is_removed)
   first = lifts[0]
   expect [first.name, first.rides.text(), first.average_wait.text(), first.longest_wait.text()]
-    == ["Falcon", "32,329", "9.3", "43.7"]
+    == ["Falcon", "31,701", "8.4", "35.4"]
 }
 
 test "those who let their chairs go at Ibex add to its hours, and not to its rides" {
@@ -94,7 +94,7 @@ test "those who let their chairs go at Ibex add to its hours, and not to its rid
   })
 
   ibex = lift_named(stats_at(edit world, 20 * hour), "Ibex")
-  expect figures(ibex)[..2] == ["36,910", "1,137"]
+  expect figures(ibex)[..2] == ["37,239", "1,142"]
   riders_ticks = world.day.logbook.links[id].waits.sum(waits => waits.ticks)
   expect Stat.hours(ibex.line_ticks - riders_ticks).text() == "11"
 }
@@ -171,12 +171,12 @@ test "making Last Chair a gondola helps on the next day, and leaves the first da
   second = stats_at(edit world, 20 * hour)
   (vertical, in_line) = (second.everyone.vertical, second.everyone.in_line)
   expect vertical.text() == "6,590" and vertical.change_text() == "up 110"
-  expect in_line.text() == "91" and in_line.change_text() == "down 7"
+  expect in_line.text() == "91" and in_line.change_text() == "down 6"
   expect changes(second.everyone).size == 7 and second.abilities.all(row => changes(row).is_empty())
   expect second.lifts[..2].map(
     row => "{row.name} {row.average_wait.text()} {row.average_wait.change_text() else ""}"
-  ) == ["Homeward 4.8 unchanged", "Last Chair 5.0 down 4.6"]
-  expect second.lifts[1].rides.text() == "59,710"
+  ) == ["Homeward 4.8 down 0.1", "Last Chair 4.9 down 3.8"]
+  expect second.lifts[1].rides.text() == "59,408"
 }
 
 test "lifts are matched with yesterday's by their stations, and not by name or number" {

@@ -171,7 +171,7 @@ test "putting Last Chair back after it has closed frees nobody" {
   var world = without_last_chair(15 * hour + 50 * minute, 16 * hour + 5 * minute)
   world.rebuild(three_valleys())
   world.advance_to(20 * hour)
-  expect world.is_over() and Census.of(world.day.guests).rescued == 631
+  expect world.is_over() and Census.of(world.day.guests).rescued == 579
 }
 
 test "nobody is rescued if Last Chair is set at noon to close at 12:30" {
@@ -216,7 +216,7 @@ test "when a lift's only run down is removed, its line in the village doesn't ri
 
 test "guests whom a line made late take another run home when theirs is removed" {
   set_time_limit(2m)
-  var world = World(with_chairs(three_valleys(), "Last Chair", :quad))
+  var world = World(with_chairs(three_valleys(), "Last Chair", :double))
   world.advance_to(16 * hour + 10 * minute)
   late = Census.of(world.day.guests).late
   expect late > 1000
@@ -499,18 +499,20 @@ test "on a bare mountain the guests wait in the village, and come again the next
   expect Census.of(world.day.guests) == Census { expected: 100 }
 }
 
-// It's noon, and there's only a double chair to bring everyone back up to the village.
+// It's noon, and there's only a double chair to bring everyone back up to the village. The run has
+// just been drawn, and is so long that they all set off down it before there's any line.
 fn stuck_below_village() -> World {
   below = Spot { x: 3650, y: 3500 }
-  var world = World(Plan {
+  bends = [(4400, 3300), (2900, 3380), (4400, 3440)].map(((x, y)) => Spot { x, y }.at())
+  var world = World(Plan {})
+  world.advance_to(12 * hour)
+  world.rebuild(Plan {
     pieces: [
-      Piece { name: "Down", path: paths.through([village_spot.at(), below.at()]) },
-      Piece { name: "Back", path: [below, village_spot], lift: Lift { model: :gondola } },
+      Piece { name: "Down", path: paths.through([village_spot.at()] + bends + [below.at()]) },
+      Piece { name: "Back", path: [below, village_spot], lift: Lift { model: :double } },
     ],
   })
 
-  world.advance_to(12 * hour)
-  world.rebuild(with_chairs(world.plan, "Back", :double))
   world
 }
 
@@ -584,7 +586,7 @@ test "when Last Chair becomes a gondola in the rush, its line leaves first, on t
     if guest.activity is :in_line(joined, _) and joined == route { waiting.add(id) }
   }
 
-  expect waiting.size == 3276
+  expect waiting.size == 2730
 
   world.rebuild(with_chairs(world.plan, "Last Chair", :gondola))
   while waiting.size > 0 {
@@ -594,7 +596,7 @@ test "when Last Chair becomes a gondola in the rush, its line leaves first, on t
     for id in riders { expect waiting.swap_remove(id) }
   }
 
-  expect clock.text(world.day.now - 1) == "16:14"
+  expect clock.text(world.day.now - 1) == "16:08"
 
   var fullest = 0
   while not world.is_over() {
@@ -618,9 +620,9 @@ test "the day's longest line counts the wait for a lift's old chairs as well as 
     world.resort.routes[route].piece.path == lift.path and guest.since > 15 * hour + 40 * minute
   })
 
-  // The old line takes 410 chairs, of which 60 have left.
+  // The old line takes 342 chairs, of which 60 have left.
   expect lift.name == "Last Chair"
-  expect world.longest_line.wait == 350 + newcomers.ceil_div(2)
+  expect world.longest_line.wait == 282 + newcomers.ceil_div(2)
 }
 
 fn remark_on_line(wait: Int) -> Text? {

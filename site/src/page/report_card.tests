@@ -92,13 +92,13 @@ test "the evening's card and its report say whether a gondola at Last Chair help
   tab = open_paused()
   play_to_evening(tab)
   expect card_titles(tab) == ["Day 1: Everyone got home in time"]
-  expect highlights(tab) == ["6,480 m", "98 min"] and not tab.has_text(css(".inspector"), "no run")
+  expect highlights(tab) == ["6,480 m", "97 min"] and not tab.has_text(css(".inspector"), "no run")
   tab.click("Day 1's report")
   expect card_titles(tab) == ["Report for day 1"] and tab.is_focused(css(".inspector"))
-  expect everyone(tab) == ["Everyone", "0", "6,480", "165", "77", "98", "61", "0"]
+  expect everyone(tab) == ["Everyone", "0", "6,480", "165", "77", "97", "61", "0"]
   expect tab.texts(css(".guests tbody tr > :nth-child(3)"))[..4]
-    == ["5,000", "5,900", "7,050", "10,140"]
-  expect lift_row(tab, 1) == ["Last Chair", "43,024", "6,850", "9.6", "38.3", "16:34"]
+    == ["5,000", "5,900", "7,050", "10,130"]
+  expect lift_row(tab, 1) == ["Last Chair", "42,122", "6,096", "8.7", "30.0", "16:25"]
   expect lift_names(tab).size == 18
     and [1, 17].map(k => lift_names(tab)[k]) == ["Homeward", "Eagle"]
   first = tab.texts(css("tbody tr > *"))
@@ -110,30 +110,30 @@ test "the evening's card and its report say whether a gondola at Last Chair help
   expect tab.texts(css("tbody tr > *")) == first
 
   play_to_evening(tab)
-  expect highlights(tab) == ["6,590 m (up 110)", "91 min (down 7)"]
+  expect highlights(tab) == ["6,590 m (up 110)", "91 min (down 6)"]
   tab.click("Day 2's report")
-  expect [2, 5].map(k => everyone(tab)[k]) == ["6,590 (up 110)", "91 (down 7)"]
+  expect [2, 5].map(k => everyone(tab)[k]) == ["6,590 (up 110)", "91 (down 6)"]
   expect tab.count(css(".guests .change")) == 7 and tab.count(css(".lifts .change")) == 18
-  expect [0, 3].map(k => lift_row(tab, 1)[k]) == ["Homeward", "4.8 (unchanged)"]
-  expect [0, 1, 3].map(k => lift_row(tab, 2)[k]) == ["Last Chair", "59,710", "5.0 (down 4.6)"]
+  expect [0, 3].map(k => lift_row(tab, 1)[k]) == ["Homeward", "4.8 (down 0.1)"]
+  expect [0, 1, 3].map(k => lift_row(tab, 2)[k]) == ["Last Chair", "59,408", "4.9 (down 3.8)"]
 }
 
 test "the next evening's card says what came of posting Balcony Blue" {
   set_time_limit(4m)
   tab = open_paused()
   play_to_evening(tab)
-  expect highlights(tab) == ["6,480 m", "98 min"]
+  expect highlights(tab) == ["6,480 m", "97 min"]
   tab.press_in(css(".sign", text: "17:12"), "enter")
   tab.click("Balcony")
   tab.type("Grade", "Blue")
 
   play_to_evening(tab)
   expect card_titles(tab) == ["Day 2: Everyone got home in time"]
-  expect highlights(tab) == ["6,460 m (down 20)", "99 min (up 1)"]
+  expect highlights(tab) == ["6,460 m (down 20)", "98 min (up 1)"]
   tab.click("Day 2's report")
   beginners = tab.texts(css(".guests tbody tr:first-child > *"))
   expect beginners[2] == "4,730" and beginners[5] == "96"
-  expect [0, 3].map(k => lift_row(tab, 1)[k]) == ["Last Chair", "7.5 (down 2.1)"]
+  expect [0, 3].map(k => lift_row(tab, 2)[k]) == ["Last Chair", "7.1 (down 1.6)"]
 }
 
 test "a finished day's report stays as it was, when a lift is removed and when the next day begins" {
@@ -196,8 +196,8 @@ test "a lift's card has a chart of today's waits, by the hour in which its rider
   play_to_evening(tab)
   tab.click("Report")
   tab.click("Last Chair")
-  expect tab.texts(css(".waits dt")) == List.filled_by(9, k => "{8 + k}:00")
-  expect [2, 7, 8].map(k => tab.texts(css(".waits dd"))[k]) == ["7.1", "22.5", "34.8"]
+  expect tab.texts(css(".waits dt")) == List.filled_by(8, k => "{8 + k}:00")
+  expect [2, 6, 7].map(k => tab.texts(css(".waits dd"))[k]) == ["7.1", "9.6", "19.1"]
 
   skip_hours(tab, 14)
   expect card_titles(tab) == ["Last Chair"] and tab.is_visible("Nobody has ridden it yet today.")

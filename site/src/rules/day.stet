@@ -1,11 +1,12 @@
 // One day at the resort. Only this module can change a Day, so its claims hold whatever the guests
 // wish for and whatever is built.
-import ./clock { opening, sweep }
+import ./clock { no_time, opening, sweep }
 import ./grades { Ability }
 import ./guests { Guest, Wish }
 import ./lines { Line }
 import ./links { Link, Seats, line_allowance }
 import ./logbook { Logbook, Spent }
+import ./short_ways { is_current, without_long_lines }
 import ./timetable {
   Timetable, can_get_home, closes_nothing_earlier, is_exact, keeps_every_departure,
 }
@@ -17,9 +18,10 @@ pub data Booking { ability: Ability, zest: Size = 0, arrives: ArrivalTime = open
 // There's a line for each link, though a run's is never used. For each guest, `cut_off` says
 // whether the latest change to the resort left them with no way home. It stays true unless their
 // rest or their wait for the patrol is cut short. `is_altered` says whether there's been a change
-// since the last tick.
+// since the last tick. The signs show `timetable`, and `short` is the same without the long lines.
 pub type Day {
   pub readonly timetable: Timetable,
+  pub readonly short: Timetable,
   pub readonly lines: List<Line>,
   pub readonly guests: List<Guest>,
   pub readonly logbook: Logbook,
@@ -30,6 +32,7 @@ pub type Day {
   is_altered: Bool = false,
 }
   claim @lines.size == @timetable.links.size
+  claim is_current(@short, @timetable.links, @lines, @now)
   claim every guest in @guests { guest.belongs_on(@timetable.links) }
   // Everyone has a way home, unless a change to the resort took theirs away.
   claim @cut_off.size == @guests.size
@@ -101,8 +104,10 @@ pub fn Day.new(take links: List<Link>, bookings: [Booking]) -> Day {
     until: booking.arrives,
   })
 
+  empty_lines = List.filled(links.size, Line())
   Day {
-    lines: List.filled(links.size, Line()),
+    short: without_long_lines(links, empty_lines, opening),
+    lines: empty_lines,
     logbook: Logbook(bookings.map(booking => Int(booking.arrives)), links.size),
     timetable: Timetable(links),
     cut_off: proof_only(guests.map(_ => false)),
@@ -136,6 +141,7 @@ pub fn Day.step(edit self, choose: fn(Day, Size) -> Wish) {
 
   // Nobody rests past a last safe departure that they could still have made.
   claim every guest in @guests { not rests_through_departure(guest, old @now, @timetable) }
+  claim every guest in @guests { not guest.should_leave_sooner(@now, @timetable) }
 
   // Nobody sets off down a run above their ability. Someone who's on one when it's posted harder
   // carries on as they were.
@@ -179,6 +185,9 @@ pub fn Day.step(edit self, choose: fn(Day, Size) -> Wish) {
 
   @now += 1
   @is_altered = false
+  if @lines.any(line => line.is_long(@now - 1) and not line.is_long(@now)) {
+    @short = without_long_lines(@timetable.links, @lines, @now)
+  }
 }
 
 // Whether the guest stayed resting on the last tick at which they had a way home.
@@ -245,9 +254,11 @@ fn Day.move_on(edit self, id: Size, wish: Wish) {
   claim identical(@timetable, old @timetable) and @cut_off == old @cut_off
   claim every lift, line in @lines { line.retired == (old @lines)[lift].retired }
   claim took_turn(old @guests[id], @guests[id], @now, @timetable)
+  claim not @guests[id].should_leave_sooner(@now, @timetable)
   claim (old @guests[id]).keeps_short_way(@guests[id], @timetable.links, old @lines)
-  claim if (old @guests[id]).can_have(wish, @timetable.links, old @lines) {
-    (old @guests[id]).is_granted(wish, @guests[id], @timetable)
+  spec chosen = (old @guests[id]).goes_by(old @timetable, old @short)
+  claim if (old @guests[id]).can_have(wish, chosen.links, old @lines) {
+    (old @guests[id]).is_granted(wish, @guests[id], chosen)
   }
 
   claim every other in 0..@guests.size { other == id or @guests[other] == (old @guests)[other] }
@@ -255,7 +266,15 @@ fn Day.move_on(edit self, id: Size, wish: Wish) {
     @logbook.diaries[k].agrees_with(@guests[k], (old @logbook).diaries[k], before, @now)
   }
 
-  next = @guests[id].next(wish, @timetable, edit @lines)
+  next = @guests[id].next(wish, @timetable, @short, edit @lines)
+
+  // If this guest has made a line long, the next to choose sees that, even on the same tick.
+  if next.activity is :in_line(lift, _)
+      and @lines[lift].is_long(@now)
+      and @short.links[lift].closes != no_time {
+    @short = without_long_lines(@timetable.links, @lines, @now)
+  }
+
   if @guests[id].activity is :expected { @came_in += 1 }
   if next.has_left() { @went_out += 1 }
   @logbook.note(id, @guests[id], next)
@@ -291,6 +310,7 @@ pub fn Day.alter(edit self, take links: List<Link>) {
   @lines.grow_by(links.size - @lines.size, Line())
   spec before = @timetable
   @timetable = Timetable(links)
+  @short = without_long_lines(@timetable.links, @lines, @now)
   @is_altered = true
   @cut_off = proof_only(@guests.map(guest => not guest.is_safe(@timetable)))
   proof if closes_nothing_earlier(before.links, @timetable.links) {

@@ -59,6 +59,21 @@ test "when a line overruns its allowance, the connecting lift is held for those 
   expect (day.came_in, day.went_out) == (600, 600)
 }
 
+// A valley with a lift of one seat, and a run from its foot to a bigger lift that closes earlier.
+fn two_ways_out(closes: Int) -> List<Link> {
+  [run(0, 1), lift(1, 0, 16 * hour, seats: 1), run(1, 2), lift(2, 0, closes, seats: 100)]
+}
+
+test "those who come together join a line until it's over 15 minutes, if they've time to go round" {
+  // Each run takes 51 ticks, and 15 minutes are 180.
+  for (closes, in_line) in [(opening + 102, 180), (opening + 101, 300)] {
+    var day = Day(two_ways_out(closes), beginners(300))
+    play_until(edit day, opening + 52, guest => :follow(guest.junction))
+    expect Census.of(day.guests) == Census { in_line, skiing: 300 - in_line }
+    expect day.timetable.last_departure(:beginner, 1) == 16 * hour
+  }
+}
+
 test "a guest may rest until the last safe departure, and no longer" {
   var day = Day([run(0, 1), lift(1, 0, 9 * hour)], beginners(1))
   play_until(edit day, 9 * hour, guest => if guest.junction == 0 { :follow(0) } else { :rest(1) })

@@ -4,8 +4,8 @@ import ./clock { minute, no_time, sweep }
 import ./grades { Ability }
 import ./lines { Line, Seat }
 import ./links { Link, line_allowance, village }
-import ./short_ways { has_short_way }
-import ./timetable { Timetable, can_get_home, is_exact }
+import ./short_ways { has_short_way, is_current, is_exact_for_short_ways }
+import ./timetable { Timetable, can_get_home, is_exact, keeps_every_departure }
 
 // How long the ski patrol takes to fetch a stranded guest.
 pub const rescue_ticks = 40 * minute
@@ -237,6 +237,11 @@ pub spec fn Guest.is_granted(self, wish: Wish, next: Guest, timetable: Timetable
   }
 }
 
+// A guest chooses by the timetable that has no long lines for as long as they're in time for it.
+pub fn Guest.goes_by(self, timetable: Timetable, short: Timetable) -> read Timetable {
+  if @until <= short.last_departure(@ability, @junction) { short } else { timetable }
+}
+
 // What the rules let a guest do on reaching a junction.
 pub type Move = follow(Size) | rest(ticks: Size) | leave | call_patrol
 
@@ -274,17 +279,27 @@ pub fn Guest.arrival_by(self, link: Link, line: Line) -> Int {
 }
 
 // The guest once their present activity has ended.
-pub fn Guest.next(self, wish: Wish, timetable: Timetable, edit lines: [Line]) -> Guest {
+pub fn Guest.next(
+  self,
+  wish: Wish,
+  timetable: Timetable,
+  short: Timetable,
+  edit lines: [Line],
+) -> Guest {
+  proved require is_current(short, timetable.links, lines, @until)
   proved require @belongs_on(timetable.links) and not @has_left()
   proved require @keeps_time(timetable.links)
   claim @is_fairly_marked(result, timetable) and result.keeps_time(timetable.links)
   claim @may_become(result, timetable) and result.belongs_on(timetable.links)
   claim result.has_left() or result.until > @until
   claim @keeps_way_home(result, timetable)
+  claim @keeps_short_way(result, timetable.links, old lines)
   claim @stops_lingering(result, timetable)
+  claim not result.should_leave_sooner(@until, timetable)
 
   // A safe wish is granted, and a link takes as long as was foreseen.
-  claim if @can_have(wish, timetable.links, old lines) { @is_granted(wish, result, timetable) }
+  spec chosen = @goes_by(timetable, short)
+  claim if @can_have(wish, chosen.links, old lines) { @is_granted(wish, result, chosen) }
   claim if result.activity is :skiing(id) | :in_line(id, _) {
     id < lines.size
       and result.arrival(timetable.links) == @arrival_by(timetable.links[id], (old lines)[id])
@@ -304,15 +319,28 @@ pub fn Guest.next(self, wish: Wish, timetable: Timetable, edit lines: [Line]) ->
   }
 
   proof {
-    is_exact(timetable, @ability, @junction, @until)
-    if wish is :rest(ticks) { is_exact(timetable, @ability, @junction, @until + ticks) }
+    is_exact(chosen, @ability, @junction, @until)
+    if wish is :rest(ticks) { is_exact(chosen, @ability, @junction, @until + ticks) }
     if wish is :follow(id) and id < timetable.links.size and id < lines.size {
       is_exact(
-        timetable,
+        chosen,
         @ability,
         timetable.links[id].to,
         @arrival_by(timetable.links[id], lines[id]),
       )
+    }
+  }
+
+  proof keeps_every_departure(short, timetable)
+  prove every junction: Int {
+    every time: Int {
+      time < 0
+        or has_short_way(timetable.links, lines, @until, @ability, junction, time)
+          == (time <= short.last_departure(@ability, junction))
+    }
+  } by {
+    if time >= 0 {
+      is_exact_for_short_ways(short, timetable.links, lines, @until, @ability, junction, time)
     }
   }
 
@@ -326,7 +354,7 @@ pub fn Guest.next(self, wish: Wish, timetable: Timetable, edit lines: [Line]) ->
   }
 
   if @activity is :stranded { return @then(:rescued, 0) }
-  match @decide(wish, timetable, lines) {
+  match @decide(wish, @goes_by(timetable, short), lines) {
     :follow(id) => @set_off(id, timetable, edit lines[id])
     :rest(ticks) => @then(:resting, ticks)
     :leave => @then(:home, 0)

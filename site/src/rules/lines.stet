@@ -1,7 +1,7 @@
 // A lift's line. A chair leaves on every tick and the line is first come, first served, so a
 // guest's chair is known as soon as they join. The line only has to remember the next free seat,
 // and the sizes of any chairs that have since been changed. `seats` is always the lift's size now.
-import ./links { Seats }
+import ./links { Seats, line_allowance }
 
 // A chair is named by the tick on which it leaves.
 pub data Seat { chair: Int, place: Size }
@@ -22,6 +22,8 @@ pub fn Line.new() -> Line { Line {} }
 
 // How long a guest who joined now would wait.
 pub fn Line.wait(self, now: Int) -> Int { max(@chair - now, 1) }
+
+pub fn Line.is_long(self, now: Int) -> Bool { @wait(now) > line_allowance }
 
 // The old chairs from this one on. It searches backward, so that changes long past cost nothing.
 pub fn Line.retired_from(self, chair: Int) -> [OldChairs] {

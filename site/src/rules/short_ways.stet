@@ -1,10 +1,16 @@
 // The ways home that have no long line, going by the lines as they stand.
-import ./clock { sweep }
+import ./clock { minute, no_time, sweep }
 import ./grades { Ability }
 import ./lines { Line }
 import ./links { Link, village }
+import ./timetable { Timetable, can_get_home, is_exact }
 
-// This is a way home, as `can_get_home` has it, on which no line is over 15 minutes now.
+// Whether a guest who joined now would wait for over 15 minutes.
+spec fn has_long_line(link: Link, line: Line, now: Int) -> Bool {
+  link.way is :lift(_) and line.chair - now > 15 * minute
+}
+
+// This is a way home, as `can_get_home` has it, on which no line is long now.
 pub spec fn has_short_way(
   links: [Link],
   lines: [Line],
@@ -18,10 +24,70 @@ pub spec fn has_short_way(
   if time > sweep { return false }
   junction == village or any id, link in links {
     id < lines.size
-      and (link.way is :run(_) or lines[id].chair - now <= 15 * clock.minute)
+      and not has_long_line(link, lines[id], now)
       and link.from == junction
       and link.suits(ability)
       and time <= link.closes
       and has_short_way(links, lines, now, ability, link.to, time + link.allowed_ticks(ability))
+  }
+}
+
+// The last safe departures that there would be if each lift with a long line were stopped.
+pub fn without_long_lines(links: [Link], lines: [Line], now: Int) -> Timetable {
+  proved require links.size == lines.size
+  claim is_current(result, links, lines, now)
+
+  Timetable(List.filled_by(links.size, id => stopped_if_long(links[id], lines[id], now)))
+}
+
+// Whether such a timetable still leaves out just the lines that are long.
+pub spec fn is_current(short: Timetable, links: [Link], lines: [Line], now: Int) -> Bool {
+  short.links.size == links.size == lines.size and every id, link in links {
+    if link.closes > no_time and has_long_line(link, lines[id], now) {
+      short.links[id] == Link { ..link, closes: no_time }
+    } else {
+      short.links[id] == link
+    }
+  }
+}
+
+fn stopped_if_long(link: Link, line: Line, now: Int) -> Link {
+  is_running_lift = link.way is :lift(_) and link.closes > no_time
+  if is_running_lift and line.is_long(now) { Link { ..link, closes: no_time } } else { link }
+}
+
+// There's a way home with no long line up to such a departure, and none after it.
+pub proof fn is_exact_for_short_ways(
+  short: Timetable,
+  links: [Link],
+  lines: [Line],
+  now: Int,
+  ability: Ability,
+  junction: Int,
+  time: Int,
+) {
+  require time >= 0 and is_current(short, links, lines, now)
+  decreases sweep - time
+  claim has_short_way(links, lines, now, ability, junction, time)
+    == can_get_home(short.links, ability, junction, time)
+  claim has_short_way(links, lines, now, ability, junction, time)
+    == (time <= short.last_departure(ability, junction))
+
+  is_exact(short, ability, junction, time)
+  if time <= sweep {
+    prove every link in links {
+      has_short_way(links, lines, now, ability, link.to, time + link.allowed_ticks(ability))
+        == can_get_home(short.links, ability, link.to, time + link.allowed_ticks(ability))
+    } by {
+      is_exact_for_short_ways(
+        short,
+        links,
+        lines,
+        now,
+        ability,
+        link.to,
+        time + link.allowed_ticks(ability),
+      )
+    }
   }
 }
