@@ -92,15 +92,21 @@ fn work_backward(links: [Link], ability: Ability) -> List<Deadline> {
   claim terminates
 
   highest = links.map(link => link.from).max() else village
-  var deadlines = List<Deadline>.filled(highest + 1, no_time)
+  var deadlines = List<Deadline>.filled(highest + 1, no_time), id: Size = 0
   deadlines[village] = sweep
   loop {
     // Deadlines only get later, so the link that supports each one goes on supporting it.
     invariant is_sound(links, ability, deadlines)
     decreases deadlines.sum(deadline => sweep - deadline)
 
-    link = links.first_where(link => improves(link, ability, deadlines)) else return deadlines
-    deadlines[link.from] = last_start(link, ability, deadlines)
+    // This runs whenever a line becomes long or short, so each search goes on from the last.
+    if links[id..].find_where(link => improves(link, ability, deadlines)) is some(farther) {
+      id += farther
+    } else {
+      id = links.find_where(link => improves(link, ability, deadlines)) else return deadlines
+    }
+
+    deadlines[links[id].from] = last_start(links[id], ability, deadlines)
   }
 }
 
