@@ -510,7 +510,7 @@ test "Play to evening pauses with that day's card, and then plays the whole of t
   play_to_evening(tab)
   expect card_titles(tab) == ["Day 1: Everyone got home in time"] and is_evening(tab)
   wait(2s)
-  expect tab.texts(css("time")) == ["17:01"] and tab.is_visible("Play")
+  expect tab.texts(css("time")) == ["17:03"] and tab.is_visible("Play")
 
   open_midway(tab)
   play_to_evening(tab)
