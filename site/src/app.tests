@@ -1,6 +1,7 @@
 // These look in the picture for each kind of thing that the viewer watches.
 import test_tabs { BrowserTab, TestColor, css, wait }
-import ./helpers { meters_per_pixel, open_resort, skip_hours, start_drag }
+import ./helpers/plans { piece_named }
+import ./helpers/tabs { meters_per_pixel, open_resort, skip_hours, start_drag }
 import ./map/sample { three_valleys }
 
 with test_tabs
@@ -180,7 +181,7 @@ test "a helicopter goes to stranded guests, and at night there are lamps and sno
 
 // The pixel in the middle of one of the sample's runs, this many stretches from its top.
 fn snow_of(tab: BrowserTab, name: Str, stretches: Size) -> TestColor {
-  run = three_valleys().pieces.first_where(piece => piece.name == name) else panic("no such run")
+  run = piece_named(three_valleys(), name)
   pixels(tab, run.path[stretches].x, run.path[stretches].y, radius: 0)[0]
 }
 
@@ -221,7 +222,7 @@ test "a lift's old chairs go on up with their riders, and the new ones follow" {
   unseen(tab, () => {
     tab.click("Close")
     for _ in 0..2 { tab.click("Zoom in") }
-    helpers.drag(tab, [(3600, 2880), (3900, 1800), (4320, 900)])
+    tabs.drag(tab, [(3600, 2880), (3900, 1800), (4320, 900)])
     tab.click("Zoom in")
     tab.click("Play")
     wait(6200ms)

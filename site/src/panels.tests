@@ -2,7 +2,8 @@
 import json
 import random
 import test_tabs { BrowserTab, becomes_true, css, open_blank_tab, open_tab, wait }
-import ./helpers {
+import ./helpers/plans { piece_named, route_named, without }
+import ./helpers/tabs {
   card_titles, drag, open_resort, play_to_evening, saved_plan, skip_hours, start_drag,
 }
 import ./map/paths { Spot }
@@ -306,7 +307,7 @@ test "a lift's card follows Undo after its slider has been dragged away and back
 }
 
 fn saved_lift(tab: BrowserTab, name: Str) -> Lift {
-  saved_plan(tab).pieces.first_where(piece => piece.name == name)?.lift else panic("no such lift")
+  piece_named(saved_plan(tab), name).lift else panic("{name} is a run")
 }
 
 fn expect_saved_settings(tab: BrowserTab) {
@@ -682,7 +683,7 @@ test "the cards and the tally count the stranded and the rescued apart from thos
   set_time_limit(8m)
   var twin = World(three_valleys())
   twin.advance_to(12 * hour)
-  twin.rebuild(Plan { pieces: twin.plan.pieces.filter(piece => piece.name != "Last Chair") })
+  twin.rebuild(without(twin.plan, "Last Chair"))
   twin.advance_to(13 * hour)
   stranded = twin.day.guests.count(it => it.activity == :stranded and it.ability == :beginner)
   twin.advance_to(19 * hour)
@@ -720,7 +721,7 @@ test "a run's card has its grade, its length, its steepest stretch and its skier
   set_time_limit(2m)
   var twin = World(three_valleys())
   twin.advance_to(10 * hour)
-  id = twin.resort.routes.find_where(it => it.piece.name == "Glide") else panic("no such run")
+  id = route_named(twin, "Glide")
   path = twin.resort.routes[id].piece.path
   skiers = twin.day.guests.count(guest => guest.activity == :skiing(id))
   steepest = paths.slopes(path).sorted()[path.size - 2]

@@ -1,6 +1,5 @@
-import ./helpers { with_chairs }
-import ./map/paths { Path, Spot }
-import ./map/plan { Lift, Piece, Plan, village_spot }
+import ./helpers/plans { nursery_slope, up_and_down, with_chairs, without }
+import ./map/paths { Spot }
 import ./map/sample { three_valleys }
 import ./rules/clock { hour }
 
@@ -8,7 +7,7 @@ test "each ability's row has its own counts, on a day when some are late and som
   set_time_limit(2m)
   var world = World(with_chairs(three_valleys(), "Last Chair", :double), guests: 15_000)
   world.advance_to(15 * hour)
-  world.rebuild(Plan { pieces: world.plan.pieces.filter(piece => piece.name != "Homeward") })
+  world.rebuild(without(world.plan, "Homeward"))
   world.advance_to(24 * hour)
   expect world.is_over()
 
@@ -34,15 +33,11 @@ test "each ability's row has its own counts, on a day when some are late and som
 }
 
 test "the remarks name just the abilities that can't reach a run and get home" {
-  pieces = three_valleys().pieces.filter(piece => piece.name is "Snowdrop" | "First Turns")
-  expect remarks(World(Plan { pieces }, guests: 0)).is_empty()
-  expect remarks(World(Plan { pieces: pieces[1..] }, guests: 0)).size == 4
+  expect remarks(World(nursery_slope(), guests: 0)).is_empty()
+  expect remarks(World(without(nursery_slope(), "Snowdrop"), guests: 0)).size == 4
 
   // A line straight down from the summit is black.
-  path: Path = [village_spot, Spot { x: 3760, y: 640 }]
-  lift = Piece { name: "Up", path, lift: Lift {} }
-  run = Piece { name: "Down", path: paths.through(path.reversed().map(spot => spot.at())) }
-  expect remarks(World(Plan { pieces: [lift, run] }, guests: 0))
+  expect remarks(World(up_and_down(Spot { x: 3760, y: 640 }), guests: 0))
     == ["Beginners", "Intermediates", "Advanced"].map(who => "{who} have no run to ski.")
 }
 
@@ -68,10 +63,9 @@ type Crowding = Int where 300 <= it <= 900
 
 test "the remark's minutes are the nearest to the longest that anyone waited" (guests: Crowding) {
   set_time_limit(4m)
-  pieces = three_valleys().pieces.filter(piece => piece.name is "Snowdrop" | "First Turns")
-  var world = World(with_chairs(Plan { pieces }, "Snowdrop", :double), guests: guests)
+  var world = World(with_chairs(nursery_slope(), "Snowdrop", :double), guests: guests)
   world.advance_to(10 * hour)
-  world.rebuild(Plan { pieces: pieces[1..] })
+  world.rebuild(without(world.plan, "Snowdrop"))
   world.advance_to(11 * hour)
 
   waited = world.day.logbook.links[0].longest_wait else panic("nobody rode")

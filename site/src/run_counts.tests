@@ -1,4 +1,5 @@
-import ./map/plan { Lift, Piece, Plan, village_spot }
+import ./helpers/plans { piece_named, with_lift, without }
+import ./map/plan { Piece, Plan }
 import ./map/sample { three_valleys }
 import ./rules/clock { hour }
 
@@ -36,7 +37,7 @@ test "however runs are split, joined and removed, each counts those who are on i
       :split(number, point) => {
         path = copy (picked(plan, number) else continue).path
         top = path[Int(point) % (path.size - 1)]
-        plan.add(Piece { name: "New", path: [village_spot, top], lift: Lift {} })
+        plan = with_lift(plan, top)
       }
       :remove(number) => {
         gone = picked(plan, number) else continue
@@ -69,16 +70,15 @@ test "a split run's skiers stay on its halves, and count on another only if that
   var world = World(three_valleys(), guests: 3000)
   world.advance_to(10 * hour)
   [whole] = counts_named(world, "Home Run") else panic("it's one piece")
-  path = copy picked(world.plan, 0)?.path else panic("no such run")
+  path = piece_named(world.plan, "Home Run").path
 
   // This one lies along all of Home Run but its first stretch, and comes first in the plan.
-  var plan = Plan { pieces: [Piece { name: "Twin", path: path[1..] }] + world.plan.pieces }
-  plan.add(Piece { name: "New", path: [village_spot, path[1]], lift: Lift {} })
-  world.rebuild(plan)
+  twin = Piece { name: "Twin", path: path[1..] }
+  world.rebuild(with_lift(Plan { pieces: [twin] + world.plan.pieces }, path[1]))
   [upper, lower] = counts_named(world, "Home Run") else panic("it should be split")
   expect upper + lower == whole and lower > 0
   expect counts_named(world, "Twin") == [0]
 
-  world.rebuild(Plan { pieces: plan.pieces.filter(piece => piece.name != "Home Run") })
+  world.rebuild(without(world.plan, "Home Run"))
   expect counts_named(world, "Twin") == [lower]
 }

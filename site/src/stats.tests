@@ -1,6 +1,6 @@
-import ./helpers { with_chairs }
+import ./helpers/plans { route_named, up_and_down, with_chairs, with_lift, without }
 import ./map/paths { Spot }
-import ./map/plan { Lift, Piece, Plan, village_spot }
+import ./map/plan { Lift, Plan }
 import ./map/sample { three_valleys }
 import ./rules/clock { hour, minute, opening }
 import ./rules/guests { Guest }
@@ -11,9 +11,9 @@ fn stats_at(edit world: World, time: Int) -> Stats {
   world.stats()
 }
 
-fn remove(edit world: World, name: Str, time: Int) {
+fn remove_at(edit world: World, name: Str, time: Int) {
   world.advance_to(time)
-  world.rebuild(Plan { pieces: world.plan.pieces.filter(piece => piece.name != name) })
+  world.rebuild(without(world.plan, name))
 }
 
 fn minutes(row: GuestRow) -> List<Text> {
@@ -28,7 +28,7 @@ fn figures(row: LiftRow) -> List<Text> {
   [row.rides, row.hours, row.average_wait, row.longest_wait].map(it => it.text())
 }
 
-test "the sample's first day has the ticket's figures, at 10:00 and in the evening" {
+test "on the sample's first day, Sunrise is the busiest lift at 10:00, and Last Chair by evening" {
   set_time_limit(2m)
   var world = World(three_valleys())
   morning = stats_at(edit world, 10 * hour)
@@ -52,7 +52,7 @@ test "the sample's first day has the ticket's figures, at 10:00 and in the eveni
 test "a day on which Last Chair is removed at noon has time spent stranded" {
   set_time_limit(2m)
   var world = World(three_valleys())
-  remove(edit world, "Last Chair", 12 * hour)
+  remove_at(edit world, "Last Chair", 12 * hour)
   evening = stats_at(edit world, 20 * hour)
   expect world.day.guests.count(guest => guest.activity == :rescued) == 5858
   expect minutes(evening.everyone) == ["147", "69", "85", "52", "8"]
@@ -66,16 +66,9 @@ test "a day on which Last Chair is removed at noon has time spent stranded" {
 test "a lift that's drawn again between the same stations is one row, under its new name" {
   set_time_limit(2m)
   var world = World(three_valleys())
-  remove(edit world, "Last Chair", 12 * hour)
+  remove_at(edit world, "Last Chair", 12 * hour)
   world.advance_to(13 * hour)
-  var plan = copy world.plan
-  plan.add(Piece {
-    name: "Falcon",
-    path: [Spot { x: 5800, y: 2150 }, Spot { x: 4770, y: 2020 }],
-    lift: Lift {},
-  })
-
-  world.rebuild(plan)
+  world.rebuild(with_lift(world.plan, Spot { x: 4770, y: 2020 }, from: Spot { x: 5800, y: 2150 }))
 
   lifts = stats_at(edit world, 22 * hour).lifts
   expect lifts.size == 18 and not lifts.any(row => row.name == "Last Chair" or row.is_removed)
@@ -87,8 +80,8 @@ test "a lift that's drawn again between the same stations is one row, under its 
 test "those who let their chairs go at Ibex add to its hours, and not to its rides" {
   set_time_limit(2m)
   var world = World(three_valleys())
-  remove(edit world, "Silk", 11 * hour)
-  id = world.resort.routes.find_where(route => route.piece.name == "Ibex") else panic("no Ibex")
+  remove_at(edit world, "Silk", 11 * hour)
+  id = route_named(world, "Ibex")
   expect 146 == world.day.guests.count(guest => {
     guest.ability == :intermediate and guest.activity is :in_line(lift, _) and lift == id
   })
@@ -104,14 +97,13 @@ test "a lift that's removed keeps its row just if anyone has joined its line, ev
   world.advance_to(opening)
   id = totals.of_lines(world.day).find_where(line => line.waiting > 0) else panic("no line")
   joined = copy world.resort.routes[id].piece.name
-  remove(edit world, joined, opening)
-  remove(edit world, "Eagle", opening)
+  remove_at(edit world, joined, opening)
+  remove_at(edit world, "Eagle", opening)
 
   // Nobody has spent any time in line yet, so the rows are in order of name.
   lifts = stats_at(edit world, opening).lifts
-  names = three_valleys().pieces
-    .filter(it => it.lift is not none and it.name != "Eagle")
-    .map(it => it.name)
+  names =
+    without(three_valleys(), "Eagle").pieces.filter(it => it.lift is not none).map(it => it.name)
   expect lifts.map(row => row.name) == names.sorted()
   expect lifts.filter(row => row.is_removed).map(row => row.name) == [joined]
   expect lifts.all(row => figures(row) == ["0", "0", "–", "–"] and row.last_boarding is none)
@@ -119,14 +111,7 @@ test "a lift that's removed keeps its row just if anyone has joined its line, ev
 
 test "with one lift and one run, most guests never ski" {
   set_time_limit(2m)
-  top = Spot { x: 3650, y: 2300 }
-  var world = World(Plan {
-    pieces: [
-      Piece { name: "Up", path: [village_spot, top], lift: Lift {} },
-      Piece { name: "Down", path: paths.through([top.at(), village_spot.at()]) },
-    ],
-  })
-
+  var world = World(up_and_down(Spot { x: 3650, y: 2300 }))
   everyone = stats_at(edit world, 20 * hour).everyone
   expect everyone.no_run.text() == "25,841" and everyone.vertical.text() == "140"
   expect minutes(everyone) == ["4", "2", "13", "345", "0"]
@@ -353,7 +338,7 @@ fn edited(take plan: Plan, change: Edit) -> Plan {
     }
     :build_to(k) => {
       path = copy plan.pieces[Int(k) % plan.pieces.size].path
-      plan.add(Piece { name: "New", path: [village_spot, path[path.size / 2]], lift: Lift {} })
+      return with_lift(plan, path[path.size / 2])
     }
     :restore => return small_resort()
   }

@@ -1,4 +1,7 @@
-import ./helpers { with_chairs, with_closing, with_grade }
+import ./helpers/plans {
+  nursery_slope, route_named, with_chairs, with_closing, with_grade, with_lift, with_lift_onto,
+  without,
+}
 import ./map/paths { Spot }
 import ./map/plan { Lift, Model, Piece, village_spot }
 import ./map/sample { three_valleys }
@@ -8,14 +11,6 @@ import ./rules/census { Census }
 import ./rules/clock { minute }
 import ./rules/day { Booking }
 import ./rules/grades { Ability, Grade }
-
-fn route_named(world: World, name: Str) -> Size {
-  world.resort.routes.find_where(route => route.piece.name == name) else panic("no such route")
-}
-
-fn without(name: Str) -> Plan {
-  Plan { pieces: three_valleys().pieces.filter(piece => piece.name != name) }
-}
 
 test "every piece of the sample could have been drawn by hand" {
   for piece in three_valleys().pieces { expect sketch.flaw_in(piece) is none }
@@ -53,14 +48,9 @@ test "guests go home by Falcon when Last Chair's line is long, whenever that clo
   for closes in [15 * hour + 45 * minute, 16 * hour, 16 * hour + 15 * minute] {
     var world = World(three_valleys())
     world.advance_to(10 * hour)
-    var plan = with_closing(with_chairs(world.plan, "Last Chair", :double), "Last Chair", closes)
-    plan.add(Piece {
-      name: "Falcon",
-      path: [Spot { x: 5760, y: 2960 }, Spot { x: 4770, y: 2020 }],
-      lift: Lift { model: :gondola },
-    })
-
-    world.rebuild(plan)
+    plan = with_closing(with_chairs(world.plan, "Last Chair", :double), "Last Chair", closes)
+    (foot, top) = (Spot { x: 5760, y: 2960 }, Spot { x: 4770, y: 2020 })
+    world.rebuild(with_lift(plan, top, from: foot, model: :gondola))
     world.play_to_evening()
     expect Report.of(world).verdict == "Everyone got home in time"
     expect world.longest_line.wait < 30 * minute
@@ -94,7 +84,7 @@ test "nobody leaves the village down a run while the only lift back has a long l
 test "removing the way out of a valley strands those in it, and the patrol brings them back" {
   var world = World(three_valleys(), guests: 1000)
   world.advance_to(11 * hour)
-  world.rebuild(without("Last Chair"))
+  world.rebuild(without(world.plan, "Last Chair"))
   expect world.day.timetable.links == world.resort.links()
 
   world.advance_to(13 * hour)
@@ -110,7 +100,7 @@ test "removing the way out of a valley strands those in it, and the patrol bring
 fn without_last_chair(from: Int, to: Int) -> World {
   var world = World(three_valleys())
   world.advance_to(from)
-  world.rebuild(without("Last Chair"))
+  world.rebuild(without(world.plan, "Last Chair"))
   world.advance_to(to)
   world
 }
@@ -148,16 +138,9 @@ test "a new lift out of the valley frees all but the beginners, whom it would tr
   set_time_limit(2m)
   var world = without_last_chair(12 * hour, 12 * hour + 10 * minute)
   waiting = Census.of(world.day.guests).stranded
-  var plan = copy world.plan
-  plan.add(Piece {
-    name: "New",
-    path: [Spot { x: 5800, y: 2150 }, Spot { x: 4480, y: 1000 }],
-    lift: Lift {},
-  })
-
   beginners = Census.of(world.day.guests, ability: :beginner).stranded
   expect waiting - beginners == 4033
-  world.rebuild(plan)
+  world.rebuild(with_lift(world.plan, Spot { x: 4480, y: 1000 }, from: Spot { x: 5800, y: 2150 }))
   world.advance(1.0)
   expect world.day.guests.all(guest => guest.activity != :stranded or guest.ability == :beginner)
 
@@ -209,7 +192,7 @@ test "when a lift's only run down is removed, its line in the village doesn't ri
 
   expect waiting.size > 300
 
-  world.rebuild(without("First Turns"))
+  world.rebuild(without(world.plan, "First Turns"))
   world.advance_to(18 * hour)
   expect waiting.count(id => world.day.guests[id].activity != :home) == 0
 }
@@ -222,7 +205,7 @@ test "guests whom a line made late take another run home when theirs is removed"
   expect late > 1000
 
   // Gentian leaves from the same junction, suits everyone, and takes a few minutes longer.
-  world.rebuild(without("Link"))
+  world.rebuild(without(three_valleys(), "Link"))
   world.advance_to(20 * hour)
   expect world.day.guests.count(guest => guest.was_late and guest.activity == :home) == late
 }
@@ -230,7 +213,7 @@ test "guests whom a line made late take another run home when theirs is removed"
 test "a piece that's put back has its old number" {
   var world = World(three_valleys(), guests: 10)
   before = world.resort.links()
-  world.rebuild(without("Eagle"))
+  world.rebuild(without(world.plan, "Eagle"))
   world.rebuild(three_valleys())
   expect world.day.timetable.links == before
 }
@@ -308,19 +291,10 @@ test "after any edits, the signs are those of a resort that was built that way" 
   expect world.is_over()
 }
 
-// Adds a lift from the village to a point of a run, which splits that run in two.
-fn with_lift_to(take plan: Plan, run: Str, point: Size) -> Plan {
-  piece = plan.pieces.first_where(it => it.name == run) else panic("no such run")
-  lift = Piece { name: "New", path: [village_spot, piece.path[point]], lift: Lift {} }
-  expect sketch.flaw_in(lift, plan) is none
-  plan.add(lift)
-  plan
-}
-
 test "undoing a lift that split a run leaves those on the run to ski on down it" {
   var world = World(three_valleys(), guests: 2000)
   world.advance_to(11 * hour)
-  world.rebuild(with_lift_to(world.plan, "Long Way Down", 15))
+  world.rebuild(with_lift_onto(world.plan, "Long Way Down", 15))
   world.advance_to(11 * hour + 10 * minute)
   world.rebuild(three_valleys())
   world.advance_to(18 * hour)
@@ -331,7 +305,7 @@ test "a new lift that splits a run strands nobody, even at the run's last safe d
   set_time_limit(2m)
   var world = World(three_valleys())
   world.advance_to(15 * hour + 50 * minute)
-  world.rebuild(with_lift_to(world.plan, "Flame", 13))
+  world.rebuild(with_lift_onto(world.plan, "Flame", 13))
   world.advance_to(18 * hour)
   expect Census.of(world.day.guests) == Census { home: 30_000 }
 }
@@ -339,7 +313,7 @@ test "a new lift that splits a run strands nobody, even at the run's last safe d
 test "guests take the halves of a split run, and it closes once either half is removed" {
   var world = World(three_valleys(), guests: 2000)
   whole = route_named(world, "Long Way Down")
-  world.rebuild(with_lift_to(world.plan, "Long Way Down", 15))
+  world.rebuild(with_lift_onto(world.plan, "Long Way Down", 15))
   for time in 10 * hour..14 * hour by 5 * minute {
     world.advance_to(time)
     expect not world.day.guests.any(guest => guest.activity == :skiing(whole))
@@ -364,8 +338,7 @@ test "a run closes when just its first or its last stretch is removed" {
     stretch = if is_top { path[..2] } else { path[path.size - 2..] }
     expect stretch.has(cut)
 
-    var plan = copy world.plan
-    plan.add(Piece { name: "New", path: [village_spot, cut], lift: Lift {} })
+    plan = with_lift(world.plan, cut)
     world.rebuild(plan)
     expect world.day.timetable.links[whole].closes == clock.sweep
     world.rebuild(Plan { pieces: plan.pieces.filter(piece => piece.path[..] != stretch) })
@@ -463,7 +436,7 @@ fn open_grades(world: World, name: Str) -> List<Grade> {
 
 test "a split run that can still be skied whole is as hard as the hardest grade on its halves" {
   var world = World(with_grade(three_valleys(), "Timber", :blue), guests: 0)
-  world.rebuild(with_lift_to(world.plan, "Timber", 15))
+  world.rebuild(with_lift_onto(world.plan, "Timber", 15))
   expect open_grades(world, "Timber") == [:blue, :blue, :blue]
 
   var plan = with_grade(world.plan, "Timber", none)
@@ -476,7 +449,7 @@ test "a split run that can still be skied whole is as hard as the hardest grade 
 }
 
 test "posting a run whose split was just undone strands only those whom it's now too hard for" {
-  var world = World(with_lift_to(three_valleys(), "Long Way Down", 15), guests: 2000)
+  var world = World(with_lift_onto(three_valleys(), "Long Way Down", 15), guests: 2000)
   world.advance_to(11 * hour)
   world.rebuild(three_valleys())
   world.rebuild(with_grade(world.plan, "Long Way Down", :blue))
@@ -640,8 +613,7 @@ test "the evening's card gives the longest line to the nearest minute, with halv
 
 // A resort with one lift, Snowdrop, where so many guests arrive on each tick from opening.
 fn nursery(model: Model, arrivals: [Size]) -> World {
-  pieces = three_valleys().pieces.filter(piece => piece.name is "Snowdrop" | "First Turns")
-  var world = World(with_chairs(Plan { pieces }, "Snowdrop", model), guests: 0)
+  var world = World(with_chairs(nursery_slope(), "Snowdrop", model), guests: 0)
   var bookings = List<Booking>()
   for tick, count in arrivals {
     bookings.grow_by(count, Booking { ability: :expert, arrives: opening + tick })

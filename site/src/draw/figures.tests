@@ -1,4 +1,4 @@
-import ../helpers { with_chairs }
+import ../helpers/plans { with_chairs }
 import ../map/paths
 import ../map/plan { Model }
 import ../map/sample { three_valleys }

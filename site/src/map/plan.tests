@@ -1,12 +1,9 @@
 import shading { vec2 }
+import ../helpers/plans { piece_named }
 import ./sample { three_valleys }
 
-fn run_named(name: Str) -> Piece {
-  three_valleys().pieces.first_where(piece => piece.name == name) else panic("no such run")
-}
-
 test "a posted grade is the run's, unless it's easier than its slope's" {
-  ribbon = run_named("Ribbon")
+  ribbon = piece_named(three_valleys(), "Ribbon")
   expect ribbon.grade() == :blue
   expect Grade.all.map(grade => ribbon.can_be_posted(grade)) == [false, true, true, true]
   expect Grade.all.map(posted => Piece { ..ribbon, posted }.grade()) == [:blue, :blue, :red, :black]
@@ -19,14 +16,14 @@ test "a plan that was saved before grades could be posted opens as it was" {
 }
 
 test "a run that's split in three keeps its posted grade on each part" {
-  wall = Piece { ..run_named("The Wall"), posted: :black }
+  wall = Piece { ..piece_named(three_valleys(), "The Wall"), posted: :black }
   var plan = Plan { pieces: [wall] }
   plan.add(Piece { name: "Beside", path: [wall.path[5], wall.path[20]] })
   expect plan.pieces.map(piece => piece.posted) == [:black, :black, :black, none]
 }
 
 test "a path is posted as its hardest stretch is, and a shared stretch as its easiest run is" {
-  path = run_named("Meadow").path
+  path = piece_named(three_valleys(), "Meadow").path
   var plan = Plan {
     pieces: [
       Piece { name: "Upper", path: path[..=5], posted: :red },

@@ -2,7 +2,8 @@
 import json
 import random
 import test_tabs { BrowserTab, css }
-import ../helpers { card_titles, drag, open_resort, saved_plan, with_grade }
+import ../helpers/plans { with_grade }
+import ../helpers/tabs { card_titles, drag, open_resort, saved_plan }
 
 with test_tabs
 
@@ -42,16 +43,16 @@ test "another tab's change is one more step, which is undone and redone in both"
   second.type("Grade", "Blue")
   drag(first, [(3640, 2130)])
   first.click("Home Run")
-  tabs = [first, second]
-  expect tabs.all(tab => tab.value("Grade") == "blue")
+  both = [first, second]
+  expect both.all(tab => tab.value("Grade") == "blue")
 
   first.click("Undo")
-  expect tabs.all(tab => tab.value("Grade") == "" and not shows_falcon(tab))
+  expect both.all(tab => tab.value("Grade") == "" and not shows_falcon(tab))
   first.click("Undo")
-  expect tabs.all(tab => shows_falcon(tab)) and saved_plan(first) == own
+  expect both.all(tab => shows_falcon(tab)) and saved_plan(first) == own
 
   for _ in 0..2 { first.click("Redo") }
-  expect tabs.all(tab => tab.value("Grade") == "blue" and not shows_falcon(tab))
+  expect both.all(tab => tab.value("Grade") == "blue" and not shows_falcon(tab))
   expect saved_plan(first) == with_grade(three_valleys(), "Home Run", :blue)
 }
 
@@ -83,31 +84,31 @@ fn lone_lift(name: Str) -> Plan {
 test "whoever makes the changes, and however many, Undo goes back through them all" {
   set_time_limit(8m)
   tab = open_resort(saved: lone_lift("First"))
-  var rng = random.new(1), plans = Plans { past: [lone_lift("First")] }
+  var rng = random.new(1), model = Plans { past: [lone_lift("First")] }
   tab.click("Report")
   tab.click("First")
-  while plans.past.size < 200 {
+  while model.past.size < 200 {
     match rng.below(8) {
-      0 => plans.undo(tab)
-      1 => plans.redo(tab)
+      0 => model.undo(tab)
+      1 => model.redo(tab)
       2 | 3 => {
         tab.click("Running")
-        plans.note(saved_plan(tab))
+        model.note(saved_plan(tab))
       }
       else => {
         // The page hears this as another tab's change. The space gets even its own plan heard.
         plan = lone_lift("Lift {rng.below(6)}")
         tab.store(:local, "plan", json.encode(plan) + " ")
-        plans.note(plan)
+        model.note(plan)
       }
     }
 
-    expect saved_plan(tab) == plans.past.last()
+    expect saved_plan(tab) == model.past.last()
   }
 
-  while plans.past.size > 1 {
-    plans.undo(tab)
-    expect saved_plan(tab) == plans.past.last()
+  while model.past.size > 1 {
+    model.undo(tab)
+    expect saved_plan(tab) == model.past.last()
     expect card_titles(tab) == [saved_plan(tab).pieces[0].name]
   }
 

@@ -1,6 +1,7 @@
 // These post grades from a run's card. world.tests has more about what the guests then do.
 import test_tabs { BrowserTab, css }
-import ../helpers { card_titles, drag, open_resort, skip_hours, with_grade }
+import ../helpers/plans { with_grade }
+import ../helpers/tabs { card_titles, drag, open_resort, skip_hours }
 import ../map/sample { three_valleys }
 
 with test_tabs

@@ -1,8 +1,8 @@
 // These read the report on the page. stats.tests has more about its figures.
 import test_tabs { BrowserTab, css, open_tab, wait }
-import ../helpers { card_titles, drag, open_resort, play_to_evening, skip_hours }
+import ../helpers/plans { up_and_down }
+import ../helpers/tabs { card_titles, drag, open_resort, play_to_evening, skip_hours }
 import ../map/paths { Spot }
-import ../map/plan { Lift, Piece, Plan, village_spot }
 
 with test_tabs
 
@@ -166,15 +166,7 @@ test "a finished day's report stays as it was, when a lift is removed and when t
 
 test "the evening's card says how many skied no run, and the next report marks a new lift" {
   set_time_limit(4m)
-  top = Spot { x: 3650, y: 2300 }
-  plan = Plan {
-    pieces: [
-      Piece { name: "Up", path: [village_spot, top], lift: Lift {} },
-      Piece { name: "Down", path: paths.through([top.at(), village_spot.at()]) },
-    ],
-  }
-
-  tab = open_resort(saved: plan)
+  tab = open_resort(saved: up_and_down(Spot { x: 3650, y: 2300 }))
   play_to_evening(tab)
   expect card_titles(tab) == ["Day 1: Everyone got home in time"]
   expect tab.is_visible("25,841 skied no run.") and highlights(tab) == ["140 m", "13 min"]

@@ -1,7 +1,7 @@
 // These touch the map on a phone, where a card opens over much of it.
 import random
 import test_tabs { BrowserTab, css, open_blank_tab, wait }
-import ../helpers { card_titles }
+import ../helpers/tabs { card_titles }
 
 with test_tabs
 

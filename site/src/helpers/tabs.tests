@@ -1,32 +1,8 @@
+// Opens the page and works it, as a viewer would.
 import json
-import test_tabs { BrowserTab, becomes_true, css, open_blank_tab, wait }
-import ./map/plan { ClosingTime, Model, Plan }
-import ./map/sample { three_valleys }
-import ./rules/grades { Grade }
-
-pub fn with_chairs(take plan: Plan, name: Str, model: Model) -> Plan {
-  for edit piece in plan.pieces {
-    if piece.name == name and edit piece.lift is some(lift) { lift.model = model }
-  }
-
-  plan
-}
-
-pub fn with_closing(take plan: Plan, name: Str, closes: ClosingTime) -> Plan {
-  for edit piece in plan.pieces {
-    if piece.name == name and edit piece.lift is some(lift) { lift.closes = closes }
-  }
-
-  plan
-}
-
-pub fn with_grade(take plan: Plan, name: Str, posted: Grade?) -> Plan {
-  for edit piece in plan.pieces {
-    if piece.name == name { piece.posted = posted }
-  }
-
-  plan
-}
+import test_tabs { BrowserTab, becomes_true, css, open_blank_tab }
+import ../map/plan { Plan }
+import ../map/sample { three_valleys }
 
 // At the size that these tests use, the window shows the whole map.
 pub const meters_per_pixel = 6.0
