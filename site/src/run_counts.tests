@@ -1,18 +1,12 @@
+import ./helpers/edits { Edit, Editor }
 import ./helpers/plans { piece_named, with_lift, without }
 import ./map/plan { Piece, Plan }
 import ./map/sample { three_valleys }
 import ./rules/clock { hour }
 
-// Each number picks one of these runs' pieces, or a point on it.
-const edited_runs: List<Text> = ["Home Run", "Timber"]
-
-type Edit = split(piece: u8, point: u8) | remove(piece: u8) | undo | wait(ticks: u8)
-type Edits = List<Edit> where it.size <= 10
-
-fn picked(plan: Plan, number: u8) -> Piece? {
-  pieces = plan.pieces.filter(piece => edited_runs.has(piece.name))
-  if pieces.is_empty() { none } else { pieces[Int(number) % pieces.size] }
-}
+type Cutting = Edit where it is :build_to(_, _) | :remove(_) | :undo
+data Turn { change: Cutting, ticks: u8 }
+type Turns = List<Turn> where it.size <= 10
 
 // A plain model, which walks each skier down the run that they set off on, and then looks for the
 // piece of that name in which the point behind them isn't the last.
@@ -27,32 +21,24 @@ fn plain_count(world: World, piece: Piece) -> Int {
   })
 }
 
-test "however runs are split, joined and removed, each counts those who are on it" (edits: Edits) {
-  set_time_limit(2m)
-  var world = World(three_valleys(), guests: 1000), earlier = List<Plan>()
-  world.advance_to(10 * hour)
-  for change in edits {
-    var plan = copy world.plan
-    match change {
-      :split(number, point) => {
-        path = copy (picked(plan, number) else continue).path
-        top = path[Int(point) % (path.size - 1)]
-        plan = with_lift(plan, top)
-      }
-      :remove(number) => {
-        gone = picked(plan, number) else continue
-        plan.pieces.retain(piece => piece != gone)
-      }
-      :undo => plan = earlier.pop() else continue
-      :wait(ticks) => world.advance(F64(ticks % 60))
-    }
+fn expect_plain_counts(world: World) {
+  counts = skiers_by_run(world)
+  for id, route in world.resort.routes {
+    if not route.is_removed { expect counts[id] == plain_count(world, route.piece) }
+  }
+}
 
-    if change is :split(_, _) | :remove(_) { earlier.push(world.plan) }
-    world.rebuild(plan)
-    counts = skiers_by_run(world)
-    for id, route in world.resort.routes {
-      if not route.is_removed { expect counts[id] == plain_count(world, route.piece) }
-    }
+test "however runs are split, joined and removed, each counts those who are on it" (turns: Turns) {
+  set_time_limit(2m)
+  var world = World(three_valleys(), guests: 1000), editor = Editor(three_valleys())
+  world.advance_to(10 * hour)
+  for turn in turns {
+    // With only two runs to pick from, the edits often fall on the same one.
+    editor.apply_among(turn.change, piece => piece.name is "Home Run" | "Timber")
+    world.rebuild(editor.plan)
+    expect_plain_counts(world)
+    world.advance(F64(turn.ticks % 60))
+    expect_plain_counts(world)
   }
 }
 

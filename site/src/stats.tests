@@ -1,3 +1,4 @@
+import ./helpers/edits { Editor, ForwardEdit }
 import ./helpers/plans { route_named, up_and_down, with_chairs, with_lift, without }
 import ./map/paths { Spot }
 import ./map/plan { Lift, Plan }
@@ -324,27 +325,8 @@ fn small_resort() -> Plan {
   plan
 }
 
-// Each number picks a piece of the plan. A lift is built from the village to the middle of one.
-type Edit = remove(u8) | alter(u8, Lift) | build_to(u8) | restore
-data Turn { minutes: u8, change: Edit }
+data Turn { minutes: u8, change: ForwardEdit }
 type Turns = List<Turn> where it.size <= 6
-
-fn edited(take plan: Plan, change: Edit) -> Plan {
-  match change {
-    :remove(k) => _ = plan.pieces.remove(Int(k) % plan.pieces.size)
-    :alter(k, lift) => {
-      edit piece = plan.pieces[Int(k) % plan.pieces.size]
-      if piece.lift is not none { piece.lift = lift }
-    }
-    :build_to(k) => {
-      path = copy plan.pieces[Int(k) % plan.pieces.size].path
-      return with_lift(plan, path[path.size / 2])
-    }
-    :restore => return small_resort()
-  }
-
-  plan
-}
 
 test "however the resort changes, the report is what watching every tick would give" (
   turns: Turns,
@@ -352,10 +334,12 @@ test "however the resort changes, the report is what watching every tick would g
   set_time_limit(4m)
   var world = World(small_resort(), guests: 800), time = 9 * hour + 30 * minute
   var watcher = Watcher { guests: world.day.guests.map(guest => Watched { guest }) }
+  var editor = Editor(small_resort())
   for turn in turns {
     time += Int(turn.minutes) % 50 * minute
     while world.day.now <= time and not world.is_over() { watcher.play_tick(edit world) }
-    world.rebuild(edited(world.plan, turn.change))
+    editor.apply(turn.change)
+    world.rebuild(editor.plan)
     watcher.expect_stats(world)
   }
 

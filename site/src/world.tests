@@ -1,3 +1,4 @@
+import ./helpers/edits { Edit, Editor, ForwardEdit }
 import ./helpers/plans {
   nursery_slope, route_named, with_chairs, with_closing, with_grade, with_lift, with_lift_onto,
   without,
@@ -245,39 +246,16 @@ test "new chairs on every lift move no sign, and strand nobody" {
   expect Census.of(world.day.guests) == Census { home: 1000 }
 }
 
-// Each number picks a piece of the plan. A lift is built from the village to the middle of one.
-type Edit = remove(u8) | alter(u8, Lift) | post(u8, Grade?) | build_to(u8) | restore
-type Edits = List<Edit> where it.size <= 6
-
-fn edited(take plan: Plan, change: Edit) -> Plan {
-  match change {
-    :remove(k) => _ = plan.pieces.remove(Int(k) % plan.pieces.size)
-    :alter(k, lift) => {
-      edit piece = plan.pieces[Int(k) % plan.pieces.size]
-      if piece.lift is not none { piece.lift = lift }
-    }
-    :post(k, grade) => {
-      edit piece = plan.pieces[Int(k) % plan.pieces.size]
-      if piece.lift is none { piece.posted = grade }
-    }
-    :build_to(k) => {
-      path = copy plan.pieces[Int(k) % plan.pieces.size].path
-      piece = Piece { name: "New", path: [village_spot, path[path.size / 2]], lift: Lift {} }
-      if sketch.flaw_in(piece, plan) is none { plan.add(piece) }
-    }
-    :restore => return three_valleys()
-  }
-
-  plan
-}
+type Edits = List<ForwardEdit> where it.size <= 6
 
 test "after any edits, the signs are those of a resort that was built that way" (edits: Edits) {
   set_time_limit(2m)
-  var world = World(three_valleys(), guests: 40), splits = 0
+  var world = World(three_valleys(), guests: 40), editor = Editor(three_valleys()), splits = 0
   for k, change in edits {
     world.advance_to((10 + k) * hour)
-    world.rebuild(edited(world.plan, change))
-    if change is :build_to(_) { splits += 1 } else if change is :restore { splits = 0 }
+    editor.apply(change)
+    world.rebuild(editor.plan)
+    if change is :build_to(_, _) { splits += 1 } else if change is :restore { splits = 0 }
 
     // Each link's time is rounded up, so a run that was split today can be a tick quicker whole.
     (shown, fresh) = (signs(world), signs(World(world.plan, guests: 0)))
@@ -347,33 +325,17 @@ test "a run closes when just its first or its last stretch is removed" {
   }
 }
 
-// Each number picks a run of the plan, and a point on it.
-type Joining = build_to(run: u8, point: u8) | undo
+type Joining = Edit where it is :build_to(_, _) | :undo
 type Joinings = List<Joining> where it.size <= 8
 
 test "lifts that are built onto runs and undone take no way home from anywhere" (steps: Joinings) {
   set_time_limit(2m)
-  var world = World(three_valleys(), guests: 200), earlier = List<Plan>()
+  var world = World(three_valleys(), guests: 200), editor = Editor(three_valleys())
   for k, step in steps {
     world.advance_to(15 * hour + k * 3 * minute)
     before = copy world.day.timetable
-    match step {
-      :build_to(run, point) => {
-        var plan = copy world.plan
-        runs = plan.pieces.filter(piece => piece.lift is none)
-        path = runs[Int(run) % runs.size].path
-        plan.add(Piece {
-          name: "New {k}",
-          path: [village_spot, path[Int(point) % (path.size - 1)]],
-          lift: Lift {},
-        })
-
-        earlier.push(world.plan)
-        world.rebuild(plan)
-      }
-      :undo => world.rebuild(earlier.pop() else continue)
-    }
-
+    editor.apply_among(step, piece => piece.lift is none)
+    world.rebuild(editor.plan)
     for junction in 0..world.resort.junctions.size {
       expect Ability.all.all(ability => {
         world.day.timetable.last_departure(ability, junction)
