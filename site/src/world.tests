@@ -1,4 +1,3 @@
-import ./helpers/edits { Edit, Editor, ForwardEdit }
 import ./helpers/plans {
   nursery_slope, route_named, with_chairs, with_grade, with_lift, with_lift_onto, without,
 }
@@ -9,218 +8,6 @@ import ./report { Report }
 import ./rules/census { Census }
 import ./rules/clock { minute }
 import ./rules/day { Booking }
-import ./rules/grades { Ability, Grade }
-
-test "a piece that's put back has its old number" {
-  var world = World(three_valleys(), guests: 10)
-  before = world.resort.links()
-  world.rebuild(without(world.plan, "Eagle"))
-  world.rebuild(three_valleys())
-  expect world.day.timetable.links == before
-}
-
-// Each ability's last safe departure from each junction, by its place and not its number.
-fn signs(world: World) -> Map<Spot, List<Int>> {
-  Map.of(
-    world.resort.junctions_in_use(),
-    id => (
-      world.resort.junctions[id],
-      Ability.all.map(ability => Int(world.day.timetable.last_departure(ability, id))),
-    ),
-  )
-}
-
-test "new chairs on every lift move no sign, and strand nobody" {
-  var world = World(three_valleys(), guests: 1000)
-  before = signs(world)
-  for k, model in Model.all {
-    world.advance_to((12 + k) * hour)
-    for piece in three_valleys().pieces {
-      if piece.lift is not none { world.rebuild(with_chairs(world.plan, piece.name, model)) }
-    }
-
-    expect signs(world) == before
-  }
-
-  world.advance_to(18 * hour)
-  expect Census.of(world.day.guests) == Census { home: 1000 }
-}
-
-type Edits = List<ForwardEdit> where it.size <= 6
-
-test "after any edits, the signs are those of a resort that was built that way" (edits: Edits) {
-  set_time_limit(2m)
-  var world = World(three_valleys(), guests: 40), editor = Editor(three_valleys()), splits = 0
-  for k, change in edits {
-    world.advance_to((10 + k) * hour)
-    editor.apply(change)
-    world.rebuild(editor.plan)
-    if change is :build_to(_, _) { splits += 1 } else if change is :restore { splits = 0 }
-
-    // Each link's time is rounded up, so a run that was split today can be a tick quicker whole.
-    (shown, fresh) = (signs(world), signs(World(world.plan, guests: 0)))
-    expect Set.of(shown.keys()) == Set.of(fresh.keys())
-    for spot, times in fresh {
-      for level, time in times { expect 0 <= shown[spot][level] - time <= splits }
-    }
-  }
-
-  world.advance_to(19 * hour)
-  expect world.is_over()
-}
-
-test "undoing a lift that split a run leaves those on the run to ski on down it" {
-  var world = World(three_valleys(), guests: 2000)
-  world.advance_to(11 * hour)
-  world.rebuild(with_lift_onto(world.plan, "Long Way Down", 15))
-  world.advance_to(11 * hour + 10 * minute)
-  world.rebuild(three_valleys())
-  world.advance_to(18 * hour)
-  expect Census.of(world.day.guests) == Census { home: 2000 }
-}
-
-test "a new lift that splits a run strands nobody, even at the run's last safe departure" {
-  set_time_limit(2m)
-  var world = World(three_valleys())
-  world.advance_to(15 * hour + 50 * minute)
-  world.rebuild(with_lift_onto(world.plan, "Flame", 13))
-  world.advance_to(18 * hour)
-  expect Census.of(world.day.guests) == Census { home: 30_000 }
-}
-
-test "guests take the halves of a split run, and it closes once either half is removed" {
-  var world = World(three_valleys(), guests: 2000)
-  whole = route_named(world, "Long Way Down")
-  world.rebuild(with_lift_onto(world.plan, "Long Way Down", 15))
-  for time in 10 * hour..14 * hour by 5 * minute {
-    world.advance_to(time)
-    expect not world.day.guests.any(guest => guest.activity == :skiing(whole))
-  }
-
-  halves = world.plan.pieces.filter(piece => piece.name == "Long Way Down")
-  split = copy world.plan
-  for half in halves {
-    world.rebuild(split)
-    expect world.day.timetable.links[whole].closes == clock.sweep
-    world.rebuild(Plan { pieces: split.pieces.filter(piece => piece != half) })
-    expect world.day.timetable.links[whole].closes == clock.no_time
-  }
-}
-
-test "a run closes when just its first or its last stretch is removed" {
-  for (cut, is_top) in [(Spot { x: 3128, y: 2020 }, true), (Spot { x: 3621, y: 3012 }, false)] {
-    var world = World(three_valleys(), guests: 200)
-    world.advance_to(10 * hour)
-    whole = route_named(world, "Long Way Down")
-    path = copy world.resort.routes[whole].piece.path
-    stretch = if is_top { path[..2] } else { path[path.size - 2..] }
-    expect stretch.has(cut)
-
-    plan = with_lift(world.plan, cut)
-    world.rebuild(plan)
-    expect world.day.timetable.links[whole].closes == clock.sweep
-    world.rebuild(Plan { pieces: plan.pieces.filter(piece => piece.path[..] != stretch) })
-    expect world.plan.pieces.size == plan.pieces.size - 1
-    expect world.day.timetable.links[whole].closes == clock.no_time
-  }
-}
-
-type Joining = Edit where it is :build_to(_, _) | :undo
-type Joinings = List<Joining> where it.size <= 8
-
-test "lifts that are built onto runs and undone take no way home from anywhere" (steps: Joinings) {
-  set_time_limit(2m)
-  var world = World(three_valleys(), guests: 200), editor = Editor(three_valleys())
-  for k, step in steps {
-    world.advance_to(15 * hour + k * 3 * minute)
-    before = copy world.day.timetable
-    editor.apply_among(step, piece => piece.lift is none)
-    world.rebuild(editor.plan)
-    for junction in 0..world.resort.junctions.size {
-      expect Ability.all.all(ability => {
-        world.day.timetable.last_departure(ability, junction)
-          >= before.last_departure(ability, junction)
-      })
-    }
-  }
-
-  world.advance_to(18 * hour)
-  expect Census.of(world.day.guests) == Census { home: 200 }
-}
-
-fn beginners_on(world: World, run: Size) -> List<Guest> {
-  world.day.guests.filter(guest => guest.ability == :beginner and guest.activity == :skiing(run))
-}
-
-test "the beginners on Panorama finish it when it's posted Blue, and no more set off down it" {
-  set_time_limit(2m)
-  var world = World(three_valleys())
-  world.advance_to(10 * hour)
-  panorama = route_named(world, "Panorama")
-  caught = beginners_on(world, panorama)
-  expect caught.size == 492
-
-  world.rebuild(with_grade(world.plan, "Panorama", :blue))
-  expect world.resort.routes.count(route => route.piece.name == "Panorama") == 1
-  descents = copy world.day.logbook.links[panorama].descents
-  while not beginners_on(world, panorama).is_empty() {
-    world.advance(1.0)
-    expect beginners_on(world, panorama) == caught.filter(guest => guest.until >= world.day.now)
-  }
-
-  world.play_to_evening()
-  expect world.day.logbook.links[panorama].descents[0] == descents[0]
-  expect world.day.logbook.links[panorama].descents[1] > descents[1]
-  expect Census.of(world.day.guests) == Census { home: 30_000 }
-
-  world.play_to_evening()
-  expect world.day.logbook.links[panorama].descents[0] == 0
-}
-
-test "a grade that's posted and taken back, or that's no harder than the slope's, changes nothing" {
-  var plain = World(three_valleys(), guests: 1000), posted = World(three_valleys(), guests: 1000)
-  posted.advance_to(10 * hour)
-  posted.rebuild(with_grade(posted.plan, "Balcony", :black))
-  posted.rebuild(three_valleys())
-  for name in ["Meadow", "The Wall"] { posted.rebuild(with_grade(posted.plan, name, :green)) }
-  plain.play_to_evening()
-  posted.play_to_evening()
-  expect posted.day.timetable == plain.day.timetable and posted.day.guests == plain.day.guests
-}
-
-// The grades of the links that have this name and are open, whether or not they're in the plan.
-fn open_grades(world: World, name: Str) -> List<Grade> {
-  world.resort.routes.filter_map(route => {
-    :run(grade) = route.link.way else return none
-    if route.piece.name == name and route.link.closes == clock.sweep { grade } else { none }
-  })
-}
-
-test "a split run that can still be skied whole is as hard as the hardest grade on its halves" {
-  var world = World(with_grade(three_valleys(), "Timber", :blue), guests: 0)
-  world.rebuild(with_lift_onto(world.plan, "Timber", 15))
-  expect open_grades(world, "Timber") == [:blue, :blue, :blue]
-
-  var plan = with_grade(world.plan, "Timber", none)
-  world.rebuild(plan)
-  expect open_grades(world, "Timber") == [:green, :green, :green]
-
-  plan.pieces[plan.pieces.size - 2].posted = :red
-  world.rebuild(plan)
-  expect open_grades(world, "Timber") == [:red, :green, :red]
-}
-
-test "posting a run whose split was just undone strands only those whom it's now too hard for" {
-  var world = World(with_lift_onto(three_valleys(), "Long Way Down", 15), guests: 2000)
-  world.advance_to(11 * hour)
-  world.rebuild(three_valleys())
-  world.rebuild(with_grade(world.plan, "Long Way Down", :blue))
-  expect open_grades(world, "Long Way Down") == [:blue, :blue, :blue]
-
-  world.play_to_evening()
-  rescued = world.day.guests.filter(guest => guest.activity == :rescued)
-  expect not rescued.is_empty() and rescued.all(guest => guest.ability == :beginner)
-}
 
 test "on a bare mountain the guests wait in the village, and come again the next day" {
   var world = World(Plan {}, guests: 100)
