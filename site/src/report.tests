@@ -72,3 +72,20 @@ test "the remark's minutes are the nearest to the longest that anyone waited" (g
   shown = remarks(world).last()?.words().list()[4].to_int() else panic("no minutes")
   expect -minute < 2 * (shown * minute - waited) <= minute
 }
+
+test "the day's longest line counts the wait for a lift's old chairs as well as its new ones" {
+  set_time_limit(2m)
+  var world = World(three_valleys())
+  world.advance_to(15 * hour + 40 * minute)
+  world.rebuild(with_chairs(world.plan, "Last Chair", :double))
+  world.advance_to(15 * hour + 45 * minute)
+  lift = world.resort.routes[world.longest_line.lift].piece
+  newcomers = world.day.guests.count(guest => {
+    :in_line(route, _) = guest.activity else return false
+    world.resort.routes[route].piece.path == lift.path and guest.since > 15 * hour + 40 * minute
+  })
+
+  // The old line takes 342 chairs, of which 60 have left.
+  expect lift.name == "Last Chair"
+  expect world.longest_line.wait == 282 + newcomers.ceil_div(2)
+}
