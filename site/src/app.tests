@@ -1,7 +1,9 @@
 // These look in the picture for each kind of thing that the viewer watches.
 import test_tabs { BrowserTab, TestColor, css, wait }
 import ./helpers/plans { piece_named }
-import ./helpers/tabs { meters_per_pixel, open_resort, skip_hours, start_drag }
+import ./helpers/tabs {
+  at_village, meters_per_pixel, on_last_chair, on_midway_lift, open_resort, skip_hours, start_drag,
+}
 import ./map/sample { three_valleys }
 
 with test_tabs
@@ -106,7 +108,7 @@ test "a run shows its slopes as it's drawn, then fells trees, and is carved by i
 
   tab.press("r")
   tab.pointer_up()
-  drag(tab, [(3650, 2300), (3650, 3020)])
+  drag(tab, [(3650, 2300), at_village])
   wait(100ms)
   expect pixels(tab, 3695, 2500, radius: 2).any(is_green)
   expect contrast(pixels(tab, 3650, 2500, radius: 2)) < 12
@@ -114,7 +116,7 @@ test "a run shows its slopes as it's drawn, then fells trees, and is carved by i
   // The lift's top is to one side, so that its chairs aren't over the run.
   drag(tab, [(3300, 2150), (3650, 2300)])
   tab.click("Lift")
-  drag(tab, [(3650, 3020), (3300, 2150)])
+  drag(tab, [at_village, (3300, 2150)])
   skip_hours(tab, 2)
   tab.click("Undo")
   skip_hours(tab, 2)
@@ -129,7 +131,7 @@ test "a posted run is drawn in that grade's color, and so is the line that picks
   tab.click("Clear the mountain")
   unseen(tab, () => skip_hours(tab, 4))
   tab.click("Run")
-  drag(tab, [(3650, 2300), (3650, 3020)])
+  drag(tab, [(3650, 2300), at_village])
   tab.click("Look")
   drag(tab, [(3650, 2500)])
   wait(100ms)
@@ -159,7 +161,7 @@ test "a helicopter goes to stranded guests, and at night there are lamps and sno
   expect not pixels(tab, 5400, 1692, radius: 2).any(is_red)
   expect not pixels(tab, 5850, 3060, radius: 2).any(is_blue)
 
-  drag(tab, [(5300, 2085)])
+  drag(tab, [on_last_chair])
   tab.click("Running")
   wait(100ms)
   unseen(tab, () => {
@@ -216,7 +218,7 @@ test "while the clock is paused in the evening or at night, each run shows its g
 test "a lift's old chairs go on up with their riders, and the new ones follow" {
   set_time_limit(80m)
   tab = open_picture()
-  drag(tab, [(3645, 2560)])
+  drag(tab, [on_midway_lift])
   tab.type("Model", "Double chair")
   wait(100ms)
   unseen(tab, () => {

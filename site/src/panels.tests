@@ -1,10 +1,11 @@
 // These read what the page says, and need no GPU.
-import json
 import random
-import test_tabs { BrowserTab, becomes_true, css, open_blank_tab, open_tab, wait }
+import test_tabs { BrowserTab, becomes_true, css, open_tab, wait }
 import ./helpers/plans { piece_named, route_named, without }
 import ./helpers/tabs {
-  card_titles, drag, open_resort, play_to_evening, saved_plan, skip_hours, start_drag,
+  at_midway, at_village, card_titles, click_at, drag, is_evening, on_home_run, on_last_chair,
+  on_midway_lift, open_midway, open_resort, open_run, play_to_evening, saved_plan, skip_hours,
+  start_drag, tally,
 }
 import ./map/paths { Spot }
 import ./map/plan { Lift, Model, Plan, village_spot }
@@ -15,10 +16,6 @@ import ./rules/clock { hour }
 import ./world { World }
 
 with test_tabs
-
-fn tally(tab: BrowserTab) -> List<Int> {
-  tab.texts(css(".tally dd")).map(text => text.replace(",", "").to_int() else panic("not a number"))
-}
 
 test "the clock runs, pauses and skips, and the tally always comes to thirty thousand" {
   set_time_limit(2m)
@@ -129,7 +126,7 @@ test "a run that's split counts as two, and as one again after Undo" {
   set_time_limit(2m)
   tab = open_resort()
   tab.click("Lift")
-  drag(tab, [(3650, 3020), (3080, 2360)])
+  drag(tab, [at_village, (3080, 2360)])
   expect tab.texts(css(".ability.green small"))[0] == "17 runs, 7 traps"
   tab.click("Undo")
   expect tab.texts(css(".ability.green small"))[0] == "16 runs, 7 traps"
@@ -175,18 +172,14 @@ test "another tab's plan replaces this one's, and can be undone from here" {
   expect second.texts(css(".sign")) == ["Village"]
 }
 
-// Opens the page on a resort that the viewer made on an earlier visit. It has three signs.
-fn open_own_resort() -> BrowserTab {
-  pieces = three_valleys().pieces.filter(piece => piece.name is "Snowdrop" | "Midway")
-  tab = open_blank_tab()
-  tab.store(:local, "plan", json.encode(Plan { pieces }))
-  tab.visit("/")
-  tab
+// A resort that the viewer made on an earlier visit. It has three signs.
+fn own_resort() -> Plan {
+  Plan { pieces: ["Midway", "Snowdrop"].map(name => piece_named(three_valleys(), name)) }
 }
 
 test "a click on the sample's button doesn't lose the viewer's own resort" {
   set_time_limit(2m)
-  tab = open_own_resort()
+  tab = open_resort(saved: own_resort(), is_paused: false)
   tab.click("Restore the sample resort")
   tab.reload()
   expect tab.count(css(".sign")) == 3
@@ -194,7 +187,7 @@ test "a click on the sample's button doesn't lose the viewer's own resort" {
 
 test "the viewer's own resort is replaced only if they agree, and Undo brings it back" {
   set_time_limit(2m)
-  tab = open_own_resort()
+  tab = open_resort(saved: own_resort(), is_paused: false)
   tab.click("Clear the mountain")
   tab.click("Keep it")
   expect tab.count(css(".sign")) == 3 and tab.is_visible("Day 1")
@@ -208,7 +201,7 @@ test "the viewer's own resort is replaced only if they agree, and Undo brings it
 
 test "no one button or shortcut overwrites the viewer's own resort" {
   set_time_limit(8m)
-  tab = open_own_resort()
+  tab = open_resort(saved: own_resort(), is_paused: false)
   saved = tab.stored(:local, "plan")
   for panel in [".toolbar", ".clock"] {
     expect tab.count(css("{panel} button")) >= 5
@@ -231,13 +224,13 @@ test "no one button or shortcut overwrites the viewer's own resort" {
 test "a junction's card has each ability's last departure, which follows a lift's closing time" {
   set_time_limit(2m)
   tab = open_resort()
-  drag(tab, [(5300, 2085)])
-  expect tab.texts(css(".inspector h2")) == ["Last Chair"]
+  click_at(tab, on_last_chair)
+  expect card_titles(tab) == ["Last Chair"]
   tab.type("Closing time", "10800")
   expect tab.is_visible("Closes 15:00")
 
   tab.click("Close")
-  drag(tab, [(5720, 1060)])
+  click_at(tab, (5720, 1060))
 
   // The blue run down is 1,330 m, or 96 ticks. The red is 1,181 m, or 74 ticks and 66.
   expect tab.texts(css(".departures dd")) == ["No way home", "14:52", "14:53", "14:54"]
@@ -249,22 +242,21 @@ test "a lift that's under a run can still be changed, from its bottom station" {
   set_time_limit(2m)
   tab = open_resort()
   tab.click("Clear the mountain")
-  drag(tab, [(3650, 3020), (3650, 2300)])
+  drag(tab, [at_village, (3650, 2300)])
   tab.click("Run")
-  drag(tab, [(3650, 2300), (3650, 3020)])
+  drag(tab, [(3650, 2300), at_village])
   tab.click("Look")
-  drag(tab, [(3650, 2600)])
-  expect tab.texts(css(".inspector h2")) == ["Fox"]
+  click_at(tab, (3650, 2600))
+  expect card_titles(tab) == ["Fox"]
 
-  drag(tab, [(3650, 3020)])
+  click_at(tab, at_village)
   tab.click("Falcon")
   expect tab.is_visible("Closes 16:00")
 }
 
 test "every lift and run has a card that the keyboard can open" {
   set_time_limit(8m)
-  tab = open_tab("/")
-  tab.press("p")
+  tab = open_resort()
   var opened = List<Text>()
   for k in 1..=tab.count(css(".sign")) {
     sign = css(".sign:nth-of-type({k})")
@@ -274,7 +266,7 @@ test "every lift and run has a card that the keyboard can open" {
       expect tab.is_focused(css(".inspector"))
       tab.press_in(name, "enter")
       expect tab.is_focused(css(".inspector"))
-      opened.append(tab.texts(css(".inspector h2")))
+      opened.append(card_titles(tab))
     }
   }
 
@@ -299,7 +291,7 @@ fn slide(tab: BrowserTab, hours: [Int]) {
 test "a lift's card follows Undo after its slider has been dragged away and back" {
   set_time_limit(2m)
   tab = open_resort()
-  drag(tab, [(5300, 2085)])
+  click_at(tab, on_last_chair)
   slide(tab, [16, 15])
   slide(tab, [15, 13, 15])
   tab.click("Undo")
@@ -321,7 +313,7 @@ fn expect_saved_settings(tab: BrowserTab) {
 test "whatever is done to a lift's settings, its card shows those that are saved" {
   set_time_limit(8m)
   tab = open_resort()
-  drag(tab, [(5300, 2085)])
+  click_at(tab, on_last_chair)
   var rng = random.new(1)
   for _ in 0..20 {
     closes = saved_lift(tab, "Last Chair").closes / hour
@@ -342,7 +334,7 @@ test "whatever is done to a lift's settings, its card shows those that are saved
 test "stopping the only lift out of a valley flags it, and strands the guests there" {
   set_time_limit(2m)
   tab = open_resort()
-  drag(tab, [(5300, 2085)])
+  click_at(tab, on_last_chair)
   tab.click("Running")
   expect tab.has_text(css(".ability.black"), "5 traps")
   skip_hours(tab, 1)
@@ -368,7 +360,7 @@ test "a lift's card keeps its line through new chairs, Undo, Redo and being draw
   rush = "280 riding, 2,442 in line (26 min)"
   tab = open_resort()
   skip_hours(tab, 6)
-  drag(tab, [(5300, 2085)])
+  click_at(tab, on_last_chair)
   expect_card(tab, "Eight-seat chair", rush)
   tab.type("Model", "Twelve-seat gondola")
   expect_card(tab, "Twelve-seat gondola", rush)
@@ -383,16 +375,16 @@ test "a lift's card keeps its line through new chairs, Undo, Redo and being draw
   tab.click("Lift")
   drag(tab, [(5800, 2150), (4770, 2020)])
   tab.click("Look")
-  drag(tab, [(5300, 2085)])
-  expect tab.texts(css(".inspector h2")) == ["Falcon"]
+  click_at(tab, on_last_chair)
+  expect card_titles(tab) == ["Falcon"]
   expect_card(tab, "Six-seat chair", rush)
 }
 
 test "a lift's card keeps its minutes when its chairs get smaller" {
   set_time_limit(2m)
   tab = open_resort()
-  drag(tab, [(3645, 2560)])
-  expect tab.texts(css(".inspector h2")) == ["Midway"]
+  click_at(tab, on_midway_lift)
+  expect card_titles(tab) == ["Midway"]
   tab.type("Model", "Quad chair")
   expect_card(tab, "Quad chair", "360 riding, 455 in line (4 min)")
 }
@@ -431,7 +423,7 @@ test "the evening's card says how each ability got home, and stays once the next
   set_time_limit(2m)
   tab = open_resort()
   skip_hours(tab, 8)
-  expect tab.texts(css(".inspector h2")) == ["Day 1: Everyone got home in time"]
+  expect card_titles(tab) == ["Day 1: Everyone got home in time"]
   expect tab.texts(css("tbody tr:first-child > *"))[..4] == ["Beginners", "7,500", "0", "0"]
   expect tab.has_text(css(".inspector"), "min, for Last Chair at 15:")
   skip_hours(tab, 16)
@@ -440,8 +432,7 @@ test "the evening's card says how each ability got home, and stays once the next
 
 test "the evening's card goes when another resort is started, and not if that's declined" {
   set_time_limit(2m)
-  tab = open_own_resort()
-  tab.press("p")
+  tab = open_resort(saved: own_resort())
   skip_hours(tab, 8)
   tab.click("Clear the mountain")
   tab.click("Keep it")
@@ -458,8 +449,7 @@ test "the evening's card goes when another resort is started, and not if that's 
 
 test "a day that ends as the clock runs gets its card once, however the resort is then changed" {
   set_time_limit(2m)
-  tab = open_tab("/")
-  tab.set_frame_rate(10)
+  tab = open_resort(is_paused: false)
   skip_hours(tab, 7)
   open_midway(tab)
   tab.click("Fast")
@@ -479,7 +469,7 @@ test "the evening's card takes the place of a lift's, and stays until the next e
   set_time_limit(4m)
   first_evening = "Day 1: Everyone got home in time"
   tab = open_resort()
-  drag(tab, [(5300, 2085)])
+  click_at(tab, on_last_chair)
   expect card_titles(tab) == ["Last Chair"]
   skip_hours(tab, 8)
   expect card_titles(tab) == [first_evening]
@@ -489,7 +479,7 @@ test "the evening's card takes the place of a lift's, and stays until the next e
   skip_hours(tab, 16)
   expect tab.is_visible("Day 2") and tab.texts(css("time")) == ["10:00"]
   expect card_titles(tab) == [first_evening]
-  drag(tab, [(3645, 2560)])
+  click_at(tab, on_midway_lift)
   expect card_titles(tab) == ["Midway"]
   tab.click("Close")
   expect card_titles(tab) == [first_evening]
@@ -544,8 +534,7 @@ fn are_signs_lit(tab: BrowserTab) -> Bool { tab.is_visible(css(".floodlit .sign"
 
 test "the signs are lit while the clock is paused between dusk and opening" {
   set_time_limit(4m)
-  tab = open_tab("/")
-  tab.press("p")
+  tab = open_resort()
   skip_hours(tab, 6)
   expect not are_signs_lit(tab)
 
@@ -578,13 +567,6 @@ type Visit =
 
 // The card that should be shown is `report`'s, such as "Day 1", unless another is over it.
 type Cards { report: Text? = none, is_covered: Bool = false }
-
-fn is_evening(tab: BrowserTab) -> Bool { tally(tab)[6..].sum() == 30_000 }
-
-fn open_midway(tab: BrowserTab) {
-  tab.press_in(css(".sign", text: "Village"), "enter")
-  tab.press_in("Midway", "enter")
-}
 
 // Does something on the page, and checks which card it then shows.
 fn Cards.follow(edit self, tab: BrowserTab, visit: Visit) {
@@ -649,8 +631,7 @@ fn Cards.follow(edit self, tab: BrowserTab, visit: Visit) {
 
 test "whatever is opened and closed, each evening's card is shown until it's done with" {
   set_time_limit(40m)
-  tab = open_tab("/")
-  tab.press("p")
+  tab = open_resort()
   var cards = Cards {}, rng = random.new(1)
   visits = [
     Visit.junction,
@@ -693,7 +674,7 @@ test "the cards and the tally count the stranded and the rescued apart from thos
 
   tab = open_resort()
   skip_hours(tab, 2)
-  drag(tab, [(5300, 2085)])
+  click_at(tab, on_last_chair)
   tab.click("Remove")
   skip_hours(tab, 1)
   expect tab.texts(css(".ability.green small"))[1] == "{stranded.with_commas()} stranded"
@@ -701,8 +682,7 @@ test "the cards and the tally count the stranded and the rescued apart from thos
   skip_hours(tab, 6)
   expect tab.texts(css(".ability.green small"))[1]
     == "{(7500 - beginners).with_commas()} of 7,500 home"
-  expect tab.texts(css(".inspector h2"))
-    == ["Day 1: {rescued.size.with_commas()} had to be rescued"]
+  expect card_titles(tab) == ["Day 1: {rescued.size.with_commas()} had to be rescued"]
   expect tally(tab)[5..] == [0, rescued.size, 30_000 - rescued.size]
   expect tab.texts(css("thead th")) == ["Ability", "Home", "Late", "Rescued", "Last back"]
   expect tab.texts(css("tbody tr:first-child > *"))[..4]
@@ -727,7 +707,7 @@ test "a run's card has its grade, its length, its steepest stretch and its skier
   steepest = paths.slopes(path).sorted()[path.size - 2]
 
   tab = open_resort()
-  drag(tab, [(path[path.size / 2].x, path[path.size / 2].y)])
+  click_at(tab, (path[path.size / 2].x, path[path.size / 2].y))
   expect tab.texts(css(".inspector small"))
     == ["Blue run, 1,330 m long, {steepest}% at its steepest"]
   expect tab.texts(css(".inspector p")) == ["{skiers} skiing"]
@@ -736,16 +716,13 @@ test "a run's card has its grade, its length, its steepest stretch and its skier
 
 // The number on the card of the run that starts at this junction.
 fn skiers_from(tab: BrowserTab, place: (Int, Int), name: Str) -> Int {
-  drag(tab, [place])
-  tab.click(name)
-  expect card_titles(tab) == [name]
+  open_run(tab, place, name)
   tab.texts(css(".inspector p"))[0].strip_suffix(" skiing")?.to_int() else panic("not a count")
 }
 
 test "the cards of a split run's halves share its skiers, and Undo gives them back to the whole" {
   set_time_limit(2m)
-  top = (3640, 2130)
-  middle = (3490, 2440)
+  (top, middle) = (at_midway, on_home_run)
   tab = open_resort()
   expect skiers_from(tab, top, "Home Run") == 477
 
@@ -805,7 +782,7 @@ test "a view that has only been clicked on still fits itself to the window" {
   set_time_limit(2m)
   tab = open_resort()
   before = village_from_middle(tab)
-  drag(tab, [(5300, 2085)])
+  click_at(tab, on_last_chair)
   tab.resize(900, 450)
   expect tab.is_disabled("Zoom out")
   tab.resize(1200, 600)
@@ -827,7 +804,7 @@ test "the lifts' names follow the plan, and are over no sign or other name at an
   expect_names_clear(tab)
   expect tab.count(css(".lift-name")) == 18
   tab.click("Lift")
-  drag(tab, [(3650, 3020), (3080, 2360)])
+  drag(tab, [at_village, (3080, 2360)])
   expect tab.texts(css(".lift-name")).has("Falcon")
   expect_names_clear(tab)
   tab.click("Undo")

@@ -3,7 +3,10 @@ import json
 import random
 import test_tabs { BrowserTab, css }
 import ../helpers/plans { with_grade }
-import ../helpers/tabs { card_titles, drag, open_resort, saved_plan }
+import ../helpers/tabs {
+  at_midway, at_village, card_titles, click_at, drag, on_last_chair, open_resort, open_run,
+  saved_plan,
+}
 
 with test_tabs
 
@@ -12,7 +15,7 @@ fn shows_falcon(tab: BrowserTab) -> Bool { tab.texts(css(".lift-name")).has("Fal
 // Draws Falcon, and then restores the sample. It returns the plan that was replaced.
 fn draw_and_replace(tab: BrowserTab) -> Plan {
   tab.click("Lift")
-  drag(tab, [(3650, 3020), (4130, 1960)])
+  drag(tab, [at_village, (4130, 1960)])
   own = saved_plan(tab)
   tab.click("Restore the sample resort")
   tab.click("Replace it")
@@ -24,7 +27,7 @@ test "Undo brings back a replaced resort after 150 more changes" {
   set_time_limit(8m)
   tab = open_resort()
   own = draw_and_replace(tab)
-  drag(tab, [(5300, 2085)])
+  click_at(tab, on_last_chair)
   for k in 0..150 {
     tab.type("Model", if k % 2 == 0 { "Double chair" } else { "Quad chair" })
   }
@@ -38,11 +41,9 @@ test "another tab's change is one more step, which is undone and redone in both"
   first = open_resort()
   own = draw_and_replace(first)
   second = open_resort()
-  drag(second, [(3640, 2130)])
-  second.click("Home Run")
+  open_run(second, at_midway, "Home Run")
   second.type("Grade", "Blue")
-  drag(first, [(3640, 2130)])
-  first.click("Home Run")
+  open_run(first, at_midway, "Home Run")
   both = [first, second]
   expect both.all(tab => tab.value("Grade") == "blue")
 

@@ -1,21 +1,13 @@
 // These post grades from a run's card. posted_grades.tests has what the guests then do.
 import test_tabs { BrowserTab, css }
 import ../helpers/plans { with_grade }
-import ../helpers/tabs { card_titles, drag, open_resort, skip_hours }
+import ../helpers/tabs {
+  at_east_col, at_east_saddle, at_midway, card_titles, click_at, drag, on_home_run, on_last_chair,
+  open_resort, open_run, skip_hours,
+}
 import ../map/sample { three_valleys }
 
 with test_tabs
-
-const midway = (3640, 2130)
-const east_saddle = (4770, 2020)
-const east_col = (4480, 1000)
-
-// Opens the card of a run that starts at this junction.
-fn open_run(tab: BrowserTab, top: (Int, Int), name: Str) {
-  drag(tab, [top])
-  tab.click(name)
-  expect card_titles(tab) == [name]
-}
 
 fn post(tab: BrowserTab, top: (Int, Int), name: Str, grade: Str) {
   open_run(tab, top, name)
@@ -39,14 +31,14 @@ fn sign_at(tab: BrowserTab, place: (Int, Int)) -> Text {
 }
 
 fn way_home(tab: BrowserTab, place: (Int, Int)) -> Text {
-  drag(tab, [place])
+  click_at(tab, place)
   tab.texts(css(".inspector p"))[0]
 }
 
 test "Home Run can be posted Blue, and then left to its slope again" {
   set_time_limit(2m)
   tab = open_resort()
-  open_run(tab, midway, "Home Run")
+  open_run(tab, at_midway, "Home Run")
   expect card(tab) == ["Green run, 996 m long, 20% at its steepest", "477 skiing"]
   expect tab.texts(css("option")) == ["By its slope", "Green", "Blue", "Red", "Black"]
   expect tab.value("Grade") == "" and counts(tab)[1] == "25 runs, 3 traps"
@@ -54,18 +46,19 @@ test "Home Run can be posted Blue, and then left to its slope again" {
   tab.type("Grade", "Blue")
   expect card(tab) == ["Blue run, 996 m long, 20% at its steepest", "477 skiing"]
   expect counts(tab)[..2] == ["15 runs, 7 traps", "25 runs, 3 traps"]
-  expect sign_at(tab, midway) == "17:23" and way_home(tab, midway) == "Beginners go by Meadow."
+  expect sign_at(tab, at_midway) == "17:23"
+    and way_home(tab, at_midway) == "Beginners go by Meadow."
 
-  post(tab, midway, "Home Run", "By its slope")
+  post(tab, at_midway, "Home Run", "By its slope")
   expect card(tab) == ["Green run, 996 m long, 20% at its steepest", "477 skiing"]
   expect counts(tab)[0] == "16 runs, 7 traps"
-    and way_home(tab, midway) == "Beginners go by Home Run."
+    and way_home(tab, at_midway) == "Beginners go by Home Run."
 }
 
 test "posting Panorama Blue keeps beginners out of the east valley, and strands nobody" {
   set_time_limit(2m)
   tab = open_resort()
-  post(tab, east_saddle, "Panorama", "Blue")
+  post(tab, at_east_saddle, "Panorama", "Blue")
   expect counts(tab)[0] == "13 runs, 7 traps"
 
   // A select keeps the keys for itself, so the shortcut wouldn't be heard from there.
@@ -77,13 +70,13 @@ test "posting Panorama Blue keeps beginners out of the east valley, and strands 
 test "posting Balcony Blue makes four traps for beginners, and one Undo takes it back" {
   set_time_limit(2m)
   tab = open_resort()
-  east = [east_saddle, (5800, 2150), (5760, 2960), (6620, 2060)]
+  east = [at_east_saddle, (5800, 2150), (5760, 2960), (6620, 2060)]
   expect not east.any(place => sign_at(tab, place) == "Trap")
-  post(tab, east_saddle, "Balcony", "Blue")
+  post(tab, at_east_saddle, "Balcony", "Blue")
   expect counts(tab)[0] == "10 runs, 11 traps" and east.all(place => sign_at(tab, place) == "Trap")
 
   tab.click("Undo")
-  expect counts(tab)[0] == "16 runs, 7 traps" and sign_at(tab, east_saddle) == "17:12"
+  expect counts(tab)[0] == "16 runs, 7 traps" and sign_at(tab, at_east_saddle) == "17:12"
   expect tab.value("Grade") == "" and tab.is_disabled("Undo")
   tab.click("Redo")
   expect tab.value("Grade") == "blue"
@@ -93,42 +86,41 @@ test "posting Racer Black sends the advanced home another way, and it's saved" {
   set_time_limit(2m)
   tab = open_resort()
   tab.click(css(".ability.red"))
-  expect sign_at(tab, east_col) == "17:16"
-  post(tab, east_col, "Racer", "Black")
-  expect counts(tab)[2].starts_with("32 runs,") and sign_at(tab, east_col) == "17:15"
-  expect way_home(tab, east_col) == "Advanced go by Silk → Link → Home Run."
+  expect sign_at(tab, at_east_col) == "17:16"
+  post(tab, at_east_col, "Racer", "Black")
+  expect counts(tab)[2].starts_with("32 runs,") and sign_at(tab, at_east_col) == "17:15"
+  expect way_home(tab, at_east_col) == "Advanced go by Silk → Link → Home Run."
 
   tab.reload()
-  open_run(tab, east_col, "Racer")
+  open_run(tab, at_east_col, "Racer")
   expect card(tab)[0].starts_with("Black run,") and tab.value("Grade") == "black"
 }
 
 test "both halves of a posted run keep its grade, and then each can be set alone" {
   set_time_limit(2m)
-  middle = (3490, 2440)
   tab = open_resort()
-  post(tab, midway, "Home Run", "Blue")
+  post(tab, at_midway, "Home Run", "Blue")
   tab.click("Lift")
-  drag(tab, [middle, (3130, 1990)])
+  drag(tab, [on_home_run, (3130, 1990)])
   tab.click("Look")
-  expect counts(tab)[0] == "15 runs, 7 traps" and sign_at(tab, middle) == "16:00"
-  open_run(tab, middle, "Home Run")
+  expect counts(tab)[0] == "15 runs, 7 traps" and sign_at(tab, on_home_run) == "16:00"
+  open_run(tab, on_home_run, "Home Run")
   expect card(tab)[0] == "Blue run, 634 m long, 19% at its steepest"
 
   tab.type("Grade", "By its slope")
   expect card(tab)[0] == "Green run, 634 m long, 19% at its steepest"
-  open_run(tab, midway, "Home Run")
+  open_run(tab, at_midway, "Home Run")
   expect card(tab)[0].starts_with("Blue run,") and tab.value("Grade") == "blue"
 }
 
 test "a run can't be posted easier than its slope, even by a saved plan, and a lift has no grade" {
   set_time_limit(2m)
   tab = open_resort(saved: with_grade(three_valleys(), "Racer", :green))
-  open_run(tab, east_col, "Racer")
+  open_run(tab, at_east_col, "Racer")
   expect card(tab)[0].starts_with("Red run,") and tab.value("Grade") == ""
   expect tab.texts(css("option[disabled]")) == ["Green (too steep)", "Blue (too steep)"]
   expect counts(tab)[0] == "16 runs, 7 traps" and tab.is_visible("Grade")
 
-  drag(tab, [(5300, 2085)])
+  click_at(tab, on_last_chair)
   expect card_titles(tab) == ["Last Chair"] and not tab.is_visible("Grade")
 }

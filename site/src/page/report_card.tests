@@ -1,7 +1,7 @@
 // These read the report on the page. stats.tests has more about its figures.
-import test_tabs { BrowserTab, css, open_tab, wait }
+import test_tabs { BrowserTab, css, wait }
 import ../helpers/plans { up_and_down }
-import ../helpers/tabs { card_titles, drag, open_resort, play_to_evening, skip_hours }
+import ../helpers/tabs { at_village, card_titles, drag, open_resort, play_to_evening, skip_hours }
 import ../map/paths { Spot }
 
 with test_tabs
@@ -14,15 +14,9 @@ fn lift_row(tab: BrowserTab, place: Int) -> List<Text> {
 
 fn lift_names(tab: BrowserTab) -> List<Text> { tab.texts(css(".lifts tbody tr > :first-child")) }
 
-fn open_paused() -> BrowserTab {
-  tab = open_tab("/")
-  tab.press("p")
-  tab
-}
-
 test "the report has today's figures so far, and they keep up with the clock" {
   set_time_limit(2m)
-  tab = open_paused()
+  tab = open_resort()
   tab.click("Report")
   expect card_titles(tab) == ["Report for day 1 so far"] and tab.is_focused(css(".inspector"))
   expect tab.has_text(css(".report"), "the 24,313 who have arrived")
@@ -73,7 +67,7 @@ test "the report has a row for every lift, however many there are" {
 
 test "the report of a cleared mountain has no lifts, and no changes from the day before" {
   set_time_limit(2m)
-  tab = open_paused()
+  tab = open_resort()
   skip_hours(tab, 8)
   tab.click("Report")
   tab.click("Clear the mountain")
@@ -89,7 +83,7 @@ fn highlights(tab: BrowserTab) -> List<Text> { tab.texts(css(".highlights dd")) 
 
 test "the evening's card and its report say whether a gondola at Last Chair helped" {
   set_time_limit(4m)
-  tab = open_paused()
+  tab = open_resort()
   play_to_evening(tab)
   expect card_titles(tab) == ["Day 1: Everyone got home in time"]
   expect highlights(tab) == ["6,480 m", "97 min"] and not tab.has_text(css(".inspector"), "no run")
@@ -120,7 +114,7 @@ test "the evening's card and its report say whether a gondola at Last Chair help
 
 test "the next evening's card says what came of posting Balcony Blue" {
   set_time_limit(4m)
-  tab = open_paused()
+  tab = open_resort()
   play_to_evening(tab)
   expect highlights(tab) == ["6,480 m", "97 min"]
   tab.press_in(css(".sign", text: "17:12"), "enter")
@@ -138,7 +132,7 @@ test "the next evening's card says what came of posting Balcony Blue" {
 
 test "a finished day's report stays as it was, when a lift is removed and when the next day begins" {
   set_time_limit(4m)
-  tab = open_paused()
+  tab = open_resort()
   play_to_evening(tab)
   tab.click("Report")
   first = tab.texts(css("tbody tr > *"))
@@ -172,7 +166,7 @@ test "the evening's card says how many skied no run, and the next report marks a
   expect tab.is_visible("25,841 skied no run.") and highlights(tab) == ["140 m", "13 min"]
 
   tab.click("Lift")
-  drag(tab, [(3650, 3020), (3000, 2300)])
+  drag(tab, [at_village, (3000, 2300)])
   play_to_evening(tab)
   tab.click("Day 2's report")
   expect lift_names(tab)[0] == "Up" and lift_row(tab, 2) == ["Falcon new", "0", "0", "–", "–", "–"]
@@ -180,7 +174,7 @@ test "the evening's card says how many skied no run, and the next report marks a
 
 test "a lift's card has a chart of today's waits, by the hour in which its riders joined" {
   set_time_limit(2m)
-  tab = open_paused()
+  tab = open_resort()
   tab.click("Report")
   tab.click("Last Chair")
   expect tab.texts(css(".waits dt")) == ["8:00", "9:00"]

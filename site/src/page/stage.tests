@@ -1,19 +1,9 @@
 // These touch the map on a phone, where a card opens over much of it.
 import random
-import test_tabs { BrowserTab, css, open_blank_tab, wait }
-import ../helpers/tabs { card_titles }
+import test_tabs { BrowserTab, css, wait }
+import ../helpers/tabs { card_titles, open_resort }
 
 with test_tabs
-
-fn open_on_phone(browser: Str = "phone") -> BrowserTab {
-  tab = open_blank_tab(browser: browser)
-  tab.add_touch_screen()
-  tab.resize(390, 664)
-  tab.set_frame_rate(10)
-  tab.visit("/")
-  tab.press("p")
-  tab
-}
 
 // The pause keeps the next tap from being taken for the second of a double one.
 fn tap_map(tab: BrowserTab, x: Int, y: Int) {
@@ -24,7 +14,7 @@ fn tap_map(tab: BrowserTab, x: Int, y: Int) {
 
 test "a tap on a lift only opens its card, though the card's controls appear under the finger" {
   set_time_limit(2m)
-  tab = open_on_phone()
+  tab = open_resort(is_phone: true)
   tap_map(tab, 180, 448)
   expect card_titles(tab) == ["Woodpecker"]
   expect tab.texts(css("output")) == ["Closes 16:30"]
@@ -44,7 +34,8 @@ test "a tap on a lift only opens its card, though the card's controls appear und
 
 test "wherever the map is tapped, that does what a click does, and the resort stays as it is" {
   set_time_limit(8m)
-  (touched, clicked) = (open_on_phone(), open_on_phone(browser: "another"))
+  (touched, clicked) =
+    (open_resort(is_phone: true), open_resort(is_phone: true, browser: "another"))
   var rng = random.new(1), opened = Set<List<Text>>()
   for key in ["left", "+", "down", "right", "+"] {
     for _ in 0..12 {
