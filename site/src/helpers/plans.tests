@@ -20,6 +20,11 @@ pub fn nursery_slope() -> Plan {
   Plan { pieces: ["Snowdrop", "First Turns"].map(name => piece_named(three_valleys(), name)) }
 }
 
+// A resort that the viewer made on an earlier visit. It has three signs.
+pub fn own_resort() -> Plan {
+  Plan { pieces: ["Midway", "Snowdrop"].map(name => piece_named(three_valleys(), name)) }
+}
+
 // A lift from the village, Up, with a run straight back under it.
 pub fn up_and_down(top: Spot) -> Plan {
   down = Piece { name: "Down", path: paths.through([top.at(), village_spot.at()]) }

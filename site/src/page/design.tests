@@ -1,7 +1,7 @@
 // These go back and forth through the plans that a page has had.
 import json
 import random
-import test_tabs { BrowserTab, css }
+import test_tabs { BrowserTab, css, open_tab }
 import ../helpers/plans { with_grade }
 import ../helpers/tabs {
   at_midway, at_village, card_titles, click_at, drag, on_last_chair, open_resort, open_run,
@@ -34,6 +34,27 @@ test "Undo brings back a replaced resort after 150 more changes" {
 
   for _ in 0..151 { tab.click("Undo") }
   expect saved_plan(tab) == own and shows_falcon(tab)
+}
+
+test "a run that's split counts as two, and as one again after Undo" {
+  set_time_limit(2m)
+  tab = open_resort()
+  tab.click("Lift")
+  drag(tab, [at_village, (3080, 2360)])
+  expect tab.texts(css(".ability.green small"))[0] == "17 runs, 7 traps"
+  tab.click("Undo")
+  expect tab.texts(css(".ability.green small"))[0] == "16 runs, 7 traps"
+}
+
+test "another tab's plan replaces this one's, and can be undone from here" {
+  set_time_limit(2m)
+  (first, second) = (open_tab("/"), open_tab("/"))
+  first.click("Clear the mountain")
+  expect second.texts(css(".sign")) == ["Village"]
+  second.click("Restore the sample resort")
+  expect first.count(css(".sign")) == 21
+  first.click("Undo")
+  expect second.texts(css(".sign")) == ["Village"]
 }
 
 test "another tab's change is one more step, which is undone and redone in both" {
