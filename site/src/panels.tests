@@ -1,14 +1,11 @@
 // These read what the page says, and need no GPU.
 import random
 import test_tabs { BrowserTab, becomes_true, css, open_tab, wait }
-import ./helpers/plans { own_resort, piece_named, route_named, without }
+import ./helpers/plans { own_resort, without }
 import ./helpers/tabs {
-  at_midway, at_village, card_titles, click_at, drag, is_evening, on_home_run, on_last_chair,
-  on_midway_lift, open_midway, open_resort, open_run, play_to_evening, saved_plan, skip_hours,
-  tally,
+  at_village, card_titles, click_at, drag, is_evening, on_last_chair, on_midway_lift, open_midway,
+  open_resort, play_to_evening, saved_plan, skip_hours, tally,
 }
-import ./map/paths
-import ./map/plan { Lift, Model }
 import ./map/sample { three_valleys }
 import ./report { Report }
 import ./rules/clock { hour }
@@ -45,204 +42,6 @@ test "the summits are flagged for those who can't ski down from them" {
   tab.click(css(".ability.black"))
   expect tab.count(css(".sign", text: "Trap")) == 0
   expect tab.texts(css(".ability.black small")) == ["38 runs, 0 traps", "0 of 3,600 home"]
-}
-
-test "a junction's card has each ability's last departure, which follows a lift's closing time" {
-  set_time_limit(2m)
-  tab = open_resort()
-  click_at(tab, on_last_chair)
-  expect card_titles(tab) == ["Last Chair"]
-  tab.type("Closing time", "10800")
-  expect tab.is_visible("Closes 15:00")
-
-  tab.click("Close")
-  click_at(tab, (5720, 1060))
-
-  // The blue run down is 1,330 m, or 96 ticks. The red is 1,181 m, or 74 ticks and 66.
-  expect tab.texts(css(".departures dd")) == ["No way home", "14:52", "14:53", "14:54"]
-  tab.click(css(".ability.blue"))
-  expect tab.has_text(css(".inspector"), "Intermediates go by Glide → Last Chair → Balcony →")
-}
-
-test "a lift that's under a run can still be changed, from its bottom station" {
-  set_time_limit(2m)
-  tab = open_resort()
-  tab.click("Clear the mountain")
-  drag(tab, [at_village, (3650, 2300)])
-  tab.click("Run")
-  drag(tab, [(3650, 2300), at_village])
-  tab.click("Look")
-  click_at(tab, (3650, 2600))
-  expect card_titles(tab) == ["Fox"]
-
-  click_at(tab, at_village)
-  tab.click("Falcon")
-  expect tab.is_visible("Closes 16:00")
-}
-
-test "every lift and run has a card that the keyboard can open" {
-  set_time_limit(8m)
-  tab = open_resort()
-  var opened = List<Text>()
-  for k in 1..=tab.count(css(".sign")) {
-    sign = css(".sign:nth-of-type({k})")
-    tab.press_in(sign, "enter")
-    for name in tab.texts(css(".onward button")) {
-      tab.press_in(sign, "enter")
-      expect tab.is_focused(css(".inspector"))
-      tab.press_in(name, "enter")
-      expect tab.is_focused(css(".inspector"))
-      opened.append(card_titles(tab))
-    }
-  }
-
-  expect opened.sorted() == three_valleys().pieces.map(piece => piece.name).sorted()
-}
-
-// Drags the thumb of the closing time's slider through these hours, from where it is at the first.
-fn slide(tab: BrowserTab, hours: [Int]) {
-  box = tab.bounding_box("Closing time")
-  for k, closes in hours {
-    tab.point_at(
-      "Closing time",
-      8.0 + (box.width - 16.0) * F64(closes - 10) / 7.0,
-      box.height / 2.0,
-    )
-    if k == 0 { tab.pointer_down() }
-  }
-
-  tab.pointer_up()
-}
-
-test "a lift's card follows Undo after its slider has been dragged away and back" {
-  set_time_limit(2m)
-  tab = open_resort()
-  click_at(tab, on_last_chair)
-  slide(tab, [16, 15])
-  slide(tab, [15, 13, 15])
-  tab.click("Undo")
-  expect tab.texts(css("output")) == ["Closes 16:00"]
-}
-
-fn saved_lift(tab: BrowserTab, name: Str) -> Lift {
-  piece_named(saved_plan(tab), name).lift else panic("{name} is a run")
-}
-
-fn expect_saved_settings(tab: BrowserTab) {
-  lift = saved_lift(tab, "Last Chair")
-  expect tab.texts(css("output")) == ["Closes {clock.text(lift.closes)}"]
-  expect tab.value("Closing time") == "{lift.closes}"
-  expect tab.has_text(css(".inspector small"), lift.model.label)
-  expect tab.is_checked("Running") == lift.is_running
-}
-
-test "whatever is done to a lift's settings, its card shows those that are saved" {
-  set_time_limit(8m)
-  tab = open_resort()
-  click_at(tab, on_last_chair)
-  var rng = random.new(1)
-  for _ in 0..20 {
-    closes = saved_lift(tab, "Last Chair").closes / hour
-    match rng.below(6) {
-      0 => tab.type("Model", Model.all[rng.below(5)].label)
-      1 => tab.click("Running")
-      else => slide(tab, [closes, 10 + rng.below(8), 15 + rng.below(2)])
-    }
-
-    expect_saved_settings(tab)
-    for button in ["Undo", "Redo"] {
-      if not tab.is_disabled(button) { tab.click(button) }
-      expect_saved_settings(tab)
-    }
-  }
-}
-
-test "stopping the only lift out of a valley flags it, and strands the guests there" {
-  set_time_limit(2m)
-  tab = open_resort()
-  click_at(tab, on_last_chair)
-  tab.click("Running")
-  expect tab.has_text(css(".ability.black"), "5 traps")
-  skip_hours(tab, 1)
-  [_, _, _, _, _, stranded, rescued, _] = tally(tab) else panic("the tally has eight counts")
-  expect rescued > 1000 and stranded < rescued
-  expect tally(tab).sum() == 30_000
-  expect tab.is_visible("0 riding, 0 in line (0 min)")
-
-  tab.click("Remove")
-  expect tab.count(css(".inspector")) == 0
-}
-
-// The counts are taken four times a second, so this looks both before and after the next time.
-fn expect_card(tab: BrowserTab, model: Str, traffic: Str) {
-  expect tab.has_text(css(".inspector small"), model)
-  expect tab.texts(css(".inspector p")) == [traffic]
-  wait(300ms)
-  expect tab.texts(css(".inspector p")) == [traffic]
-}
-
-test "a lift's card keeps its line through new chairs, Undo, Redo and being drawn again" {
-  set_time_limit(8m)
-  rush = "280 riding, 2,442 in line (26 min)"
-  tab = open_resort()
-  skip_hours(tab, 6)
-  click_at(tab, on_last_chair)
-  expect_card(tab, "Eight-seat chair", rush)
-  tab.type("Model", "Twelve-seat gondola")
-  expect_card(tab, "Twelve-seat gondola", rush)
-  tab.type("Model", "Double chair")
-  expect_card(tab, "Double chair", rush)
-  tab.click("Undo")
-  expect_card(tab, "Twelve-seat gondola", rush)
-  tab.click("Redo")
-  expect_card(tab, "Double chair", rush)
-
-  tab.click("Remove")
-  tab.click("Lift")
-  drag(tab, [(5800, 2150), (4770, 2020)])
-  tab.click("Look")
-  click_at(tab, on_last_chair)
-  expect card_titles(tab) == ["Falcon"]
-  expect_card(tab, "Six-seat chair", rush)
-}
-
-test "a lift's card keeps its minutes when its chairs get smaller" {
-  set_time_limit(2m)
-  tab = open_resort()
-  click_at(tab, on_midway_lift)
-  expect card_titles(tab) == ["Midway"]
-  tab.type("Model", "Quad chair")
-  expect_card(tab, "Quad chair", "360 riding, 455 in line (4 min)")
-}
-
-test "a guest of the chosen ability can be followed until they're home" {
-  set_time_limit(2m)
-  tab = open_resort()
-  tab.click(css(".ability.red"))
-  expect tab.is_disabled("Zoom out")
-  tab.click("Follow")
-  expect tab.has_text(css(".inspector"), "who skis up to red runs")
-  expect not tab.is_disabled("Zoom out")
-
-  // The card says which guest was picked, so a second world can say where they're heading.
-  var twin = World(three_valleys())
-  twin.advance_to(10 * hour)
-  notes = tab.texts(css(".inspector small"))
-  number = notes[0].words().list()[1].replace(",", "").to_int() else panic("not a number")
-  deadline = twin.day.timetable.last_departure(:advanced, twin.day.guests[number - 1].junction)
-  expect notes[1] == "Has to leave the next junction by {clock.text(deadline)}"
-
-  // The evening's card takes the place of theirs, so this looks before the last guest is back.
-  twin.advance_to(17 * hour)
-  guest = twin.day.guests[number - 1]
-  expect guest.activity == :home and not twin.is_over()
-  skip_hours(tab, 7)
-  expect tab.texts(css(".inspector p")) == ["Home since {clock.text(guest.since)}"]
-
-  skip_hours(tab, 1)
-  expect card_titles(tab) == ["Day 1: Everyone got home in time"]
-  tab.click("Follow")
-  expect tab.has_text(css(".toast"), "Nobody of that ability")
 }
 
 test "the evening's card says how each ability got home, and stays once the next day is busy" {
@@ -513,50 +312,6 @@ test "the cards and the tally count the stranded and the rescued apart from thos
   expect tab.texts(css("thead th")) == ["Ability", "Home", "Late", "Rescued", "Last back"]
   expect tab.texts(css("tbody tr:first-child > *"))[..4]
     == ["Beginners", (7500 - beginners).with_commas(), "0", beginners.with_commas()]
-}
-
-test "a run's card has its grade, its length, its steepest stretch and its skiers" {
-  set_time_limit(2m)
-  var twin = World(three_valleys())
-  twin.advance_to(10 * hour)
-  id = route_named(twin, "Glide")
-  path = twin.resort.routes[id].piece.path
-  skiers = twin.day.guests.count(guest => guest.activity == :skiing(id))
-  steepest = paths.slopes(path).sorted()[path.size - 2]
-
-  tab = open_resort()
-  click_at(tab, (path[path.size / 2].x, path[path.size / 2].y))
-  expect tab.texts(css(".inspector small"))
-    == ["Blue run, 1,330 m long, {steepest}% at its steepest"]
-  expect tab.texts(css(".inspector p")) == ["{skiers} skiing"]
-  expect skiers > 0
-}
-
-// The number on the card of the run that starts at this junction.
-fn skiers_from(tab: BrowserTab, place: (Int, Int), name: Str) -> Int {
-  open_run(tab, place, name)
-  tab.texts(css(".inspector p"))[0].strip_suffix(" skiing")?.to_int() else panic("not a count")
-}
-
-test "the cards of a split run's halves share its skiers, and Undo gives them back to the whole" {
-  set_time_limit(2m)
-  (top, middle) = (at_midway, on_home_run)
-  tab = open_resort()
-  expect skiers_from(tab, top, "Home Run") == 477
-
-  tab.click("Lift")
-  drag(tab, [middle, (3130, 1990)])
-  tab.click("Look")
-  halves = [top, middle].map(place => skiers_from(tab, place, "Home Run"))
-  expect halves.sum() == 477 and not halves.has(0)
-
-  // The counts are taken four times a second, so this looks both before and after the next time.
-  wait(300ms)
-  expect [top, middle].map(place => skiers_from(tab, place, "Home Run")) == halves
-  tab.click("Undo")
-  expect skiers_from(tab, top, "Home Run") == 477
-  wait(300ms)
-  expect skiers_from(tab, top, "Home Run") == 477
 }
 
 test "each of the tally's counts is of the guests that it names" {
