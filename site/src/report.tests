@@ -89,3 +89,16 @@ test "the day's longest line counts the wait for a lift's old chairs as well as 
   expect lift.name == "Last Chair"
   expect world.longest_line.wait == 282 + newcomers.ceil_div(2)
 }
+
+test "the longest line counts those who let their chairs go, and a lift's longest wait doesn't" {
+  set_time_limit(2m)
+  var world = World(nursery_slope())
+  world.advance_to(8 * hour + 33 * minute)
+  world.rebuild(without(world.plan, "First Turns"))
+  world.play_to_evening()
+  evening = Report.of(world)
+  expect evening.verdict == "184 had to be rescued"
+  expect evening.remarks.last() == "The longest line was 12 min, for Snowdrop at 8:32."
+  expect evening.stats.lifts.map(row => "{row.name} {row.rides.text()} {row.longest_wait.text()}")
+    == ["Snowdrop 216 2.5"]
+}

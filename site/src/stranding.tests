@@ -108,6 +108,40 @@ test "if it's to close at 12:15, all who are resting under a sign that's still t
   expect resting.count(id => world.day.guests[id].activity != :home) == 0
 }
 
+// At noon, Last Chair is set to close at 12:30, and that's undone so many ticks later.
+fn closed_early_for(ticks: Int) -> World {
+  var world = World(three_valleys())
+  world.advance_to(12 * hour)
+  world.rebuild(with_closing(world.plan, "Last Chair", 12 * hour + 30 * minute))
+  world.advance_to(12 * hour + ticks)
+  world.rebuild(three_valleys())
+  world
+}
+
+test "an earlier closing that's undone before the next tick changes nothing" {
+  set_time_limit(2m)
+  var undone = closed_early_for(0), untouched = World(three_valleys())
+  undone.play_to_evening()
+  untouched.play_to_evening()
+  expect undone.day.guests == untouched.day.guests and Report.of(undone) == Report.of(untouched)
+  expect Report.of(undone).remarks == ["The longest line was 30 min, for Last Chair at 15:47."]
+}
+
+test "rests stay cut short if the earlier closing is undone a tick later" {
+  set_time_limit(2m)
+  var undone = closed_early_for(1), untouched = World(three_valleys()), cut_short = 0
+  untouched.advance_to(12 * hour)
+  for id, before in untouched.day.guests {
+    is_still_resting = before.activity == :resting and undone.day.guests[id].since == before.since
+    if is_still_resting and undone.day.guests[id].until < before.until { cut_short += 1 }
+  }
+
+  expect cut_short == 180
+  undone.play_to_evening()
+  expect Report.of(undone).verdict == "Everyone got home in time"
+  expect Report.of(undone).remarks.map(remark => remark.ends_with(" at 15:45.")) == [true]
+}
+
 test "when a lift's only run down is removed, its line in the village doesn't ride into the trap" {
   set_time_limit(2m)
   var world = World(three_valleys()), waiting = List<Int>()

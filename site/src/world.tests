@@ -104,4 +104,6 @@ test "the evening's card gives the longest line to the nearest minute, with halv
     expect remark_on_line(18 * minute + seconds / 5)
       == "The longest line was {shown} min, for Snowdrop at 15:00."
   }
+
+  expect remark_on_line(1250 * minute) == "The longest line was 1250 min, for Snowdrop at 15:00."
 }

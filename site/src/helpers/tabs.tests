@@ -10,6 +10,7 @@ pub const meters_per_pixel = 6.0
 // Places are in the map's meters. These are some of the sample's junctions.
 pub const at_village = (3650, 3020)
 pub const at_midway = (3640, 2130)
+pub const at_summit = (3760, 640)
 pub const at_east_saddle = (4770, 2020)
 pub const at_east_col = (4480, 1000)
 

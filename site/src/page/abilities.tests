@@ -19,6 +19,17 @@ test "the summits are flagged for those who can't ski down from them" {
   expect tab.texts(css(".ability.black small")) == ["38 runs, 0 traps", "0 of 3,600 home"]
 }
 
+test "a sign is yellow in its last half hour, and is struck out once its time has passed" {
+  set_time_limit(2m)
+  tab = open_resort()
+  skip_hours(tab, 5)
+  expect tab.count(css(".sign:is(.soon, .passed)")) == 0
+
+  skip_hours(tab, 1)
+  expect Set.of(tab.texts(css(".sign.soon"))) == Set<Text>.of(["16:00", "16:01", "16:07", "16:15"])
+  expect Set.of(tab.texts(css(".sign.passed"))) == Set<Text>.of(["15:42", "15:53"])
+}
+
 // A test can't read a sign's pixels, so this goes by the class that keeps it from fading.
 fn are_signs_lit(tab: BrowserTab) -> Bool { tab.is_visible(css(".floodlit .sign", text: "16:01")) }
 

@@ -78,6 +78,16 @@ test "another tab's change is one more step, which is undone and redone in both"
   expect saved_plan(first) == with_grade(three_valleys(), "Home Run", :blue)
 }
 
+test "a saved plan that's cut short gives the sample with no notice, and is left as it was" {
+  set_time_limit(2m)
+  damaged = `{"pieces":[{"name":"Fo`
+  tab = open_resort()
+  tab.store(:local, "plan", damaged)
+  tab.reload()
+  expect tab.count(css(".sign")) == 21 and tab.count(css(".toast")) == 0
+  expect tab.is_disabled("Undo") and tab.stored(:local, "plan") == damaged
+}
+
 // A plain model of Undo, with every plan that the page has had. It's at the last of `past`.
 type Plans { past: List<Plan>, undone: List<Plan> = [] }
 

@@ -1,10 +1,10 @@
-// These check when the evening's card is shown, and what covers it.
+// These check what the evening's card says, when it's shown, and what covers it.
 import random
 import test_tabs { BrowserTab, becomes_true, css, wait }
 import ../helpers/plans { own_resort }
 import ../helpers/tabs {
   card_titles, click_at, is_evening, on_last_chair, on_midway_lift, open_midway, open_resort,
-  saved_plan, skip_hours, tally,
+  play_to_evening, saved_plan, skip_hours, tally,
 }
 import ../map/sample { three_valleys }
 import ../rules/clock { hour }
@@ -21,6 +21,17 @@ test "the evening's card says how each ability got home, and stays once the next
   expect tab.has_text(css(".inspector"), "min, for Last Chair at 15:")
   skip_hours(tab, 16)
   expect tab.is_visible("Day 2") and card_titles(tab) == ["Day 1: Everyone got home in time"]
+}
+
+test "the evening's card says how many a long line made late, and which line was the longest" {
+  set_time_limit(2m)
+  tab = open_resort()
+  click_at(tab, on_last_chair)
+  tab.type("Model", "Quad chair")
+  play_to_evening(tab)
+  expect card_titles(tab) == ["Day 1: Long lines made 326 late"]
+  expect tab.texts(css(".inspector p")) == ["The longest line was 83 min, for Last Chair at 15:56."]
+  expect tab.texts(css("tbody tr > :nth-child(3)")) == ["0", "295", "30", "1"]
 }
 
 test "the evening's card goes when another resort is started, and not if that's declined" {

@@ -2,8 +2,8 @@
 import test_tabs { BrowserTab, css }
 import ../helpers/plans { with_grade }
 import ../helpers/tabs {
-  at_east_col, at_east_saddle, at_midway, card_titles, click_at, drag, on_home_run, on_last_chair,
-  open_resort, open_run, skip_hours,
+  at_east_col, at_east_saddle, at_midway, at_summit, card_titles, click_at, drag, on_home_run,
+  on_last_chair, open_resort, open_run, play_to_evening, skip_hours,
 }
 import ../map/sample { three_valleys }
 
@@ -123,4 +123,33 @@ test "a run can't be posted easier than its slope, even by a saved plan, and a l
 
   click_at(tab, on_last_chair)
   expect card_titles(tab) == ["Last Chair"] and not tab.is_visible("Grade")
+}
+
+// Couloir is black, but the half below this lift's top is green.
+fn split_couloir_until_noon() -> BrowserTab {
+  tab = open_resort()
+  tab.click("Lift")
+  drag(tab, [(3130, 1990), (3322, 1471)])
+  expect counts(tab)[0].starts_with("17 runs,")
+  skip_hours(tab, 2)
+  tab.click("Undo")
+  expect counts(tab)[0].starts_with("16 runs,")
+  tab.click("Look")
+  tab
+}
+
+test "undoing a split of Couloir strands nobody, since its gentle half stays open" {
+  set_time_limit(2m)
+  tab = split_couloir_until_noon()
+  play_to_evening(tab)
+  expect card_titles(tab) == ["Day 1: Everyone got home in time"]
+}
+
+test "posting Couloir Black after that Undo takes the gentle half from all but the experts" {
+  set_time_limit(2m)
+  tab = split_couloir_until_noon()
+  post(tab, at_summit, "Couloir", "Black")
+  play_to_evening(tab)
+  expect card_titles(tab) == ["Day 1: 247 had to be rescued"]
+  expect tab.texts(css("tbody tr > :nth-child(4)")) == ["76", "80", "91", "0"]
 }

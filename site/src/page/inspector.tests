@@ -4,7 +4,7 @@ import test_tabs { BrowserTab, css, wait }
 import ../helpers/plans { route_named }
 import ../helpers/tabs {
   at_midway, at_village, card_titles, click_at, drag, on_home_run, on_last_chair, open_resort,
-  open_run,
+  open_run, skip_hours,
 }
 import ../map/paths
 import ../map/sample { three_valleys }
@@ -27,6 +27,17 @@ test "a junction's card has each ability's last departure, which follows a lift'
   expect tab.texts(css(".departures dd")) == ["No way home", "14:52", "14:53", "14:54"]
   tab.click(css(".ability.blue"))
   expect tab.has_text(css(".inspector"), "Intermediates go by Glide → Last Chair → Balcony →")
+}
+
+test "the village's card has the time of the sweep, and the lifts that start there" {
+  set_time_limit(2m)
+  tab = open_resort()
+  skip_hours(tab, 6)
+  click_at(tab, at_village)
+  expect tab.texts(css(".inspector small")) == ["Everyone plans to be here by"]
+  expect tab.texts(css(".departures dd")) == ["17:30", "17:30", "17:30", "17:30"]
+  expect tab.texts(css(".onward button"))
+    == ["Midway", "Sunset", "Sunrise", "Snowdrop", "Woodpecker"]
 }
 
 test "a lift that's under a run can still be changed, from its bottom station" {

@@ -1,7 +1,9 @@
 // These draw lifts and runs, by pointer and by keyboard. map/sketch.tests has more about what a
 // drag builds.
 import test_tabs { BrowserTab, css }
-import ../helpers/tabs { drag, open_resort, saved_plan, start_drag, tally }
+import ../helpers/tabs {
+  at_midway, at_village, card_titles, drag, open_resort, saved_plan, start_drag, tally,
+}
 import ../map/plan { village_spot }
 import ../map/sample { three_valleys }
 import ../world { World }
@@ -109,4 +111,31 @@ test "a run over a ridge is refused" {
   drag(tab, [(1900, 2050), (2900, 2400)])
   expect tab.has_text(css(".toast"), "That climbs.")
   expect tab.is_disabled("Undo")
+}
+
+test "a piece that's there already, too long, too short or in the sky is refused with its reason" {
+  set_time_limit(2m)
+  tab = open_resort()
+  for (tool, from, to, reason) in [
+    ("Lift", at_village, at_midway, "There's one there already."),
+    ("Lift", (1000, 3000), (5000, 2000), "That's too long. Build it in stages."),
+    ("Lift", (4300, 3450), (4350, 3400), "Drag farther, for at least 150 m."),
+    ("Run", (3650, 2300), (3650, 200), "Keep it on the mountain."),
+  ] {
+    tab.click(tool)
+    drag(tab, [from, to])
+    expect tab.texts(css(".toast")).any(toast => toast.contains(reason)) and tab.is_disabled("Undo")
+  }
+}
+
+test "Escape drops a lift that's being drawn, and letting go then does nothing" {
+  set_time_limit(2m)
+  tab = open_resort()
+  tab.click("Lift")
+  start_drag(tab, [at_village, (4130, 1960)])
+  expect tab.texts(css(".hint")) == ["Six-seat chair, 1,163 m long, rising 190 m"]
+  tab.press("escape")
+  tab.pointer_up()
+  expect tab.stored(:local, "plan") is none and tab.is_disabled("Undo")
+  expect card_titles(tab).is_empty()
 }
