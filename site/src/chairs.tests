@@ -64,7 +64,7 @@ fn nursery(model: Model, arrivals: [Size]) -> World {
 }
 
 fn standing_lift(world: World) -> Size? {
-  world.resort.routes.find_where(it => it.piece.lift is not none and not it.is_removed)
+  world.resort.routes.find_where(it => it.is_standing_lift())
 }
 
 // Plays a tick at the nursery, where each guest wants one ride as soon as they arrive.

@@ -120,8 +120,8 @@ fn Crowd.pick(
   for id, link in timetable.links {
     if not link.admits(guest.ability, guest.junction, day.now) { continue }
 
-    // What's left of a split run is only for getting home, or it would be picked twice as often.
-    if resort.routes[id].is_removed { continue }
+    // A leftover is only for getting home, or its snow would be picked twice as often.
+    if resort.routes[id].status is :leftover { continue }
     deadline = timetable.last_departure(guest.ability, link.to)
     if guest.arrival_by(link, day.lines[id]) + caution > deadline { continue }
     if is_homeward and deadline <= deadline_here { continue }

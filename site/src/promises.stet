@@ -16,15 +16,15 @@ pub proof fn nobody_is_on_a_run_with_a_stretch_too_steep_for_them(world: World) 
 // The map and the cards show `Piece.grade`, and the guests and the signs go by the links.
 pub proof fn the_day_is_played_by_the_grades_that_are_shown(world: World) {
   claim every id, route in world.resort.routes {
-    if route.piece.lift is none and not route.is_removed {
+    if route.is_standing_run() {
       world.plan.pieces.has(route.piece)
         and world.day.timetable.links[id].way == :run(route.piece.grade())
     }
   }
 }
 
-// What's left of a split or joined run is for just those who could ski the plan's runs along it. So
-// it's no way round a posted grade, and a posted grade takes it from nobody else.
+// A leftover is for just those who could ski the plan's runs along it. So it's no way round a
+// posted grade, and a posted grade takes it from nobody else.
 pub proof fn a_posted_grade_holds_however_its_run_was_cut(
   world: World,
   id: Size,
@@ -34,7 +34,7 @@ pub proof fn a_posted_grade_holds_however_its_run_was_cut(
 
   spec route = world.resort.routes[id]
   spec link = world.day.timetable.links[id]
-  claim if route.is_removed and route.piece.lift is none {
+  claim if route.piece.lift is none and not route.is_standing() {
     (link.closes != no_time and link.suits(ability))
       == (route.piece.is_gentle_enough_for(ability)
         and world.plan.has_runs_along(route.piece.path, hardest: ability.hardest))

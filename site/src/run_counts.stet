@@ -1,6 +1,5 @@
-// Counts the skiers on each run of the plan. The rules keep a skier on the link that they set off
-// down, which may since have been split or joined, so this goes by the stretch that they've
-// reached.
+// Counts the skiers on each run of the plan. The route that a skier set off down may no longer be
+// standing, so this goes by the stretch that they've reached.
 import ./map/paths { Spot }
 import ./map/resort { Route }
 import ./rules/guests { Guest }
@@ -39,9 +38,8 @@ pub fn skiers_by_run(world: World) -> List<Int> {
   counts
 }
 
-// Whether the guest is skiing a run that's no longer a piece of the plan.
 fn is_astray(guest: Guest, world: World) -> Bool {
-  guest.activity is :skiing(id) and world.resort.routes.get(id)?.is_removed == true
+  guest.activity is :skiing(id) and world.resort.routes.get(id)?.is_standing() == false
 }
 
 // Where two runs share a stretch, the skier is on the one that has their own run's name.
@@ -55,7 +53,7 @@ fn run_under(guest: Guest, world: World, runs_along: Map<Stretch, List<Size>>) -
 
   :skiing(id) = guest.activity else return none
   (routes, stretch) = (world.resort.routes, try stretch_under(guest, world))
-  if not routes[id].is_removed { return id }
+  if routes[id].is_standing() { return id }
   runs = try runs_along.get(stretch)
   runs.first_where(run => routes[run].piece.name == routes[id].piece.name) else runs[0]
 }
@@ -67,7 +65,7 @@ fn runs_by_stretch(routes: [Route]) -> Map<Stretch, List<Size>> {
   for id, route in routes {
     invariant lists_every_stretch(found, routes[..id])
 
-    if route.is_removed or route.piece.lift is not none { continue }
+    if not route.is_standing_run() { continue }
     path = route.piece.path
     spec before = found
     for k in 0..path.size - 1 {
@@ -95,7 +93,7 @@ spec fn lists_every_stretch(runs_along: Map<Stretch, List<Size>>, routes: [Route
 }
 
 spec fn has(route: Route, stretch: Stretch) -> Bool {
-  not route.is_removed and route.piece.goes_along(stretch.0, stretch.1)
+  route.is_standing() and route.piece.goes_along(stretch.0, stretch.1)
 }
 
 spec fn is_on(route: Route, guest: Guest, world: World) -> Bool {

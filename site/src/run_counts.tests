@@ -24,7 +24,7 @@ fn plain_count(world: World, piece: Piece) -> Int {
 fn expect_plain_counts(world: World) {
   counts = skiers_by_run(world)
   for id, route in world.resort.routes {
-    if not route.is_removed { expect counts[id] == plain_count(world, route.piece) }
+    if route.is_standing() { expect counts[id] == plain_count(world, route.piece) }
   }
 }
 
@@ -46,7 +46,7 @@ fn counts_named(world: World, name: Str) -> List<Int> {
   var found = List<Int>()
   for id, count in skiers_by_run(world) {
     route = world.resort.routes[id]
-    if route.piece.name == name and not route.is_removed { found.push(count) }
+    if route.piece.name == name and route.is_standing() { found.push(count) }
   }
 
   found

@@ -125,11 +125,9 @@ fn lift_rows(day: Day, resort: Resort) -> List<LiftRow> {
   for id, route in resort.routes {
     invariant rows.sum(row => row.line_ticks) == lines[..id].sum(line => line.ticks)
 
-    is_standing = route.piece.lift is not none and not route.is_removed
-
     // Someone who has only just joined a line has spent no time in it yet.
     had_anyone = lines[id].ticks != 0 or lines[id].waiting > 0
-    if is_standing or had_anyone {
+    if route.is_standing_lift() or had_anyone {
       rows.push(lift_row(route, day.logbook.links[id], lines[id].ticks))
     }
   }
@@ -143,7 +141,7 @@ fn lift_row(route: Route, log: LinkLog, line_ticks: Int) -> LiftRow {
   LiftRow {
     stations: route.piece.path,
     name: route.piece.name,
-    is_removed: route.is_removed,
+    is_removed: route.status is :gone,
     line_ticks,
     rides: Stat.count(rides),
     hours: Stat.hours(line_ticks),

@@ -45,7 +45,7 @@ pub fn cableways(world: World) -> gpu.Buffer<Cableway> {
   for id, route in world.resort.routes {
     :lift(seats) = route.link.way else continue
     stops = max(route.link.closes, world.day.lines[id].chair) + route.link.ride_ticks()
-    if route.is_removed and F64(stops) < world.time { continue }
+    if route.status is :gone and F64(stops) < world.time { continue }
     var rest = Cableway {
       from: route.piece.start().at(),
       to: route.piece.end().at(),

@@ -41,7 +41,7 @@ pub fn of_lifts(resort: Resort, shown: Viewport) -> List<Label> {
 
   var names = List<Text>(), cables = List<Cable>()
   for route in resort.routes {
-    if route.piece.lift is none or route.is_removed { continue }
+    if not route.is_standing_lift() { continue }
     cables.push(Cable.of(route.piece, shown).within(window) else continue)
     names.push(route.piece.name)
   }

@@ -42,7 +42,12 @@ pub fn Piece.grade(self) -> Grade {
       == (@is_gentle_enough_for(ability) and @is_posted_up_to(ability.hardest))
   }
 
-  @posted_grade() else @grade_by_slope()
+  @grade_if_posted(@posted)
+}
+
+pub fn Piece.grade_if_posted(self, posted: Grade?) -> Grade {
+  by_slope = @grade_by_slope()
+  if posted is some(grade) and Int(grade) > Int(by_slope) { grade } else { by_slope }
 }
 
 // A saved plan could have any grade in it, so one that can't be posted is ignored.

@@ -6,7 +6,17 @@ import ../rules/links { Link, Way, village }
 import ./paths { Spot }
 import ./plan { Piece, Plan, village_spot }
 
-pub data Route { piece: Piece, link: Link, is_removed: Bool = false }
+// A route is `standing` while its piece is in the plan. A run that has been split, or joined again,
+// is then a `leftover`: its snow is still there, so it stays open for those who were counting on
+// it. Anything else that has left the plan is `gone`, and is closed.
+pub type Status = standing | leftover | gone
+
+// `piece` is always as its designer last left it.
+pub data Route { piece: Piece, link: Link, status: Status = :standing }
+
+pub fn Route.is_standing(self) -> Bool { @status is :standing }
+pub fn Route.is_standing_lift(self) -> Bool { @is_standing() and @piece.lift is not none }
+pub fn Route.is_standing_run(self) -> Bool { @is_standing() and @piece.lift is none }
 
 pub type Resort { pub readonly junctions: List<Spot>, pub readonly routes: List<Route> = [] }
   // The rules keep a line and its chairs for each number, so no lift may have two.
@@ -28,29 +38,31 @@ spec fn Route.is_true_to_piece(self, junctions: [Spot]) -> Bool {
     and link.meters == paths.meters(path)
     and match @piece.lift {
       some(lift) => link.way == :lift(lift.model.seats)
-        and link.closes == (if lift.is_running and not @is_removed { lift.closes } else { no_time })
-      none => link.way == :run(@piece.grade()) and (@is_removed or link.closes == sweep)
+        and link.closes == (if lift.is_running and @is_standing() { lift.closes } else { no_time })
+        and @status != :leftover
+      none => link.way is :run(grade)
+        and (if @is_standing() { grade == @piece.grade() } else { @piece.can_be_posted(grade) })
+        and link.closes == (if @status == :gone { no_time } else { sweep })
     }
 }
 
 // Whether just the plan's pieces are standing. If it has two lifts in one place, one of them is.
 pub spec fn Resort.shows(self, plan: Plan) -> Bool {
-  (every route in @routes { route.is_removed or plan.pieces.has(route.piece) })
+  (every route in @routes { not route.is_standing() or plan.pieces.has(route.piece) })
     and every piece in plan.pieces {
       any route in @routes { route.stands_for(piece) }
     }
-    and every route in @routes {
-      not route.is_removed or route.link.closes == closing_time_once_removed(route.piece, plan)
-    }
-    and every route in @routes {
-      if route.is_removed and route.piece.lift is none {
-        route.piece.posted == plan.posted_along(route.piece.path)
-      }
-    }
+    and every route in @routes { route.is_settled_in(plan) }
+}
+
+spec fn Route.is_settled_in(self, plan: Plan) -> Bool {
+  if @piece.lift is not none or @status == :standing { return true }
+  (@status == :leftover) == plan.has_runs_along(@piece.path)
+    and @link.way == :run(@piece.grade_if_posted(plan.posted_along(@piece.path)))
 }
 
 spec fn Route.stands_for(self, piece: Piece) -> Bool {
-  not @is_removed and @piece.path == piece.path and (@piece.lift is none) == (piece.lift is none)
+  @is_standing() and @piece.path == piece.path and (@piece.lift is none) == (piece.lift is none)
 }
 
 spec fn are_one_lift(a: Route, b: Route) -> Bool {
@@ -78,11 +90,14 @@ pub fn Resort.adopt(edit self, plan: Plan) {
     if before.link.way is :lift(_) { are_one_lift(before, @routes[id]) }
   }
 
-  for edit route in @routes {
-    (route.is_removed, route.link.closes) = (true, closing_time_once_removed(route.piece, plan))
-  }
+  // Everything is taken down, and the plan's pieces are then put up under their old numbers.
+  for edit route in @routes { (route.status, route.link.closes) = (:gone, no_time) }
 
-  for piece in plan.pieces {
+  for at, piece in plan.pieces {
+    invariant every done in plan.pieces[..at] {
+      any route in @routes { route.stands_for(done) }
+    }
+
     invariant @routes.size >= old @routes.size
     invariant every id, before in old @routes {
       before.link.may_become(@routes[id].link) and before.piece.path == @routes[id].piece.path
@@ -100,13 +115,21 @@ pub fn Resort.adopt(edit self, plan: Plan) {
     if known is some(id) { @routes[id] = route } else { @routes.push(route) }
   }
 
-  // What's left of a split or joined run mustn't be a way round a grade that's posted on it.
-  for edit route in @routes {
-    if route.is_removed and route.piece.lift is none {
-      route.piece.posted = plan.posted_along(route.piece.path)
-      route.link.way = :run(route.piece.grade())
-    }
+  spec put_up = @routes
+  for id in 0..@routes.size {
+    invariant every k, route in put_up { @routes[k] == route or not route.is_standing() }
+    invariant every done in 0..id { @routes[done].is_settled_in(plan) }
+
+    edit route = @routes[id]
+    if route.piece.lift is none and not route.is_standing() { route.settle_old_run(plan) }
   }
+}
+
+// A leftover goes by the grades that are posted along it now, or it would be a way round them.
+fn Route.settle_old_run(edit self, plan: Plan) {
+  @status = if plan.has_runs_along(@piece.path) { :leftover } else { :gone }
+  @link.closes = if @status is :leftover { sweep } else { no_time }
+  @link.way = :run(@piece.grade_if_posted(plan.posted_along(@piece.path)))
 }
 
 // A lift is known by its two stations, whatever chairs it has, and a run by its path, whatever its
@@ -114,19 +137,13 @@ pub fn Resort.adopt(edit self, plan: Plan) {
 fn Route.takes_number_of(self, other: Route) -> Bool {
   @piece.path == other.piece.path and match @link.way {
     :lift(_) => other.link.way is :lift(_)
-    :run(_) => other.is_removed and other.link.way is :run(_)
+    :run(_) => not other.is_standing() and other.link.way is :run(_)
   }
 }
 
 fn closing_time(piece: Piece) -> Int {
   lift = piece.lift else return sweep
   if lift.is_running { lift.closes } else { no_time }
-}
-
-// A run that has been split, or joined again, is no longer a piece of the plan. But its snow is
-// still there, so it stays open for those who were counting on it.
-fn closing_time_once_removed(piece: Piece, plan: Plan) -> Int {
-  if piece.lift is none and plan.has_runs_along(piece.path) { sweep } else { no_time }
 }
 
 fn Resort.junction_at(edit self, spot: Spot) -> Size {
@@ -138,7 +155,7 @@ fn Resort.junction_at(edit self, spot: Spot) -> Size {
 pub fn Resort.junctions_in_use(self) -> List<Size> {
   var found = Set<Size>.of([village])
   for route in @routes {
-    if route.is_removed { continue }
+    if not route.is_standing() { continue }
     found.add(route.link.from)
     found.add(route.link.to)
   }
@@ -155,7 +172,7 @@ pub fn Resort.route_near(self, at: Vec2, reach: F32) -> Size? {
   var nearest: Size? = none, least = reach
   for id, route in @routes {
     distance = paths.distance_to(route.piece.path, at)
-    if distance <= least and not route.is_removed { (nearest, least) = (id, distance) }
+    if distance <= least and route.is_standing() { (nearest, least) = (id, distance) }
   }
 
   nearest

@@ -12,6 +12,7 @@ import ./session
 pub var chosen = Ability.beginner
 
 live timetable = session.world.day.timetable
+live routes = session.world.resort.routes
 live junctions = session.world.resort.junctions_in_use()
 pub live trap_spots = traps_for(@chosen)
 
@@ -19,11 +20,6 @@ fn traps_for(ability: Ability) -> List<Spot> {
   @junctions
     .filter(id => is_trap(@timetable, ability, id))
     .map(id => session.world.resort.junctions[id])
-}
-
-fn is_standing_run(id: Size) -> Bool {
-  route = session.world.resort.routes[id]
-  route.piece.lift is none and not route.is_removed
 }
 
 pub fn choose(ability: Ability) { @chosen = ability }
@@ -37,7 +33,7 @@ pub view AbilityCards() {
 view Card(ability: Ability) {
   live count = session.reading.by_ability[Int(ability)]
   live guests = @count.expected + @count.on_mountain() + @count.home + @count.rescued
-  live runs = usable_links(@timetable, ability).count(is_standing_run)
+  live runs = usable_links(@timetable, ability).count(id => @routes[id].is_standing_run())
   live traps = traps_for(ability).size
 
   <button

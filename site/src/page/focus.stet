@@ -18,7 +18,7 @@ pub live junction: Size? = if @picked is some(:junction(spot)) {
 }
 
 pub live route: Size? = if @picked is some(:piece(path)) {
-  @resort.routes.find_where(it => not it.is_removed and it.piece.path == path)
+  @resort.routes.find_where(it => it.is_standing() and it.piece.path == path)
 } else {
   none
 }

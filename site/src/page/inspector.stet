@@ -37,7 +37,7 @@ pub view Inspector() {
 view JunctionCard(id: Size) {
   live way_home =
     last_way_home(@timetable, abilities.chosen, id).map(link => @routes[link].piece.name)
-  live onward = @routes.filter(route => route.link.from == id and not route.is_removed)
+  live onward = @routes.filter(route => route.link.from == id and route.is_standing())
 
   spot = session.world.resort.junctions.get(id) else return
 
