@@ -257,10 +257,7 @@ fn Day.move_on(edit self, id: Size, wish: Wish) {
   claim not @guests[id].should_leave_sooner(@now, @timetable)
   claim (old @guests[id]).keeps_short_way(@guests[id], @timetable.links, old @lines)
   spec chosen = (old @guests[id]).goes_by(old @timetable, old @short)
-  claim if (old @guests[id]).can_have(wish, chosen.links, old @lines) {
-    (old @guests[id]).is_granted(wish, @guests[id], chosen)
-  }
-
+  claim (old @guests[id]).gets_safe_wish(wish, @guests[id], chosen, old @lines)
   claim every other in 0..@guests.size { other == id or @guests[other] == (old @guests)[other] }
   claim every k, before in old @guests {
     @logbook.diaries[k].agrees_with(@guests[k], (old @logbook).diaries[k], before, @now)

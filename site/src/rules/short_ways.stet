@@ -91,3 +91,25 @@ pub proof fn is_exact_for_short_ways(
     }
   }
 }
+
+// The same, of all junctions and times at once.
+pub proof fn has_every_short_way(
+  short: Timetable,
+  links: [Link],
+  lines: [Line],
+  now: Int,
+  ability: Ability,
+) {
+  require is_current(short, links, lines, now)
+  claim every junction: Int {
+    every time: Int {
+      time < 0
+        or has_short_way(links, lines, now, ability, junction, time)
+          == (time <= short.last_departure(ability, junction))
+    }
+  } by {
+    if time >= 0 {
+      is_exact_for_short_ways(short, links, lines, now, ability, junction, time)
+    }
+  }
+}

@@ -127,6 +127,19 @@ pub proof fn is_exact(timetable: Timetable, ability: Ability, junction: Int, tim
   }
 }
 
+// The same, of all junctions and times at once.
+pub proof fn is_exact_everywhere(timetable: Timetable, ability: Ability) {
+  claim every junction: Int {
+    every time: Int {
+      time < 0
+        or can_get_home(timetable.links, ability, junction, time)
+          == (time <= timetable.last_departure(ability, junction))
+    }
+  } by {
+    if time >= 0 { is_exact(timetable, ability, junction, time) }
+  }
+}
+
 // Whether all the old links are still there, and none closes any earlier than it did. A run that's
 // posted harder has closed to those who can no longer ski it.
 pub spec fn closes_nothing_earlier(before: [Link], after: [Link]) -> Bool {
