@@ -16,8 +16,8 @@ pub data Booking { ability: Ability, zest: Size = 0, arrives: ArrivalTime = open
 
 // `now` is the next tick to be played. `came_in` and `went_out` are the counts at the village gate.
 // There's a line for each link, though a run's is never used. For each guest, `cut_off` says
-// whether the latest change to the resort left them with no way home. It stays true unless their
-// rest or their wait for the patrol is cut short. `is_altered` says whether there's been a change
+// whether the latest change to the resort left them with no way home. It stays true unless they're
+// freed, or their rest is shortened. `is_altered` says whether there's been a change
 // since the last tick. The signs show `timetable`, and `short` is the same without the long lines.
 pub type Day {
   pub readonly timetable: Timetable,
@@ -31,6 +31,7 @@ pub type Day {
   pub readonly cut_off: ProofOnly<List<Bool>>,
   is_altered: Bool = false,
 }
+  claim @now >= opening
   claim @lines.size == @timetable.links.size
   claim is_current(@short, @timetable.links, @lines, @now)
   claim every guest in @guests { guest.belongs_on(@timetable.links) }
@@ -47,7 +48,6 @@ pub type Day {
     }
   }
   // The chairs fill up, so a line is no longer than its guests make it.
-  claim @now >= opening
   claim every lift, line in @lines { line.taken < seats_of(@timetable.links[lift]) }
   claim every lift in 0..@lines.size {
     every chair: Int {
@@ -77,8 +77,8 @@ pub type Day {
   claim every guest in @guests {
     if guest.activity is :resting | :stranded { guest.excused <= guest.since <= @now }
   }
-  // Only a change can cut one of those short, so the other ticks needn't look at them.
-  claim @is_altered or every guest in @guests { not guest.should_leave_sooner(@now, @timetable) }
+  // Only a change can end one of those early, so the other ticks needn't look at them.
+  claim @is_altered or every guest in @guests { not guest.has_change_to_heed(@now, @timetable) }
   // The logbook has all of each guest's day, up to what they're doing now.
   claim @logbook.diaries.size == @guests.size and @logbook.links.size == @lines.size
   claim every id, guest in @guests { @logbook.diaries[id].is_up_to_date(guest) }
@@ -130,7 +130,7 @@ pub fn Day.step(edit self, choose: fn(Day, Size) -> Wish) {
   claim @now == old @now + 1 and @guests.size == old @guests.size
   claim identical(@timetable, old @timetable)
   claim every id, before in old @guests {
-    @cut_off[id] == ((old @cut_off)[id] and not before.should_leave_sooner(old @now, @timetable))
+    @cut_off[id] == ((old @cut_off)[id] and not before.has_change_to_heed(old @now, @timetable))
   }
 
   claim every lift, line in @lines { line.retired == (old @lines)[lift].retired }
@@ -141,7 +141,7 @@ pub fn Day.step(edit self, choose: fn(Day, Size) -> Wish) {
 
   // Nobody rests past a last safe departure that they could still have made.
   claim every guest in @guests { not rests_through_departure(guest, old @now, @timetable) }
-  claim every guest in @guests { not guest.should_leave_sooner(@now, @timetable) }
+  claim every guest in @guests { not guest.has_change_to_heed(@now, @timetable) }
 
   // Nobody sets off down a run above their ability. Someone who's on one when it's posted harder
   // carries on as they were.
@@ -163,23 +163,29 @@ pub fn Day.step(edit self, choose: fn(Day, Size) -> Wish) {
 
     invariant every k, before in old @guests {
       @cut_off[k]
-        == ((old @cut_off)[k] and not (k < id and before.should_leave_sooner(@now, @timetable)))
+        == ((old @cut_off)[k] and not (k < id and before.has_change_to_heed(@now, @timetable)))
     }
 
     invariant every k, before in old @guests {
       @logbook.diaries[k].agrees_with(@guests[k], (old @logbook).diaries[k], before, @now)
     }
 
-    invariant every done in 0..id { not @guests[done].should_leave_sooner(@now, @timetable) }
+    invariant every done in 0..id { not @guests[done].has_change_to_heed(@now, @timetable) }
     invariant every later in id..@guests.size { @guests[later] == (old @guests)[later] }
 
+    // For `waits_only_if_stuck`, which speaks of ways home where the code goes by departures.
     proof is_exact(
       @timetable,
       @guests[id].ability,
       @guests[id].junction,
       max(@now - @guests[id].excused, 0),
     )
-    if @is_altered and @guests[id].should_leave_sooner(@now, @timetable) { @cut_short(id) }
+
+    if @is_altered {
+      if @guests[id].can_be_freed(@now, @timetable) { @free_stranded(id) }
+      if @guests[id].rests_too_long(@now, @timetable) { @shorten_rest(id) }
+    }
+
     if @guests[id].until == @now and not @guests[id].has_left() { @move_on(id, choose(self, id)) }
   }
 
@@ -207,9 +213,7 @@ pub spec fn skis_within_ability(guest: Guest, links: [Link]) -> Bool {
 }
 
 spec fn played_tick(before: Guest, after: Guest, now: Int, timetable: Timetable) -> Bool {
-  is_sooner = before.should_leave_sooner(now, timetable)
-  ready = if is_sooner { before.leaving_sooner(now, timetable) } else { before }
-  took_turn(ready, after, now, timetable)
+  took_turn(before.heeding_any_change(now, timetable), after, now, timetable)
 }
 
 spec fn took_turn(before: Guest, after: Guest, now: Int, timetable: Timetable) -> Bool {
@@ -239,12 +243,19 @@ spec fn waits_only_if_stuck(before: Guest, after: Guest, now: Int, timetable: Ti
   }
 }
 
-fn Day.cut_short(edit self, id: Size) {
-  proved require id < @guests.size and @guests[id].should_leave_sooner(@now, @timetable)
+fn Day.free_stranded(edit self, id: Size) {
+  proved require id < @guests.size and @guests[id].can_be_freed(@now, @timetable)
 
-  next = @guests[id].leaving_sooner(@now, @timetable)
-  @logbook.note(id, @guests[id], next)
-  @guests[id] = next
+  freed = @guests[id].freed(@now)
+  @logbook.note(id, @guests[id], freed)
+  @guests[id] = freed
+  @cut_off = proof_only(@cut_off[..id] + [false] + @cut_off[id + 1..])
+}
+
+fn Day.shorten_rest(edit self, id: Size) {
+  proved require id < @guests.size and @guests[id].rests_too_long(@now, @timetable)
+
+  @guests[id].until = @guests[id].latest_rest(@now, @timetable)
   @cut_off = proof_only(@cut_off[..id] + [false] + @cut_off[id + 1..])
 }
 
@@ -254,7 +265,7 @@ fn Day.move_on(edit self, id: Size, wish: Wish) {
   claim identical(@timetable, old @timetable) and @cut_off == old @cut_off
   claim every lift, line in @lines { line.retired == (old @lines)[lift].retired }
   claim took_turn(old @guests[id], @guests[id], @now, @timetable)
-  claim not @guests[id].should_leave_sooner(@now, @timetable)
+  claim not @guests[id].has_change_to_heed(@now, @timetable)
   claim (old @guests[id]).keeps_short_way(@guests[id], @timetable.links, old @lines)
   spec chosen = (old @guests[id]).goes_by(old @timetable, old @short)
   claim (old @guests[id]).gets_safe_wish(wish, @guests[id], chosen, old @lines)

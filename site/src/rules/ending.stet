@@ -17,7 +17,7 @@ pub fn play_out(edit day: Day, wishes: Map<(Size, Int), Wish>) {
     while not day.guests[id].has_left() {
       invariant every earlier in 0..id { day.guests[earlier].has_left() }
       decreases (
-        stays_to_cut_short(day, id),
+        changes_to_heed(day, id),
         most_moves_left(day.guests[id], day.timetable),
         day.guests[id].until - day.now,
       )
@@ -27,10 +27,10 @@ pub fn play_out(edit day: Day, wishes: Map<(Size, Int), Wish>) {
   }
 }
 
-// Only a change to the resort cuts short a rest or a wait for the patrol, so that can happen at
-// most once from here.
-spec fn stays_to_cut_short(day: Day, id: Int) -> Int {
-  if day.guests[id].should_leave_sooner(day.now, day.timetable) { 1 } else { 0 }
+// Only a change to the resort frees a guest or shortens their rest, so that can happen at most once
+// from here.
+spec fn changes_to_heed(day: Day, id: Int) -> Int {
+  if day.guests[id].has_change_to_heed(day.now, day.timetable) { 1 } else { 0 }
 }
 
 // More than a guest can make after the sweep: two for each link, and two to end the day.

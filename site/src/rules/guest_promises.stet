@@ -57,6 +57,22 @@ pub spec fn Guest.is_safe(self, timetable: Timetable) -> Bool {
   }
 }
 
+// Whether a change to the resort calls for the guest to stop what they're doing sooner than
+// planned.
+pub spec fn Guest.has_change_to_heed(self, now: Int, timetable: Timetable) -> Bool {
+  @can_be_freed(now, timetable) or @rests_too_long(now, timetable)
+}
+
+pub spec fn Guest.heeding_any_change(self, now: Int, timetable: Timetable) -> Guest {
+  if @can_be_freed(now, timetable) {
+    @freed(now)
+  } else if @rests_too_long(now, timetable) {
+    Guest { ..self, until: @latest_rest(now, timetable) }
+  } else {
+    self
+  }
+}
+
 // What holds of every turn that a guest takes.
 pub spec fn Guest.may_become(self, next: Guest, timetable: Timetable) -> Bool {
   gets_ride_or_rescue = if @activity is :in_line(lift, seat) {

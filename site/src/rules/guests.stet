@@ -56,7 +56,7 @@ pub fn Guest.next(
   claim result.belongs_on(links) and result.keeps_time(links)
   claim result.has_left() or result.until > @until
   claim @may_become(result, timetable) by { keeps_every_departure(short, timetable) }
-  claim not result.should_leave_sooner(@until, timetable)
+  claim not result.has_change_to_heed(@until, timetable)
   claim @keeps_way_home(result, timetable)
   claim @is_fairly_marked(result, timetable)
   claim @stops_lingering(result, timetable)
@@ -162,27 +162,24 @@ fn Guest.set_off(self, id: Size, timetable: Timetable, edit line: Line) -> Guest
   Guest { ..started, junction: link.to, excused, was_late: @was_late or is_behind }
 }
 
-// Whether a change to the resort has given a stranded guest a way home, or means that a resting one
-// would sit through their last safe departure.
-pub fn Guest.should_leave_sooner(self, now: Int, timetable: Timetable) -> Bool {
-  not @is_stuck(now, timetable) and match @activity {
-    :stranded => true
-    :resting => @until > @latest_rest(now, timetable)
-    else => false
-  }
+// Whether a change to the resort has given a stranded guest a way home.
+pub fn Guest.can_be_freed(self, now: Int, timetable: Timetable) -> Bool {
+  @activity is :stranded and not @is_stuck(now, timetable)
 }
 
-// A wait for the patrol gives way to a rest of no length, so the guest goes on like anyone at their
-// junction. A rest is cut short.
-pub fn Guest.leaving_sooner(self, now: Int, timetable: Timetable) -> Guest {
-  if @activity is :stranded {
-    return Guest { ..self, activity: :resting, since: now, until: now }
-  }
+// The wait for the patrol gives way to a rest of no length, so the guest goes on like anyone else
+// at their junction.
+pub fn Guest.freed(self, now: Int) -> Guest {
+  Guest { ..self, activity: :resting, since: now, until: now }
+}
 
-  Guest { ..self, until: @latest_rest(now, timetable) }
+// Whether a change to the resort means that a resting guest would sit through a last safe departure
+// that they can still make.
+pub fn Guest.rests_too_long(self, now: Int, timetable: Timetable) -> Bool {
+  @activity is :resting and not @is_stuck(now, timetable) and @until > @latest_rest(now, timetable)
 }
 
 // A rest can last until the sign's time. Someone for whom the lifts are held may be past that.
-fn Guest.latest_rest(self, now: Int, timetable: Timetable) -> Int {
+pub fn Guest.latest_rest(self, now: Int, timetable: Timetable) -> Int {
   max(timetable.last_departure(@ability, @junction), now)
 }
