@@ -114,7 +114,7 @@ fn Crowd.pick(
   caution: Int = 0,
   is_homeward: Bool = false,
 ) -> Size? {
-  timetable = guest.goes_by(day.timetable, day.short)
+  timetable = guest.goes_by(day.timetable, day.short.timetable)
   deadline_here = timetable.last_departure(guest.ability, guest.junction)
   var favorite: Size? = none, top_score = -1e9
   for id, link in timetable.links {

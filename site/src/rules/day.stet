@@ -1,12 +1,12 @@
 // One day at the resort. Only this module can change a Day, so its claims hold whatever the guests
 // wish for and whatever is built.
-import ./clock { no_time, opening, sweep }
+import ./clock { opening, sweep }
 import ./grades { Ability }
 import ./guests { Guest, Wish }
 import ./lines { Line }
 import ./links { Link, Seats, line_allowance }
 import ./logbook { Logbook, Spent }
-import ./short_ways { is_current, without_long_lines }
+import ./short_ways { ShortWays }
 import ./timetable {
   Timetable, can_get_home, closes_nothing_earlier, is_exact, keeps_every_departure,
 }
@@ -21,7 +21,7 @@ pub data Booking { ability: Ability, zest: Size = 0, arrives: ArrivalTime = open
 // since the last tick. The signs show `timetable`, and `short` is the same without the long lines.
 pub type Day {
   pub readonly timetable: Timetable,
-  pub readonly short: Timetable,
+  pub readonly short: ShortWays,
   pub readonly lines: List<Line>,
   pub readonly guests: List<Guest>,
   pub readonly logbook: Logbook,
@@ -33,7 +33,7 @@ pub type Day {
 }
   claim @now >= opening
   claim @lines.size == @timetable.links.size
-  claim is_current(@short, @timetable.links, @lines, @now)
+  claim @short.is_up_to_date(@timetable.links, @lines, @now)
   claim every guest in @guests { guest.belongs_on(@timetable.links) }
   // Everyone has a way home, unless a change to the resort took theirs away.
   claim @cut_off.size == @guests.size
@@ -106,7 +106,7 @@ pub fn Day.new(take links: List<Link>, bookings: [Booking]) -> Day {
 
   empty_lines = List.filled(links.size, Line())
   Day {
-    short: without_long_lines(links, empty_lines, opening),
+    short: ShortWays(links, empty_lines, opening),
     lines: empty_lines,
     logbook: Logbook(bookings.map(booking => Int(booking.arrives)), links.size),
     timetable: Timetable(links),
@@ -191,9 +191,9 @@ pub fn Day.step(edit self, choose: fn(Day, Size) -> Wish) {
 
   @now += 1
   @is_altered = false
-  if @lines.any(line => line.is_long(@now - 1) and not line.is_long(@now)) {
-    @short = without_long_lines(@timetable.links, @lines, @now)
-  }
+
+  // A chair has left each lift, so a line that was long may no longer be.
+  @short.watch_all_lines(@timetable.links, @lines, @now)
 }
 
 // Whether the guest stayed resting on the last tick at which they had a way home.
@@ -267,21 +267,17 @@ fn Day.move_on(edit self, id: Size, wish: Wish) {
   claim took_turn(old @guests[id], @guests[id], @now, @timetable)
   claim not @guests[id].has_change_to_heed(@now, @timetable)
   claim (old @guests[id]).keeps_short_way(@guests[id], @timetable.links, old @lines)
-  spec chosen = (old @guests[id]).goes_by(old @timetable, old @short)
+  spec chosen = (old @guests[id]).goes_by(old @timetable, old @short.timetable)
   claim (old @guests[id]).gets_safe_wish(wish, @guests[id], chosen, old @lines)
   claim every other in 0..@guests.size { other == id or @guests[other] == (old @guests)[other] }
   claim every k, before in old @guests {
     @logbook.diaries[k].agrees_with(@guests[k], (old @logbook).diaries[k], before, @now)
   }
 
-  next = @guests[id].next(wish, @timetable, @short, edit @lines)
+  next = @guests[id].next(wish, @timetable, @short.timetable, edit @lines)
 
   // If this guest has made a line long, the next to choose sees that, even on the same tick.
-  if next.activity is :in_line(lift, _)
-      and @lines[lift].is_long(@now)
-      and @short.links[lift].closes != no_time {
-    @short = without_long_lines(@timetable.links, @lines, @now)
-  }
+  if next.activity is :in_line(lift, _) { @short.watch_line(lift, @timetable.links, @lines, @now) }
 
   if @guests[id].activity is :expected { @came_in += 1 }
   if next.has_left() { @went_out += 1 }
@@ -318,7 +314,7 @@ pub fn Day.alter(edit self, take links: List<Link>) {
   @lines.grow_by(links.size - @lines.size, Line())
   spec before = @timetable
   @timetable = Timetable(links)
-  @short = without_long_lines(@timetable.links, @lines, @now)
+  @short = ShortWays(@timetable.links, @lines, @now)
   @is_altered = true
   @cut_off = proof_only(@guests.map(guest => not guest.is_safe(@timetable)))
   proof if closes_nothing_earlier(before.links, @timetable.links) {
