@@ -44,7 +44,7 @@ test "guests go home by Falcon when Last Chair's line is long, whenever that clo
     world.rebuild(with_lift(plan, top, from: foot, model: :gondola))
     world.play_to_evening()
     expect Report.of(world).verdict == "Everyone got home in time"
-    expect world.longest_line.wait < 30 * minute
+    expect world.day.logbook.longest_line.ticks < 30 * minute
   }
 }
 

@@ -1,9 +1,12 @@
 // How a day went, once everyone has left. This is what the evening's card says.
 import fields
+import ./map/resort { Resort }
 import ./rules/census { Census }
 import ./rules/clock { minute, sweep }
 import ./rules/grades { Ability }
+import ./rules/logbook { LongestLine }
 import ./rules/traps { usable_links }
+import ./stat { Stat }
 import ./stats { Stats }
 import ./world { World }
 
@@ -54,7 +57,7 @@ fn verdict(count: Census) -> Text {
 }
 
 fn remarks(world: World) -> List<Text> {
-  (timetable, longest) = (world.day.timetable, world.longest_line)
+  timetable = world.day.timetable
   var said = List<Text>()
   for ability in Ability.all {
     if not usable_links(timetable, ability).any(id => timetable.links[id].way is :run(_)) {
@@ -62,13 +65,15 @@ fn remarks(world: World) -> List<Text> {
     }
   }
 
-  if longest.wait >= minute {
-    name = world.resort.routes[longest.lift].piece.name
-    minutes = (longest.wait + minute / 2) / minute
-    said.push("The longest line was {minutes} min, for {name} at {clock.text(longest.time)}.")
-  }
-
+  if remark_on(world.day.logbook.longest_line, world.resort) is some(remark) { said.push(remark) }
   said
+}
+
+fn remark_on(line: LongestLine, resort: Resort) -> Text? {
+  if line.ticks < minute { return none }
+  minutes = try Stat.minutes(line.ticks, 1).shown
+  name = resort.routes[line.lift].piece.name
+  "The longest line was {minutes} min, for {name} at {clock.text(line.joined)}."
 }
 
 fn row(world: World, ability: Ability) -> Row {

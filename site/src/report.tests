@@ -59,6 +59,14 @@ test "the remark on the longest line has its minutes, its lift and its time" {
     == ["The longest line was {minutes} min, for Last Chair at {clock.text(joined)}."]
 }
 
+test "the remark gives the longest line to the nearest minute, with halves going up" {
+  for (minutes, seconds, shown) in [(18, 40, 19), (18, 30, 19), (18, 25, 18), (1250, 0, 1250)] {
+    line = LongestLine { ticks: minutes * minute + seconds / 5, joined: 15 * hour }
+    expect remark_on(line, Resort(nursery_slope()))
+      == "The longest line was {shown} min, for Snowdrop at 15:00."
+  }
+}
+
 type Crowding = Int where 300 <= it <= 900
 
 test "the remark's minutes are the nearest to the longest that anyone waited" (guests: Crowding) {
@@ -79,7 +87,7 @@ test "the day's longest line counts the wait for a lift's old chairs as well as 
   world.advance_to(15 * hour + 40 * minute)
   world.rebuild(with_chairs(world.plan, "Last Chair", :double))
   world.advance_to(15 * hour + 45 * minute)
-  lift = world.resort.routes[world.longest_line.lift].piece
+  lift = world.resort.routes[world.day.logbook.longest_line.lift].piece
   newcomers = world.day.guests.count(guest => {
     :in_line(route, _) = guest.activity else return false
     world.resort.routes[route].piece.path == lift.path and guest.since > 15 * hour + 40 * minute
@@ -87,7 +95,7 @@ test "the day's longest line counts the wait for a lift's old chairs as well as 
 
   // The old line takes 342 chairs, of which 60 have left.
   expect lift.name == "Last Chair"
-  expect world.longest_line.wait == 282 + newcomers.ceil_div(2)
+  expect world.day.logbook.longest_line.ticks == 282 + newcomers.ceil_div(2)
 }
 
 test "the longest line counts those who let their chairs go, and a lift's longest wait doesn't" {

@@ -18,8 +18,6 @@ const carver_count = 400
 // A guest as they were on setting off down a run.
 pub data Descent { id: Size, guest: Guest }
 
-pub data LongLine { lift: Size = 0, wait: Int = 0, time: Int = 0 }
-
 // `time` is in ticks, and runs on past midnight until dawn. `revision` counts the changes to
 // `resort`. `final_stats` is the day's report as it was on the tick that the day ended, and
 // `yesterday` is the one that it's compared with.
@@ -31,7 +29,6 @@ pub type World {
   pub readonly time: F64 = F64(dawn),
   pub readonly revision: Int = 0,
   pub readonly descents: List<Descent> = [],
-  pub readonly longest_line: LongLine = LongLine {},
   pub readonly final_stats: Stats? = none,
   pub readonly yesterday: Stats? = none,
   crowd: Crowd,
@@ -89,7 +86,6 @@ fn World.play_tick(edit self) {
   @day.step((seen, id) => @crowd.wish(seen, @resort, id))
   if @day.is_over() { @final_stats = final_report(@day, @resort, @yesterday) }
   @note_descents()
-  @note_longest_line()
 }
 
 fn final_report(day: Day, resort: Resort, yesterday: Stats?) -> Stats {
@@ -109,16 +105,6 @@ fn World.note_descents(edit self) {
     if guest.since == @day.now - 1 and guest.activity is :skiing(_) {
       @descents.push(Descent { id, guest })
     }
-  }
-}
-
-fn World.note_longest_line(edit self) {
-  time = @day.now - 1
-  for lift, line in @day.lines {
-    // This is the wait of whoever joined last, if that was on the tick that has just been played.
-    last_chair = if line.taken > 0 { line.chair } else { line.chair - 1 }
-    wait = last_chair - time
-    if wait > @longest_line.wait { @longest_line = LongLine { lift, wait, time } }
   }
 }
 

@@ -1,9 +1,7 @@
 // These pass from one day to the next.
-import ./helpers/plans { nursery_slope }
 import ./map/paths { Spot }
 import ./map/plan { Lift, Piece, village_spot }
 import ./map/sample { three_valleys }
-import ./report { Report }
 import ./rules/census { Census }
 import ./rules/clock { minute }
 import ./rules/day { Booking }
@@ -91,19 +89,4 @@ test "each descent is noted once for its track, and the next day starts with non
 
   world.advance_to(31 * hour)
   expect world.descents.is_empty()
-}
-
-fn remark_on_line(wait: Int) -> Text? {
-  var world = World(nursery_slope(), guests: 0)
-  world.longest_line = LongLine { wait, time: 15 * hour }
-  Report.of(world).remarks.last()
-}
-
-test "the evening's card gives the longest line to the nearest minute, with halves going up" {
-  for (seconds, shown) in [(40, 19), (30, 19), (25, 18)] {
-    expect remark_on_line(18 * minute + seconds / 5)
-      == "The longest line was {shown} min, for Snowdrop at 15:00."
-  }
-
-  expect remark_on_line(1250 * minute) == "The longest line was 1250 min, for Snowdrop at 15:00."
 }

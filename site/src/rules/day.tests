@@ -4,7 +4,7 @@ import ./clock { hour, minute }
 import ./ending { play_out }
 import ./grades
 import ./links
-import ./logbook { Waits }
+import ./logbook { LongestLine, Waits }
 
 fn run(from: Size, to: Size, grade: grades.Grade = :green) -> Link {
   Link { from, to, way: :run(grade), meters: 600, closes: sweep }
@@ -269,6 +269,15 @@ test "those who leave a line add to its time, but are no ride or wait" {
   log = day.logbook.links[0]
   expect log.line_ticks == 1 + 2 + 3 and log.waits[8..] == [Waits { rides: 1, ticks: 1 }]
   expect log.longest_wait == 1 and log.last_boarding == opening + 1
+  expect day.logbook.longest_line == LongestLine { lift: 0, ticks: 3, joined: opening }
+}
+
+test "of lines that are as long as each other, the longest is the earliest, at the first lift" {
+  late = Booking { ability: :beginner, arrives: opening + 1 }
+  lifts = List.filled(3, lift(0, 1, 9 * hour))
+  var day = Day(lifts + [run(1, 0)], beginners(2) + [late])
+  while day.now < opening + 2 { day.step((_, id) => :follow(2 - id)) }
+  expect day.logbook.longest_line == LongestLine { lift: 1, ticks: 1, joined: opening }
 }
 
 type Junction = Int where 0 <= it < 4

@@ -52,7 +52,7 @@ pub data Waits { rides: Int = 0, ticks: Int = 0 }
 
 // A run only has `descents`, which counts those of each ability who set off down it. `line_ticks`
 // is the time of all who have boarded a lift or left its line. `waits` is by the hour in which the
-// riders joined, counted from midnight.
+// riders joined, counted from midnight. Like those, `longest_wait` is only of guests who boarded.
 pub data LinkLog {
   descents: [Int; 4] = [0; 4],
   line_ticks: Int = 0,
@@ -71,8 +71,23 @@ fn LinkLog.note_ride(edit self, joined: Int, boarded: Int) {
   @last_boarding = boarded
 }
 
+// The most ticks that anyone has had to stand in a line, which is known as soon as they join it. It
+// can be more than any lift's `longest_wait`, since that leaves out those who let their chairs go.
+pub data LongestLine { lift: Size = 0, ticks: Int = 0, joined: Int = 0 }
+
+// A tie goes to the earlier line, and then to the lift with the lower number.
+fn LongestLine.note(edit self, lift: Size, joined: Int, ticks: Int) {
+  if ticks > @ticks or (ticks == @ticks and joined == @joined and lift < @lift) {
+    self = LongestLine { lift, ticks, joined }
+  }
+}
+
 // The diaries are by the guests' numbers, and the logs by the links'.
-pub type Logbook { pub readonly diaries: List<Diary>, pub readonly links: List<LinkLog> }
+pub type Logbook {
+  pub readonly diaries: List<Diary>,
+  pub readonly links: List<LinkLog>,
+  pub readonly longest_line: LongestLine = LongestLine {},
+}
   claim @links.sum(log => log.line_ticks) == @diaries.sum(diary => diary.spent.in_line)
 
 pub fn Logbook.new(arrivals: [Int], link_count: Size) -> Logbook {
@@ -90,6 +105,10 @@ pub fn Logbook.note(edit self, id: Size, before: Guest, after: Guest) {
   if before.activity is :in_line(lift, _) {
     @links[lift].line_ticks += after.since - before.since
     if after.activity is :riding(_, _) { @links[lift].note_ride(before.since, after.since) }
+  }
+
+  if after.activity is :in_line(lift, _) {
+    @longest_line.note(lift, after.since, after.until - after.since)
   }
 
   if after.activity is :skiing(run) {
