@@ -3,8 +3,8 @@ import ./helpers/plans { route_named, with_chairs, with_closing, with_lift }
 import ./map/paths { Spot }
 import ./map/plan { Lift, Piece, Plan, village_spot }
 import ./map/sample { three_valleys }
-import ./report { Report }
 import ./rules/census { Census }
+import ./summary { Summary }
 import ./world { World }
 
 test "thirty thousand guests use every lift and run, keep the lines short, and all get home" {
@@ -43,7 +43,7 @@ test "guests go home by Falcon when Last Chair's line is long, whenever that clo
     (foot, top) = (Spot { x: 5760, y: 2960 }, Spot { x: 4770, y: 2020 })
     world.rebuild(with_lift(plan, top, from: foot, model: :gondola))
     world.play_to_evening()
-    expect Report.of(world).verdict == "Everyone got home in time"
+    expect Summary.of(world).verdict == "Everyone got home in time"
     expect world.day.logbook.longest_line.ticks < 30 * minute
   }
 }

@@ -3,9 +3,9 @@
 import ./helpers/plans { route_named, with_chairs, with_closing, with_lift, without }
 import ./map/paths { Spot }
 import ./map/sample { three_valleys }
-import ./report { Report }
 import ./rules/census { Census }
 import ./rules/clock { hour, minute }
+import ./summary { Summary }
 import ./world { World }
 
 test "removing the way out of a valley strands those in it, and the patrol brings them back" {
@@ -72,7 +72,7 @@ test "a new lift out of the valley frees all but the beginners, whom it would tr
   expect world.day.guests.all(guest => guest.activity != :stranded or guest.ability == :beginner)
 
   world.advance_to(22 * hour)
-  expect world.is_over() and Report.of(world).verdict == "1,286 had to be rescued"
+  expect world.is_over() and Summary.of(world).verdict == "1,286 had to be rescued"
   expect Census.of(world.day.guests, ability: :beginner).rescued == 1286
 }
 
@@ -123,8 +123,8 @@ test "an earlier closing that's undone before the next tick changes nothing" {
   var undone = closed_early_for(0), untouched = World(three_valleys())
   undone.play_to_evening()
   untouched.play_to_evening()
-  expect undone.day.guests == untouched.day.guests and Report.of(undone) == Report.of(untouched)
-  expect Report.of(undone).remarks == ["The longest line was 30 min, for Last Chair at 15:47."]
+  expect undone.day.guests == untouched.day.guests and Summary.of(undone) == Summary.of(untouched)
+  expect Summary.of(undone).remarks == ["The longest line was 30 min, for Last Chair at 15:47."]
 }
 
 test "rests stay cut short if the earlier closing is undone a tick later" {
@@ -138,8 +138,8 @@ test "rests stay cut short if the earlier closing is undone a tick later" {
 
   expect cut_short == 180
   undone.play_to_evening()
-  expect Report.of(undone).verdict == "Everyone got home in time"
-  expect Report.of(undone).remarks.map(remark => remark.ends_with(" at 15:45.")) == [true]
+  expect Summary.of(undone).verdict == "Everyone got home in time"
+  expect Summary.of(undone).remarks.map(remark => remark.ends_with(" at 15:45.")) == [true]
 }
 
 test "when a lift's only run down is removed, its line in the village doesn't ride into the trap" {

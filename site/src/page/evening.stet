@@ -2,13 +2,13 @@
 // or the next evening's replaces it.
 import icons { Icon }
 import extra/data_table { column }
-import ../report { Report }
+import ../summary { Summary }
 import ./focus
 import ./parts { Card, Figure }
 import ./report_card { ReportCard }
 import ./session
 
-var latest: Report? = none
+var latest: Summary? = none
 
 live is_over = session.world.is_over()
 
@@ -18,7 +18,7 @@ task sum_up {
   // Play to evening can go from one evening straight to the next.
   restart on session.world.day_number
 
-  @latest = Report.of(session.world)
+  @latest = Summary.of(session.world)
   focus.pick(none)
 }
 
@@ -30,11 +30,11 @@ pub view EveningCard() {
   if focus.is_on_evenings_report {
     <ReportCard title="Report for day {summary.day_number}" stats={summary.stats}/>
   } else {
-    <Summary summary={summary}/>
+    <SummaryCard summary={summary}/>
   }
 }
 
-view Summary(summary: Report) {
+view SummaryCard(summary: Summary) {
   live columns = [
     column("ability", "Ability", sortable: false),
     column("home", "Home", sortable: false, numeric: true),

@@ -91,7 +91,7 @@ test "the evening's card takes the place of a lift's, and stays until the next e
 
   var twin = World(three_valleys(), day_number: 2)
   twin.advance_to(18 * hour)
-  second = Report.of(twin)
+  second = Summary.of(twin)
   skip_hours(tab, 8)
   expect card_titles(tab) == ["Day 2: {second.verdict}"]
   expect tab.texts(css(".inspector p")) == second.remarks and second.remarks != remarks

@@ -11,7 +11,7 @@ test "each ability's row has its own counts, on a day when some are late and som
   world.advance_to(24 * hour)
   expect world.is_over()
 
-  rows = Report.of(world).rows
+  rows = Summary.of(world).rows
   expect rows.map(it => it.ability) == ["Beginners", "Intermediates", "Advanced", "Experts"]
   for ability in Ability.all {
     var home = 0, late = 0, rescued = 0, last_back = 0
@@ -104,9 +104,9 @@ test "the longest line counts those who let their chairs go, and a lift's longes
   world.advance_to(8 * hour + 33 * minute)
   world.rebuild(without(world.plan, "First Turns"))
   world.play_to_evening()
-  evening = Report.of(world)
-  expect evening.verdict == "184 had to be rescued"
-  expect evening.remarks.last() == "The longest line was 12 min, for Snowdrop at 8:32."
-  expect evening.stats.lifts.map(row => "{row.name} {row.rides.text()} {row.longest_wait.text()}")
+  card = Summary.of(world)
+  expect card.verdict == "184 had to be rescued"
+  expect card.remarks.last() == "The longest line was 12 min, for Snowdrop at 8:32."
+  expect card.stats.lifts.map(row => "{row.name} {row.rides.text()} {row.longest_wait.text()}")
     == ["Snowdrop 216 2.5"]
 }

@@ -15,7 +15,7 @@ const all_is_well = "Everyone got home in time"
 pub data Row { ability: Text, home: Text, late: Text, rescued: Text, last_back: Text }
 pub Row is fields.Fields
 
-pub data Report {
+pub data Summary {
   day_number: Int,
   verdict: Text,
   remarks: List<Text>,
@@ -23,7 +23,7 @@ pub data Report {
   stats: Stats,
 }
 
-pub fn Report.of(world: World) -> Report {
+pub fn Summary.of(world: World) -> Summary {
   spec guests = world.day.guests
   spec rescued = guests.count(guest => guest.activity is :rescued)
   spec late = guests.count(guest => guest.was_late)
@@ -42,7 +42,7 @@ pub fn Report.of(world: World) -> Report {
     every guest in guests { guest.activity is :home and guest.since <= sweep }
   }
 
-  Report {
+  Summary {
     day_number: world.day_number,
     verdict: verdict(Census.of(world.day.guests)),
     remarks: remarks(world),
