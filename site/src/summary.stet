@@ -1,13 +1,14 @@
-// How a day went, once everyone has left. This is what the evening's card says.
+// How a day went, once everyone has left. This is what the evening's card says, and it holds on to
+// the day's report, which that card can open.
 import fields
 import ./map/resort { Resort }
+import ./report { Report }
 import ./rules/census { Census }
 import ./rules/clock { minute, sweep }
 import ./rules/grades { Ability }
 import ./rules/logbook { LongestLine }
 import ./rules/traps { usable_links }
 import ./stat { Stat }
-import ./stats { Stats }
 import ./world { World }
 
 const all_is_well = "Everyone got home in time"
@@ -20,7 +21,7 @@ pub data Summary {
   verdict: Text,
   remarks: List<Text>,
   rows: List<Row>,
-  stats: Stats,
+  report: Report,
 }
 
 pub fn Summary.of(world: World) -> Summary {
@@ -47,7 +48,7 @@ pub fn Summary.of(world: World) -> Summary {
     verdict: verdict(Census.of(world.day.guests)),
     remarks: remarks(world),
     rows: Ability.all.map(ability => row(world, ability)),
-    stats: world.stats(),
+    report: world.report(),
   }
 }
 

@@ -107,6 +107,6 @@ test "the longest line counts those who let their chairs go, and a lift's longes
   card = Summary.of(world)
   expect card.verdict == "184 had to be rescued"
   expect card.remarks.last() == "The longest line was 12 min, for Snowdrop at 8:32."
-  expect card.stats.lifts.map(row => "{row.name} {row.rides.text()} {row.longest_wait.text()}")
+  expect card.report.lifts.map(row => "{row.name} {row.rides.text()} {row.longest_wait.text()}")
     == ["Snowdrop 216 2.5"]
 }

@@ -2,10 +2,10 @@
 import ./crowd { Crowd }
 import ./map/plan { Plan }
 import ./map/resort { Resort }
+import ./report { Report }
 import ./rules/clock { hour, opening }
 import ./rules/day { Day }
 import ./rules/guests { Guest }
-import ./stats { Stats }
 
 pub const guest_count = 30_000
 
@@ -19,7 +19,7 @@ const carver_count = 400
 pub data Descent { id: Size, guest: Guest }
 
 // `time` is in ticks, and runs on past midnight until dawn. `revision` counts the changes to
-// `resort`. `final_stats` is the day's report as it was on the tick that the day ended, and
+// `resort`. `final_report` is the day's report as it was on the tick that the day ended, and
 // `yesterday` is the one that it's compared with.
 pub type World {
   pub readonly plan: Plan,
@@ -29,8 +29,8 @@ pub type World {
   pub readonly time: F64 = F64(dawn),
   pub readonly revision: Int = 0,
   pub readonly descents: List<Descent> = [],
-  pub readonly final_stats: Stats? = none,
-  pub readonly yesterday: Stats? = none,
+  pub readonly final_report: Report? = none,
+  pub readonly yesterday: Report? = none,
   crowd: Crowd,
 }
   // The day is played on the links of the resort, and the resort is the plan that's shown.
@@ -44,7 +44,7 @@ pub type World {
     }
   }
   // A day has its final report from the moment that its last guest is back, and not before.
-  claim (@final_stats is not none) == (@day.guests.size > 0 and @day.went_out == @day.guests.size)
+  claim (@final_report is not none) == (@day.guests.size > 0 and @day.went_out == @day.guests.size)
 
 pub fn World.new(take plan: Plan, guests: Size = guest_count, day_number: Int = 1) -> World {
   claim result.plan == plan and result.day.guests.size == guests and result.day_number == day_number
@@ -57,7 +57,7 @@ pub fn World.new(take plan: Plan, guests: Size = guest_count, day_number: Int = 
 // Changes the resort in the middle of a day.
 pub fn World.rebuild(edit self, take plan: Plan) {
   claim @plan == plan and @day.guests == old @day.guests
-  claim @final_stats == old @final_stats and @yesterday == old @yesterday
+  claim @final_report == old @final_report and @yesterday == old @yesterday
 
   @resort.adopt(plan)
   @day.alter(@resort.links())
@@ -70,7 +70,7 @@ pub fn World.is_over(self) -> Bool { @day.is_over() }
 pub fn World.is_asleep(self) -> Bool { @is_over() or @time < F64(opening) }
 
 pub fn World.advance(edit self, ticks: F64) {
-  claim if old @is_over() and @day_number == old @day_number { @final_stats == old @final_stats }
+  claim if old @is_over() and @day_number == old @day_number { @final_report == old @final_report }
 
   @time += ticks
   while F64(@day.now) <= @time and not @is_over() { @play_tick() }
@@ -84,20 +84,20 @@ fn World.play_tick(edit self) {
 
   @crowd.watch_lines(@day, @resort.junctions.size)
   @day.step((seen, id) => @crowd.wish(seen, @resort, id))
-  if @day.is_over() { @final_stats = final_report(@day, @resort, @yesterday) }
+  if @day.is_over() { @final_report = compared_report(@day, @resort, @yesterday) }
   @note_descents()
 }
 
-fn final_report(day: Day, resort: Resort, yesterday: Stats?) -> Stats {
+fn compared_report(day: Day, resort: Resort, yesterday: Report?) -> Report {
   proved require resort.routes.size == day.timetable.links.size
 
-  var today = Stats.of(day, resort)
+  var today = Report.of(day, resort)
   if yesterday is some(before) { today.compare_with(before) }
   today
 }
 
 // Today's report, so far.
-pub fn World.stats(self) -> Stats { @final_stats else Stats.of(@day, @resort) }
+pub fn World.report(self) -> Report { @final_report else Report.of(@day, @resort) }
 
 fn World.note_descents(edit self) {
   for id in 0..min(carver_count, @day.guests.size) {
@@ -122,10 +122,10 @@ pub fn World.play_to_evening(edit self) {
 
 pub fn World.start_next_day(edit self) {
   claim @plan == old @plan and @day.guests.size == old @day.guests.size
-  claim @day_number == old @day_number + 1 and @yesterday == old @final_stats
+  claim @day_number == old @day_number + 1 and @yesterday == old @final_report
 
   next = World(@plan, guests: @day.guests.size, day_number: @day_number + 1)
-  self = World { ..next, revision: @revision + 1, yesterday: @final_stats }
+  self = World { ..next, revision: @revision + 1, yesterday: @final_report }
 }
 
 // The next day, for a whole new resort, so it isn't compared with this one.

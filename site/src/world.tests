@@ -75,7 +75,7 @@ test "a day and its report are the same at any speed, or skipped" (tenths: Pace)
     skipped.play_to_evening()
     while played.day_number < day or not played.is_over() { played.advance(F64(tenths) / 10.0) }
     expect skipped.day_number == day and skipped.day.guests == played.day.guests
-    expect skipped.stats() == played.stats() and skipped.stats().is_compared == (day == 2)
+    expect skipped.report() == played.report() and skipped.report().is_compared == (day == 2)
   }
 }
 

@@ -28,7 +28,7 @@ pub view EveningCard() {
   summary = @latest else return
 
   if focus.is_on_evenings_report {
-    <ReportCard title="Report for day {summary.day_number}" stats={summary.stats}/>
+    <ReportCard title="Report for day {summary.day_number}" report={summary.report}/>
   } else {
     <SummaryCard summary={summary}/>
   }
@@ -45,7 +45,7 @@ view SummaryCard(summary: Summary) {
   live results = data_table.table(summary.rows, row => row.ability, @columns)
 
   <Card title="Day {summary.day_number}: {summary.verdict}" on.close={close()}>
-    everyone = summary.stats.everyone
+    everyone = summary.report.everyone
     <dl class="highlights">
       <div><dt>"Average vertical"</dt><dd><Figure stat={everyone.vertical} unit=" m"/></dd></div>
       <div>

@@ -110,8 +110,8 @@ type Visit =
   | decline
   | hour
 
-// The card that should be shown is `report`'s, such as "Day 1", unless another is over it.
-type Cards { report: Text? = none, is_covered: Bool = false }
+// The card that should be shown is `summary`'s, such as "Day 1", unless another is over it.
+type Cards { summary: Text? = none, is_covered: Bool = false }
 
 // Does something on the page, and checks which card it then shows.
 fn Cards.follow(edit self, tab: BrowserTab, visit: Visit) {
@@ -139,7 +139,7 @@ fn Cards.follow(edit self, tab: BrowserTab, visit: Visit) {
     }
     :close if not card_titles(tab).is_empty() => {
       tab.click("Close")
-      if @is_covered { @is_covered = false } else { @report = none }
+      if @is_covered { @is_covered = false } else { @summary = none }
     }
     :cancel => {
       tab.press("escape")
@@ -159,7 +159,7 @@ fn Cards.follow(edit self, tab: BrowserTab, visit: Visit) {
       was_evening = is_evening(tab)
       skip_hours(tab, 1)
       if is_evening(tab) and not was_evening {
-        self = Cards { report: tab.texts(css(".clock small"))[0] }
+        self = Cards { summary: tab.texts(css(".clock small"))[0] }
       }
     }
     else => {}
@@ -167,7 +167,7 @@ fn Cards.follow(edit self, tab: BrowserTab, visit: Visit) {
 
   if @is_covered {
     expect card_titles(tab).map(title => title.starts_with("Day ")) == [false]
-  } else if @report is some(day) {
+  } else if @summary is some(day) {
     expect card_titles(tab).map(title => title.starts_with("{day}: ")) == [true]
   } else {
     expect card_titles(tab).is_empty()

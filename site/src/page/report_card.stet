@@ -1,49 +1,49 @@
 // The card with a day's report: a table of the guests, and one of the lifts.
 import extra/data_table { Query, column }
+import ../report { GuestRow, LiftRow, Report }
 import ../rules/clock
 import ../stat { Stat }
-import ../stats { GuestRow, LiftRow, Stats }
 import ./focus
 import ./parts { Card, Figure }
 import ./session
 
 // It's worked out only while it's open, and as often as the clock is read.
 pub view TodaysReport() {
-  var stats = session.world.stats()
+  var report = session.world.report()
   var title = todays_title()
 
   task keep_up {
     restart on session.reading.time, session.world.day_number, session.world.revision
 
-    (@stats, @title) = (session.world.stats(), todays_title())
+    (@report, @title) = (session.world.report(), todays_title())
   }
 
-  <ReportCard title={@title} stats={@stats}/>
+  <ReportCard title={@title} report={@report}/>
 }
 
 fn todays_title() -> Text {
   "Report for day {session.world.day_number}{if session.world.is_over() { "" } else { " so far" }}"
 }
 
-pub view ReportCard(title: Str, stats: Stats) {
-  live guests = stats.abilities + [stats.everyone]
+pub view ReportCard(title: Str, report: Report) {
+  live guests = report.abilities + [report.everyone]
 
   <Card title={title} is_report={true} on.close={focus.pick(none)}>
     <div class="pages" tabindex="0" role="group" aria-label="Figures">
       <h3>"Guests"</h3>
       <small>
-        "Of the {stats.everyone.arrived.with_commas()} who have arrived. Vertical and minutes are averages."
-        if stats.is_compared { " Changes are from the day before." }
+        "Of the {report.everyone.arrived.with_commas()} who have arrived. Vertical and minutes are averages."
+        if report.is_compared { " Changes are from the day before." }
       </small>
       <GuestTable rows={@guests}/>
       <h3>"Lifts"</h3>
-      if stats.lifts.is_empty() {
+      if report.lifts.is_empty() {
         <small>"There are no lifts."</small>
       } else {
         <small>
           "The most time in line comes first. Waits are in minutes. Choose a lift for its card."
         </small>
-        <LiftTable rows={stats.lifts}/>
+        <LiftTable rows={report.lifts}/>
       }
     </div>
   </Card>

@@ -1,4 +1,4 @@
-// These read the report on the page. stats.tests has more about its figures.
+// These read the report on the page. report.tests has more about its figures.
 import test_tabs { BrowserTab, css, wait }
 import ../helpers/plans { up_and_down }
 import ../helpers/tabs { at_village, card_titles, drag, open_resort, play_to_evening, skip_hours }

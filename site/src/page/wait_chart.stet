@@ -1,6 +1,6 @@
 // A lift's average wait today, by the hour in which its riders joined the line.
+import ../report { waits_by_hour }
 import ../rules/clock
-import ../stats { waits_by_hour }
 import ./session
 
 // In pixels.

@@ -1,4 +1,5 @@
-// A day's report: how good it was for the guests, and where they stood in line.
+// A day's report: how good it was for the guests, and where they stood in line. This is what the
+// Report button shows.
 import fields
 import ./map/paths { Path }
 import ./map/resort { Resort, Route }
@@ -40,14 +41,14 @@ pub data LiftRow {
 
 pub LiftRow is fields.Fields
 
-pub data Stats {
+pub data Report {
   abilities: List<GuestRow>,
   everyone: GuestRow,
   lifts: List<LiftRow>,
   is_compared: Bool = false,
 }
 
-pub fn Stats.of(day: Day, resort: Resort) -> Stats {
+pub fn Report.of(day: Day, resort: Resort) -> Report {
   proved require resort.routes.size == day.timetable.links.size
 
   // Before rounding, the lifts' time in line adds up to the guests'.
@@ -56,7 +57,7 @@ pub fn Stats.of(day: Day, resort: Resort) -> Stats {
     == Stat.minutes(Totals.of(day).spent.in_line, result.everyone.arrived)
 
   drops = total_drops(day, resort)
-  Stats {
+  Report {
     abilities: Ability.all.map(
       it => guest_row(it.label, Totals.of(day, ability: it), drops[Int(it)])
     ),
@@ -65,7 +66,7 @@ pub fn Stats.of(day: Day, resort: Resort) -> Stats {
   }
 }
 
-pub fn Stats.compare_with(edit self, yesterday: Stats) {
+pub fn Report.compare_with(edit self, yesterday: Report) {
   @is_compared = true
   @everyone.compare_with(yesterday.everyone)
   for edit row in @lifts {

@@ -7,9 +7,9 @@ import ./rules/clock { hour, minute, opening }
 import ./rules/guests { Guest }
 import ./world { World }
 
-fn stats_at(edit world: World, time: Int) -> Stats {
+fn report_at(edit world: World, time: Int) -> Report {
   world.advance_to(time)
-  world.stats()
+  world.report()
 }
 
 fn remove_at(edit world: World, name: Str, time: Int) {
@@ -21,8 +21,8 @@ fn minutes(row: GuestRow) -> List<Text> {
   [row.skiing, row.riding, row.in_line, row.resting, row.stranded].map(it => it.text())
 }
 
-fn lift_named(stats: Stats, name: Str) -> LiftRow {
-  stats.lifts.first_where(row => row.name == name) else panic("no such row")
+fn lift_named(report: Report, name: Str) -> LiftRow {
+  report.lifts.first_where(row => row.name == name) else panic("no such row")
 }
 
 fn figures(row: LiftRow) -> List<Text> {
@@ -32,7 +32,7 @@ fn figures(row: LiftRow) -> List<Text> {
 test "on the sample's first day, Sunrise is the busiest lift at 10:00, and Last Chair by evening" {
   set_time_limit(2m)
   var world = World(three_valleys())
-  morning = stats_at(edit world, 10 * hour)
+  morning = report_at(edit world, 10 * hour)
   expect morning.everyone.arrived == 24_313 and morning.everyone.no_run.text() == "1,393"
   expect morning.everyone.vertical.text() == "1,030"
   expect minutes(morning.everyone) == ["25", "14", "7", "5", "0"]
@@ -40,7 +40,7 @@ test "on the sample's first day, Sunrise is the busiest lift at 10:00, and Last 
   expect [busiest.name, busiest.rides.text(), busiest.average_wait.text()]
     == ["Sunrise", "11,952", "1.7"]
 
-  evening = stats_at(edit world, 20 * hour)
+  evening = report_at(edit world, 20 * hour)
   expect evening.everyone.vertical.text() == "6,480" and evening.everyone.no_run.text() == "0"
   expect minutes(evening.everyone) == ["165", "77", "97", "61", "0"]
   expect evening.abilities.map(row => row.vertical.text()) == ["5,000", "5,900", "7,050", "10,130"]
@@ -54,7 +54,7 @@ test "a day on which Last Chair is removed at noon has time spent stranded" {
   set_time_limit(2m)
   var world = World(three_valleys())
   remove_at(edit world, "Last Chair", 12 * hour)
-  evening = stats_at(edit world, 20 * hour)
+  evening = report_at(edit world, 20 * hour)
   expect world.day.guests.count(guest => guest.activity == :rescued) == 5858
   expect minutes(evening.everyone) == ["147", "69", "85", "52", "8"]
 
@@ -71,7 +71,7 @@ test "a lift that's drawn again between the same stations is one row, under its 
   world.advance_to(13 * hour)
   world.rebuild(with_lift(world.plan, Spot { x: 4770, y: 2020 }, from: Spot { x: 5800, y: 2150 }))
 
-  lifts = stats_at(edit world, 22 * hour).lifts
+  lifts = report_at(edit world, 22 * hour).lifts
   expect lifts.size == 18 and not lifts.any(row => row.name == "Last Chair" or row.is_removed)
   first = lifts[0]
   expect [first.name, first.rides.text(), first.average_wait.text(), first.longest_wait.text()]
@@ -87,7 +87,7 @@ test "those who let their chairs go at Ibex add to its hours, and not to its rid
     guest.ability == :intermediate and guest.activity is :in_line(lift, _) and lift == id
   })
 
-  ibex = lift_named(stats_at(edit world, 20 * hour), "Ibex")
+  ibex = lift_named(report_at(edit world, 20 * hour), "Ibex")
   expect figures(ibex)[..2] == ["37,239", "1,142"]
   riders_ticks = world.day.logbook.links[id].waits.sum(waits => waits.ticks)
   expect Stat.hours(ibex.line_ticks - riders_ticks).text() == "11"
@@ -102,7 +102,7 @@ test "a lift that's removed keeps its row just if anyone has joined its line, ev
   remove_at(edit world, "Eagle", opening)
 
   // Nobody has spent any time in line yet, so the rows are in order of name.
-  lifts = stats_at(edit world, opening).lifts
+  lifts = report_at(edit world, opening).lifts
   names =
     without(three_valleys(), "Eagle").pieces.filter(it => it.lift is not none).map(it => it.name)
   expect lifts.map(row => row.name) == names.sorted()
@@ -113,15 +113,15 @@ test "a lift that's removed keeps its row just if anyone has joined its line, ev
 test "with one lift and one run, most guests never ski" {
   set_time_limit(2m)
   var world = World(up_and_down(Spot { x: 3650, y: 2300 }))
-  everyone = stats_at(edit world, 20 * hour).everyone
+  everyone = report_at(edit world, 20 * hour).everyone
   expect everyone.no_run.text() == "25,841" and everyone.vertical.text() == "140"
   expect minutes(everyone) == ["4", "2", "13", "345", "0"]
 }
 
 test "before anyone has arrived, every average is a dash" {
   var world = World(three_valleys(), guests: 100)
-  stats = stats_at(edit world, 8 * hour)
-  for row in stats.abilities + [stats.everyone] {
+  report = report_at(edit world, 8 * hour)
+  for row in report.abilities + [report.everyone] {
     expect minutes(row) + [row.vertical.text(), row.no_run.text()]
       == List<Text>.filled(6, "–") + ["0"]
   }
@@ -139,22 +139,22 @@ fn changes(row: GuestRow) -> List<Text> {
   ].filter_map(it => it.change_text())
 }
 
-fn compares_nothing(stats: Stats) -> Bool {
-  changes(stats.everyone).is_empty()
-    and stats.lifts.all(row => row.average_wait.change is none and not row.is_new)
+fn compares_nothing(report: Report) -> Bool {
+  changes(report.everyone).is_empty()
+    and report.lifts.all(row => row.average_wait.change is none and not row.is_new)
 }
 
 test "making Last Chair a gondola helps on the next day, and leaves the first day's report alone" {
   set_time_limit(2m)
   var world = World(three_valleys())
-  first = stats_at(edit world, 20 * hour)
+  first = report_at(edit world, 20 * hour)
   expect compares_nothing(first)
   world.rebuild(with_chairs(world.plan, "Last Chair", :gondola))
-  expect world.stats() == first
+  expect world.report() == first
 
   world.start_next_day()
-  expect compares_nothing(stats_at(edit world, 16 * hour))
-  second = stats_at(edit world, 20 * hour)
+  expect compares_nothing(report_at(edit world, 16 * hour))
+  second = report_at(edit world, 20 * hour)
   (vertical, in_line) = (second.everyone.vertical, second.everyone.in_line)
   expect vertical.text() == "6,590" and vertical.change_text() == "up 110"
   expect in_line.text() == "91" and in_line.change_text() == "down 6"
@@ -167,7 +167,7 @@ test "making Last Chair a gondola helps on the next day, and leaves the first da
 
 test "lifts are matched with yesterday's by their stations, and not by name or number" {
   var world = World(small_resort(), guests: 800)
-  first = stats_at(edit world, 20 * hour)
+  first = report_at(edit world, 20 * hour)
 
   // Snowdrop gets another name, Sunrise another top, and Last Chair is stopped.
   var plan = Plan { pieces: world.plan.pieces.reversed() }
@@ -178,9 +178,9 @@ test "lifts are matched with yesterday's by their stations, and not by name or n
   }
 
   world.rebuild(plan)
-  expect world.stats() == first
+  expect world.report() == first
   world.advance_to(31 * hour)
-  second = stats_at(edit world, 20 * hour)
+  second = report_at(edit world, 20 * hour)
   expect second.lifts.filter(row => row.is_new).map(row => row.name) == ["Sunrise"]
   expect second.lifts.filter(row => row.average_wait.change is not none).map(row => row.name)
     == ["Falcon"]
@@ -195,13 +195,13 @@ test "the first day of a cleared mountain is compared with nothing, and the next
   world.advance_to(20 * hour)
   world.rebuild(Plan {})
   world.start_afresh()
-  second = stats_at(edit world, 20 * hour)
+  second = report_at(edit world, 20 * hour)
   expect world.day_number == 2 and compares_nothing(second) and second.lifts.is_empty()
   expect second.everyone.no_run.text() == "30,000" and second.everyone.vertical.text() == "0"
   expect minutes(second.everyone) == ["0", "0", "0", "362", "0"]
 
   world.advance_to(31 * hour)
-  expect changes(stats_at(edit world, 20 * hour).everyone).size == 7
+  expect changes(report_at(edit world, 20 * hour).everyone).size == 7
 }
 
 // README.md gives these limits, which were measured over 30 days.
@@ -211,14 +211,14 @@ test "the sample varies little from day to day if it's left alone" {
   world.play_to_evening()
   for _ in 0..3 {
     world.play_to_evening()
-    stats = world.stats()
-    row = stats.everyone
+    report = world.report()
+    row = report.everyone
     expect row.no_run.change == 0 and row.vertical.change is some(-10..=10)
     for it in [row.skiing, row.riding, row.in_line, row.resting, row.stranded] {
       expect it.change is some(-1..=1)
     }
 
-    for lift in stats.lifts { expect lift.average_wait.change is some(-3..=3) }
+    for lift in report.lifts { expect lift.average_wait.change is some(-3..=3) }
   }
 }
 
@@ -280,17 +280,18 @@ fn expect_guests(row: GuestRow, guests: [Watched]) {
   }
 }
 
-fn Watcher.expect_stats(self, world: World) {
-  stats = Stats.of(world.day, world.resort)
-  expect_guests(stats.everyone, @guests)
-  for k, row in stats.abilities {
+fn Watcher.expect_report(self, world: World) {
+  report = Report.of(world.day, world.resort)
+  expect_guests(report.everyone, @guests)
+  for k, row in report.abilities {
     expect_guests(row, @guests.filter(it => Int(it.guest.ability) == k))
   }
 
   standing = world.plan.pieces.filter(piece => piece.lift is not none).map(piece => piece.path)
   listed = Set.of(standing + @lines.keys())
-  expect stats.lifts.size == listed.size and Set.of(stats.lifts.map(row => row.stations)) == listed
-  for row in stats.lifts {
+  expect report.lifts.size == listed.size
+    and Set.of(report.lifts.map(row => row.stations)) == listed
+  for row in report.lifts {
     line = @lines.get(row.stations) else WatchedLine {}
     waits = line.rides.map(((joined, boarded)) => boarded - joined)
     expect row.is_removed == not standing.has(row.stations)
@@ -340,9 +341,9 @@ test "however the resort changes, the report is what watching every tick would g
     while world.day.now <= time and not world.is_over() { watcher.play_tick(edit world) }
     editor.apply(turn.change)
     world.rebuild(editor.plan)
-    watcher.expect_stats(world)
+    watcher.expect_report(world)
   }
 
   while not world.is_over() { watcher.play_tick(edit world) }
-  watcher.expect_stats(world)
+  watcher.expect_report(world)
 }
