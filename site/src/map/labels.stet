@@ -1,4 +1,4 @@
-// Finds room beside each lift for its name. Everything here is in the window's pixels.
+// Finds room beside each lift for its name. Sizes are in the window's pixels.
 import shading { vec2 }
 import ./paths { Spot }
 import ./plan { Piece }
@@ -12,6 +12,9 @@ const name_height = 16
 const letter_width = 7
 const name_margins = 12
 
+// A sign's foot is this many meters above its junction, which leaves the station in view.
+pub const sign_rise: F32 = 22
+
 // How far a name stands from its lift's cable.
 const gap = 7.0
 
@@ -24,7 +27,7 @@ data Cable { x: F64, y: F64, dx: F64, dy: F64 }
 
 // A junction's sign points down at this place.
 pub fn sign_foot(junction: Spot, shown: Viewport) -> (F64, F64) {
-  shown.to_window(junction.at() - vec2(0, 22))
+  shown.to_window(junction.at() - vec2(0, sign_rise))
 }
 
 pub fn of_lifts(resort: Resort, shown: Viewport) -> List<Label> {

@@ -1,6 +1,5 @@
 // A resort as its designer drew it. This is what's saved, and what Undo goes back through.
 import json { Json }
-import shading { Vec2 }
 import ../rules/clock { hour }
 import ../rules/grades { Ability, Grade, can_hold, grade_of_run }
 import ../rules/links { Seats }
@@ -126,34 +125,6 @@ fn Piece.has_stretch(self, from: Spot, to: Spot) -> Bool {
   }
 
   false
-}
-
-// The place where a piece that ends near `at` would join the plan: a junction, or failing that a
-// point on the nearest run. However small the reach, that includes any whose snow it's on.
-pub fn Plan.joint_near(self, at: Vec2, reach: F32) -> Spot? {
-  var junctions: List<Spot> = [village_spot]
-  for piece in @pieces { junctions.extend([piece.start(), piece.end()]) }
-  junction = try junctions.min_by(spot => spot.distance_to(at))
-  if junction.distance_to(at) <= reach { return junction }
-
-  var joint: Spot? = none, least = max(half_width + ragged_edge, reach * 0.6)
-  for piece in @pieces {
-    if piece.lift is not none { continue }
-    distance = paths.distance_to(piece.path, at)
-    if distance <= least { (joint, least) = (piece.joint_for(at), distance) }
-  }
-
-  joint
-}
-
-// The nearest point at which the run can be split. That's one of its ends only if `at` is beyond
-// it, or the run is a single stretch.
-fn Piece.joint_for(self, at: Vec2) -> Spot? {
-  last = @path.size - 1
-  is_beside = last > 1
-    and paths.distance_to(@path, at) + 0.01 < min(@start().distance_to(at), @end().distance_to(at))
-  points = if is_beside { @path[1..last] } else { @path[..] }
-  points.min_by(spot => spot.distance_to(at))
 }
 
 // If the piece starts or ends partway down a run, that run becomes two, which are graded

@@ -1,6 +1,5 @@
 // A plan as it stands on the mountain today, with its junctions and pieces numbered as the rules
 // need them. A number is never reused during a day, since guests may still be on what was removed.
-import shading { Vec2 }
 import ../rules/clock { no_time, sweep }
 import ../rules/links { Link, Way, village }
 import ./paths { Spot }
@@ -161,19 +160,4 @@ pub fn Resort.junctions_in_use(self) -> List<Size> {
   }
 
   found.keys()
-}
-
-pub fn Resort.junction_near(self, at: Vec2, reach: F32) -> Size? {
-  id = try @junctions_in_use().min_by(id => @junctions[id].distance_to(at))
-  if @junctions[id].distance_to(at) <= reach { id } else { none }
-}
-
-pub fn Resort.route_near(self, at: Vec2, reach: F32) -> Size? {
-  var nearest: Size? = none, least = reach
-  for id, route in @routes {
-    distance = paths.distance_to(route.piece.path, at)
-    if distance <= least and route.is_standing() { (nearest, least) = (id, distance) }
-  }
-
-  nearest
 }

@@ -2,6 +2,7 @@
 import shading { Vec2 }
 import ./paths { Path, Spot }
 import ./plan { Lift, Piece, Plan }
+import ./pointing { joint_near }
 import ./terrain
 
 const shortest_meters = 150
@@ -42,8 +43,8 @@ pub fn Sketch.extend(edit self, to: Vec2) {
 // The piece that this would add to a plan. Its ends snap to what they're on or within `reach` of.
 // It can be drawn from either end, since a lift always goes up and a run down.
 pub fn Sketch.piece(self, plan: Plan, reach: F32) -> Piece {
-  start = plan.joint_near(@points[0], reach) else Spot.near(@points[0])
-  end = plan.joint_near(@tip, reach) else Spot.near(@tip)
+  start = joint_near(plan, @points[0], reach) else Spot.near(@points[0])
+  end = joint_near(plan, @tip, reach) else Spot.near(@tip)
 
   // A drag can leave the map. It's brought back first, or the stretches would bunch up at the edge.
   on_map = @points.map(at => Spot.near(at).at())

@@ -192,7 +192,7 @@ test "at the closest zoom, an end joins each of the sample's runs all along its 
     for (from, to) in stretches(run) {
       for tenths in 0..10 {
         at = from.at().mix(to.at(), F32(tenths) / 10)
-        joint = plan.joint_near(at, least_reach) else panic("nothing is joined on {run.name}")
+        joint = joint_near(plan, at, least_reach) else panic("nothing is joined on {run.name}")
 
         // Where two center lines cross, either run will do.
         expect run.path.has(joint)

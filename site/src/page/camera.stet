@@ -1,6 +1,7 @@
 // Where the viewer is looking.
 import shading { Vec2 }
 import extra/gestures { Motion }
+import ../map/pointing { reach_at }
 import ../map/viewport { Viewport }
 
 pub var shown = Viewport(1280.0, 720.0)
@@ -25,4 +26,4 @@ pub fn move_toward(at: Vec2, share: F64) {
 }
 
 // How near the pointer has to be to something, in meters.
-pub live reach = F32(18.0 / @shown.zoom())
+pub live reach = reach_at(@shown.zoom())

@@ -2,6 +2,7 @@
 // numbers change from day to day.
 import shading { Vec2, vec2 }
 import ../map/paths { Path, Spot }
+import ../map/pointing { junction_to_pick, path_to_pick }
 import ./camera
 import ./session
 
@@ -48,18 +49,6 @@ pub fn open_card(take chosen: Focus) {
 }
 
 pub fn pick_near(at: Vec2) {
-  if @resort.junction_near(at, camera.reach) is some(id) {
-    return pick(:junction(@resort.junctions[id]))
-  }
-
-  // A junction's sign stands above it.
-  under_sign = at + vec2(0, 22 + camera.reach)
-  if @resort.junction_near(under_sign, camera.reach * 1.2) is some(id) {
-    return pick(:junction(@resort.junctions[id]))
-  }
-
-  pick(
-    @resort.route_near(at, max(camera.reach * 0.7, 45))
-      .map(id => Focus.piece(@resort.routes[id].piece.path))
-  )
+  if junction_to_pick(@resort, at, camera.reach) is some(spot) { return pick(:junction(spot)) }
+  pick(path_to_pick(@resort, at, camera.reach).map(path => Focus.piece(path)))
 }

@@ -5,6 +5,7 @@ import extra/gestures
 import widgets/toasts
 import ../map/paths { Spot }
 import ../map/plan { Piece }
+import ../map/pointing { joint_near }
 import ../map/sketch { Sketch, flaw_in }
 import ./camera
 import ./design
@@ -33,7 +34,7 @@ pub live draft = @drawing.map(it => it.piece(session.world.plan, camera.reach))
 
 // Where a piece that began or ended under the pointer would join the others.
 pub live joint = if @tool != :look and @hover is some(at) {
-  session.world.plan.joint_near(at, camera.reach)
+  joint_near(session.world.plan, at, camera.reach)
 } else {
   none
 }
