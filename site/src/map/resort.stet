@@ -126,9 +126,10 @@ pub fn Resort.adopt(edit self, plan: Plan) {
 
 // A leftover goes by the grades that are posted along it now, or it would be a way round them.
 fn Route.settle_old_run(edit self, plan: Plan) {
-  @status = if plan.has_runs_along(@piece.path) { :leftover } else { :gone }
-  @link.closes = if @status is :leftover { sweep } else { no_time }
-  @link.way = :run(@piece.grade_if_posted(plan.posted_along(@piece.path)))
+  posted = plan.posted_along(@piece.path)
+  is_all_there = posted is not none
+  (@status, @link.closes) = if is_all_there { (:leftover, sweep) } else { (:gone, no_time) }
+  @link.way = :run(@piece.grade_if_posted(posted))
 }
 
 // A lift is known by its two stations, whatever chairs it has, and a run by its path, whatever its
