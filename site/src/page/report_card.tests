@@ -81,6 +81,7 @@ test "the report of a cleared mountain has no lifts, and no changes from the day
 
 fn highlights(tab: BrowserTab) -> List<Text> { tab.texts(css(".highlights dd")) }
 
+// This is README.md's example.
 test "the evening's card and its report say whether a gondola at Last Chair helped" {
   set_time_limit(4m)
   tab = open_resort()
@@ -98,6 +99,7 @@ test "the evening's card and its report say whether a gondola at Last Chair help
   first = tab.texts(css("tbody tr > *"))
 
   tab.click("Last Chair")
+  expect tab.has_text(css(".inspector small"), "Eight-seat chair")
   tab.type("Model", "Twelve-seat gondola")
   tab.click("Close")
   tab.click("Day 1's report")
