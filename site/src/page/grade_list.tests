@@ -1,4 +1,4 @@
-// These post grades from a run's card. posted_grades.tests has what the guests then do.
+// These post grades from a run's card. posted_grades.tests has more on what the guests then do.
 import test_tabs { BrowserTab, css }
 import ../helpers/plans { with_grade }
 import ../helpers/tabs {

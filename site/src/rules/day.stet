@@ -17,8 +17,8 @@ pub data Booking { ability: Ability, zest: Size = 0, arrives: ArrivalTime = open
 // `now` is the next tick to be played. `came_in` and `went_out` are the counts at the village gate.
 // There's a line for each link, though a run's is never used. For each guest, `cut_off` says
 // whether the latest change to the resort left them with no way home. It stays true unless they're
-// freed, or their rest is shortened. `is_altered` says whether there's been a change
-// since the last tick. The signs show `timetable`, and `short` is the same without the long lines.
+// freed, or their rest is shortened. `is_altered` says whether there's been a change since the last
+// tick. The signs show `timetable`, and `short` is the same without the long lines.
 pub type Day {
   pub readonly timetable: Timetable,
   pub readonly short: ShortWays,
@@ -56,6 +56,7 @@ pub type Day {
           >= @lines[lift].least_load(chair, seats_of(@timetable.links[lift]))
     }
   }
+  // A rider's chair has already left.
   claim every guest in @guests {
     if guest.activity is :riding(_, seat) { seat.chair <= @now }
   }
@@ -317,6 +318,8 @@ pub fn Day.alter(edit self, take links: List<Link>) {
   @short = ShortWays(@timetable.links, @lines, @now)
   @is_altered = true
   @cut_off = proof_only(@guests.map(guest => not guest.is_safe(@timetable)))
+
+  // For the claim that a change which closes nothing earlier cuts nobody off.
   proof if closes_nothing_earlier(before.links, @timetable.links) {
     keeps_every_departure(before, @timetable)
   }
